@@ -1,0 +1,20 @@
+# Notes
+
+## Open questions about the spec
+- **Are idle lanes enough by themselves?** Lanes also stand still before opening time and during a
+  security hold, with people waiting. So the entrances have to be quiet too, and a lane has to be
+  open. A hold that stops the entrances as well looks like an empty queue, unless the caller
+  reports the lanes as closed.
+- **May the other lanes show an empty queue while one counter is silent?** We say no, since people
+  may be passing that counter. So one dead counter keeps every wait provisional until it's back, or
+  until the caller, knowing that its lane is shut, reports it as closed.
+- **What if the lanes are never idle?** Nothing is settled without evidence, however long it takes.
+
+## Rules that must always hold
+1. The corrected queue length is never negative.
+2. Raw counts plus the listed corrections equal the corrected counts exactly.
+3. A counter that has stopped reporting is never taken as evidence that the queue is empty.
+4. Everyone in an accepted report is counted once, and a refused report changes nothing.
+5. Minutes are settled once each, in order, and a settled minute never changes.
+6. No miscount is carried past an empty queue, and counts that already add up are left alone.
+7. A wait is never negative.
