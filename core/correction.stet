@@ -34,19 +34,48 @@ pub spec fn is_sound(minute: CorrectedMinute) -> Bool {
   minute.queue_length >= 0 and adds_up(minute.entries) and adds_up(minute.exits)
 }
 
+// Whether each length follows from the one before and the corrected counts, starting from nobody.
+pub spec fn lengths_follow(minutes: [CorrectedMinute]) -> Bool {
+  every i, minute in minutes {
+    before = if i == 0 { 0 } else { minutes[i - 1].queue_length }
+    minute.queue_length == before + minute.entries.corrected - minute.exits.corrected
+  }
+}
+
 // More exits than entries always show that the entrances missed people. More entries than exits may
 // just be a queue, so they're only put down to the lanes if the stretch `ends_empty`.
 pub fn correct(minutes: [RawMinute], ends_empty: Bool) -> List<CorrectedMinute> {
+  claim result.size == minutes.size
+  claim every minute in result { is_sound(minute) }
+  claim lengths_follow(result)
+  claim every i, minute in minutes {
+    result[i].entries.raw == minute.entries.people and result[i].exits.raw == minute.exits.people
+  }
+
+  // No error is left over for the next stretch.
+  claim if ends_empty and result.last() is some(last) { last.queue_length == 0 }
+
+  // Nobody is taken out of the queue without evidence.
+  claim ends_empty or every minute in result { minute.exits.correction == 0 }
+
+  // Counts that already add up are left alone.
+  spec raw_lengths = raw_queue_lengths(minutes)
+  claim if raw_lengths.all(length => length >= 0) and (not ends_empty or raw_lengths.last() == 0) {
+    every minute in result {
+      minute.entries.correction == 0 and minute.exits.correction == 0
+    }
+  }
+
   size = minutes.size
   lengths = raw_queue_lengths(minutes)
-  entries_before = spread(minutes.map(minute => minute.entries), lengths.map(length => -length))
+  entries_before = missed_entries(minutes, lengths)
+  exits_after = if ends_empty { missed_exits(minutes, lengths) } else { List.filled(size + 1, 0) }
 
-  // Played backward from an empty queue, the lanes are the way in, so the same method serves.
-  exits_after = if ends_empty {
-    shortfalls = lengths.reversed().map(length => lengths[size] - length)
-    spread(minutes.reversed().map(minute => minute.exits), shortfalls).reversed()
-  } else {
-    List.filled(size + 1, 0)
+  // Entries are only added before the raw length's lowest point, and exits only after it.
+  spec lowest = lengths.find_min_by(length => length) else 0
+  prove every i in lowest..size + 1 { entries_before[i] == -lengths[lowest] }
+  prove every i in 0..lowest + 1 {
+    exits_after[i] == if ends_empty { lengths[size] - lengths[lowest] } else { 0 }
   }
 
   List.filled_by(size, i => CorrectedMinute {
@@ -67,6 +96,11 @@ fn with_correction(seen: Seen, correction: Int) -> Count {
 
 // Returns the entries less the exits so far, at the start and then after each minute.
 fn raw_queue_lengths(minutes: [RawMinute]) -> List<Int> {
+  claim result.size == minutes.size + 1 and result[0] == 0
+  claim every i, minute in minutes {
+    result[i + 1] == result[i] + minute.entries.people - minute.exits.people
+  }
+
   var lengths: List<Int> = [0]
   for i, minute in minutes {
     lengths.push(lengths[i] + minute.entries.people - minute.exits.people)
@@ -75,17 +109,48 @@ fn raw_queue_lengths(minutes: [RawMinute]) -> List<Int> {
   lengths
 }
 
+// Returns how many entries were missed before each of the raw lengths.
+fn missed_entries(minutes: [RawMinute], lengths: [Int]) -> List<Int> {
+  require lengths.size == minutes.size + 1, lengths[0] == 0
+  claim result.size == lengths.size and result[0] == 0 and result.is_sorted()
+  claim every i, length in lengths { result[i] >= -length }
+  claim any length in lengths { result[minutes.size] == -length }
+
+  spread(minutes.map(minute => minute.entries), lengths.map(length => -length))
+}
+
+// Returns how many exits were missed after each of the raw lengths, if the queue ends empty. When
+// time is played backward from there, the lanes are the way in, so the same method serves.
+fn missed_exits(minutes: [RawMinute], lengths: [Int]) -> List<Int> {
+  require lengths.size == minutes.size + 1
+  claim result.size == lengths.size and result[minutes.size] == 0
+  claim every i in 0..result.size {
+    every j in i..result.size { result[i] >= result[j] }
+  }
+
+  claim every i, length in lengths { result[i] >= lengths[minutes.size] - length }
+  claim any length in lengths { result[0] == lengths[minutes.size] - length }
+
+  shortfalls = lengths.reversed().map(length => lengths[minutes.size] - length)
+  spread(minutes.reversed().map(minute => minute.exits), shortfalls).reversed()
+}
+
 // Returns a running total of the people that one side missed, given that it missed at least
 // `shortfalls[i]` in the first i minutes. The worst shortfall is shared among the minutes that led
 // up to it, and people are moved earlier where a lesser one needs them.
 fn spread(side: [Seen], shortfalls: [Int]) -> List<Int> {
-  require shortfalls.size == side.size + 1
+  require shortfalls.size == side.size + 1, shortfalls[0] == 0
+  claim result.size == shortfalls.size and result[0] == 0 and result.is_sorted()
+  claim every i, shortfall in shortfalls { result[i] >= shortfall }
+  claim shortfalls.has(result[side.size])
 
   worst = shortfalls.find_max_by(shortfall => shortfall) else never
   whole_weight = side[..worst].sum(miss_weight)
 
   var missed: List<Int> = [0], weight = 0
   for i, seen in side {
+    invariant missed.size == i + 1 and shortfalls[min(i, worst)] <= missed[i] <= shortfalls[worst]
+
     if i < worst { weight += miss_weight(seen) }
     due = share(shortfalls[worst], weight, whole_weight)
     missed.push(max(missed[i], max(due, shortfalls[i + 1])))
@@ -98,6 +163,7 @@ fn spread(side: [Seen], shortfalls: [Int]) -> List<Int> {
 // are added only as the other side sees them.
 fn share(people: Int, weight: Int, whole_weight: Int) -> Int {
   require people >= 0, 0 <= weight <= whole_weight
+  claim 0 <= result <= people
 
   if whole_weight == 0 { return 0 }
   people.mul_div(weight, whole_weight, :half_even) else never
