@@ -1,0 +1,116 @@
+// Works out waits by matching the running totals of entries and exits. The queue is taken to be
+// first in, first out, and each minute's people to pass at an even rate.
+
+import ./correction { CorrectedMinute, is_sound, lengths_follow }
+
+// How long the people who joined in one minute waited, on average and in seconds. It's `at_least`
+// while some are still in the queue, and those are timed up to the end of the latest minute.
+pub type Wait = no_arrivals | mean(Int) | at_least(Int)
+
+const minute_ms = 60_000
+
+pub spec fn is_possible(wait: Wait) -> Bool {
+  match wait {
+    :no_arrivals => true
+    :mean(seconds) | :at_least(seconds) => seconds >= 0
+  }
+}
+
+// Returns the wait of each minute's arrivals.
+pub fn match_totals(minutes: [CorrectedMinute]) -> List<Wait> {
+  proved require lengths_follow(minutes), every minute in minutes { is_sound(minute) }
+  claim result.size == minutes.size
+  claim every wait in result { is_possible(wait) }
+
+  entered = running_totals(minutes.map(minute => minute.entries.corrected))
+  left = running_totals(minutes.map(minute => minute.exits.corrected))
+  prove every i in 0..minutes.size { entered[i + 1] - left[i + 1] == minutes[i].queue_length }
+  prove every i in 1..minutes.size + 1 { entered[i] - left[i] == minutes[i - 1].queue_length }
+
+  List.filled_by(minutes.size, minute => wait_of(minute, entered, left))
+}
+
+// Returns the total before each minute, and then after the last.
+fn running_totals(counts: [Int]) -> List<Int> {
+  proved require every count in counts { count >= 0 }
+  claim result.size == counts.size + 1 and result[0] == 0 and result.is_sorted()
+  claim every i, count in counts { result[i + 1] == result[i] + count }
+
+  var totals: List<Int> = [0]
+  for i, count in counts { totals.push(totals[i] + count) }
+  totals
+}
+
+fn wait_of(minute: Size, entered: [Int], left: [Int]) -> Wait {
+  require minute + 1 < entered.size, entered.size == left.size
+  proved require entered.is_sorted() and left.is_sorted()
+  proved require every i in 0..left.size { left[i] <= entered[i] }
+  claim is_possible(result)
+
+  arrivals = Group { first: entered[minute], end: entered[minute + 1] }
+  if arrivals.size() == 0 { return :no_arrivals }
+
+  // Each pass times the arrivals who left in the same minute as each other.
+  latest = left.size - 1
+  var next = arrivals.first, total_ms = i128(0)
+  while next < arrivals.end {
+    invariant next >= arrivals.first and total_ms >= 0
+
+    exit_minute = left.partition_point(total => total <= next) - 1
+    var group = Group { first: next, end: arrivals.end }, exit_ms = 0
+    if exit_minute < latest {
+      departures = Group { first: left[exit_minute], end: left[exit_minute + 1] }
+      group.end = min(group.end, departures.end)
+      exit_ms = group.mean_ms_among(departures)
+      prove if exit_minute == minute { exit_ms >= group.mean_ms_among(arrivals) } by {
+        leaves_after_joining(group, arrivals, departures)
+      }
+    }
+
+    wait_ms = (exit_minute - minute) * minute_ms + exit_ms - group.mean_ms_among(arrivals)
+    prove wait_ms >= 0
+    total_ms += i128(group.size()) * wait_ms
+    next = group.end
+  }
+
+  seconds = (Int(total_ms / arrivals.size()) + 500) / 1000
+  if arrivals.end <= left[latest] { :mean(seconds) } else { :at_least(seconds) }
+}
+
+// People who are next to each other, numbered in the order that they joined.
+data Group { first: Int, end: Int }
+
+fn Group.size(self) -> Int { @end - @first }
+
+// Returns how far into a minute this group passed, on average, given `everyone` who passed in it.
+fn Group.mean_ms_among(self, everyone: Group) -> Int {
+  require everyone.first <= @first < @end <= everyone.end
+  claim 0 <= result <= minute_ms
+
+  (@first + @end - 2 * everyone.first) * (minute_ms / 2) / everyone.size()
+}
+
+// A group that joins and leaves in the same minute doesn't leave first.
+proof fn leaves_after_joining(group: Group, arrivals: Group, departures: Group) {
+  require departures.first <= arrivals.first <= group.first < group.end
+  require group.end <= departures.end <= arrivals.end
+  claim group.mean_ms_among(departures) >= group.mean_ms_among(arrivals)
+
+  middle = group.first + group.end
+  (ahead_in, behind_in) = (middle - 2 * arrivals.first, 2 * arrivals.end - middle)
+  (ahead_out, behind_out) = (middle - 2 * departures.first, 2 * departures.end - middle)
+  prove ahead_out * behind_in >= ahead_in * behind_out
+  prove ahead_out * (arrivals.end - arrivals.first)
+    >= ahead_in * (departures.end - departures.first)
+  quotients_keep_order(
+    ahead_out * (minute_ms / 2),
+    departures.end - departures.first,
+    ahead_in * (minute_ms / 2),
+    arrivals.end - arrivals.first,
+  )
+}
+
+proof fn quotients_keep_order(a: Int, b: Int, c: Int, d: Int) {
+  require a >= 0, b > 0, c >= 0, d > 0, a * d >= c * b
+  claim a / b >= c / d
+}
