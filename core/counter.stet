@@ -1,0 +1,81 @@
+// What one counter has reported since some whole minute.
+
+import ./report { Refusal, Report }
+
+// What's known of one second. Every second of a report that counted anyone is `busy`, since the
+// report doesn't say when they passed.
+pub type Reading = silent | quiet | closed | busy
+
+fn reading_of(report: Report) -> Reading {
+  if report.people > 0 { :busy } else if report.is_closed { :closed } else { :quiet }
+}
+
+pub type Counter {
+  pub readonly name: Text,
+  pub readonly is_lane: Bool,
+  // The Unix time at which both lists begin. They end with the latest report.
+  pub readonly start: Size,
+  readings: List<Reading> = [],
+  pub readonly people_by_minute: List<Size> = [],
+}
+
+pub fn Counter.new(name: Str, is_lane: Bool, start: Size) -> Counter {
+  Counter { name, is_lane, start }
+}
+
+// Adds a report. Reports may come in any order, but no two may cover the same second.
+pub fn Counter.record(edit self, report: Report) fails Refusal {
+  require report.counter == @name
+  claim @name == old @name and @is_lane == old @is_lane and @start == old @start
+  claim succeeds == (old self).has_room_for(report)
+  claim if fails { identical(self, old self) }
+  claim if succeeds {
+    @people_by_minute.sum() == (old @people_by_minute).sum() + report.people
+  }
+
+  if report.defect() is some(defect) { fail defect }
+  (from, until) = (report.from - @start, report.until - @start)
+  if from < 0 { fail :too_late }
+  if @readings_in(report.from, report.until).any(reading => reading is not :silent) {
+    fail :overlap
+  }
+
+  @readings.grow_to(until, :silent)
+  for second in from..until { @readings[second] = reading_of(report) }
+  add_people(edit @people_by_minute, @start, report)
+}
+
+pub spec fn Counter.has_room_for(self, report: Report) -> Bool {
+  report.defect() is none and report.from >= @start and every i, reading in @readings {
+    reading is :silent or not report.from <= @start + i < report.until
+  }
+}
+
+fn add_people(edit by_minute: List<Size>, start: Size, report: Report) {
+  require report.defect() is none, start <= report.from
+  claim by_minute.sum() == (old by_minute).sum() + report.people
+
+  end = (report.until - start).ceil_div(60)
+  by_minute.grow_to(end, 0)
+  for minute in (report.from - start) / 60..end {
+    invariant by_minute.sum() == (old by_minute).sum() + report.people_before(start + 60 * minute)
+
+    time = start + 60 * minute
+    by_minute[minute] += report.people_before(time + 60) - report.people_before(time)
+  }
+}
+
+// Minutes are numbered from `start`.
+pub fn Counter.people_in(self, minute: Size) -> Size { @people_by_minute.get(minute) else 0 }
+
+pub fn Counter.silent_seconds_in(self, minute: Size) -> Size {
+  from = @start + 60 * minute
+  60 - @readings_in(from, from + 60).count(reading => reading is not :silent)
+}
+
+// Leaves out the seconds after the latest report, which are all silent.
+fn Counter.readings_in(self, from: Int, until: Int) -> [Reading] {
+  require @start <= from <= until
+
+  @readings[min(from - @start, @readings.size)..min(until - @start, @readings.size)]
+}
