@@ -17,9 +17,22 @@ pub type Counter {
   pub readonly start: Size,
   readings: List<Reading> = [],
   pub readonly people_by_minute: List<Size> = [],
+  pub readonly accepted: ProofOnly<List<Report>> = proof_only([]),
+}
+  // A second only reads as having nobody in it if a report said so.
+  claim every i, reading in @readings {
+    if reading is :quiet | :closed { @reported_nobody_at(@start + i) }
+  }
+
+pub spec fn Counter.reported_nobody_at(self, time: Int) -> Bool {
+  any report in @accepted {
+    report.counter == @name and report.from <= time < report.until and report.people == 0
+  }
 }
 
 pub fn Counter.new(name: Str, is_lane: Bool, start: Size) -> Counter {
+  claim result.start == start and result.accepted.is_empty()
+
   Counter { name, is_lane, start }
 }
 
@@ -29,6 +42,7 @@ pub fn Counter.record(edit self, report: Report) fails Refusal {
   claim @name == old @name and @is_lane == old @is_lane and @start == old @start
   claim succeeds == (old self).has_room_for(report)
   claim if fails { identical(self, old self) }
+  claim if succeeds { @accepted == old @accepted + [report] }
   claim if succeeds {
     @people_by_minute.sum() == (old @people_by_minute).sum() + report.people
   }
@@ -43,6 +57,7 @@ pub fn Counter.record(edit self, report: Report) fails Refusal {
   @readings.grow_to(until, :silent)
   for second in from..until { @readings[second] = reading_of(report) }
   add_people(edit @people_by_minute, @start, report)
+  @accepted = proof_only(@accepted + [report])
 }
 
 pub spec fn Counter.has_room_for(self, report: Report) -> Bool {
@@ -71,6 +86,36 @@ pub fn Counter.people_in(self, minute: Size) -> Size { @people_by_minute.get(min
 pub fn Counter.silent_seconds_in(self, minute: Size) -> Size {
   from = @start + 60 * minute
   60 - @readings_in(from, from + 60).count(reading => reading is not :silent)
+}
+
+// Whether it reported all through the minute, and saw nobody.
+pub fn Counter.is_still_in(self, minute: Size) -> Bool {
+  claim if result {
+    every time in @start + 60 * minute..@start + 60 * minute + 60 { @reported_nobody_at(time) }
+  }
+
+  from = @start + 60 * minute
+  readings = @readings_in(from, from + 60)
+  readings.size == 60 and readings.all(reading => reading is :quiet | :closed)
+}
+
+// Whether it's a lane that was open all through the minute, and had nobody to take.
+pub fn Counter.is_idle_lane_in(self, minute: Size) -> Bool {
+  from = @start + 60 * minute
+  @is_lane and @readings_in(from, from + 60).count(reading => reading is :quiet) == 60
+}
+
+// Drops the first minutes, after which reports about them are too late.
+pub fn Counter.forget(edit self, minutes: Size) {
+  claim @start == old @start + 60 * minutes
+  claim @name == old @name and @accepted == old @accepted
+  claim every minute: Size {
+    if minute >= minutes { @people_in(minute - minutes) == (old self).people_in(minute) }
+  }
+
+  @readings.remove_range(0, min(60 * minutes, @readings.size))
+  @people_by_minute.remove_range(0, min(minutes, @people_by_minute.size))
+  @start += 60 * minutes
 }
 
 // Leaves out the seconds after the latest report, which are all silent.

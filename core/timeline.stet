@@ -1,0 +1,105 @@
+// What all the counters have reported since the queue was last known to be empty.
+
+import ./correction { RawMinute, Seen }
+import ./counter { Counter }
+import ./report { Refusal, Report }
+
+// Its minutes are numbered from `start`, which is a Unix time.
+pub type Timeline { pub readonly start: Size, pub readonly counters: List<Counter> }
+  claim every counter in @counters { counter.start == @start }
+
+pub fn Timeline.new(entrances: [Text], lanes: [Text], start: Size) -> Timeline {
+  counters = entrances.map(name => Counter(name, false, start))
+    + lanes.map(name => Counter(name, true, start))
+  Timeline { start, counters }
+}
+
+pub fn Timeline.record(edit self, report: Report) fails Refusal {
+  claim @start == old @start
+  claim if fails { identical(self, old self) }
+
+  index = @counters.find_where(counter => counter.name == report.counter) else fail :unknown_counter
+  @counters[index].record(report)
+}
+
+// Returns the Unix time at which a minute begins.
+pub fn Timeline.time_of(self, minute: Int) -> Int { @start + 60 * minute }
+
+// Returns the raw counts of the first minutes.
+pub fn Timeline.raw_minutes(self, count: Size) -> List<RawMinute> {
+  claim result.size == count
+
+  List.filled_by(count, minute => RawMinute {
+    entries: @seen_in(minute, by_lanes: false),
+    exits: @seen_in(minute, by_lanes: true),
+  })
+}
+
+fn Timeline.seen_in(self, minute: Size, by_lanes: Bool) -> Seen {
+  var seen = Seen { people: 0 }
+  for counter in @counters {
+    if counter.is_lane != by_lanes { continue }
+    seen.people += counter.people_in(minute)
+    seen.silent_seconds += counter.silent_seconds_in(minute)
+  }
+
+  seen
+}
+
+pub fn Timeline.is_fully_reported(self, minute: Size) -> Bool {
+  @counters.all(counter => counter.silent_seconds_in(minute) == 0)
+}
+
+// Whether, for every second between two Unix times, every counter sent a report of nobody.
+pub spec fn Timeline.all_reported_nobody(self, from: Int, until: Int) -> Bool {
+  every counter in @counters {
+    every time in from..until { counter.reported_nobody_at(time) }
+  }
+}
+
+// Looks among the first `minutes` for `idle_minutes` in a row that are idle, which show that the
+// queue is empty. Returns where the first such run ends.
+pub fn Timeline.find_empty_queue(self, minutes: Size, idle_minutes: Int) -> Size? {
+  require idle_minutes >= 1
+  claim if result is some(end) {
+    idle_minutes <= end <= minutes
+      and @all_reported_nobody(@start + 60 * (end - idle_minutes), @start + 60 * end)
+  }
+
+  var run = 0
+  for minute in 0..minutes {
+    invariant 0 <= run <= minute
+    invariant @all_reported_nobody(@start + 60 * (minute - run), @start + 60 * minute)
+
+    run = if @is_idle(minute) { run + 1 } else { 0 }
+    if run == idle_minutes { return minute + 1 }
+  }
+
+  none
+}
+
+// The entrances have to be still too, since lanes that take nobody while people arrive have
+// stopped, and aren't idle.
+fn Timeline.is_idle(self, minute: Size) -> Bool {
+  claim if result {
+    @all_reported_nobody(@start + 60 * minute, @start + 60 * minute + 60)
+  }
+
+  @counters.all(counter => counter.is_still_in(minute))
+    and @counters.any(counter => counter.is_idle_lane_in(minute))
+}
+
+// Drops the first minutes, once they're settled.
+pub fn Timeline.forget(edit self, minutes: Size) {
+  claim @start == old @start + 60 * minutes
+  claim @has_same_reports_as(old self)
+
+  for edit counter in @counters { counter.forget(minutes) }
+  @start += 60 * minutes
+}
+
+pub spec fn Timeline.has_same_reports_as(self, other: Timeline) -> Bool {
+  @counters.size == other.counters.size and every i, counter in @counters {
+    counter.name == other.counters[i].name and counter.accepted == other.counters[i].accepted
+  }
+}

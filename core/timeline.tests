@@ -1,0 +1,75 @@
+// Each character is a minute: a digit counts people, `x` is closed, and a space is silent.
+fn drawn(door: Str, left_lane: Str, right_lane: Str) -> Timeline {
+  var timeline = Timeline(["door"], ["left", "right"], 0)
+  for (counter, marks) in [("door", door), ("left", left_lane), ("right", right_lane)] {
+    for minute, mark in marks.bytes {
+      if mark == ' ' { continue }
+      (from, people) = (60 * minute, if mark == 'x' { 0 } else { Int(mark - '0') })
+      timeline.record(Report { counter, from, until: from + 60, people, is_closed: mark == 'x' })
+    }
+  }
+
+  timeline
+}
+
+fn empty_at(door: Str, left_lane: Str, right_lane: Str) -> Size? {
+  drawn(door, left_lane, right_lane).find_empty_queue(door.size, 2)
+}
+
+test "a side's counters are added up, and so is their silence" {
+  expect drawn("7 ", "12", "3 ").raw_minutes(2) == [
+    RawMinute { entries: Seen { people: 7 }, exits: Seen { people: 4 } },
+    RawMinute {
+      entries: Seen { people: 0, silent_seconds: 60 },
+      exits: Seen { people: 2, silent_seconds: 60 },
+    },
+  ]
+}
+
+test "the queue is empty at the end of the first idle run that's long enough" {
+  expect empty_at("500000", "201000", "100000") == 5
+}
+
+test "a silent counter shows nothing" {
+  expect empty_at("5   ", "2000", "1000") is none
+  expect empty_at("5000", "2   ", "1000") is none
+  expect empty_at("5000", "2000", "10 0") is none
+  expect empty_at("    ", "    ", "    ") is none
+}
+
+test "one second of silence is enough to spoil an idle run" {
+  var timeline = drawn("00", "00", "0 ")
+  gap = each(60..120)
+  if gap > 60 {
+    timeline.record(Report { counter: "right", from: 60, until: gap, people: 0 })
+  }
+
+  timeline.record(Report { counter: "right", from: gap + 1, until: 130, people: 0 })
+  expect timeline.find_empty_queue(2, 2) is none and not timeline.is_fully_reported(1)
+
+  timeline.record(Report { counter: "right", from: gap, until: gap + 1, people: 0 })
+  expect timeline.find_empty_queue(2, 2) == 2 and timeline.is_fully_reported(1)
+}
+
+test "closed lanes show nothing, but don't hide an idle one" {
+  expect empty_at("5000", "xxxx", "xxxx") is none
+  expect empty_at("5000", "xxxx", "4000") == 3
+}
+
+test "lanes that take nobody while people arrive aren't idle" {
+  expect empty_at("5111", "2000", "1000") is none
+}
+
+test "no part of a long report that counted someone is idle" {
+  var timeline = drawn("000000", "000000", "")
+  timeline.record(Report { counter: "right", from: 0, until: 360, people: 1 })
+  expect timeline.find_empty_queue(6, 2) is none
+}
+
+test "forgetting minutes keeps the later ones" {
+  var timeline = drawn("12300", "01200", "00000")
+  later = copy timeline.raw_minutes(5)[2..]
+  timeline.forget(2)
+  expect timeline.raw_minutes(3) == later and timeline.find_empty_queue(3, 2) == 3
+  expect timeline.time_of(0) == 120
+}
