@@ -1,3 +1,146 @@
-// Turns the reports of people counters into waiting times for a security queue.
+// Turns the reports of people counters into waiting times for a security queue. The caller keeps
+// the clock and the network. It pushes reports in, and gets an estimate for each minute back.
 
 pub module
+
+import ./core/correction
+import ./core/report as reports { UnixTime }
+import ./core/timeline { Timeline }
+import ./core/waits
+
+pub type Count = correction.Count
+pub type Refusal = reports.Refusal
+pub type Report = reports.Report
+pub type Wait = waits.Wait
+
+pub data Settings {
+  // The names of the counters at the ways in and at the ways out.
+  entrances: List<Text>,
+  lanes: List<Text>,
+  // How long the lanes have to be idle to show that the queue is empty.
+  idle_minutes: Int,
+  // How long a minute waits for missing reports, and how far ahead a counter's clock may run.
+  grace_seconds: Int,
+  // How far `now` may be past the latest `advance`. Time can't be turned back, so without this one
+  // wild reading of the clock would fill memory with minutes that haven't happened.
+  max_gap_seconds: Int,
+}
+
+pub type BadSettings =
+  | no_entrance
+  | no_lane
+  | repeated_name
+  | bad_idle
+  | bad_grace
+  | bad_max_gap
+  | bad_start
+
+// What's known of one minute. It replaces any earlier estimate of that minute.
+pub data Estimate {
+  // The Unix time at which the minute begins.
+  minute: Int,
+  // A settled estimate is the minute's last. Any other is provisional.
+  is_settled: Bool,
+  wait: Wait,
+  entries: Count,
+  exits: Count,
+  // The people in the queue as the minute ends.
+  queue_length: Int,
+}
+
+// One security queue.
+pub type Queue {
+  settings: Settings,
+  // The latest time that `advance` was given.
+  clock: UnixTime,
+  // The minutes that aren't settled.
+  timeline: Timeline,
+  // What the caller was last told about the first of those.
+  provisional: List<Estimate> = [],
+}
+
+// Begins with an empty queue, at the start of the minute that the Unix time `now` is in.
+export fn Queue.new(settings: Settings, now: Int) -> Queue fails BadSettings {
+  if settings.defect() is some(defect) { fail defect }
+  clock = UnixTime.of(now) else fail :bad_start
+  Queue { settings, clock, timeline: Timeline(settings.entrances, settings.lanes, now - now % 60) }
+}
+
+fn Settings.defect(self) -> BadSettings? {
+  names = @entrances + @lanes
+  if @entrances.is_empty() { return :no_entrance }
+  if @lanes.is_empty() { return :no_lane }
+  if Set.of(names).size < names.size { return :repeated_name }
+  if @idle_minutes < 1 { return :bad_idle }
+  if @grace_seconds < 0 { return :bad_grace }
+  if @max_gap_seconds < 1 { :bad_max_gap } else { none }
+}
+
+// Takes in a report that arrived at the Unix time `now`. The next `advance` shows its effect.
+export fn Queue.push(edit self, report: Report, now: Int) fails Refusal {
+  claim if fails { identical(self, old self) }
+  claim @timeline.start == old @timeline.start
+
+  @check_time(now)
+  if report.defect() is some(defect) { fail defect }
+  if report.until - now > @settings.grace_seconds { fail :in_future }
+  @timeline.record(report)
+}
+
+// Moves on to the Unix time `now`, and calls back with each estimate that's new or has changed,
+// oldest minute first. A time that has already passed leaves the clock where it is.
+export fn Queue.advance(edit self, now: Int, on_estimate: fn(Estimate)) fails Refusal {
+  @check_time(now)
+  @clock = max(@clock, now)
+  for estimate in @update() { on_estimate(estimate) }
+}
+
+fn Queue.check_time(self, now: Int) fails Refusal {
+  if UnixTime.of(now) is none { fail :bad_time }
+  if now - @clock > @settings.max_gap_seconds { fail :clock_jump }
+}
+
+// Settles what it can, and returns what the caller hasn't been told.
+fn Queue.update(edit self) -> List<Estimate> {
+  var news = List<Estimate>(), ready = @provisional.size
+  while @is_ready(ready) { ready += 1 }
+
+  while @timeline.find_empty_queue(ready, @settings.idle_minutes) is some(minutes) {
+    news.append(@settle(minutes))
+    ready -= minutes
+  }
+
+  told = replace(edit @provisional, @estimates(ready, is_settled: false))
+  for i, estimate in @provisional {
+    if told.get(i) != estimate { news.push(estimate) }
+  }
+
+  news
+}
+
+// A minute gets its first estimate once it's over, and its reports are either in or overdue.
+fn Queue.is_ready(self, minute: Size) -> Bool {
+  age = @clock - @timeline.time_of(minute + 1)
+  age >= @settings.grace_seconds or (age >= 0 and @timeline.is_fully_reported(minute))
+}
+
+fn Queue.settle(edit self, minutes: Size) -> List<Estimate> {
+  settled = @estimates(minutes, is_settled: true)
+  @timeline.forget(minutes)
+  @provisional.remove_range(0, min(minutes, @provisional.size))
+  settled
+}
+
+// Estimates the first minutes of the timeline.
+fn Queue.estimates(self, minutes: Size, is_settled: Bool) -> List<Estimate> {
+  corrected = correction.correct(@timeline.raw_minutes(minutes), ends_empty: is_settled)
+  matched = waits.match_totals(corrected)
+  List.filled_by(minutes, i => Estimate {
+    minute: @timeline.time_of(i),
+    is_settled,
+    wait: matched[i],
+    entries: corrected[i].entries,
+    exits: corrected[i].exits,
+    queue_length: corrected[i].queue_length,
+  })
+}

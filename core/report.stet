@@ -17,7 +17,15 @@ pub data Report {
 }
 
 // Why a report or a time wasn't accepted.
-pub type Refusal = bad_time | bad_interval | bad_count | unknown_counter | too_late | overlap
+pub type Refusal =
+  | bad_time
+  | bad_interval
+  | bad_count
+  | unknown_counter
+  | too_late
+  | overlap
+  | in_future
+  | clock_jump
 
 pub fn Report.defect(self) -> Refusal? {
   if UnixTime.of(@from) is none or UnixTime.of(@until) is none { return :bad_time }

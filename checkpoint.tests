@@ -1,0 +1,101 @@
+fn usual_settings() -> Settings {
+  Settings {
+    entrances: ["door"],
+    lanes: ["lane"],
+    idle_minutes: 2,
+    grace_seconds: 30,
+    max_gap_seconds: 3600,
+  }
+}
+
+fn Queue.news_at(edit self, now: Int) -> List<Estimate> {
+  var news = List<Estimate>()
+  @advance(now, estimate => news.push(estimate))
+  news
+}
+
+fn Queue.push_minute(edit self, counter: Str, minute: Int, people: Int) {
+  until = 60 * minute + 60
+  @push(Report { counter, from: until - 60, until, people }, until)
+}
+
+// Both counters report on the next minute.
+fn Queue.live_minute(edit self, entered: Int, left: Int) -> List<Estimate> {
+  @push_minute("door", @clock / 60, entered)
+  @push_minute("lane", @clock / 60, left)
+  @news_at(@clock + 60)
+}
+
+fn outline(news: [Estimate]) -> List<(Int, Bool, Wait)> {
+  news.map(estimate => (estimate.minute / 60, estimate.is_settled, estimate.wait))
+}
+
+test "waits are provisional until the lanes fall idle, and then the error is gone" {
+  var queue = Queue(usual_settings(), 0)
+  expect outline(queue.live_minute(10, 0)) == [(0, false, :at_least(30))]
+  expect outline(queue.live_minute(0, 9)) == [(0, false, :at_least(63)), (1, false, :no_arrivals)]
+  expect outline(queue.live_minute(0, 0)) == [(0, false, :at_least(69)), (2, false, :no_arrivals)]
+
+  settled = queue.live_minute(0, 0)
+  expect settled.size == 4 and settled.all(estimate => estimate.is_settled)
+  expect settled[0].wait == :mean(60)
+  expect settled[1].exits == Count { raw: 9, correction: 1, corrected: 10, silent_seconds: 0 }
+
+  expect outline(queue.live_minute(5, 5)) == [(4, false, :mean(0))]
+  expect queue.push_minute("lane", 3, 1) fails :too_late
+}
+
+test "a minute waits for a missing report until the grace is over" {
+  var queue = Queue(usual_settings(), 0)
+  queue.push_minute("door", 0, 4)
+  expect queue.news_at(89).is_empty()
+  expect queue.news_at(90).map(estimate => estimate.exits.silent_seconds) == [60]
+  expect queue.news_at(91).is_empty()
+
+  queue.push_minute("lane", 0, 4)
+  expect outline(queue.news_at(each(0, 92))) == [(0, false, :mean(0))]
+}
+
+test "a minute isn't estimated before it's over, even if its reports are in" {
+  var queue = Queue(usual_settings(), 45)
+  for counter in ["door", "lane"] { queue.push_minute(counter, 0, 1) }
+  expect queue.news_at(59).is_empty() and queue.news_at(60).size == 1
+}
+
+test "nothing settles while a counter is silent, and its backlog settles each stretch by itself" {
+  var queue = Queue(usual_settings(), 0)
+  for minute, people in [5, 0, 0, 3, 0, 0, 0] { queue.push_minute("door", minute, people) }
+  waiting = queue.news_at(450)
+  expect waiting.all(estimate => not estimate.is_settled) and waiting[6].queue_length == 8
+
+  for minute, people in reverse [4, 0, 0, 4, 0, 0] { queue.push_minute("lane", minute, people) }
+  news = queue.news_at(450)
+  expect news.map(estimate => estimate.exits.correction) == [1, 0, 0, 0, 0, 0, 0]
+  expect news.map(estimate => estimate.entries.correction) == [0, 0, 0, 1, 0, 0, 0]
+  expect news.count(estimate => estimate.is_settled) == 6
+}
+
+test "wild clocks and strangers are refused" {
+  var queue = Queue(usual_settings(), 0)
+  report = Report { counter: "door", from: 0, until: 60, people: 1 }
+  expect queue.push(report, 29) fails :in_future
+  expect queue.push(report, 3601) fails :clock_jump
+  expect queue.push(Report { ..report, until: Int.min_value() }, 30) fails :bad_time
+  expect queue.push(Report { ..report, counter: "window" }, 30) fails :unknown_counter
+  expect queue.news_at(each(-1, Int.max_value())) fails :bad_time
+  expect queue.news_at(3601) fails :clock_jump
+
+  queue.push(report, 30)
+  expect queue.news_at(3600).size == 59
+}
+
+test "settings that can't work are refused" {
+  usual = usual_settings()
+  expect Queue(Settings { ..usual, entrances: [] }, 0) fails :no_entrance
+  expect Queue(Settings { ..usual, lanes: [] }, 0) fails :no_lane
+  expect Queue(Settings { ..usual, lanes: ["door"] }, 0) fails :repeated_name
+  expect Queue(Settings { ..usual, idle_minutes: 0 }, 0) fails :bad_idle
+  expect Queue(Settings { ..usual, grace_seconds: -1 }, 0) fails :bad_grace
+  expect Queue(Settings { ..usual, max_gap_seconds: 0 }, 0) fails :bad_max_gap
+  expect Queue(usual, -1) fails :bad_start
+}
