@@ -3,7 +3,7 @@
 
 pub module
 
-import ./core/correction
+import ./core/correction { adds_up }
 import ./core/report as reports { UnixTime }
 import ./core/timeline { Timeline }
 import ./core/waits
@@ -48,6 +48,15 @@ pub data Estimate {
   queue_length: Int,
 }
 
+// What's true of every estimate that the caller gets.
+spec fn Estimate.is_sound(self) -> Bool {
+  @queue_length >= 0
+    and adds_up(@entries)
+    and adds_up(@exits)
+    and waits.is_possible(@wait)
+    and (@is_settled or @exits.correction == 0)
+}
+
 // One security queue.
 pub type Queue {
   settings: Settings,
@@ -58,6 +67,8 @@ pub type Queue {
   // What the caller was last told about the first of those.
   provisional: List<Estimate> = [],
 }
+  claim @settings.idle_minutes >= 1
+  claim @timeline.names() == @settings.entrances + @settings.lanes
 
 // Begins with an empty queue, at the start of the minute that the Unix time `now` is in.
 export fn Queue.new(settings: Settings, now: Int) -> Queue fails BadSettings {
@@ -90,10 +101,16 @@ export fn Queue.push(edit self, report: Report, now: Int) fails Refusal {
 // Moves on to the Unix time `now`, and calls back with each estimate that's new or has changed,
 // oldest minute first. A time that has already passed leaves the clock where it is.
 export fn Queue.advance(edit self, now: Int, on_estimate: fn(Estimate)) fails Refusal {
+  claim before deliver(estimate, _) { estimate.is_sound() }
+  claim if fails { identical(self, old self) }
+
   @check_time(now)
   @clock = max(@clock, now)
-  for estimate in @update() { on_estimate(estimate) }
+  for estimate in @update() { deliver(estimate, on_estimate) }
 }
+
+// A claim can't name a callback, so every estimate goes through here.
+fn deliver(estimate: Estimate, on_estimate: fn(Estimate)) { on_estimate(estimate) }
 
 fn Queue.check_time(self, now: Int) fails Refusal {
   if UnixTime.of(now) is none { fail :bad_time }
@@ -102,10 +119,16 @@ fn Queue.check_time(self, now: Int) fails Refusal {
 
 // Settles what it can, and returns what the caller hasn't been told.
 fn Queue.update(edit self) -> List<Estimate> {
+  claim every estimate in result { estimate.is_sound() }
+  claim is_in_order(result, old @timeline.start, @timeline.start)
+
+  spec from = @timeline.start
   var news = List<Estimate>(), ready = @provisional.size
   while @is_ready(ready) { ready += 1 }
 
   while @timeline.find_empty_queue(ready, @settings.idle_minutes) is some(minutes) {
+    invariant @timeline.start == from + 60 * news.size and is_run(news, from, is_settled: true)
+
     news.append(@settle(minutes))
     ready -= minutes
   }
@@ -124,7 +147,18 @@ fn Queue.is_ready(self, minute: Size) -> Bool {
   age >= @settings.grace_seconds or (age >= 0 and @timeline.is_fully_reported(minute))
 }
 
+// The queue may only be taken to be empty after these minutes if every counter kept reporting, and
+// saw nobody, all through the idle time at their end.
+spec fn Queue.has_evidence_after(self, minutes: Int) -> Bool {
+  end = @timeline.start + 60 * minutes
+  @timeline.all_reported_nobody(end - 60 * @settings.idle_minutes, end)
+}
+
 fn Queue.settle(edit self, minutes: Size) -> List<Estimate> {
+  proved require @has_evidence_after(minutes)
+  claim @timeline.start == old @timeline.start + 60 * minutes and result.size == minutes
+  claim is_run(result, old @timeline.start, is_settled: true)
+
   settled = @estimates(minutes, is_settled: true)
   @timeline.forget(minutes)
   @provisional.remove_range(0, min(minutes, @provisional.size))
@@ -133,6 +167,10 @@ fn Queue.settle(edit self, minutes: Size) -> List<Estimate> {
 
 // Estimates the first minutes of the timeline.
 fn Queue.estimates(self, minutes: Size, is_settled: Bool) -> List<Estimate> {
+  proved require if is_settled { @has_evidence_after(minutes) }
+  claim result.size == minutes and is_run(result, @timeline.start, is_settled)
+  claim if is_settled and result.last() is some(last) { last.queue_length == 0 }
+
   corrected = correction.correct(@timeline.raw_minutes(minutes), ends_empty: is_settled)
   matched = waits.match_totals(corrected)
   List.filled_by(minutes, i => Estimate {
@@ -143,4 +181,21 @@ fn Queue.estimates(self, minutes: Size, is_settled: Bool) -> List<Estimate> {
     exits: corrected[i].exits,
     queue_length: corrected[i].queue_length,
   })
+}
+
+// Whether these are sound estimates of consecutive minutes, beginning at the Unix time `from`.
+spec fn is_run(estimates: [Estimate], from: Int, is_settled: Bool) -> Bool {
+  every i, estimate in estimates {
+    estimate.is_sound() and estimate.minute == from + 60 * i and estimate.is_settled == is_settled
+  }
+}
+
+// The minutes between two Unix times come first, settled, once each and in order. The rest are
+// provisional, and are about later minutes.
+spec fn is_in_order(news: [Estimate], from: Int, settled_until: Int) -> Bool {
+  settled = (settled_until - from) / 60
+  0 <= settled <= news.size
+    and settled_until == from + 60 * settled
+    and is_run(news[..settled], from, is_settled: true)
+    and every later in news[settled..] { not later.is_settled and later.minute >= settled_until }
 }

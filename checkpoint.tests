@@ -99,3 +99,75 @@ test "settings that can't work are refused" {
   expect Queue(Settings { ..usual, max_gap_seconds: 0 }, 0) fails :bad_max_gap
   expect Queue(usual, -1) fails :bad_start
 }
+
+// What becomes of one counter's report on one minute.
+type Fate = on_time | sent_twice | late | lost
+type Traffic = idle | busy(u8, u8)
+data Turn { traffic: Traffic, door: Fate?, lane: Fate? }
+
+// Keeps the latest estimate of each minute, as a caller would.
+fn keep(edit latest: List<Estimate>, news: [Estimate]) {
+  expect news.map(estimate => estimate.minute).is_sorted()
+  for estimate in news {
+    minute = estimate.minute / 60
+    if minute == latest.size {
+      latest.push(estimate)
+    } else {
+      expect not latest[minute].is_settled and latest[minute] != estimate
+      latest[minute] = estimate
+    }
+  }
+}
+
+test "a bad network ends in the same estimates as one batch of what was accepted" (turns: [Turn]) {
+  settings = Settings { ..usual_settings(), max_gap_seconds: Int.max_value() }
+  end = 60 * (turns.size + 4)
+  var sent = List<(Int, Report)>()
+  for minute, turn in turns {
+    (entered, left) = if turn.traffic is :busy(a, b) { (Int(a), Int(b)) } else { (0, 0) }
+    for (counter, people, fate) in [("door", entered, turn.door), ("lane", left, turn.lane)] {
+      report = Report { counter, from: 60 * minute, until: 60 * minute + 60, people }
+      match fate else :on_time {
+        :on_time => sent.push((report.until, report))
+        :sent_twice => sent.extend([(report.until, report), (report.until + 70, report)])
+        :late => sent.push((report.until + 200, report))
+        :lost => {}
+      }
+    }
+  }
+
+  var live = Queue(settings, 0), batch = Queue(settings, 0)
+  var latest = List<Estimate>(), accepted = Map<(Text, Int), Int>()
+  for (now, report) in sent.sorted_by(sending => sending.0) {
+    keep(edit latest, live.news_at(now))
+    live.push(report, now) catch refusal {
+      is_settled = latest.get(report.from / 60)?.is_settled == true
+      expect refusal == if is_settled { :too_late } else { :overlap }
+      expect is_settled or accepted.has((report.counter, report.from))
+      continue
+    }
+
+    batch.push(report, end)
+    accepted[(report.counter, report.from)] = report.people
+  }
+
+  keep(edit latest, live.news_at(end + 30))
+  expect latest == batch.news_at(end + 30)
+
+  // Settling is worked out again here, from the accepted reports alone.
+  var length = 0, idle = 0, settled = 0
+  for minute, estimate in latest {
+    (entered, left) = (accepted.get(("door", 60 * minute)), accepted.get(("lane", 60 * minute)))
+    expect estimate.entries.raw == (entered else 0) and estimate.exits.raw == (left else 0)
+    length += estimate.entries.corrected - estimate.exits.corrected
+    expect estimate.queue_length == length
+
+    idle = if entered == 0 and left == 0 { idle + 1 } else { 0 }
+    if idle == 2 {
+      expect length == 0
+      (idle, settled) = (0, minute + 1)
+    }
+  }
+
+  expect latest.count(estimate => estimate.is_settled) == settled
+}

@@ -8,14 +8,18 @@ import ./report { Refusal, Report }
 pub type Timeline { pub readonly start: Size, pub readonly counters: List<Counter> }
   claim every counter in @counters { counter.start == @start }
 
+pub spec fn Timeline.names(self) -> [Text] { @counters.map(counter => counter.name) }
+
 pub fn Timeline.new(entrances: [Text], lanes: [Text], start: Size) -> Timeline {
+  claim result.names() == entrances + lanes
+
   counters = entrances.map(name => Counter(name, false, start))
     + lanes.map(name => Counter(name, true, start))
   Timeline { start, counters }
 }
 
 pub fn Timeline.record(edit self, report: Report) fails Refusal {
-  claim @start == old @start
+  claim @start == old @start and @names() == (old self).names()
   claim if fails { identical(self, old self) }
 
   index = @counters.find_where(counter => counter.name == report.counter) else fail :unknown_counter
@@ -92,14 +96,8 @@ fn Timeline.is_idle(self, minute: Size) -> Bool {
 // Drops the first minutes, once they're settled.
 pub fn Timeline.forget(edit self, minutes: Size) {
   claim @start == old @start + 60 * minutes
-  claim @has_same_reports_as(old self)
+  claim @names() == (old self).names()
 
   for edit counter in @counters { counter.forget(minutes) }
   @start += 60 * minutes
-}
-
-pub spec fn Timeline.has_same_reports_as(self, other: Timeline) -> Bool {
-  @counters.size == other.counters.size and every i, counter in @counters {
-    counter.name == other.counters[i].name and counter.accepted == other.counters[i].accepted
-  }
 }
