@@ -1,0 +1,164 @@
+// Package checkpoint turns the reports of people counters into waiting times for a security queue.
+package checkpoint
+
+import (
+	"cmp"
+	"errors"
+	"fmt"
+	"sync"
+	"time"
+)
+
+// Config describes one queue. A number that's left at zero gets its default.
+type Config struct {
+	// The names of the counters at the ways in and at the ways out.
+	Entrances, Lanes []string
+
+	// How long the lanes have to be idle to show that the queue is empty. Make it longer than the
+	// walk through an empty queue, and than any ordinary pause in screening. The default is 3.
+	IdleMinutes int
+
+	// How long a minute waits for missing reports before its first estimate, and how far ahead a
+	// counter's clock may run. It's in whole seconds, and the default is a minute.
+	Grace time.Duration
+
+	// How far now may be past the latest Advance, beyond which the clock is taken to be wrong.
+	// It's in whole seconds, and the default is a day.
+	MaxGap time.Duration
+
+	// Gets each estimate that's new or has changed, one at a time. It may call Push and Close,
+	// but not Advance.
+	OnEstimate func(Estimate)
+}
+
+// Report is what one counter saw. A counter that sees nobody still has to report.
+type Report struct {
+	Counter     string
+	From, Until time.Time // Until isn't included, and fractions of a second are dropped.
+	People      int64
+	Closed      bool // The lane wasn't taking people, so its standing still shows nothing.
+}
+
+// Estimate is what's known of one minute. It replaces any earlier estimate of that minute.
+type Estimate struct {
+	Minute         time.Time // When the minute begins, in UTC.
+	Settled        bool      // A settled estimate is the minute's last. Any other is provisional.
+	Wait           time.Duration
+	WaitKind       WaitKind
+	Entries, Exits Count
+	QueueLength    int64 // The people in the queue as the minute ends.
+}
+
+// WaitKind says how to read an estimate's Wait.
+type WaitKind int
+
+const (
+	NoArrivals WaitKind = iota // Nobody joined in this minute, so there's no wait.
+	Mean                       // All who joined have left, and this is their mean wait.
+	AtLeast                    // Some are still queueing, and this is the mean so far.
+)
+
+// Count is the people who passed all the entrances, or all the lanes, in one minute.
+type Count struct {
+	Raw        int64         // The people that the counters reported.
+	Correction int64         // The people that they're thought to have missed.
+	Corrected  int64         // Raw plus Correction.
+	Silent     time.Duration // The time that no report covers, added up over the counters.
+}
+
+// A call that returns one of these has changed nothing.
+var (
+	ErrConfig         = errors.New("checkpoint: bad config")
+	ErrBadTime        = errors.New("checkpoint: a time is outside the years 1970 to 9999")
+	ErrBadInterval    = errors.New("checkpoint: the report has to end in a later second than it begins")
+	ErrBadCount       = fmt.Errorf("checkpoint: the report has to count 0 to %d people", MaxPeople)
+	ErrUnknownCounter = errors.New("checkpoint: there's no such counter")
+	ErrTooLate        = errors.New("checkpoint: the report begins in a settled minute, or before the first")
+	ErrOverlap        = errors.New("checkpoint: the counter has already reported on some of that time")
+	ErrInFuture       = errors.New("checkpoint: the report ends more than Config.Grace after now")
+	ErrClockJump      = errors.New("checkpoint: now is more than Config.MaxGap past the latest Advance")
+	ErrClosed         = errors.New("checkpoint: the queue is closed")
+)
+
+// ErrLost means that the library ran out of memory or met a bug. Close the queue and make another.
+var ErrLost = errors.New("checkpoint: the queue was lost")
+
+// Queue is one security queue. Any number of goroutines may use it at once.
+type Queue struct {
+	onEstimate func(Estimate)
+
+	// Advance holds this throughout, which keeps estimates in order without holding up Push.
+	delivery    sync.Mutex
+	undelivered []Estimate
+
+	state  sync.Mutex
+	native *nativeQueue // It's nil once the queue is closed.
+}
+
+// New begins with an empty queue, at the start of the minute that now is in. Close it afterward.
+func New(config Config, now time.Time) (*Queue, error) {
+	if config.OnEstimate == nil {
+		return nil, badConfig("OnEstimate is nil")
+	}
+	config.IdleMinutes = cmp.Or(config.IdleMinutes, 3)
+	config.Grace = cmp.Or(config.Grace, time.Minute)
+	config.MaxGap = cmp.Or(config.MaxGap, 24*time.Hour)
+
+	native, err := newNativeQueue(config, now)
+	if err != nil {
+		return nil, err
+	}
+	return &Queue{onEstimate: config.OnEstimate, native: native}, nil
+}
+
+// Push takes in a report that arrived at now. Reports may come in any order, and the next Advance
+// shows their effect.
+func (q *Queue) Push(report Report, now time.Time) error {
+	return q.withNative(func(native *nativeQueue) error { return native.push(report, now) })
+}
+
+// Advance moves on to now, and calls OnEstimate with what's new, oldest minute first. Call it every
+// few seconds, whether or not any reports have come.
+func (q *Queue) Advance(now time.Time) error {
+	q.delivery.Lock()
+	defer q.delivery.Unlock()
+
+	err := q.withNative(func(native *nativeQueue) error {
+		news, err := native.advance(now)
+		q.undelivered = append(q.undelivered, news...)
+		return err
+	})
+	if err != nil {
+		return err
+	}
+
+	// OnEstimate runs after the library has returned, since a panic mustn't cross the library's
+	// frames. If it does panic, the next Advance delivers the rest.
+	for len(q.undelivered) > 0 {
+		estimate := q.undelivered[0]
+		q.undelivered = q.undelivered[1:]
+		q.onEstimate(estimate)
+	}
+	return nil
+}
+
+// Close frees the queue. Minutes that are still provisional are never settled.
+func (q *Queue) Close() {
+	q.state.Lock()
+	defer q.state.Unlock()
+	if q.native != nil {
+		q.native.free()
+		q.native = nil
+	}
+}
+
+func (q *Queue) withNative(use func(*nativeQueue) error) error {
+	q.state.Lock()
+	defer q.state.Unlock()
+	if q.native == nil {
+		return ErrClosed
+	}
+	return use(q.native)
+}
+
+func badConfig(reason string) error { return fmt.Errorf("%w: %s", ErrConfig, reason) }

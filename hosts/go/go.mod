@@ -1,0 +1,3 @@
+module checkpoint
+
+go 1.25

@@ -1,0 +1,2 @@
+#include "lib/checkpoint_rt.c"
+#include "lib/checkpoint_try.c"
