@@ -3,8 +3,9 @@
 // Counters miss people and don't invent them, so a correction only adds people, and adds as few as
 // will explain the counts.
 
-// What all the entrances, or all the lanes, reported for one minute.
-pub data Seen { people: Size, silent_seconds: Size = 0 }
+// What all the entrances, or all the lanes, reported for one minute. The seconds are added up over
+// the counters.
+pub data Seen { people: Size, heard_seconds: Size, silent_seconds: Size = 0 }
 
 pub data RawMinute { entries: Seen, exits: Seen }
 
@@ -145,13 +146,14 @@ fn spread(side: [Seen], shortfalls: [Int]) -> List<Int> {
   claim shortfalls.has(result[side.size])
 
   worst = shortfalls.find_max_by(shortfall => shortfall) else never
-  whole_weight = side[..worst].sum(miss_weight)
+  weights = miss_weights(side[..worst])
+  whole_weight = weights.sum()
 
   var missed: List<Int> = [0], weight = 0
-  for i, seen in side {
+  for i in 0..side.size {
     invariant missed.size == i + 1 and shortfalls[min(i, worst)] <= missed[i] <= shortfalls[worst]
 
-    if i < worst { weight += miss_weight(seen) }
+    if i < worst { weight += weights[i] }
     due = share(shortfalls[worst], weight, whole_weight)
     missed.push(max(missed[i], max(due, shortfalls[i + 1])))
   }
@@ -169,9 +171,20 @@ fn share(people: Int, weight: Int, whole_weight: Int) -> Int {
   people.mul_div(weight, whole_weight, :half_even) else never
 }
 
-// A counter sees very roughly one person in ten seconds, and misses one in fifty while it works. So
-// a second of silence hides about as many people as are missed among five who are counted.
-const silent_second_weight = 5
+// A working counter is taken to miss one person for this many that it counts. That only decides
+// how an error is shared between silent time and the rest, and not how large it is.
+const counted_per_miss = 50
 
-// How likely a missed person is to belong to this minute, compared with the others.
-fn miss_weight(seen: Seen) -> Int { seen.people + silent_second_weight * seen.silent_seconds }
+// A silent counter misses everyone, who are taken to pass at the average rate of its side.
+fn silent_second_weight(side: [Seen]) -> Size {
+  heard_seconds = side.sum(seen => Int(seen.heard_seconds))
+  people = side.sum(seen => Int(seen.people))
+  if people == 0 or heard_seconds == 0 { return 1 }
+  (counted_per_miss * people).ceil_div(heard_seconds)
+}
+
+// Returns how likely a missed person is to belong to each minute, compared with the others.
+fn miss_weights(side: [Seen]) -> List<Int> {
+  per_second = silent_second_weight(side)
+  side.map(seen => seen.people + per_second * seen.silent_seconds)
+}

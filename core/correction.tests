@@ -1,7 +1,7 @@
 fn counted(pairs: [(u8, u8)]) -> List<RawMinute> {
   pairs.map(((entered, left)) => RawMinute {
-    entries: Seen { people: entered },
-    exits: Seen { people: left },
+    entries: Seen { people: entered, heard_seconds: 60 },
+    exits: Seen { people: left, heard_seconds: 60 },
   })
 }
 
@@ -41,10 +41,16 @@ test "a side that saw nobody gets its people when the other side saw them" {
   expect corrections(counted([(0, 0), (0, 2), (0, 0)]), true) == [(0, 0), (2, 0), (0, 0)]
 }
 
-test "most of the error goes where a counter was silent" {
+test "the error goes first where a counter was silent" {
   var minutes = counted([(40, 10), (0, 0), (0, 10)])
-  minutes[1].exits.silent_seconds = 60
-  expect corrections(minutes, true) == [(0, 1), (0, 18), (0, 1)]
+  minutes[1].exits = Seen { people: 0, heard_seconds: 0, silent_seconds: 60 }
+  expect corrections(minutes, true) == [(0, 0), (0, 20), (0, 0)]
+}
+
+test "a busier counter's silence hides more people" {
+  var minutes = counted([(200, 200), (0, 0), (200, 200), (0, 200)])
+  minutes[1].entries = Seen { people: 0, heard_seconds: 0, silent_seconds: 60 }
+  expect corrections(minutes, true) == [(6, 0), (188, 0), (6, 0), (0, 0)]
 }
 
 test "the fewest people are added that keep the queue from going negative" (

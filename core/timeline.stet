@@ -40,11 +40,13 @@ pub fn Timeline.raw_minutes(self, count: Size) -> List<RawMinute> {
 }
 
 fn Timeline.seen_in(self, minute: Size, by_lanes: Bool) -> Seen {
-  var seen = Seen { people: 0 }
+  var seen = Seen { people: 0, heard_seconds: 0 }
   for counter in @counters {
     if counter.is_lane != by_lanes { continue }
+    silent_seconds = counter.silent_seconds_in(minute)
     seen.people += counter.people_in(minute)
-    seen.silent_seconds += counter.silent_seconds_in(minute)
+    seen.heard_seconds += 60 - silent_seconds
+    seen.silent_seconds += silent_seconds
   }
 
   seen

@@ -18,10 +18,13 @@ fn empty_at(door: Str, left_lane: Str, right_lane: Str) -> Size? {
 
 test "a side's counters are added up, and so is their silence" {
   expect drawn("7 ", "12", "3 ").raw_minutes(2) == [
-    RawMinute { entries: Seen { people: 7 }, exits: Seen { people: 4 } },
     RawMinute {
-      entries: Seen { people: 0, silent_seconds: 60 },
-      exits: Seen { people: 2, silent_seconds: 60 },
+      entries: Seen { people: 7, heard_seconds: 60 },
+      exits: Seen { people: 4, heard_seconds: 120 },
+    },
+    RawMinute {
+      entries: Seen { people: 0, heard_seconds: 0, silent_seconds: 60 },
+      exits: Seen { people: 2, heard_seconds: 60, silent_seconds: 60 },
     },
   ]
 }

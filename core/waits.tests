@@ -2,8 +2,8 @@ import ./correction { RawMinute, Seen }
 
 fn corrected(pairs: [(u8, u8)], ends_empty: Bool = false) -> List<CorrectedMinute> {
   minutes = pairs.map(((entered, left)) => RawMinute {
-    entries: Seen { people: entered },
-    exits: Seen { people: left },
+    entries: Seen { people: entered, heard_seconds: 60 },
+    exits: Seen { people: left, heard_seconds: 60 },
   })
 
   correction.correct(minutes, ends_empty)

@@ -110,12 +110,12 @@ func TestSettledWaitsAreCloseToTheTruth(t *testing.T) {
 		tolerance time.Duration
 	}{
 		{"perfect counters", faults{}, 5 * time.Second},
-		{"the lanes miss more", faults{doorMisses: 0.01, laneMisses: 0.04}, 40 * time.Second},
-		{"the door misses more", faults{doorMisses: 0.04, laneMisses: 0.01}, 40 * time.Second},
-		{"a lane goes silent", faults{0.01, 0.03, "2"}, time.Minute},
-		{"the door goes silent", faults{0.03, 0.01, "door"}, time.Minute},
-		{"only a lane's silence", faults{0, 0, "2"}, time.Minute},
-		{"only the door's silence", faults{0, 0, "door"}, time.Minute},
+		{"the lanes miss more", faults{doorMisses: 0.01, laneMisses: 0.04}, 30 * time.Second},
+		{"the door misses more", faults{doorMisses: 0.04, laneMisses: 0.01}, 30 * time.Second},
+		{"a lane goes silent", faults{0.01, 0.03, "2"}, 30 * time.Second},
+		{"the door goes silent", faults{0.03, 0.01, "door"}, 30 * time.Second},
+		{"only a lane's silence", faults{0, 0, "2"}, 30 * time.Second},
+		{"only the door's silence", faults{0, 0, "door"}, 30 * time.Second},
 	} {
 		t.Run(day.name, func(t *testing.T) {
 			random := rand.New(rand.NewPCG(1, 2))
