@@ -1,0 +1,107 @@
+// Replay reads a log of reports from standard input, and prints each estimate that they lead to.
+// A line of the log is: counter,from,until,people,open|closed
+package main
+
+import (
+	"encoding/csv"
+	"errors"
+	"flag"
+	"fmt"
+	"io"
+	"os"
+	"strconv"
+	"strings"
+	"time"
+
+	"checkpoint"
+)
+
+func main() {
+	entrances := flag.String("entrances", "door", "the entrance counters, separated by commas")
+	lanes := flag.String("lanes", "lane1,lane2", "the lane counters, separated by commas")
+	idleMinutes := flag.Int("idle", 3, "the idle minutes that show an empty queue")
+	settledOnly := flag.Bool("settled", false, "leave out provisional estimates")
+	flag.Parse()
+
+	config := checkpoint.Config{
+		Entrances:   strings.Split(*entrances, ","),
+		Lanes:       strings.Split(*lanes, ","),
+		IdleMinutes: *idleMinutes,
+		OnEstimate: func(estimate checkpoint.Estimate) {
+			if estimate.Settled || !*settledOnly {
+				fmt.Println(describe(estimate))
+			}
+		},
+	}
+	if err := replay(config, os.Stdin, os.Stderr); err != nil {
+		fmt.Fprintln(os.Stderr, err)
+		os.Exit(1)
+	}
+}
+
+// replay takes each report to have arrived as it ended, where a live service would pass time.Now().
+// It warns of a report that's refused, and stops at a line that it can't read.
+func replay(config checkpoint.Config, log io.Reader, warnings io.Writer) error {
+	reader := csv.NewReader(log)
+	reader.FieldsPerRecord = 5
+
+	var queue *checkpoint.Queue
+	for {
+		fields, err := reader.Read()
+		if err == io.EOF {
+			return nil
+		} else if err != nil {
+			return err
+		}
+		line, _ := reader.FieldPos(0)
+		report, err := parseReport(fields)
+		if err != nil {
+			return fmt.Errorf("line %d: %w", line, err)
+		}
+
+		if queue == nil {
+			if queue, err = checkpoint.New(config, report.From); err != nil {
+				return err
+			}
+			defer queue.Close()
+		}
+		if err := queue.Push(report, report.Until); errors.Is(err, checkpoint.ErrLost) {
+			return err
+		} else if err != nil {
+			fmt.Fprintf(warnings, "line %d: %v\n", line, err)
+		} else if err := queue.Advance(report.Until); err != nil {
+			return err
+		}
+	}
+}
+
+func parseReport(fields []string) (checkpoint.Report, error) {
+	state := fields[4]
+	if state != "open" && state != "closed" {
+		return checkpoint.Report{}, fmt.Errorf("%q is neither open nor closed", state)
+	}
+	from, fromErr := time.Parse(time.RFC3339, fields[1])
+	until, untilErr := time.Parse(time.RFC3339, fields[2])
+	people, peopleErr := strconv.ParseInt(fields[3], 10, 64)
+	report := checkpoint.Report{
+		Counter: fields[0], From: from, Until: until, People: people, Closed: state == "closed",
+	}
+	return report, errors.Join(fromErr, untilErr, peopleErr)
+}
+
+func describe(e checkpoint.Estimate) string {
+	status := "provisional"
+	if e.Settled {
+		status = "settled"
+	}
+	wait := "no arrivals"
+	switch e.WaitKind {
+	case checkpoint.Mean:
+		wait = "waited " + e.Wait.String()
+	case checkpoint.AtLeast:
+		wait = "at least " + e.Wait.String()
+	}
+	return fmt.Sprintf("%s %-11s  in %3d%+-3d  out %3d%+-3d  queue %3d  %s",
+		e.Minute.Format("15:04"), status, e.Entries.Raw, e.Entries.Correction,
+		e.Exits.Raw, e.Exits.Correction, e.QueueLength, wait)
+}

@@ -1,0 +1,63 @@
+package main
+
+import (
+	_ "embed"
+	"strings"
+	"testing"
+
+	"checkpoint"
+)
+
+//go:embed morning.csv
+var morning string
+
+const settledMorning = `06:00 settled      in  12+0   out   2+0   queue  10  waited 56s
+06:01 settled      in  15+0   out   7+1   queue  17  waited 1m39s
+06:02 settled      in   8+0   out   8+0   queue  17  waited 1m57s
+06:03 settled      in   3+0   out   8+1   queue  11  waited 1m49s
+06:04 settled      in   0+0   out   8+1   queue   2  no arrivals
+06:05 settled      in   0+0   out   2+0   queue   0  no arrivals
+06:06 settled      in   0+0   out   0+0   queue   0  no arrivals
+06:07 settled      in   0+0   out   0+0   queue   0  no arrivals
+06:08 settled      in   0+0   out   0+0   queue   0  no arrivals
+`
+
+func replaySettled(log string) (settled, warnings string, err error) {
+	config := checkpoint.Config{
+		Entrances: []string{"door"},
+		Lanes:     []string{"lane1", "lane2"},
+		OnEstimate: func(estimate checkpoint.Estimate) {
+			if estimate.Settled {
+				settled += describe(estimate) + "\n"
+			}
+		},
+	}
+	var warned strings.Builder
+	err = replay(config, strings.NewReader(log), &warned)
+	return settled, warned.String(), err
+}
+
+func TestReplay(t *testing.T) {
+	lines := strings.SplitAfter(morning, "\n")
+	for _, test := range []struct{ name, log, settled, warnings string }{
+		{"the sample", morning, settledMorning, ""},
+		{"an empty log", "", "", ""},
+		{"a repeated line", lines[0] + morning, settledMorning, "line 2: " + checkpoint.ErrOverlap.Error() + "\n"},
+		{"a lost report in the idle time", strings.Replace(morning, lines[22], "", 1), "", ""},
+		{"no open lane", strings.ReplaceAll(morning, "open", "closed"), "", ""},
+	} {
+		settled, warnings, err := replaySettled(test.log)
+		if settled != test.settled || warnings != test.warnings || err != nil {
+			t.Errorf("%s: got the error %v, the warnings %q, and\n%s", test.name, err, warnings, settled)
+		}
+	}
+}
+
+func TestAnUnreadableLineIsNamed(t *testing.T) {
+	for _, field := range []string{"open", ",open", "12", "06:00:00Z", "06:01:00Z"} {
+		_, _, err := replaySettled(strings.Replace(morning, field, "?", 1))
+		if err == nil || !strings.Contains(err.Error(), "line 1:") {
+			t.Errorf("without %q, got the error %v", field, err)
+		}
+	}
+}
