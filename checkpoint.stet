@@ -4,6 +4,7 @@
 pub module
 
 import ./core/correction { adds_up }
+import ./core/counter { Counter }
 import ./core/report as reports { UnixTime }
 import ./core/timeline { Timeline }
 import ./core/waits
@@ -92,6 +93,12 @@ export fn Queue.push(edit self, report: Report, now: Int) fails Refusal {
   claim if fails { identical(self, old self) }
   claim @timeline.start == old @timeline.start
 
+  // What's recorded is the caller's own report, once.
+  claim before Counter.record(_, recorded) { recorded == report }
+  claim if succeeds {
+    Counter.record.calls.size == 1 and Counter.record never failed
+  }
+
   @check_time(now)
   if report.defect() is some(defect) { fail defect }
   if report.until - now > @settings.grace_seconds { fail :in_future }
@@ -103,6 +110,9 @@ export fn Queue.push(edit self, report: Report, now: Int) fails Refusal {
 export fn Queue.advance(edit self, now: Int, on_estimate: fn(Estimate)) fails Refusal {
   claim before deliver(estimate, _) { estimate.is_sound() }
   claim if fails { identical(self, old self) }
+
+  // No report is made up for a silent counter.
+  claim Counter.record never called except [on_estimate]
 
   @check_time(now)
   @clock = max(@clock, now)
