@@ -72,9 +72,11 @@ pub fn correct(minutes: [RawMinute], ends_empty: Bool) -> List<CorrectedMinute> 
   entries_before = missed_entries(minutes, lengths)
   exits_after = if ends_empty { missed_exits(minutes, lengths) } else { List.filled(size + 1, 0) }
 
-  // Entries are only added before the raw length's lowest point, and exits only after it.
+  // Entries are only added before the raw length's lowest point.
   spec lowest = lengths.find_min_by(length => length) else 0
   prove every i in lowest..size + 1 { entries_before[i] == -lengths[lowest] }
+
+  // Exits are only added after it.
   prove every i in 0..lowest + 1 {
     exits_after[i] == if ends_empty { lengths[size] - lengths[lowest] } else { 0 }
   }

@@ -74,7 +74,6 @@ pub fn Timeline.find_empty_queue(self, minutes: Size, idle_minutes: Int) -> Size
 
   var run = 0
   for minute in 0..minutes {
-    invariant 0 <= run <= minute
     invariant @all_reported_nobody(@start + 60 * (minute - run), @start + 60 * minute)
 
     run = if @is_idle(minute) { run + 1 } else { 0 }

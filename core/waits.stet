@@ -25,7 +25,6 @@ pub fn match_totals(minutes: [CorrectedMinute]) -> List<Wait> {
   entered = running_totals(minutes.map(minute => minute.entries.corrected))
   left = running_totals(minutes.map(minute => minute.exits.corrected))
   prove every i in 0..minutes.size { entered[i + 1] - left[i + 1] == minutes[i].queue_length }
-  prove every i in 1..minutes.size + 1 { entered[i] - left[i] == minutes[i - 1].queue_length }
 
   List.filled_by(minutes.size, minute => wait_of(minute, entered, left))
 }
@@ -96,12 +95,8 @@ proof fn leaves_after_joining(group: Group, arrivals: Group, departures: Group) 
   require group.end <= departures.end <= arrivals.end
   claim group.mean_ms_among(departures) >= group.mean_ms_among(arrivals)
 
-  middle = group.first + group.end
-  (ahead_in, behind_in) = (middle - 2 * arrivals.first, 2 * arrivals.end - middle)
-  (ahead_out, behind_out) = (middle - 2 * departures.first, 2 * departures.end - middle)
-  prove ahead_out * behind_in >= ahead_in * behind_out
-  prove ahead_out * (arrivals.end - arrivals.first)
-    >= ahead_in * (departures.end - departures.first)
+  ahead_in = group.first + group.end - 2 * arrivals.first
+  ahead_out = group.first + group.end - 2 * departures.first
   quotients_keep_order(
     ahead_out * (minute_ms / 2),
     departures.end - departures.first,
