@@ -18,3 +18,18 @@
 5. Minutes are settled once each, in order, and a settled minute never changes.
 6. No miscount is carried past an empty queue, and counts that already add up are left alone.
 7. A wait is never negative.
+
+## Other rules
+- A correction adds as few people as will explain the counts. Misses on the two sides that cancel
+  out can't be seen.
+- Missed entries go before the raw queue length's lowest point, and missed exits after it. Each
+  minute's share follows its count, and silent time weighs 50 times its side's average flow.
+- Extra exits correct the entries at once, in provisional estimates. Exits wait for an empty queue.
+- A report that spans minutes is divided among them by time. If it counted anyone, none of it is idle.
+- A report that overlaps an earlier one from its counter, or begins before the first unsettled
+  minute, is refused whole. So is one of more than 1,000,000 people.
+- `Closed` means nothing on an entrance, or on a report that counted people.
+- While every lane is closed nothing settles, so a day that ends with no idle time is settled at the
+  next day's first.
+- The queue is taken to begin empty. Anyone who was already in it is later taken for a missed entry.
+- If the caller's clock steps back, the library's stays where it was.
