@@ -75,6 +75,23 @@ test "nothing settles while a counter is silent, and its backlog settles each st
   expect news.count(estimate => estimate.is_settled) == 6
 }
 
+test "people who are waiting for a lane to open aren't written off" {
+  var queue = Queue(usual_settings(), 0)
+  for minute, people in [5, 0, 0] { queue.push_minute("door", minute, people) }
+
+  // The lane reports every ten seconds, and opens just before the third minute.
+  for from in 0..180 by 10 {
+    queue.push(
+      Report { counter: "lane", from, until: from + 10, people: 0, is_closed: from < 110 },
+      180,
+    )
+  }
+
+  waiting = queue.news_at(180)
+  expect waiting.all(estimate => not estimate.is_settled) and waiting[2].queue_length == 5
+  expect outline(queue.live_minute(0, 5))[0] == (0, false, :mean(180))
+}
+
 test "wild clocks and strangers are refused" {
   var queue = Queue(usual_settings(), 0)
   report = Report { counter: "door", from: 0, until: 60, people: 1 }

@@ -59,6 +59,43 @@ test "closed lanes show nothing, but don't hide an idle one" {
   expect empty_at("5000", "xxxx", "4000") == 3
 }
 
+// Reports nobody from one second of the second minute up to another.
+fn Timeline.stand_still(edit self, counter: Str, from: Int, until: Int, is_closed: Bool) {
+  if from == until { return }
+  @record(Report { counter, from: 60 + from, until: 60 + until, people: 0, is_closed })
+}
+
+test "a lane that's closed for one second of a minute isn't idle in it" {
+  var timeline = drawn("00", "xx", "0 ")
+  second = each(0..60)
+  is_closed = each(true, false)
+  timeline.stand_still("right", 0, second, is_closed: false)
+  timeline.stand_still("right", second, second + 1, is_closed)
+  timeline.stand_still("right", second + 1, 60, is_closed: false)
+  expect timeline.find_empty_queue(2, 2) == if is_closed { none } else { 2 }
+}
+
+test "lanes can take turns by the minute, but not within one" {
+  expect empty_at("00", "0x", "x0") == 2
+
+  var timeline = drawn("00", "0 ", "0 ")
+  handover = each(1, 30, 59)
+  for (lane, is_first) in [("left", true), ("right", false)] {
+    timeline.stand_still(lane, 0, handover, is_closed: not is_first)
+    timeline.stand_still(lane, handover, 60, is_closed: is_first)
+  }
+
+  expect timeline.find_empty_queue(2, 2) is none
+}
+
+test "being closed means nothing on an entrance, or on a report that counted people" {
+  expect empty_at("xx", "00", "xx") == 2
+
+  var timeline = drawn("00", "00", "0 ")
+  timeline.record(Report { counter: "right", from: 60, until: 120, people: 1, is_closed: true })
+  expect timeline.find_empty_queue(2, 2) is none
+}
+
 test "lanes that take nobody while people arrive aren't idle" {
   expect empty_at("5111", "2000", "1000") is none
 }
