@@ -69,7 +69,8 @@ pub type Queue {
   provisional: List<Estimate> = [],
 }
   claim @settings.idle_minutes >= 1
-  claim @timeline.names() == @settings.entrances + @settings.lanes
+  claim @timeline.ledger.entrances == @settings.entrances
+    and @timeline.ledger.lanes == @settings.lanes
 
 // Begins with an empty queue, at the start of the minute that the Unix time `now` is in.
 export fn Queue.new(settings: Settings, now: Int) -> Queue fails BadSettings {
@@ -157,11 +158,9 @@ fn Queue.is_ready(self, minute: Size) -> Bool {
   age >= @settings.grace_seconds or (age >= 0 and @timeline.is_fully_reported(minute))
 }
 
-// The queue may only be taken to be empty after these minutes if every counter kept reporting, and
-// saw nobody, all through the idle time at their end.
+// The queue may only be taken to be empty after these minutes if the reports show that it was.
 spec fn Queue.has_evidence_after(self, minutes: Int) -> Bool {
-  end = @timeline.start + 60 * minutes
-  @timeline.all_reported_nobody(end - 60 * @settings.idle_minutes, end)
+  @timeline.ledger.shows_empty_queue(@timeline.start + 60 * minutes, @settings.idle_minutes)
 }
 
 fn Queue.settle(edit self, minutes: Size) -> List<Estimate> {

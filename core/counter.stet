@@ -1,5 +1,6 @@
 // What one counter has reported since some whole minute.
 
+import ./ledger { Ledger }
 import ./report { Refusal, Report }
 
 // What's known of one second. Every second of a report that counted anyone is `busy`, since the
@@ -17,21 +18,22 @@ pub type Counter {
   pub readonly start: Size,
   readings: List<Reading> = [],
   pub readonly people_by_minute: List<Size> = [],
-  pub readonly accepted: ProofOnly<List<Report>> = proof_only([]),
 }
-  // A second only reads as having nobody in it if a report said so.
-  claim every i, reading in @readings {
-    if reading is :quiet | :closed { @reported_nobody_at(@start + i) }
-  }
 
-pub spec fn Counter.reported_nobody_at(self, time: Int) -> Bool {
-  any report in @accepted {
-    report.counter == @name and report.from <= time < report.until and report.people == 0
-  }
+pub spec fn Counter.reading_at(self, time: Int) -> Reading {
+  @readings.get(time - @start) else :silent
+}
+
+// Whether a second reads as the ledger's reports say.
+pub spec fn Counter.reads_as(self, ledger: Ledger, time: Int) -> Bool {
+  reading = @reading_at(time)
+  (reading is not :silent) == ledger.was_heard(@name, time)
+    and (reading is :quiet | :closed) == ledger.saw_nobody(@name, time)
+    and (reading is :quiet) == ledger.stood_open(@name, time)
 }
 
 pub fn Counter.new(name: Str, is_lane: Bool, start: Size) -> Counter {
-  claim result.start == start and result.accepted.is_empty()
+  claim result.start == start
 
   Counter { name, is_lane, start }
 }
@@ -42,7 +44,17 @@ pub fn Counter.record(edit self, report: Report) fails Refusal {
   claim @name == old @name and @is_lane == old @is_lane and @start == old @start
   claim succeeds == (old self).has_room_for(report)
   claim if fails { identical(self, old self) }
-  claim if succeeds { @accepted == old @accepted + [report] }
+  claim if succeeds {
+    every time: Int {
+      @reading_at(time)
+        == if report.from <= time < report.until {
+          reading_of(report)
+        } else {
+          (old self).reading_at(time)
+        }
+    }
+  }
+
   claim if succeeds {
     @people_by_minute.sum() == (old @people_by_minute).sum() + report.people
   }
@@ -57,13 +69,12 @@ pub fn Counter.record(edit self, report: Report) fails Refusal {
   @readings.grow_to(until, :silent)
   for second in from..until { @readings[second] = reading_of(report) }
   add_people(edit @people_by_minute, @start, report)
-  @accepted = proof_only(@accepted + [report])
 }
 
 pub spec fn Counter.has_room_for(self, report: Report) -> Bool {
-  report.defect() is none and report.from >= @start and every i, reading in @readings {
-    reading is :silent or not report.from <= @start + i < report.until
-  }
+  report.defect() is none
+    and report.from >= @start
+    and every time in report.from..report.until { @reading_at(time) is :silent }
 }
 
 fn add_people(edit by_minute: List<Size>, start: Size, report: Report) {
@@ -90,8 +101,8 @@ pub fn Counter.silent_seconds_in(self, minute: Size) -> Size {
 
 // Whether it reported all through the minute, and saw nobody.
 pub fn Counter.is_still_in(self, minute: Size) -> Bool {
-  claim if result {
-    every time in @start + 60 * minute..@start + 60 * minute + 60 { @reported_nobody_at(time) }
+  claim result == every time in @start + 60 * minute..@start + 60 * minute + 60 {
+    @reading_at(time) is :quiet | :closed
   }
 
   from = @start + 60 * minute
@@ -101,6 +112,11 @@ pub fn Counter.is_still_in(self, minute: Size) -> Bool {
 
 // Whether it's a lane that was open all through the minute, and had nobody to take.
 pub fn Counter.is_idle_lane_in(self, minute: Size) -> Bool {
+  claim result
+    == (@is_lane and every time in @start + 60 * minute..@start + 60 * minute + 60 {
+      @reading_at(time) is :quiet
+    })
+
   from = @start + 60 * minute
   @is_lane and @readings_in(from, from + 60).count(reading => reading is :quiet) == 60
 }
@@ -108,7 +124,11 @@ pub fn Counter.is_idle_lane_in(self, minute: Size) -> Bool {
 // Drops the first minutes, after which reports about them are too late.
 pub fn Counter.forget(edit self, minutes: Size) {
   claim @start == old @start + 60 * minutes
-  claim @name == old @name and @accepted == old @accepted
+  claim @name == old @name and @is_lane == old @is_lane
+  claim every time: Int {
+    if time >= @start { @reading_at(time) == (old self).reading_at(time) }
+  }
+
   claim every minute: Size {
     if minute >= minutes { @people_in(minute - minutes) == (old self).people_in(minute) }
   }

@@ -2,28 +2,46 @@
 
 import ./correction { RawMinute, Seen }
 import ./counter { Counter }
+import ./ledger { Ledger }
 import ./report { Refusal, Report }
 
 // Its minutes are numbered from `start`, which is a Unix time.
-pub type Timeline { pub readonly start: Size, pub readonly counters: List<Counter> }
+pub type Timeline {
+  pub readonly start: Size,
+  pub readonly counters: List<Counter>,
+  pub readonly ledger: ProofOnly<Ledger>,
+}
   claim every counter in @counters { counter.start == @start }
 
-pub spec fn Timeline.names(self) -> [Text] { @counters.map(counter => counter.name) }
+  // There's one counter for each name, on the right side of the queue.
+  claim @counters.size == @ledger.names().size and every i, counter in @counters {
+    counter.name == @ledger.names()[i] and counter.is_lane == (i >= @ledger.entrances.size)
+  }
+  claim @ledger.names().all_distinct(name => name)
+
+  // The counters hold just what the accepted reports say.
+  claim every counter in @counters {
+    every time: Int {
+      if time >= @start { counter.reads_as(@ledger, time) }
+    }
+  }
 
 pub fn Timeline.new(entrances: [Text], lanes: [Text], start: Size) -> Timeline {
-  claim result.names() == entrances + lanes
+  proved require (entrances + lanes).all_distinct(name => name)
+  claim result.start == start and result.ledger == Ledger { entrances, lanes, reports: [] }
 
   counters = entrances.map(name => Counter(name, false, start))
     + lanes.map(name => Counter(name, true, start))
-  Timeline { start, counters }
+  Timeline { start, counters, ledger: proof_only(Ledger { entrances, lanes, reports: [] }) }
 }
 
 pub fn Timeline.record(edit self, report: Report) fails Refusal {
-  claim @start == old @start and @names() == (old self).names()
-  claim if fails { identical(self, old self) }
+  claim @start == old @start
+  claim if fails { identical(self, old self) } else { @ledger == (old @ledger).with_report(report) }
 
   index = @counters.find_where(counter => counter.name == report.counter) else fail :unknown_counter
   @counters[index].record(report)
+  @ledger = proof_only(@ledger.with_report(report))
 }
 
 // Returns the Unix time at which a minute begins.
@@ -56,25 +74,17 @@ pub fn Timeline.is_fully_reported(self, minute: Size) -> Bool {
   @counters.all(counter => counter.silent_seconds_in(minute) == 0)
 }
 
-// Whether, for every second between two Unix times, every counter sent a report of nobody.
-pub spec fn Timeline.all_reported_nobody(self, from: Int, until: Int) -> Bool {
-  every counter in @counters {
-    every time in from..until { counter.reported_nobody_at(time) }
-  }
-}
-
 // Looks among the first `minutes` for `idle_minutes` in a row that are idle, which show that the
 // queue is empty. Returns where the first such run ends.
 pub fn Timeline.find_empty_queue(self, minutes: Size, idle_minutes: Int) -> Size? {
   require idle_minutes >= 1
   claim if result is some(end) {
-    idle_minutes <= end <= minutes
-      and @all_reported_nobody(@start + 60 * (end - idle_minutes), @start + 60 * end)
+    idle_minutes <= end <= minutes and @ledger.shows_empty_queue(@start + 60 * end, idle_minutes)
   }
 
   var run = 0
   for minute in 0..minutes {
-    invariant @all_reported_nobody(@start + 60 * (minute - run), @start + 60 * minute)
+    invariant every idle in minute - run..minute { @ledger.is_idle_minute(@start + 60 * idle) }
 
     run = if @is_idle(minute) { run + 1 } else { 0 }
     if run == idle_minutes { return minute + 1 }
@@ -86,9 +96,7 @@ pub fn Timeline.find_empty_queue(self, minutes: Size, idle_minutes: Int) -> Size
 // The entrances have to be still too, since lanes that take nobody while people arrive have
 // stopped, and aren't idle.
 fn Timeline.is_idle(self, minute: Size) -> Bool {
-  claim if result {
-    @all_reported_nobody(@start + 60 * minute, @start + 60 * minute + 60)
-  }
+  claim result == @ledger.is_idle_minute(@start + 60 * minute)
 
   @counters.all(counter => counter.is_still_in(minute))
     and @counters.any(counter => counter.is_idle_lane_in(minute))
@@ -97,7 +105,7 @@ fn Timeline.is_idle(self, minute: Size) -> Bool {
 // Drops the first minutes, once they're settled.
 pub fn Timeline.forget(edit self, minutes: Size) {
   claim @start == old @start + 60 * minutes
-  claim @names() == (old self).names()
+  claim @ledger == old @ledger
 
   for edit counter in @counters { counter.forget(minutes) }
   @start += 60 * minutes

@@ -1,0 +1,54 @@
+// The rules, stated of the accepted reports alone. Only claims use this module. It shares no code
+// with the counters, so that a slip in their bookkeeping can't change what a claim means.
+
+import ./report { Report }
+
+// The counters' names, and every report that was ever accepted. All times here are Unix times.
+pub spec data Ledger { entrances: List<Text>, lanes: List<Text>, reports: List<Report> }
+
+pub spec fn Ledger.names(self) -> [Text] { @entrances + @lanes }
+
+pub spec fn Ledger.with_report(self, report: Report) -> Ledger {
+  Ledger { ..self, reports: @reports + [report] }
+}
+
+spec fn covers(report: Report, name: Str, time: Int) -> Bool {
+  report.counter == name and report.from <= time < report.until
+}
+
+pub spec fn Ledger.was_heard(self, name: Str, time: Int) -> Bool {
+  any report in @reports { covers(report, name, time) }
+}
+
+pub spec fn Ledger.saw_nobody(self, name: Str, time: Int) -> Bool {
+  any report in @reports { covers(report, name, time) and report.people == 0 }
+}
+
+pub spec fn Ledger.stood_open(self, name: Str, time: Int) -> Bool {
+  any report in @reports {
+    covers(report, name, time) and report.people == 0 and not report.is_closed
+  }
+}
+
+// Whether, for every second between two times, every counter sent a report of nobody.
+pub spec fn Ledger.all_reported_nobody(self, from: Int, until: Int) -> Bool {
+  every name in @names() {
+    every time in from..until { @saw_nobody(name, time) }
+  }
+}
+
+// Whether one lane was open, with nobody to take, for every second between two times.
+pub spec fn Ledger.had_open_lane(self, from: Int, until: Int) -> Bool {
+  any lane in @lanes {
+    every time in from..until { @stood_open(lane, time) }
+  }
+}
+
+pub spec fn Ledger.is_idle_minute(self, from: Int) -> Bool {
+  @all_reported_nobody(from, from + 60) and @had_open_lane(from, from + 60)
+}
+
+// The only evidence that the queue is empty at some time: the minutes before it were all idle.
+pub spec fn Ledger.shows_empty_queue(self, time: Int, idle_minutes: Int) -> Bool {
+  every back in 1..idle_minutes + 1 { @is_idle_minute(time - 60 * back) }
+}
