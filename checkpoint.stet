@@ -74,9 +74,26 @@ pub type Queue {
 
 // Begins with an empty queue, at the start of the minute that the Unix time `now` is in.
 export fn Queue.new(settings: Settings, now: Int) -> Queue fails BadSettings {
+  claim succeeds == (settings.can_work() and 0 <= now <= 253_402_300_799)
+  claim if succeeds {
+    result.settings == settings
+      and result.clock == now
+      and result.timeline.start == now / 60 * 60
+      and result.timeline.ledger.reports.is_empty()
+  }
+
   if settings.defect() is some(defect) { fail defect }
   clock = UnixTime.of(now) else fail :bad_start
   Queue { settings, clock, timeline: Timeline(settings.entrances, settings.lanes, now - now % 60) }
+}
+
+spec fn Settings.can_work(self) -> Bool {
+  @entrances.size > 0
+    and @lanes.size > 0
+    and (@entrances + @lanes).all_distinct(name => name)
+    and @idle_minutes > 0
+    and @grace_seconds >= 0
+    and @max_gap_seconds > 0
 }
 
 fn Settings.defect(self) -> BadSettings? {
@@ -92,13 +109,16 @@ fn Settings.defect(self) -> BadSettings? {
 // Takes in a report that arrived at the Unix time `now`. The next `advance` shows its effect.
 export fn Queue.push(edit self, report: Report, now: Int) fails Refusal {
   claim if fails { identical(self, old self) }
+  claim identical(self, Queue { ..old self, timeline: @timeline })
   claim @timeline.start == old @timeline.start
 
-  // What's recorded is the caller's own report, once.
-  claim before Counter.record(_, recorded) { recorded == report }
-  claim if succeeds {
-    Counter.record.calls.size == 1 and Counter.record never failed
-  }
+  // A good report is always accepted, and it's the only thing that's recorded.
+  spec ledger = old @timeline.ledger
+  claim succeeds
+    == ((old self).accepts_time(now)
+      and report.until <= now + @settings.grace_seconds
+      and ledger.has_room_for(report, @timeline.start))
+  claim if succeeds { @timeline.ledger == ledger.with_report(report) }
 
   @check_time(now)
   if report.defect() is some(defect) { fail defect }
@@ -110,10 +130,12 @@ export fn Queue.push(edit self, report: Report, now: Int) fails Refusal {
 // oldest minute first. A time that has already passed leaves the clock where it is.
 export fn Queue.advance(edit self, now: Int, on_estimate: fn(Estimate)) fails Refusal {
   claim before deliver(estimate, _) { estimate.is_sound() }
-  claim if fails { identical(self, old self) }
+  claim succeeds == (old self).accepts_time(now)
+  claim if fails { identical(self, old self) } else { @clock == max(old @clock, now) }
+  claim @settings == old @settings
 
-  // No report is made up for a silent counter.
-  claim Counter.record never called except [on_estimate]
+  // No report is dropped, and none is made up for a silent counter.
+  claim @timeline.ledger == old @timeline.ledger
 
   @check_time(now)
   @clock = max(@clock, now)
@@ -122,6 +144,10 @@ export fn Queue.advance(edit self, now: Int, on_estimate: fn(Estimate)) fails Re
 
 // A claim can't name a callback, so every estimate goes through here.
 fn deliver(estimate: Estimate, on_estimate: fn(Estimate)) { on_estimate(estimate) }
+
+spec fn Queue.accepts_time(self, now: Int) -> Bool {
+  0 <= now <= min(@clock + @settings.max_gap_seconds, 253_402_300_799)
+}
 
 fn Queue.check_time(self, now: Int) fails Refusal {
   if UnixTime.of(now) is none { fail :bad_time }
@@ -132,6 +158,9 @@ fn Queue.check_time(self, now: Int) fails Refusal {
 fn Queue.update(edit self) -> List<Estimate> {
   claim every estimate in result { estimate.is_sound() }
   claim is_in_order(result, old @timeline.start, @timeline.start)
+  claim @settings == old @settings
+    and @clock == old @clock
+    and @timeline.ledger == old @timeline.ledger
 
   spec from = @timeline.start
   var news = List<Estimate>(), ready = @provisional.size

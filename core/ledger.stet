@@ -12,8 +12,17 @@ pub spec fn Ledger.with_report(self, report: Report) -> Ledger {
   Ledger { ..self, reports: @reports + [report] }
 }
 
-spec fn covers(report: Report, name: Str, time: Int) -> Bool {
+pub spec fn covers(report: Report, name: Str, time: Int) -> Bool {
   report.counter == name and report.from <= time < report.until
+}
+
+// Whether no counter has two reports on the same second.
+pub spec fn Ledger.has_no_repeats(self) -> Bool {
+  every i, later in @reports {
+    every earlier in @reports[..i] {
+      earlier.counter != later.counter or earlier.until <= later.from or later.until <= earlier.from
+    }
+  }
 }
 
 pub spec fn Ledger.was_heard(self, name: Str, time: Int) -> Bool {
@@ -28,6 +37,15 @@ pub spec fn Ledger.stood_open(self, name: Str, time: Int) -> Bool {
   any report in @reports {
     covers(report, name, time) and report.people == 0 and not report.is_closed
   }
+}
+
+// Whether it's a possible report from a known counter, on time that's neither settled nor already
+// reported on.
+pub spec fn Ledger.has_room_for(self, report: Report, settled_until: Int) -> Bool {
+  @names().has(report.counter)
+    and settled_until <= report.from < report.until <= 253_402_300_799
+    and 0 <= report.people <= 1_000_000
+    and every time in report.from..report.until { not @was_heard(report.counter, time) }
 }
 
 // Whether, for every second between two times, every counter sent a report of nobody.

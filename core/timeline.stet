@@ -2,7 +2,7 @@
 
 import ./correction { RawMinute, Seen }
 import ./counter { Counter }
-import ./ledger { Ledger }
+import ./ledger { Ledger, covers }
 import ./report { Refusal, Report }
 
 // Its minutes are numbered from `start`, which is a Unix time.
@@ -18,6 +18,10 @@ pub type Timeline {
     counter.name == @ledger.names()[i] and counter.is_lane == (i >= @ledger.entrances.size)
   }
   claim @ledger.names().all_distinct(name => name)
+
+  // No report is counted twice.
+  claim @ledger.has_no_repeats()
+  claim every report in @ledger.reports { report.from < report.until }
 
   // The counters hold just what the accepted reports say.
   claim every counter in @counters {
@@ -37,10 +41,18 @@ pub fn Timeline.new(entrances: [Text], lanes: [Text], start: Size) -> Timeline {
 
 pub fn Timeline.record(edit self, report: Report) fails Refusal {
   claim @start == old @start
+  claim succeeds == (old @ledger).has_room_for(report, @start)
   claim if fails { identical(self, old self) } else { @ledger == (old @ledger).with_report(report) }
 
   index = @counters.find_where(counter => counter.name == report.counter) else fail :unknown_counter
   @counters[index].record(report)
+
+  // Two reports that overlapped would share the second at which the later one begins.
+  prove every earlier in @ledger.reports {
+    not covers(earlier, report.counter, max(earlier.from, report.from))
+      or earlier.from >= report.until
+  }
+
   @ledger = proof_only(@ledger.with_report(report))
 }
 
