@@ -5,6 +5,7 @@ pub module
 
 import ./core/correction { adds_up }
 import ./core/counter { Counter }
+import ./core/ledger { Ledger }
 import ./core/report as reports { UnixTime }
 import ./core/timeline { Timeline }
 import ./core/waits
@@ -56,6 +57,12 @@ spec fn Estimate.is_sound(self) -> Bool {
     and adds_up(@exits)
     and waits.is_possible(@wait)
     and (@is_settled or @exits.correction == 0)
+}
+
+// Whether its raw counts and silent time are those of the accepted reports.
+spec fn Estimate.agrees_with(self, accepted: Ledger) -> Bool {
+  accepted.has_totals(accepted.entrances, @minute, @entries.raw, @entries.silent_seconds)
+    and accepted.has_totals(accepted.lanes, @minute, @exits.raw, @exits.silent_seconds)
 }
 
 // One security queue.
@@ -113,12 +120,13 @@ export fn Queue.push(edit self, report: Report, now: Int) fails Refusal {
   claim @timeline.start == old @timeline.start
 
   // A good report is always accepted, and it's the only thing that's recorded.
-  spec ledger = old @timeline.ledger
   claim succeeds
     == ((old self).accepts_time(now)
       and report.until <= now + @settings.grace_seconds
-      and ledger.has_room_for(report, @timeline.start))
-  claim if succeeds { @timeline.ledger == ledger.with_report(report) }
+      and (old @timeline.ledger).has_room_for(report, @timeline.start))
+  claim if succeeds {
+    @timeline.ledger == (old @timeline.ledger).with_report(report)
+  }
 
   @check_time(now)
   if report.defect() is some(defect) { fail defect }
@@ -129,7 +137,10 @@ export fn Queue.push(edit self, report: Report, now: Int) fails Refusal {
 // Moves on to the Unix time `now`, and calls back with each estimate that's new or has changed,
 // oldest minute first. A time that has already passed leaves the clock where it is.
 export fn Queue.advance(edit self, now: Int, on_estimate: fn(Estimate)) fails Refusal {
-  claim before deliver(estimate, _) { estimate.is_sound() }
+  claim before deliver(estimate, _) {
+    estimate.is_sound() and estimate.agrees_with(old @timeline.ledger)
+  }
+
   claim succeeds == (old self).accepts_time(now)
   claim if fails { identical(self, old self) } else { @clock == max(old @clock, now) }
   claim @settings == old @settings
@@ -156,7 +167,10 @@ fn Queue.check_time(self, now: Int) fails Refusal {
 
 // Settles what it can, and returns what the caller hasn't been told.
 fn Queue.update(edit self) -> List<Estimate> {
-  claim every estimate in result { estimate.is_sound() }
+  claim every estimate in result {
+    estimate.is_sound() and estimate.agrees_with(@timeline.ledger)
+  }
+
   claim is_in_order(result, old @timeline.start, @timeline.start)
   claim @settings == old @settings
     and @clock == old @clock
@@ -196,6 +210,7 @@ fn Queue.settle(edit self, minutes: Size) -> List<Estimate> {
   proved require @has_evidence_after(minutes)
   claim @timeline.start == old @timeline.start + 60 * minutes and result.size == minutes
   claim is_run(result, old @timeline.start, is_settled: true)
+  claim every estimate in result { estimate.agrees_with(@timeline.ledger) }
 
   settled = @estimates(minutes, is_settled: true)
   @timeline.forget(minutes)
@@ -207,6 +222,7 @@ fn Queue.settle(edit self, minutes: Size) -> List<Estimate> {
 fn Queue.estimates(self, minutes: Size, is_settled: Bool) -> List<Estimate> {
   proved require if is_settled { @has_evidence_after(minutes) }
   claim result.size == minutes and is_run(result, @timeline.start, is_settled)
+  claim every estimate in result { estimate.agrees_with(@timeline.ledger) }
   claim if is_settled and result.last() is some(last) { last.queue_length == 0 }
 
   corrected = correction.correct(@timeline.raw_minutes(minutes), ends_empty: is_settled)

@@ -53,6 +53,11 @@ pub fn correct(minutes: [RawMinute], ends_empty: Bool) -> List<CorrectedMinute> 
     result[i].entries.raw == minute.entries.people and result[i].exits.raw == minute.exits.people
   }
 
+  claim every i, minute in minutes {
+    result[i].entries.silent_seconds == minute.entries.silent_seconds
+      and result[i].exits.silent_seconds == minute.exits.silent_seconds
+  }
+
   // No error is left over for the next stretch.
   claim if ends_empty and result.last() is some(last) { last.queue_length == 0 }
 

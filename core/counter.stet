@@ -1,6 +1,6 @@
 // What one counter has reported since some whole minute.
 
-import ./ledger { Ledger }
+import ./ledger { Ledger, share_of }
 import ./report { Refusal, Report }
 
 // What's known of one second. Every second of a report that counted anyone is `busy`, since the
@@ -22,6 +22,14 @@ pub type Counter {
 
 pub spec fn Counter.reading_at(self, time: Int) -> Reading {
   @readings.get(time - @start) else :silent
+}
+
+pub spec fn Counter.has_minute_at(self, time: Int) -> Bool {
+  time >= @start and (time - @start) % 60 == 0
+}
+
+pub spec fn Counter.people_at(self, time: Int) -> Int {
+  @people_by_minute.get((time - @start) / 60) else 0
 }
 
 // Whether a second reads as the ledger's reports say.
@@ -56,6 +64,14 @@ pub fn Counter.record(edit self, report: Report) fails Refusal {
   }
 
   claim if succeeds {
+    every time: Int {
+      if @has_minute_at(time) {
+        @people_at(time) == (old self).people_at(time) + share_of(report, time)
+      }
+    }
+  }
+
+  claim if succeeds {
     @people_by_minute.sum() == (old @people_by_minute).sum() + report.people
   }
 
@@ -80,11 +96,19 @@ pub spec fn Counter.has_room_for(self, report: Report) -> Bool {
 fn add_people(edit by_minute: List<Size>, start: Size, report: Report) {
   require report.defect() is none, start <= report.from
   claim by_minute.sum() == (old by_minute).sum() + report.people
+  claim every minute: Size {
+    (by_minute.get(minute) else 0)
+      == ((old by_minute).get(minute) else 0) + share_of(report, start + 60 * minute)
+  }
 
   end = (report.until - start).ceil_div(60)
   by_minute.grow_to(end, 0)
   for minute in (report.from - start) / 60..end {
     invariant by_minute.sum() == (old by_minute).sum() + report.people_before(start + 60 * minute)
+    invariant every other: Size {
+      added = if other < minute { share_of(report, start + 60 * other) } else { 0 }
+      (by_minute.get(other) else 0) == ((old by_minute).get(other) else 0) + added
+    }
 
     time = start + 60 * minute
     by_minute[minute] += report.people_before(time + 60) - report.people_before(time)
@@ -95,7 +119,15 @@ fn add_people(edit by_minute: List<Size>, start: Size, report: Report) {
 pub fn Counter.people_in(self, minute: Size) -> Size { @people_by_minute.get(minute) else 0 }
 
 pub fn Counter.silent_seconds_in(self, minute: Size) -> Size {
+  claim result == range_list(@start + 60 * minute, @start + 60 * minute + 60)
+    .count(time => @reading_at(time) is :silent)
+
   from = @start + 60 * minute
+  prove every until in from..from + 61 {
+    range_list(from, until).count(time => @reading_at(time) is :silent)
+      == until - from - @readings_in(from, until).count(reading => reading is not :silent)
+  }
+
   60 - @readings_in(from, from + 60).count(reading => reading is not :silent)
 }
 
@@ -129,8 +161,8 @@ pub fn Counter.forget(edit self, minutes: Size) {
     if time >= @start { @reading_at(time) == (old self).reading_at(time) }
   }
 
-  claim every minute: Size {
-    if minute >= minutes { @people_in(minute - minutes) == (old self).people_in(minute) }
+  claim every time: Int {
+    if time >= @start { @people_at(time) == (old self).people_at(time) }
   }
 
   @readings.remove_range(0, min(60 * minutes, @readings.size))

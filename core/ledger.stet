@@ -70,3 +70,52 @@ pub spec fn Ledger.is_idle_minute(self, from: Int) -> Bool {
 pub spec fn Ledger.shows_empty_queue(self, time: Int, idle_minutes: Int) -> Bool {
   every back in 1..idle_minutes + 1 { @is_idle_minute(time - 60 * back) }
 }
+
+// How many of a report's people had passed by some time at an even rate, to the nearest person. A
+// tie goes to the even number.
+pub spec fn passed_by(report: Report, time: Int) -> Int {
+  if time <= report.from { return 0 }
+  if time >= report.until { return report.people }
+
+  (scaled, length) = (report.people * (time - report.from), report.until - report.from)
+  (whole, rest) = (scaled / length, scaled % length)
+  if 2 * rest > length or (2 * rest == length and whole % 2 == 1) { whole + 1 } else { whole }
+}
+
+// How many of a report's people belong to the minute that begins at `from`.
+pub spec fn share_of(report: Report, from: Int) -> Int {
+  passed_by(report, from + 60) - passed_by(report, from)
+}
+
+// Everyone in a report belongs to exactly one of the minutes that it touches.
+pub proof fn shares_add_up(report: Report, from: Int, minutes: Size) {
+  require from <= report.from < report.until <= from + 60 * minutes
+  claim range_list(0, minutes).sum(minute => share_of(report, from + 60 * minute)) == report.people
+
+  prove every done in 0..minutes + 1 {
+    range_list(0, done).sum(minute => share_of(report, from + 60 * minute))
+      == passed_by(report, from + 60 * done)
+  }
+}
+
+// The people that one counter reported for the minute that begins at `from`.
+pub spec fn Ledger.people_in(self, name: Str, from: Int) -> Int {
+  @reports.sum(report => if report.counter == name { share_of(report, from) } else { 0 })
+}
+
+// The seconds of that minute that it didn't report on.
+pub spec fn Ledger.silent_seconds_in(self, name: Str, from: Int) -> Int {
+  range_list(from, from + 60).count(time => not @was_heard(name, time))
+}
+
+// Whether these are the totals of some counters, for the minute that begins at `from`.
+pub spec fn Ledger.has_totals(
+  self,
+  names: [Text],
+  from: Int,
+  people: Int,
+  silent_seconds: Int,
+) -> Bool {
+  people == names.sum(name => @people_in(name, from))
+    and silent_seconds == names.sum(name => @silent_seconds_in(name, from))
+}

@@ -1,5 +1,7 @@
 // What a counter sends, and how its people are divided among minutes.
 
+import ./ledger { passed_by }
+
 // Seconds since 1970, up to the end of the year 9999.
 pub type UnixTime = Int where 0 <= it <= 253_402_300_799
 
@@ -36,6 +38,7 @@ pub fn Report.defect(self) -> Refusal? {
 // Returns how many of its people had passed by `time`, if they came at an even rate.
 pub fn Report.people_before(self, time: Int) -> Int {
   require @defect() is none
+  claim result == passed_by(self, time)
   claim if time <= @from { result == 0 }
   claim if time >= @until { result == @people }
 

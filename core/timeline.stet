@@ -30,6 +30,14 @@ pub type Timeline {
     }
   }
 
+  claim every counter in @counters {
+    every time: Int {
+      if counter.has_minute_at(time) {
+        counter.people_at(time) == @ledger.people_in(counter.name, time)
+      }
+    }
+  }
+
 pub fn Timeline.new(entrances: [Text], lanes: [Text], start: Size) -> Timeline {
   proved require (entrances + lanes).all_distinct(name => name)
   claim result.start == start and result.ledger == Ledger { entrances, lanes, reports: [] }
@@ -62,6 +70,11 @@ pub fn Timeline.time_of(self, minute: Int) -> Int { @start + 60 * minute }
 // Returns the raw counts of the first minutes.
 pub fn Timeline.raw_minutes(self, count: Size) -> List<RawMinute> {
   claim result.size == count
+  claim every minute, raw in result {
+    from = @start + 60 * minute
+    @ledger.has_totals(@ledger.entrances, from, raw.entries.people, raw.entries.silent_seconds)
+      and @ledger.has_totals(@ledger.lanes, from, raw.exits.people, raw.exits.silent_seconds)
+  }
 
   List.filled_by(count, minute => RawMinute {
     entries: @seen_in(minute, by_lanes: false),
@@ -70,8 +83,20 @@ pub fn Timeline.raw_minutes(self, count: Size) -> List<RawMinute> {
 }
 
 fn Timeline.seen_in(self, minute: Size, by_lanes: Bool) -> Seen {
+  spec side = if by_lanes { @ledger.lanes } else { @ledger.entrances }
+  claim @ledger.has_totals(side, @start + 60 * minute, result.people, result.silent_seconds)
+
   var seen = Seen { people: 0, heard_seconds: 0 }
-  for counter in @counters {
+  for i, counter in @counters {
+    spec done = if by_lanes { max(i - @ledger.entrances.size, 0) } else { min(i, side.size) }
+
+    invariant @ledger.has_totals(
+      side[..done],
+      @start + 60 * minute,
+      seen.people,
+      seen.silent_seconds,
+    )
+
     if counter.is_lane != by_lanes { continue }
     silent_seconds = counter.silent_seconds_in(minute)
     seen.people += counter.people_in(minute)
