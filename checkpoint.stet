@@ -5,7 +5,7 @@ pub module
 
 import ./core/correction { adds_up }
 import ./core/counter { Counter }
-import ./core/ledger { Ledger }
+import ./core/ledger { Ledger, keeps_earlier_totals }
 import ./core/report as reports { UnixTime }
 import ./core/timeline { Timeline }
 import ./core/waits
@@ -65,6 +65,16 @@ spec fn Estimate.agrees_with(self, accepted: Ledger) -> Bool {
     and accepted.has_totals(accepted.lanes, @minute, @exits.raw, @exits.silent_seconds)
 }
 
+// Whether each length follows from the one before and the corrected counts, starting from nobody.
+spec fn lengths_follow(estimates: [Estimate]) -> Bool {
+  every i, estimate in estimates {
+    estimate.queue_length
+      == length_after(estimates[..i]) + estimate.entries.corrected - estimate.exits.corrected
+  }
+}
+
+spec fn length_after(estimates: [Estimate]) -> Int { estimates.last()?.queue_length else 0 }
+
 // One security queue.
 pub type Queue {
   settings: Settings,
@@ -74,10 +84,43 @@ pub type Queue {
   timeline: Timeline,
   // What the caller was last told about the first of those.
   provisional: List<Estimate> = [],
+  // Every estimate that was ever settled.
+  settled: ProofOnly<List<Estimate>> = proof_only([]),
 }
   claim @settings.idle_minutes >= 1
   claim @timeline.ledger.entrances == @settings.entrances
     and @timeline.ledger.lanes == @settings.lanes
+
+  // Each minute has one estimate, and the settled ones come first.
+  claim is_run(@settled, @first_minute(), is_settled: true)
+  claim is_run(@provisional, @timeline.start, is_settled: false)
+
+  // Settled minutes stay right, whatever is reported later, and leave nobody in the queue.
+  claim every estimate in @settled { estimate.agrees_with(@timeline.ledger) }
+  claim lengths_follow(@settled) and length_after(@settled) == 0
+
+spec fn Queue.first_minute(self) -> Int { @timeline.start - 60 * @settled.size }
+
+// The latest estimate of each minute since the queue began, which is what the caller holds.
+spec fn Queue.latest(self) -> [Estimate] { @settled + @provisional }
+
+// Whether those estimates are up to date, and fit together.
+spec fn Queue.is_up_to_date(self) -> Bool {
+  lengths_follow(@latest())
+    and every estimate in @latest() { estimate.agrees_with(@timeline.ledger) }
+}
+
+// Whether every minute that had an estimate still has one, and the settled ones haven't changed.
+spec fn Queue.continues(self, earlier: Queue) -> Bool {
+  @first_minute() == earlier.first_minute()
+    and earlier.settled.is_prefix_of(@settled)
+    and @latest().size >= earlier.latest().size
+}
+
+// The estimates that are new or have changed, oldest minute first.
+spec fn Queue.news_since(self, earlier: Queue) -> [Estimate] {
+  @latest().filter(estimate => not earlier.latest().has(estimate))
+}
 
 // Begins with an empty queue, at the start of the minute that the Unix time `now` is in.
 export fn Queue.new(settings: Settings, now: Int) -> Queue fails BadSettings {
@@ -87,6 +130,7 @@ export fn Queue.new(settings: Settings, now: Int) -> Queue fails BadSettings {
       and result.clock == now
       and result.timeline.start == now / 60 * 60
       and result.timeline.ledger.reports.is_empty()
+      and result.latest().is_empty()
   }
 
   if settings.defect() is some(defect) { fail defect }
@@ -131,6 +175,7 @@ export fn Queue.push(edit self, report: Report, now: Int) fails Refusal {
   @check_time(now)
   if report.defect() is some(defect) { fail defect }
   if report.until - now > @settings.grace_seconds { fail :in_future }
+  proof leaves_settled_minutes_alone(self, report)
   @timeline.record(report)
 }
 
@@ -144,6 +189,19 @@ export fn Queue.advance(edit self, now: Int, on_estimate: fn(Estimate)) fails Re
   claim succeeds == (old self).accepts_time(now)
   claim if fails { identical(self, old self) } else { @clock == max(old @clock, now) }
   claim @settings == old @settings
+
+  // The caller gets all the news and nothing else, and so ends up holding `latest`.
+  claim if succeeds { @is_up_to_date() and @continues(old self) }
+  claim Queue.update.calls.size <= 1
+  claim before deliver(estimate, _) {
+    last Queue.update returned news and news.get(deliver.calls.size) == estimate
+  }
+
+  claim if succeeds {
+    last Queue.update returned news
+      and news == @news_since(old self)
+      and deliver.calls.size == news.size
+  }
 
   // No report is dropped, and none is made up for a silent counter.
   claim @timeline.ledger == old @timeline.ledger
@@ -172,6 +230,8 @@ fn Queue.update(edit self) -> List<Estimate> {
   }
 
   claim is_in_order(result, old @timeline.start, @timeline.start)
+  claim result == @news_since(old self)
+  claim @is_up_to_date() and @continues(old self)
   claim @settings == old @settings
     and @clock == old @clock
     and @timeline.ledger == old @timeline.ledger
@@ -182,16 +242,26 @@ fn Queue.update(edit self) -> List<Estimate> {
 
   while @timeline.find_empty_queue(ready, @settings.idle_minutes) is some(minutes) {
     invariant @timeline.start == from + 60 * news.size and is_run(news, from, is_settled: true)
+    invariant @settled == (old @settled) + news
+    invariant @provisional == (old @provisional)[min(news.size, (old @provisional).size)..]
+    invariant ready >= @provisional.size
 
     news.append(@settle(minutes))
     ready -= minutes
   }
 
+  spec newly_settled = news
   told = replace(edit @provisional, @estimates(ready, is_settled: false))
   for i, estimate in @provisional {
+    invariant news
+      == newly_settled + @provisional[..i].filter(other => not (old self).latest().has(other))
+
+    prove (told.get(i) == estimate) == (old self).latest().has(estimate)
     if told.get(i) != estimate { news.push(estimate) }
   }
 
+  prove (old @settled).filter(other => not (old self).latest().has(other)).is_empty()
+  prove newly_settled.filter(other => not (old self).latest().has(other)) == newly_settled
   news
 }
 
@@ -210,11 +280,14 @@ fn Queue.settle(edit self, minutes: Size) -> List<Estimate> {
   proved require @has_evidence_after(minutes)
   claim @timeline.start == old @timeline.start + 60 * minutes and result.size == minutes
   claim is_run(result, old @timeline.start, is_settled: true)
+  claim @settled == old @settled + result
+  claim @provisional == (old @provisional)[min(minutes, (old @provisional).size)..]
   claim every estimate in result { estimate.agrees_with(@timeline.ledger) }
 
   settled = @estimates(minutes, is_settled: true)
   @timeline.forget(minutes)
   @provisional.remove_range(0, min(minutes, @provisional.size))
+  @settled = proof_only(@settled + settled)
   settled
 }
 
@@ -223,6 +296,7 @@ fn Queue.estimates(self, minutes: Size, is_settled: Bool) -> List<Estimate> {
   proved require if is_settled { @has_evidence_after(minutes) }
   claim result.size == minutes and is_run(result, @timeline.start, is_settled)
   claim every estimate in result { estimate.agrees_with(@timeline.ledger) }
+  claim lengths_follow(result)
   claim if is_settled and result.last() is some(last) { last.queue_length == 0 }
 
   corrected = correction.correct(@timeline.raw_minutes(minutes), ends_empty: is_settled)
@@ -252,4 +326,15 @@ spec fn is_in_order(news: [Estimate], from: Int, settled_until: Int) -> Bool {
     and settled_until == from + 60 * settled
     and is_run(news[..settled], from, is_settled: true)
     and every later in news[settled..] { not later.is_settled and later.minute >= settled_until }
+}
+
+// A report that's in time can't make a settled estimate wrong.
+proof fn leaves_settled_minutes_alone(queue: Queue, report: Report) {
+  before = queue.timeline.ledger
+  claim every estimate in queue.settled {
+    if report.from >= queue.timeline.start { estimate.agrees_with(before.with_report(report)) }
+  } by {
+    keeps_earlier_totals(before, report, before.entrances, estimate.minute)
+    keeps_earlier_totals(before, report, before.lanes, estimate.minute)
+  }
 }

@@ -119,3 +119,24 @@ pub spec fn Ledger.has_totals(
   people == names.sum(name => @people_in(name, from))
     and silent_seconds == names.sum(name => @silent_seconds_in(name, from))
 }
+
+// A report doesn't change the totals of a minute that was over before it began.
+pub proof fn keeps_earlier_totals(before: Ledger, report: Report, names: [Text], from: Int) {
+  require from + 60 <= report.from
+  claim names.sum(name => before.with_report(report).people_in(name, from))
+    == names.sum(name => before.people_in(name, from))
+  claim names.sum(name => before.with_report(report).silent_seconds_in(name, from))
+    == names.sum(name => before.silent_seconds_in(name, from))
+
+  after = before.with_report(report)
+  prove every name in names { after.people_in(name, from) == before.people_in(name, from) }
+  prove every name in names {
+    after.silent_seconds_in(name, from) == before.silent_seconds_in(name, from)
+  } by {
+    count_same(
+      range_list(from, from + 60),
+      time => not after.was_heard(name, time),
+      time => not before.was_heard(name, time),
+    )
+  }
+}
