@@ -87,7 +87,7 @@ pub type Queue {
   // Every estimate that was ever settled.
   settled: ProofOnly<List<Estimate>> = proof_only([]),
 }
-  claim @settings.idle_minutes >= 1
+  claim @settings.idle_minutes >= 1 and @settings.grace_seconds >= 0
   claim @timeline.ledger.entrances == @settings.entrances
     and @timeline.ledger.lanes == @settings.lanes
 
@@ -99,6 +99,10 @@ pub type Queue {
   claim every estimate in @settled { estimate.agrees_with(@timeline.ledger) }
   claim lengths_follow(@settled) and length_after(@settled) == 0
 
+  // Minutes are only settled up to an empty queue, and only estimated once they're over.
+  claim @settled.is_empty() or @has_evidence_after(0)
+  claim @timeline.start + 60 * @provisional.size <= @clock
+
 spec fn Queue.first_minute(self) -> Int { @timeline.start - 60 * @settled.size }
 
 // The latest estimate of each minute since the queue began, which is what the caller holds.
@@ -108,6 +112,20 @@ spec fn Queue.latest(self) -> [Estimate] { @settled + @provisional }
 spec fn Queue.is_up_to_date(self) -> Bool {
   lengths_follow(@latest())
     and every estimate in @latest() { estimate.agrees_with(@timeline.ledger) }
+}
+
+// Whether the minute that begins at `from` is over, and its reports are either in or overdue.
+spec fn Queue.is_due(self, from: Int) -> Bool {
+  from + 60 + @settings.grace_seconds <= @clock
+    or (from + 60 <= @clock and @timeline.ledger.all_were_heard(from, from + 60))
+}
+
+// Whether the first minute with no estimate isn't due yet, and no idle run is left to be settled.
+spec fn Queue.has_nothing_pending(self) -> Bool {
+  not @is_due(@timeline.start + 60 * @provisional.size)
+    and not @timeline.ledger.has_idle_run(
+      @timeline.start, @provisional.size, @settings.idle_minutes,
+    )
 }
 
 // Whether every minute that had an estimate still has one, and the settled ones haven't changed.
@@ -203,6 +221,13 @@ export fn Queue.advance(edit self, now: Int, on_estimate: fn(Estimate)) fails Re
       and deliver.calls.size == news.size
   }
 
+  // Nothing is held back, so enough idle time is settled by the time that the grace is over.
+  claim if succeeds { @has_nothing_pending() }
+  claim if succeeds {
+    overdue = (@clock - @settings.grace_seconds - @timeline.start) / 60
+    not @timeline.ledger.has_idle_run(@timeline.start, overdue, @settings.idle_minutes)
+  }
+
   // No report is dropped, and none is made up for a silent counter.
   claim @timeline.ledger == old @timeline.ledger
 
@@ -231,20 +256,25 @@ fn Queue.update(edit self) -> List<Estimate> {
 
   claim is_in_order(result, old @timeline.start, @timeline.start)
   claim result == @news_since(old self)
-  claim @is_up_to_date() and @continues(old self)
+  claim @is_up_to_date() and @continues(old self) and @has_nothing_pending()
   claim @settings == old @settings
     and @clock == old @clock
     and @timeline.ledger == old @timeline.ledger
 
   spec from = @timeline.start
   var news = List<Estimate>(), ready = @provisional.size
-  while @is_ready(ready) { ready += 1 }
+  while @is_ready(ready) {
+    invariant from + 60 * ready <= @clock
+
+    ready += 1
+  }
 
   while @timeline.find_empty_queue(ready, @settings.idle_minutes) is some(minutes) {
     invariant @timeline.start == from + 60 * news.size and is_run(news, from, is_settled: true)
     invariant @settled == (old @settled) + news
     invariant @provisional == (old @provisional)[min(news.size, (old @provisional).size)..]
     invariant ready >= @provisional.size
+    invariant @timeline.start + 60 * ready <= @clock and not @is_due(@timeline.start + 60 * ready)
 
     news.append(@settle(minutes))
     ready -= minutes
@@ -267,6 +297,8 @@ fn Queue.update(edit self) -> List<Estimate> {
 
 // A minute gets its first estimate once it's over, and its reports are either in or overdue.
 fn Queue.is_ready(self, minute: Size) -> Bool {
+  claim result == @is_due(@timeline.start + 60 * minute)
+
   age = @clock - @timeline.time_of(minute + 1)
   age >= @settings.grace_seconds or (age >= 0 and @timeline.is_fully_reported(minute))
 }
@@ -277,7 +309,14 @@ spec fn Queue.has_evidence_after(self, minutes: Int) -> Bool {
 }
 
 fn Queue.settle(edit self, minutes: Size) -> List<Estimate> {
-  proved require @has_evidence_after(minutes)
+  proved require @has_evidence_after(minutes), @timeline.start + 60 * minutes <= @clock
+
+  // A stretch ends at its first empty queue, so that no miscount is carried past one.
+  proved require not @timeline.ledger.has_idle_run(
+    @timeline.start,
+    minutes - 1,
+    @settings.idle_minutes,
+  )
   claim @timeline.start == old @timeline.start + 60 * minutes and result.size == minutes
   claim is_run(result, old @timeline.start, is_settled: true)
   claim @settled == old @settled + result

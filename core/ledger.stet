@@ -48,6 +48,12 @@ pub spec fn Ledger.has_room_for(self, report: Report, settled_until: Int) -> Boo
     and every time in report.from..report.until { not @was_heard(report.counter, time) }
 }
 
+pub spec fn Ledger.all_were_heard(self, from: Int, until: Int) -> Bool {
+  every name in @names() {
+    every time in from..until { @was_heard(name, time) }
+  }
+}
+
 // Whether, for every second between two times, every counter sent a report of nobody.
 pub spec fn Ledger.all_reported_nobody(self, from: Int, until: Int) -> Bool {
   every name in @names() {
@@ -69,6 +75,11 @@ pub spec fn Ledger.is_idle_minute(self, from: Int) -> Bool {
 // The only evidence that the queue is empty at some time: the minutes before it were all idle.
 pub spec fn Ledger.shows_empty_queue(self, time: Int, idle_minutes: Int) -> Bool {
   every back in 1..idle_minutes + 1 { @is_idle_minute(time - 60 * back) }
+}
+
+// Whether that evidence lies anywhere within some minutes, which begin at `from`.
+pub spec fn Ledger.has_idle_run(self, from: Int, minutes: Int, idle_minutes: Int) -> Bool {
+  any end in idle_minutes..minutes + 1 { @shows_empty_queue(from + 60 * end, idle_minutes) }
 }
 
 // How many of a report's people had passed by some time at an even rate, to the nearest person. A

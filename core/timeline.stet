@@ -108,6 +108,8 @@ fn Timeline.seen_in(self, minute: Size, by_lanes: Bool) -> Seen {
 }
 
 pub fn Timeline.is_fully_reported(self, minute: Size) -> Bool {
+  claim result == @ledger.all_were_heard(@start + 60 * minute, @start + 60 * minute + 60)
+
   @counters.all(counter => counter.silent_seconds_in(minute) == 0)
 }
 
@@ -119,12 +121,28 @@ pub fn Timeline.find_empty_queue(self, minutes: Size, idle_minutes: Int) -> Size
     idle_minutes <= end <= minutes and @ledger.shows_empty_queue(@start + 60 * end, idle_minutes)
   }
 
+  // No run is overlooked.
+  claim not @ledger.has_idle_run(
+    @start,
+    if result is some(end) { end - 1 } else { minutes },
+    idle_minutes,
+  )
+
   var run = 0
   for minute in 0..minutes {
     invariant every idle in minute - run..minute { @ledger.is_idle_minute(@start + 60 * idle) }
+    invariant run < idle_minutes
+      and (run == minute or not @ledger.is_idle_minute(@start + 60 * (minute - run - 1)))
+    invariant not @ledger.has_idle_run(@start, minute, idle_minutes)
 
     run = if @is_idle(minute) { run + 1 } else { 0 }
     if run == idle_minutes { return minute + 1 }
+
+    // The minute before this run either isn't idle, or is before the start.
+    prove run == minute + 1
+      or not @ledger.is_idle_minute(@start + 60 * (minute + 1) - 60 * (run + 1))
+    prove run == minute + 1
+      or not @ledger.shows_empty_queue(@start + 60 * (minute + 1), idle_minutes)
   }
 
   none
