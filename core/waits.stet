@@ -2,6 +2,7 @@
 // first in, first out, and each minute's people to pass at an even rate.
 
 import ./correction { CorrectedMinute, is_sound, lengths_follow }
+import ./timing
 
 // How long the people who joined in one minute waited, on average and in seconds. It's `at_least`
 // while some are still in the queue, and those are timed up to the end of the latest minute.
@@ -21,10 +22,26 @@ pub fn match_totals(minutes: [CorrectedMinute]) -> List<Wait> {
   proved require lengths_follow(minutes), every minute in minutes { is_sound(minute) }
   claim result.size == minutes.size
   claim every wait in result { is_possible(wait) }
+  claim every i, minute in minutes {
+    ahead = if i == 0 { 0 } else { minutes[i - 1].queue_length }
+    timing.is_mean_wait(
+      result[i],
+      minute.entries.corrected,
+      ahead,
+      minutes[i..].map(later => later.exits.corrected),
+    )
+  }
+
+  claim if minutes.last()?.queue_length == 0 {
+    every wait in result { wait is not :at_least(_) }
+  }
 
   entered = running_totals(minutes.map(minute => minute.entries.corrected))
   left = running_totals(minutes.map(minute => minute.exits.corrected))
   prove every i in 0..minutes.size { entered[i + 1] - left[i + 1] == minutes[i].queue_length }
+  prove every i in 0..minutes.size {
+    timing.counts_of(left[i..]) == minutes[i..].map(later => later.exits.corrected)
+  }
 
   List.filled_by(minutes.size, minute => wait_of(minute, entered, left))
 }
@@ -45,6 +62,13 @@ fn wait_of(minute: Size, entered: [Int], left: [Int]) -> Wait {
   proved require entered.is_sorted() and left.is_sorted()
   proved require every i in 0..left.size { left[i] <= entered[i] }
   claim is_possible(result)
+  claim (result is :at_least(_))
+    == (entered[minute] < entered[minute + 1] and left[left.size - 1] < entered[minute + 1])
+
+  spec count = entered[minute + 1] - entered[minute]
+  spec ahead = entered[minute] - left[minute]
+  spec exits = timing.counts_of(left[minute..])
+  claim timing.is_mean_wait(result, count, ahead, exits)
 
   arrivals = Group { first: entered[minute], end: entered[minute + 1] }
   if arrivals.size() == 0 { return :no_arrivals }
@@ -54,6 +78,13 @@ fn wait_of(minute: Size, entered: [Int], left: [Int]) -> Wait {
   var next = arrivals.first, total_ms = i128(0)
   while next < arrivals.end {
     invariant next >= arrivals.first and total_ms >= 0
+
+    spec done = next - arrivals.first
+
+    invariant next <= arrivals.end
+    invariant -2 * done
+      <= timing.total_ms(exits, ahead, ahead + done) - timing.total_ms([count], 0, done) - total_ms
+      <= 2 * done
 
     exit_minute = left.partition_point(total => total <= next) - 1
     var group = Group { first: next, end: arrivals.end }, exit_ms = 0
@@ -68,11 +99,29 @@ fn wait_of(minute: Size, entered: [Int], left: [Int]) -> Wait {
 
     wait_ms = (exit_minute - minute) * minute_ms + exit_ms - group.mean_ms_among(arrivals)
     prove wait_ms >= 0
+    proof {
+      (from, until) = (next - arrivals.first, group.end - arrivals.first)
+      prove timing.counts_of([0, count]) == [count]
+      timing.group_passes_in([0, count], 0, from, until)
+      prove -group.size()
+        <= timing.total_ms([count], from, until) - group.size() * group.mean_ms_among(arrivals)
+        <= group.size()
+      timing.group_passes_in(left[minute..], exit_minute - minute, next, group.end)
+      prove -group.size()
+        <= timing.total_ms(exits, ahead + from, ahead + until)
+          - group.size() * ((exit_minute - minute) * minute_ms + exit_ms)
+        <= group.size()
+      timing.totals_join([count], 0, from, until)
+      timing.totals_join(exits, ahead, ahead + from, ahead + until)
+    }
+
     total_ms += i128(group.size()) * wait_ms
     next = group.end
   }
 
   seconds = (Int(total_ms / arrivals.size()) + 500) / 1000
+  prove (1000 * seconds - 500) * count <= total_ms <= (1000 * seconds + 500) * count
+  proof timing.counts_add_up(left[minute..])
   if arrivals.end <= left[latest] { :mean(seconds) } else { :at_least(seconds) }
 }
 
