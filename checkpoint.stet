@@ -8,6 +8,7 @@ import ./core/counter { Counter }
 import ./core/ledger { Ledger, keeps_earlier_totals }
 import ./core/report as reports { UnixTime }
 import ./core/timeline { Timeline }
+import ./core/timing
 import ./core/waits
 
 pub type Count = correction.Count
@@ -56,7 +57,7 @@ spec fn Estimate.is_sound(self) -> Bool {
     and adds_up(@entries)
     and adds_up(@exits)
     and waits.is_possible(@wait)
-    and (@is_settled or @exits.correction == 0)
+    and if @is_settled { @wait is not :at_least(_) } else { @exits.correction == 0 }
 }
 
 // Whether its raw counts and silent time are those of the accepted reports.
@@ -74,6 +75,22 @@ spec fn lengths_follow(estimates: [Estimate]) -> Bool {
 }
 
 spec fn length_after(estimates: [Estimate]) -> Int { estimates.last()?.queue_length else 0 }
+
+// Whether each wait is what the corrected counts give, first in, first out.
+spec fn waits_follow(estimates: [Estimate]) -> Bool {
+  every i, estimate in estimates {
+    timing.is_mean_wait(
+      estimate.wait,
+      estimate.entries.corrected,
+      length_after(estimates[..i]),
+      exits_of(estimates[i..]),
+    )
+  }
+}
+
+spec fn exits_of(estimates: [Estimate]) -> [Int] {
+  estimates.map(estimate => estimate.exits.corrected)
+}
 
 // One security queue.
 pub type Queue {
@@ -97,7 +114,7 @@ pub type Queue {
 
   // Settled minutes stay right, whatever is reported later, and leave nobody in the queue.
   claim every estimate in @settled { estimate.agrees_with(@timeline.ledger) }
-  claim lengths_follow(@settled) and length_after(@settled) == 0
+  claim lengths_follow(@settled) and waits_follow(@settled) and length_after(@settled) == 0
 
   // Minutes are only settled up to an empty queue, and only estimated once they're over.
   claim @settled.is_empty() or @has_evidence_after(0)
@@ -111,6 +128,7 @@ spec fn Queue.latest(self) -> [Estimate] { @settled + @provisional }
 // Whether those estimates are up to date, and fit together.
 spec fn Queue.is_up_to_date(self) -> Bool {
   lengths_follow(@latest())
+    and waits_follow(@latest())
     and every estimate in @latest() { estimate.agrees_with(@timeline.ledger) }
 }
 
@@ -290,6 +308,7 @@ fn Queue.update(edit self) -> List<Estimate> {
     if told.get(i) != estimate { news.push(estimate) }
   }
 
+  proof waits_join(@settled, @provisional)
   prove (old @settled).filter(other => not (old self).latest().has(other)).is_empty()
   prove newly_settled.filter(other => not (old self).latest().has(other)) == newly_settled
   news
@@ -324,6 +343,7 @@ fn Queue.settle(edit self, minutes: Size) -> List<Estimate> {
   claim every estimate in result { estimate.agrees_with(@timeline.ledger) }
 
   settled = @estimates(minutes, is_settled: true)
+  proof waits_join(@settled, settled)
   @timeline.forget(minutes)
   @provisional.remove_range(0, min(minutes, @provisional.size))
   @settled = proof_only(@settled + settled)
@@ -335,12 +355,12 @@ fn Queue.estimates(self, minutes: Size, is_settled: Bool) -> List<Estimate> {
   proved require if is_settled { @has_evidence_after(minutes) }
   claim result.size == minutes and is_run(result, @timeline.start, is_settled)
   claim every estimate in result { estimate.agrees_with(@timeline.ledger) }
-  claim lengths_follow(result)
+  claim lengths_follow(result) and waits_follow(result)
   claim if is_settled and result.last() is some(last) { last.queue_length == 0 }
 
   corrected = correction.correct(@timeline.raw_minutes(minutes), ends_empty: is_settled)
   matched = waits.match_totals(corrected)
-  List.filled_by(minutes, i => Estimate {
+  estimates = List.filled_by(minutes, i => Estimate {
     minute: @timeline.time_of(i),
     is_settled,
     wait: matched[i],
@@ -348,6 +368,12 @@ fn Queue.estimates(self, minutes: Size, is_settled: Bool) -> List<Estimate> {
     exits: corrected[i].exits,
     queue_length: corrected[i].queue_length,
   })
+
+  prove every i in 0..minutes {
+    exits_of(estimates[i..]) == corrected[i..].map(later => later.exits.corrected)
+  }
+
+  estimates
 }
 
 // Whether these are sound estimates of consecutive minutes, beginning at the Unix time `from`.
@@ -375,5 +401,37 @@ proof fn leaves_settled_minutes_alone(queue: Queue, report: Report) {
   } by {
     keeps_earlier_totals(before, report, before.entrances, estimate.minute)
     keeps_earlier_totals(before, report, before.lanes, estimate.minute)
+  }
+}
+
+// Later minutes can't change the waits of people who have all left.
+proof fn waits_join(settled: [Estimate], later: [Estimate]) {
+  require waits_follow(settled), waits_follow(later), length_after(settled) == 0
+  require every estimate in settled { estimate.is_sound() and estimate.is_settled }
+  require every estimate in later { estimate.is_sound() }
+  claim waits_follow(settled + later)
+
+  all = settled + later
+  prove every i, estimate in all {
+    timing.is_mean_wait(
+      estimate.wait,
+      estimate.entries.corrected,
+      length_after(all[..i]),
+      exits_of(all[i..]),
+    )
+  } by {
+    if i < settled.size {
+      prove exits_of(all[i..]) == exits_of(settled[i..]) + exits_of(later)
+      timing.finished_wait_stays(
+        estimate.wait,
+        estimate.entries.corrected,
+        length_after(settled[..i]),
+        exits_of(settled[i..]),
+        exits_of(later),
+      )
+    } else {
+      prove exits_of(all[i..]) == exits_of(later[i - settled.size..])
+      prove length_after(all[..i]) == length_after(later[..i - settled.size])
+    }
   }
 }

@@ -140,3 +140,33 @@ pub proof fn totals_join(counts: [Int], first: Int, middle: Int, end: Int) {
 
   range_list_join(first, middle, end)
 }
+
+proof fn passing_stays(counts: [Int], later: [Int], ahead: Int) {
+  require 0 <= ahead < counts.sum(), every count in counts { count >= 0 }
+  claim passing_ms(counts + later, ahead) == passing_ms(counts, ahead)
+
+  if ahead >= counts[0] {
+    prove (counts + later)[1..] == counts[1..] + later
+    passing_stays(counts[1..], later, ahead - counts[0])
+  }
+}
+
+// Once all of a minute's arrivals have left, later exits make no difference to their wait.
+pub proof fn finished_wait_stays(
+  wait: Wait,
+  arrivals: Int,
+  ahead: Int,
+  exits: [Int],
+  later: [Int],
+) {
+  require is_mean_wait(wait, arrivals, ahead, exits), wait is not :at_least(_), ahead >= 0
+  require every count in exits { count >= 0 }
+  require every count in later { count >= 0 }
+  claim is_mean_wait(wait, arrivals, ahead, exits + later)
+
+  prove every person in range_list(ahead, ahead + arrivals) {
+    passing_ms(exits + later, person) == passing_ms(exits, person)
+  } by {
+    passing_stays(exits, later, person)
+  }
+}
