@@ -92,6 +92,16 @@ spec fn exits_of(estimates: [Estimate]) -> [Int] {
   estimates.map(estimate => estimate.exits.corrected)
 }
 
+// Whether as few people are added as will explain a stretch's counts. They are if the queue is
+// empty at some point, with no exit added before it and no entry after.
+spec fn adds_fewest(estimates: [Estimate]) -> Bool {
+  any turn in 0..estimates.size + 1 {
+    length_after(estimates[..turn]) == 0 and every i, estimate in estimates {
+      if i < turn { estimate.exits.correction == 0 } else { estimate.entries.correction == 0 }
+    }
+  }
+}
+
 // One security queue.
 pub type Queue {
   settings: Settings,
@@ -129,6 +139,7 @@ spec fn Queue.latest(self) -> [Estimate] { @settled + @provisional }
 spec fn Queue.is_up_to_date(self) -> Bool {
   lengths_follow(@latest())
     and waits_follow(@latest())
+    and adds_fewest(@provisional)
     and every estimate in @latest() { estimate.agrees_with(@timeline.ledger) }
 }
 
@@ -338,7 +349,7 @@ fn Queue.settle(edit self, minutes: Size) -> List<Estimate> {
   )
   claim @timeline.start == old @timeline.start + 60 * minutes and result.size == minutes
   claim is_run(result, old @timeline.start, is_settled: true)
-  claim @settled == old @settled + result
+  claim @settled == old @settled + result and adds_fewest(result)
   claim @provisional == (old @provisional)[min(minutes, (old @provisional).size)..]
   claim every estimate in result { estimate.agrees_with(@timeline.ledger) }
 
@@ -355,7 +366,7 @@ fn Queue.estimates(self, minutes: Size, is_settled: Bool) -> List<Estimate> {
   proved require if is_settled { @has_evidence_after(minutes) }
   claim result.size == minutes and is_run(result, @timeline.start, is_settled)
   claim every estimate in result { estimate.agrees_with(@timeline.ledger) }
-  claim lengths_follow(result) and waits_follow(result)
+  claim lengths_follow(result) and waits_follow(result) and adds_fewest(result)
   claim if is_settled and result.last() is some(last) { last.queue_length == 0 }
 
   corrected = correction.correct(@timeline.raw_minutes(minutes), ends_empty: is_settled)

@@ -43,6 +43,14 @@ pub spec fn lengths_follow(minutes: [CorrectedMinute]) -> Bool {
   }
 }
 
+// Whether the queue is empty after `turn` minutes, with entries only added before then and exits
+// only after. Any fewer entries would make it negative there.
+pub spec fn turns_at(minutes: [CorrectedMinute], turn: Int) -> Bool {
+  (minutes.get(turn - 1)?.queue_length else 0) == 0 and every i, minute in minutes {
+    if i < turn { minute.exits.correction == 0 } else { minute.entries.correction == 0 }
+  }
+}
+
 // More exits than entries always show that the entrances missed people. More entries than exits may
 // just be a queue, so they're only put down to the lanes if the stretch `ends_empty`.
 pub fn correct(minutes: [RawMinute], ends_empty: Bool) -> List<CorrectedMinute> {
@@ -63,6 +71,9 @@ pub fn correct(minutes: [RawMinute], ends_empty: Bool) -> List<CorrectedMinute> 
 
   // Nobody is taken out of the queue without evidence.
   claim ends_empty or every minute in result { minute.exits.correction == 0 }
+
+  // Nobody is invented, who would join and leave again without being needed.
+  claim any turn in 0..result.size + 1 { turns_at(result, turn) }
 
   // Counts that already add up are left alone.
   spec raw_lengths = raw_queue_lengths(minutes)
@@ -86,11 +97,14 @@ pub fn correct(minutes: [RawMinute], ends_empty: Bool) -> List<CorrectedMinute> 
     exits_after[i] == if ends_empty { lengths[size] - lengths[lowest] } else { 0 }
   }
 
-  List.filled_by(size, i => CorrectedMinute {
+  corrected = List.filled_by(size, i => CorrectedMinute {
     entries: with_correction(minutes[i].entries, entries_before[i + 1] - entries_before[i]),
     exits: with_correction(minutes[i].exits, exits_after[i] - exits_after[i + 1]),
     queue_length: lengths[i + 1] + entries_before[i + 1] - (exits_after[0] - exits_after[i + 1]),
   })
+
+  prove turns_at(corrected, lowest)
+  corrected
 }
 
 fn with_correction(seen: Seen, correction: Int) -> Count {
