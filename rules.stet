@@ -1,0 +1,128 @@
+// The terms that the claims in checkpoint.stet use. None of this is built.
+
+part of checkpoint
+
+// What's true of every estimate that the caller gets.
+spec fn Estimate.is_sound(self) -> Bool {
+  @queue_length >= 0
+    and adds_up(@entries)
+    and adds_up(@exits)
+    and waits.is_possible(@wait)
+    and if @is_settled { @wait is not :at_least(_) } else { @exits.correction == 0 }
+}
+
+// Whether its raw counts and silent time are those of the accepted reports.
+spec fn Estimate.agrees_with(self, accepted: Ledger) -> Bool {
+  accepted.has_totals(accepted.entrances, @minute, @entries.raw, @entries.silent_seconds)
+    and accepted.has_totals(accepted.lanes, @minute, @exits.raw, @exits.silent_seconds)
+}
+
+// Whether each length follows from the one before and the corrected counts, starting from nobody.
+spec fn lengths_follow(estimates: [Estimate]) -> Bool {
+  every i, estimate in estimates {
+    estimate.queue_length
+      == length_after(estimates[..i]) + estimate.entries.corrected - estimate.exits.corrected
+  }
+}
+
+spec fn length_after(estimates: [Estimate]) -> Int { estimates.last()?.queue_length else 0 }
+
+// Whether each wait is what the corrected counts give, first in, first out.
+spec fn waits_follow(estimates: [Estimate]) -> Bool {
+  every i, estimate in estimates {
+    timing.is_mean_wait(
+      estimate.wait,
+      estimate.entries.corrected,
+      length_after(estimates[..i]),
+      exits_of(estimates[i..]),
+    )
+  }
+}
+
+spec fn exits_of(estimates: [Estimate]) -> [Int] {
+  estimates.map(estimate => estimate.exits.corrected)
+}
+
+// Whether as few people are added as will explain a stretch's counts. They are if the queue is
+// empty at some point, with no exit added before it and no entry after.
+spec fn adds_fewest(estimates: [Estimate]) -> Bool {
+  any turn in 0..estimates.size + 1 {
+    length_after(estimates[..turn]) == 0 and every i, estimate in estimates {
+      if i < turn { estimate.exits.correction == 0 } else { estimate.entries.correction == 0 }
+    }
+  }
+}
+
+// Whether these are sound estimates of consecutive minutes, beginning at the Unix time `from`.
+spec fn is_run(estimates: [Estimate], from: Int, is_settled: Bool) -> Bool {
+  every i, estimate in estimates {
+    estimate.is_sound() and estimate.minute == from + 60 * i and estimate.is_settled == is_settled
+  }
+}
+
+// The minutes between two Unix times come first, settled, once each and in order. The rest are
+// provisional, and are about later minutes.
+spec fn is_in_order(news: [Estimate], from: Int, settled_until: Int) -> Bool {
+  settled = (settled_until - from) / 60
+  0 <= settled <= news.size
+    and settled_until == from + 60 * settled
+    and is_run(news[..settled], from, is_settled: true)
+    and every later in news[settled..] { not later.is_settled and later.minute >= settled_until }
+}
+
+spec fn Settings.can_work(self) -> Bool {
+  @entrances.size > 0
+    and @lanes.size > 0
+    and (@entrances + @lanes).all_distinct(name => name)
+    and @idle_minutes > 0
+    and @grace_seconds >= 0
+    and @max_gap_seconds > 0
+}
+
+spec fn Queue.accepts_time(self, now: Int) -> Bool {
+  0 <= now <= min(@clock + @settings.max_gap_seconds, 253_402_300_799)
+}
+
+// The queue may only be taken to be empty after these minutes if the reports show that it was.
+spec fn Queue.has_evidence_after(self, minutes: Int) -> Bool {
+  @timeline.ledger.shows_empty_queue(@timeline.start + 60 * minutes, @settings.idle_minutes)
+}
+
+spec fn Queue.first_minute(self) -> Int { @timeline.start - 60 * @settled.size }
+
+// The latest estimate of each minute since the queue began, which is what the caller holds.
+spec fn Queue.latest(self) -> [Estimate] { @settled + @provisional }
+
+// Whether those estimates are up to date, and fit together.
+spec fn Queue.is_up_to_date(self) -> Bool {
+  lengths_follow(@latest())
+    and waits_follow(@latest())
+    and adds_fewest(@provisional)
+    and every estimate in @latest() { estimate.agrees_with(@timeline.ledger) }
+}
+
+// Whether the minute that begins at `from` is over, and its reports are either in or overdue.
+spec fn Queue.is_due(self, from: Int) -> Bool {
+  from + 60 + @settings.grace_seconds <= @clock
+    or (from + 60 <= @clock and @timeline.ledger.all_were_heard(from, from + 60))
+}
+
+// Whether the first minute with no estimate isn't due yet, and no idle run is left to be settled.
+spec fn Queue.has_nothing_pending(self) -> Bool {
+  not @is_due(@timeline.start + 60 * @provisional.size)
+    and not @timeline.ledger.has_idle_run(
+      @timeline.start, @provisional.size, @settings.idle_minutes,
+    )
+}
+
+// Whether every minute that had an estimate still has one, and the settled ones haven't changed.
+spec fn Queue.continues(self, earlier: Queue) -> Bool {
+  @first_minute() == earlier.first_minute()
+    and earlier.settled.is_prefix_of(@settled)
+    and @latest().size >= earlier.latest().size
+}
+
+// The estimates that are new or have changed, oldest minute first.
+spec fn Queue.news_since(self, earlier: Queue) -> [Estimate] {
+  @latest().filter(estimate => not earlier.latest().has(estimate))
+}
