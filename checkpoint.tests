@@ -92,6 +92,39 @@ test "people who are waiting for a lane to open aren't written off" {
   expect outline(queue.live_minute(0, 5))[0] == (0, false, :mean(180))
 }
 
+test "a silent entrance can make the queue look empty, but never settles it" {
+  var queue = Queue(usual_settings(), 0)
+  for minute, people in [4, 0, 0, 0] { queue.push_minute("lane", minute, people) }
+  news = queue.news_at(270)
+  expect news.size == 4 and news.all(estimate => not estimate.is_settled)
+  expect news.all(estimate => estimate.queue_length == 0 and estimate.entries.silent_seconds == 60)
+}
+
+// What really happens in ten seconds: some people join, and the lane is open or it isn't.
+data Slot { joined: u8?, is_closed: Bool, repeats: u8 }
+
+test "counters that miss nobody are never corrected, whenever the lane closes" (slots: [Slot]) {
+  var queue = Queue(Settings { ..usual_settings(), idle_minutes: 1 }, 0)
+  var latest = List<Estimate>(), true_lengths = List<Int>(), waiting = 0, now = 0
+  for slot in slots.first_items(20) {
+    for repeat in 0..=slot.repeats % 14 {
+      joined = if repeat == 0 { Int(slot.joined else 0) } else { 0 }
+      left = if slot.is_closed { 0 } else { min(waiting + joined, 20) }
+      waiting += joined - left
+
+      door = Report { counter: "door", from: now, until: now + 10, people: joined }
+      now += 10
+      queue.push(door, now)
+      queue.push(Report { ..door, counter: "lane", people: left, is_closed: slot.is_closed }, now)
+      keep(edit latest, queue.news_at(now))
+      if now % 60 == 0 { true_lengths.push(waiting) }
+    }
+  }
+
+  expect latest.map(estimate => estimate.queue_length) == true_lengths
+  expect latest.all(estimate => estimate.entries.correction == 0 and estimate.exits.correction == 0)
+}
+
 test "wild clocks and strangers are refused" {
   var queue = Queue(usual_settings(), 0)
   report = Report { counter: "door", from: 0, until: 60, people: 1 }

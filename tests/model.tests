@@ -1,0 +1,158 @@
+// Runs the library beside a slow model that goes second by second, to check the claims' own terms.
+// Reports here are of any length, and come from several counters on each side.
+
+import checkpoint { Estimate, Queue, Refusal, Report, Settings }
+
+const start = 600
+const grace = 30
+
+type Name = east | west | left | right
+type Sight = open | closed | busy(u8)
+type Seconds = Int where 1 <= it <= 130
+
+type Step =
+  // One counter reports on its next seconds, or its report is lost.
+  | report(Name, Seconds, Sight)
+  | lose(Name, Seconds)
+  // It reports on earlier seconds, which may fill a gap, overlap or be too late.
+  | backfill(Name, u8, Seconds, Sight)
+  // Every counter catches up, and reports nobody for a while longer.
+  | rest(Seconds)
+  | wait(Seconds)
+
+type Steps = List<Step> where it.size <= 24
+
+type Model {
+  idle_minutes: Int,
+  now: Int = start,
+  // What each counter's report says of each second.
+  seconds: Map<(Text, Int), Report> = Map(),
+  estimated: Int = 0,
+  settled: Int = 0,
+}
+
+fn Model.refusal(self, report: Report) -> Refusal? {
+  if report.until > @now + grace { return :in_future }
+  if report.from < start + 60 * @settled { return :too_late }
+  for time in report.from..report.until {
+    if @seconds.has((report.counter, time)) { return :overlap }
+  }
+
+  none
+}
+
+// Returns the report that covers each second of a minute, leaving out the silent ones.
+fn Model.heard(self, name: Str, minute: Int) -> List<Report> {
+  var heard = List<Report>()
+  for second in 0..60 {
+    if @seconds.get((Text(name), start + 60 * minute + second)) is some(report) {
+      heard.push(report)
+    }
+  }
+
+  heard
+}
+
+fn Model.is_complete(self, minute: Int) -> Bool {
+  Name.all.all(name => @heard(name.name, minute).size == 60)
+}
+
+fn Model.is_idle(self, minute: Int) -> Bool {
+  @is_complete(minute)
+    and Name.all.all(name => @heard(name.name, minute).all(report => report.people == 0))
+    and ["left", "right"].any(lane => @heard(lane, minute).all(report => not report.is_closed))
+}
+
+fn Model.advance(edit self) {
+  loop {
+    age = @now - (start + 60 * @estimated + 60)
+    if age < 0 or (age < grace and not @is_complete(@estimated)) { break }
+    @estimated += 1
+  }
+
+  var run = 0
+  for minute in copy @settled..@estimated {
+    run = if @is_idle(minute) { run + 1 } else { 0 }
+    if run == @idle_minutes { (run, @settled) = (0, minute + 1) }
+  }
+}
+
+fn Model.check_count(self, count: checkpoint.Count, names: [Str], minute: Int) {
+  heard = names.flat_map(name => @heard(name, minute))
+  expect count.silent_seconds == 60 * names.size - heard.size
+
+  // Each counter's share is rounded at both ends of the minute, by up to half a person.
+  var people = 0.0
+  for report in heard {
+    people += F64(report.people) / F64(report.until - report.from)
+  }
+
+  expect (F64(count.raw) - people).abs() <= F64(names.size) + 1e-9
+}
+
+fn Model.check(self, latest: [Estimate]) {
+  expect latest.size == @estimated
+  var run = 0
+  for minute, estimate in latest {
+    expect estimate.minute == start + 60 * minute and estimate.is_settled == (minute < @settled)
+    @check_count(estimate.entries, ["east", "west"], minute)
+    @check_count(estimate.exits, ["left", "right"], minute)
+
+    // Wherever the lanes have been idle for long enough, nobody is shown as queueing.
+    run = if @is_idle(minute) { run + 1 } else { 0 }
+    if run >= @idle_minutes { expect estimate.queue_length == 0 }
+  }
+}
+
+fn saw(name: Name, from: Int, seconds: Int, sight: Sight) -> Report {
+  people = if sight is :busy(count) { Int(count) } else { 0 }
+  Report { counter: name.name, from, until: from + seconds, people, is_closed: sight is :closed }
+}
+
+test "the library agrees with a model that goes second by second" (steps: Steps, is_long: Bool) {
+  var model = Model { idle_minutes: if is_long { 2 } else { 1 } }
+  settings = Settings {
+    entrances: ["east", "west"],
+    lanes: ["left", "right"],
+    idle_minutes: model.idle_minutes,
+    grace_seconds: grace,
+    max_gap_seconds: 3600,
+  }
+
+  var queue = Queue.new(settings, start), latest = List<Estimate>(), next = [start; 4]
+  for step in steps {
+    var reports = List<Report>()
+    match step {
+      :report(name, seconds, sight) => {
+        reports.push(saw(name, next[Int(name)], seconds, sight))
+        next[Int(name)] += seconds
+        model.now = max(model.now, next[Int(name)] - grace)
+      }
+      :lose(name, seconds) => next[Int(name)] += seconds
+      :backfill(name, ago, seconds, sight) =>
+        reports.push(saw(name, next[Int(name)] - ago, seconds, sight))
+      :rest(seconds) => {
+        until = (next.max() else start) + seconds
+        for i, name in Name.all { reports.push(saw(name, next[i], until - next[i], :open)) }
+        (next, model.now) = ([until; 4], max(model.now, until))
+      }
+      :wait(seconds) => model.now += seconds
+    }
+
+    for report in reports {
+      var refusal: Refusal? = none
+      queue.push(report, model.now) catch reason { refusal = reason }
+      expect refusal == model.refusal(report)
+      if refusal is not none { continue }
+      for time in report.from..report.until { model.seconds[(report.counter, time)] = report }
+    }
+
+    queue.advance(model.now, estimate => {
+      minute = (estimate.minute - start) / 60
+      if minute == latest.size { latest.push(estimate) } else { latest[minute] = estimate }
+    })
+
+    model.advance()
+    model.check(latest)
+  }
+}
