@@ -53,6 +53,15 @@ test "a busier counter's silence hides more people" {
   expect corrections(minutes, true) == [(6, 0), (188, 0), (6, 0), (0, 0)]
 }
 
+test "silence still counts on a side that saw few people or none" {
+  // Without it, the missed entries would all go in the last minute, as the exits were seen.
+  var minutes = counted([(0, 0); 100])
+  minutes[0].entries = Seen { people: 0, heard_seconds: 0, silent_seconds: 60 }
+  minutes[99].entries.people = each(0, 1)
+  minutes[99].exits.people = minutes[99].entries.people + 5
+  expect corrections(minutes, true)[0] == (5, 0)
+}
+
 test "the fewest people are added that keep the queue from going negative" (
   pairs: [(u8, u8)],
   ends_empty: Bool,
