@@ -47,6 +47,7 @@ func TestBadConfigs(t *testing.T) {
 		func(c *Config) { c.Grace = -time.Second },
 		func(c *Config) { c.Grace = 30 },
 		func(c *Config) { c.MaxGap = -time.Second },
+		func(c *Config) { c.MaxGap = time.Hour + time.Millisecond },
 		func(c *Config) { c.OnEstimate = nil },
 	} {
 		config := oneLane(ignore)
