@@ -74,7 +74,12 @@ pub spec fn Ledger.is_idle_minute(self, from: Int) -> Bool {
 
 // The only evidence that the queue is empty at some time: the minutes before it were all idle.
 pub spec fn Ledger.shows_empty_queue(self, time: Int, idle_minutes: Int) -> Bool {
-  every back in 1..idle_minutes + 1 { @is_idle_minute(time - 60 * back) }
+  every from in time - 60 * idle_minutes..time by 60 { @is_idle_minute(from) }
+}
+
+pub proof fn spoils_evidence(accepted: Ledger, time: Int, idle_minutes: Int, back: Int) {
+  require 1 <= back <= idle_minutes, not accepted.is_idle_minute(time - 60 * back)
+  claim not accepted.shows_empty_queue(time, idle_minutes)
 }
 
 // Whether that evidence lies anywhere within some minutes, which begin at `from`.

@@ -2,7 +2,7 @@
 
 import ./correction { RawMinute, Seen }
 import ./counter { Counter }
-import ./ledger { Ledger, covers }
+import ./ledger { Ledger, covers, spoils_evidence }
 import ./report { Refusal, Report }
 
 // Its minutes are numbered from `start`, which is a Unix time.
@@ -138,11 +138,11 @@ pub fn Timeline.find_empty_queue(self, minutes: Size, idle_minutes: Int) -> Size
     run = if @is_idle(minute) { run + 1 } else { 0 }
     if run == idle_minutes { return minute + 1 }
 
-    // The minute before this run either isn't idle, or is before the start.
-    prove run == minute + 1
-      or not @ledger.is_idle_minute(@start + 60 * (minute + 1) - 60 * (run + 1))
-    prove run == minute + 1
-      or not @ledger.shows_empty_queue(@start + 60 * (minute + 1), idle_minutes)
+    // A longer run would take in the minute before this one, which isn't idle. This step also
+    // keeps the proof quick.
+    proof if idle_minutes <= minute + 1 {
+      spoils_evidence(@ledger, @start + 60 * (minute + 1), idle_minutes, run + 1)
+    }
   }
 
   none
