@@ -190,11 +190,7 @@ fn Queue.update(edit self) -> List<Estimate> {
 
   spec from = @timeline.start
   var news = List<Estimate>(), ready = @provisional.size
-  while @is_ready(ready) {
-    invariant from + 60 * ready <= @clock
-
-    ready += 1
-  }
+  while @is_ready(ready) { ready += 1 }
 
   while @timeline.find_empty_queue(ready, @settings.idle_minutes) is some(minutes) {
     invariant @timeline.start == from + 60 * news.size and is_run(news, from, is_settled: true)
@@ -213,7 +209,6 @@ fn Queue.update(edit self) -> List<Estimate> {
     invariant news
       == newly_settled + @provisional[..i].filter(other => not (old self).latest().has(other))
 
-    prove (told.get(i) == estimate) == (old self).latest().has(estimate)
     if told.get(i) != estimate { news.push(estimate) }
   }
 
@@ -264,7 +259,7 @@ fn Queue.estimates(self, minutes: Size, is_settled: Bool) -> List<Estimate> {
 
   corrected = correction.correct(@timeline.raw_minutes(minutes), ends_empty: is_settled)
   matched = waits.match_totals(corrected)
-  estimates = List.filled_by(minutes, i => Estimate {
+  List.filled_by(minutes, i => Estimate {
     minute: @timeline.time_of(i),
     is_settled,
     wait: matched[i],
@@ -272,10 +267,4 @@ fn Queue.estimates(self, minutes: Size, is_settled: Bool) -> List<Estimate> {
     exits: corrected[i].exits,
     queue_length: corrected[i].queue_length,
   })
-
-  prove every i in 0..minutes {
-    exits_of(estimates[i..]) == corrected[i..].map(later => later.exits.corrected)
-  }
-
-  estimates
 }

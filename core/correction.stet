@@ -97,14 +97,11 @@ pub fn correct(minutes: [RawMinute], ends_empty: Bool) -> List<CorrectedMinute> 
     exits_after[i] == if ends_empty { lengths[size] - lengths[lowest] } else { 0 }
   }
 
-  corrected = List.filled_by(size, i => CorrectedMinute {
+  List.filled_by(size, i => CorrectedMinute {
     entries: with_correction(minutes[i].entries, entries_before[i + 1] - entries_before[i]),
     exits: with_correction(minutes[i].exits, exits_after[i] - exits_after[i + 1]),
     queue_length: lengths[i + 1] + entries_before[i + 1] - (exits_after[0] - exits_after[i + 1]),
   })
-
-  prove turns_at(corrected, lowest)
-  corrected
 }
 
 fn with_correction(seen: Seen, correction: Int) -> Count {

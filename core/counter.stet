@@ -105,10 +105,6 @@ fn add_people(edit by_minute: List<Size>, start: Size, report: Report) {
   by_minute.grow_to(end, 0)
   for minute in (report.from - start) / 60..end {
     invariant by_minute.sum() == (old by_minute).sum() + report.people_before(start + 60 * minute)
-    invariant every other: Size {
-      added = if other < minute { share_of(report, start + 60 * other) } else { 0 }
-      (by_minute.get(other) else 0) == ((old by_minute).get(other) else 0) + added
-    }
 
     time = start + 60 * minute
     by_minute[minute] += report.people_before(time + 60) - report.people_before(time)

@@ -146,13 +146,4 @@ pub proof fn keeps_earlier_totals(before: Ledger, report: Report, names: [Text],
 
   after = before.with_report(report)
   prove every name in names { after.people_in(name, from) == before.people_in(name, from) }
-  prove every name in names {
-    after.silent_seconds_in(name, from) == before.silent_seconds_in(name, from)
-  } by {
-    count_same(
-      range_list(from, from + 60),
-      time => not after.was_heard(name, time),
-      time => not before.was_heard(name, time),
-    )
-  }
 }

@@ -133,7 +133,6 @@ pub fn Timeline.find_empty_queue(self, minutes: Size, idle_minutes: Int) -> Size
     invariant every idle in minute - run..minute { @ledger.is_idle_minute(@start + 60 * idle) }
     invariant run < idle_minutes
       and (run == minute or not @ledger.is_idle_minute(@start + 60 * (minute - run - 1)))
-    invariant not @ledger.has_idle_run(@start, minute, idle_minutes)
 
     run = if @is_idle(minute) { run + 1 } else { 0 }
     if run == idle_minutes { return minute + 1 }

@@ -39,6 +39,8 @@ pub spec fn counts_of(totals: [Int]) -> [Int] {
   range_list(1, totals.size).map(i => totals[i] - totals[i - 1])
 }
 
+// The rest of this file shows that timing people in groups, as waits.stet does, comes to the same.
+
 pub proof fn counts_add_up(totals: [Int]) {
   require totals.size > 0
   claim counts_of(totals).sum() == totals[totals.size - 1] - totals[0]
@@ -59,10 +61,7 @@ proof fn passes_in(totals: [Int], minute: Int, person: Int) {
         (2 * (person - totals[minute]) + 1) * 30_000 / (totals[minute + 1] - totals[minute])
       }
 
-  if minute > 0 {
-    prove counts_of(totals)[1..] == counts_of(totals[1..])
-    passes_in(totals[1..], minute - 1, person)
-  }
+  if minute > 0 { passes_in(totals[1..], minute - 1, person) }
 }
 
 // How far into their minute some of its `count` people pass, on average.
@@ -128,27 +127,20 @@ proof fn middle_is_mean(first: Int, end: Int, count: Int) {
 
   spaced_is_squares(first, end, count)
   (size, middle) = (end - first, middle_ms(first, end, count))
-  prove 0 <= (first + end) * 30_000 - count * middle <= count
   prove 0 <= size * ((first + end) * 30_000 - count * middle) <= size * count
-  prove -count * size <= count * (spaced_ms(first, end, count) - size * middle) <= count * size
 }
 
 pub proof fn totals_join(counts: [Int], first: Int, middle: Int, end: Int) {
   require first <= middle <= end
   claim total_ms(counts, first, end)
     == total_ms(counts, first, middle) + total_ms(counts, middle, end)
-
-  range_list_join(first, middle, end)
 }
 
 proof fn passing_stays(counts: [Int], later: [Int], ahead: Int) {
   require 0 <= ahead < counts.sum(), every count in counts { count >= 0 }
   claim passing_ms(counts + later, ahead) == passing_ms(counts, ahead)
 
-  if ahead >= counts[0] {
-    prove (counts + later)[1..] == counts[1..] + later
-    passing_stays(counts[1..], later, ahead - counts[0])
-  }
+  if ahead >= counts[0] { passing_stays(counts[1..], later, ahead - counts[0]) }
 }
 
 // Once all of a minute's arrivals have left, later exits make no difference to their wait.

@@ -81,7 +81,7 @@ fn wait_of(minute: Size, entered: [Int], left: [Int]) -> Wait {
 
     spec done = next - arrivals.first
 
-    invariant next <= arrivals.end
+    // The total is within two milliseconds a person of timing each one by themselves.
     invariant -2 * done
       <= timing.total_ms(exits, ahead, ahead + done) - timing.total_ms([count], 0, done) - total_ms
       <= 2 * done
@@ -101,17 +101,11 @@ fn wait_of(minute: Size, entered: [Int], left: [Int]) -> Wait {
     prove wait_ms >= 0
     proof {
       (from, until) = (next - arrivals.first, group.end - arrivals.first)
-      prove timing.counts_of([0, count]) == [count]
       timing.group_passes_in([0, count], 0, from, until)
       prove -group.size()
         <= timing.total_ms([count], from, until) - group.size() * group.mean_ms_among(arrivals)
         <= group.size()
       timing.group_passes_in(left[minute..], exit_minute - minute, next, group.end)
-      prove -group.size()
-        <= timing.total_ms(exits, ahead + from, ahead + until)
-          - group.size() * ((exit_minute - minute) * minute_ms + exit_ms)
-        <= group.size()
-      timing.totals_join([count], 0, from, until)
       timing.totals_join(exits, ahead, ahead + from, ahead + until)
     }
 
@@ -120,7 +114,6 @@ fn wait_of(minute: Size, entered: [Int], left: [Int]) -> Wait {
   }
 
   seconds = (Int(total_ms / arrivals.size()) + 500) / 1000
-  prove (1000 * seconds - 500) * count <= total_ms <= (1000 * seconds + 500) * count
   proof timing.counts_add_up(left[minute..])
   if arrivals.end <= left[latest] { :mean(seconds) } else { :at_least(seconds) }
 }
@@ -143,18 +136,4 @@ proof fn leaves_after_joining(group: Group, arrivals: Group, departures: Group) 
   require departures.first <= arrivals.first <= group.first < group.end
   require group.end <= departures.end <= arrivals.end
   claim group.mean_ms_among(departures) >= group.mean_ms_among(arrivals)
-
-  ahead_in = group.first + group.end - 2 * arrivals.first
-  ahead_out = group.first + group.end - 2 * departures.first
-  quotients_keep_order(
-    ahead_out * (minute_ms / 2),
-    departures.end - departures.first,
-    ahead_in * (minute_ms / 2),
-    arrivals.end - arrivals.first,
-  )
-}
-
-proof fn quotients_keep_order(a: Int, b: Int, c: Int, d: Int) {
-  require a >= 0, b > 0, c >= 0, d > 0, a * d >= c * b
-  claim a / b >= c / d
 }

@@ -28,7 +28,6 @@ proof fn waits_join(settled: [Estimate], later: [Estimate]) {
     )
   } by {
     if i < settled.size {
-      prove exits_of(all[i..]) == exits_of(settled[i..]) + exits_of(later)
       timing.finished_wait_stays(
         estimate.wait,
         estimate.entries.corrected,
@@ -36,9 +35,6 @@ proof fn waits_join(settled: [Estimate], later: [Estimate]) {
         exits_of(settled[i..]),
         exits_of(later),
       )
-    } else {
-      prove exits_of(all[i..]) == exits_of(later[i - settled.size..])
-      prove length_after(all[..i]) == length_after(later[..i - settled.size])
     }
   }
 }
