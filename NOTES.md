@@ -8,6 +8,9 @@
 - **May the other lanes show an empty queue while one counter is silent?** We say no, since people
   may be passing that counter. So one dead counter keeps every wait provisional until it's back, or
   until the caller, knowing that its lane is shut, reports it as closed.
+- **May a provisional queue length be zero while an entrance's counter is silent?** We say yes. The
+  exits use up the people who were counted in, and we don't guess at more. Nothing is settled, and
+  the estimate shows its silent time, but a sign that ignores that would show too short a wait.
 - **What if the lanes are never idle?** Nothing is settled without evidence, however long it takes.
 
 ## Rules that must always hold
@@ -17,7 +20,10 @@
 4. Everyone in an accepted report is counted once, and a refused report changes nothing.
 5. Minutes are settled once each, in order, and a settled minute never changes.
 6. No miscount is carried past an empty queue, and counts that already add up are left alone.
-7. A wait is never negative.
+7. A wait is never negative, and is the mean that the corrected counts give, first in, first out.
+8. A minute is only idle if one lane was open all through it, and enough idle time does settle.
+9. The caller gets every estimate that's new or has changed, in order, and each queue length follows
+   from the one before.
 
 ## Other rules
 - A correction adds as few people as will explain the counts. Misses on the two sides that cancel

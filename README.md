@@ -77,37 +77,60 @@ func watch(ctx context.Context, reports <-chan checkpoint.Report) error {
 - **Reports may be late, in any order and of any length.** A backlog is accepted until its minutes
   are settled. A repeat is refused, so it's safe to send one again.
 - **Provisional waits drift** until the next idle time, and run long while a lane's counter is
-  silent. `Count.Silent` shows the minutes that lack reports.
+  silent. While an entrance's is, they run short, and the queue can read as empty. `Count.Silent`
+  shows the minutes that lack reports, so look at it before you put a wait on a sign.
 - **Unsettled minutes are kept in memory.** With 24 counters, a month with no idle time takes about
   110 MB, and 30 ms for each `Advance`. Nothing is saved over a restart.
 
 ## What's proved
 
-These hold for every estimate that the Stet library calls back with:
+These are proved of the Stet library, for any reports in any order. The claims are in
+checkpoint.stet, and their terms in rules.stet, core/ledger.stet and core/timing.stet.
 
-- The queue length is never negative, and nor is the wait.
-- The raw count plus the listed correction equals the corrected count, for entries and for exits.
-  A correction only adds people.
-- The queue is only taken to be empty if every counter sent a report of nobody for every second of
-  the idle time. Without that, no minute is settled and no exit is added.
+**Reports**
+- A report is accepted exactly when its counter is known, its times and count are possible, `now` is
+  within `MaxGap`, and it isn't too late, too far ahead or an overlap. So no counter has two reports
+  on one second. A refused call changes nothing.
+- An estimate's raw counts and silent time are those of the accepted reports, on the right side and
+  in the right minute. A report is divided among minutes by time, and its shares add up to it.
 
-These are proved of the steps that make the estimates:
+**Counts and waits**
+- The queue length is never negative. It's the one before, plus the corrected entries, less the
+  corrected exits, all the way from the first minute.
+- The raw count plus the listed correction equals the corrected count. A correction only adds
+  people, and adds as few as will explain a stretch, so counts that already add up are left alone.
+- A wait is never negative. It's within 0.502 seconds of the mean of timing each person, first in,
+  first out, with each minute's corrected people evenly spaced. It's `AtLeast` exactly when some of
+  them haven't left, and so never once it's settled.
 
-- Each queue length is the one before, plus the corrected entries, less the corrected exits. A
-  settled stretch ends at zero, and counts that already add up aren't corrected.
-- An accepted report adds exactly its people to its counter's minutes. A refused one changes nothing.
-- Each update lists its newly settled minutes once each and in order, and no minute that was settled
-  earlier.
+**Settling**
+- A stretch is only settled, and exits are only added, after `IdleMinutes` in which every counter
+  sent a report of nobody for every second, and each minute had a lane that was open all through it.
+- It ends at the first such time, with nobody in the queue.
+- Enough idle time does settle. After `Advance`, the unsettled minutes hold no such time that ended
+  at least `Grace` ago.
+
+**Callbacks**
+- `Advance` delivers every estimate that's new or has changed, once, oldest first, and no others.
+  A settled estimate never changes.
+- No minute is estimated before it's over. It's estimated once it and all those before it are either
+  fully reported or `Grace` old.
+
+The proofs stop at the one line that calls the callback, `deliver`, and don't see a call that goes
+round it. They're about calls that return, and they take the reports' word for what's closed.
 
 ## What's only tested
 
-- That the steps are joined up properly: the raw counts in estimates are those that were reported,
-  a repeated report is refused, every change reaches the callback, and an idle time does settle.
-- Which minutes get the corrections, and the waits' values. They're compared with timing each
-  person, and with a simulated day of 10,000 passengers. There, with counters that miss up to 4%, or
-  go silent for 20 minutes, settled waits are off by under 30 seconds on average. They haven't been
-  compared with a real airport's.
-- All of the Go code, including its use from many goroutines.
+- Which minutes get the corrections, and so how close the waits are to the true ones. On a simulated
+  day of 10,000 passengers, with counters that miss up to 4% or go silent for 20 minutes, settled
+  waits are off by under 30 seconds on average. They haven't been compared with a real airport's.
+- Which reason a refusal gives, that a minute with missing reports waits out the whole grace, and
+  that the callback itself is called. tests/model.tests runs the library beside a model that goes
+  second by second.
+- All of the Go code, including its defaults and its use from many goroutines.
 
-Overflow and indexes are checked at run time. A failed check, or a lack of memory in the library,
-gives `ErrLost` and doesn't end the process.
+## What's checked at run time
+
+Overflow, indexes and the helpers' preconditions are checked as the library runs, where they aren't
+proved. A failed check, or a lack of memory in the library, gives `ErrLost` and doesn't end the
+process.
