@@ -100,6 +100,27 @@ test "a silent entrance can make the queue look empty, but never settles it" {
   expect news.all(estimate => estimate.queue_length == 0 and estimate.entries.silent_seconds == 60)
 }
 
+const six = 6 * 60
+
+// Begins at 06:00, with the settings that Go defaults to.
+fn morning_queue(entrances: List<Text> = ["door"]) -> Queue {
+  Queue(Settings { ..usual_settings(), entrances, idle_minutes: 3, grace_seconds: 60 }, 60 * six)
+}
+
+// Reports on one minute after another.
+fn Queue.push_minutes(edit self, counter: Str, first: Int, counts: [Int]) {
+  for i, people in counts { @push_minute(counter, first + i, people) }
+}
+
+test "no wait is given for a minute in which the door was silent" {
+  var queue = morning_queue()
+  queue.push_minutes("door", six, [30])
+  queue.push_minutes("lane", six, [10, 10, 10, 10])
+  news = queue.news_at(60 * (six + 5))
+  expect news.map(estimate => estimate.queue_length) == [20, 13, 7, 0]
+  expect news.map(estimate => estimate.wait).filter(wait => wait is :mean(_)) == [:mean(60)]
+}
+
 // What really happens in ten seconds: some people join, and the lane is open or it isn't.
 data Slot { joined: u8?, is_closed: Bool, repeats: u8 }
 
