@@ -50,6 +50,9 @@ pub data Estimate {
   exits: Count,
   // The people in the queue as the minute ends.
   queue_length: Int,
+  // The entrances' silent time, from the first unsettled minute through this one. Above zero, the
+  // queue length and the wait may be too low, and a length of 0 doesn't mean empty.
+  blind_seconds: Int,
 }
 
 // One security queue.
@@ -150,6 +153,11 @@ export fn Queue.advance(edit self, now: Int, on_estimate: fn(Estimate)) fails Re
     last Queue.update returned news
       and news == @news_since(old self)
       and deliver.calls.size == news.size
+  }
+
+  // No provisional estimate rests on an entrance's silence without saying so.
+  claim if succeeds {
+    every estimate in @provisional { estimate.shows_silence(@timeline.ledger, @timeline.start) }
   }
 
   // Nothing is held back, so enough idle time is settled by the time that the grace is over.
@@ -255,6 +263,7 @@ fn Queue.estimates(self, minutes: Size, is_settled: Bool) -> List<Estimate> {
   claim result.size == minutes and is_run(result, @timeline.start, is_settled)
   claim every estimate in result { estimate.agrees_with(@timeline.ledger) }
   claim lengths_follow(result) and waits_follow(result) and adds_fewest(result)
+  claim is_settled or blind_times_follow(result)
   claim if is_settled and result.last() is some(last) { last.queue_length == 0 }
 
   corrected = correction.correct(@timeline.raw_minutes(minutes), ends_empty: is_settled)
@@ -266,5 +275,6 @@ fn Queue.estimates(self, minutes: Size, is_settled: Bool) -> List<Estimate> {
     entries: corrected[i].entries,
     exits: corrected[i].exits,
     queue_length: corrected[i].queue_length,
+    blind_seconds: 0,
   })
 }

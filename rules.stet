@@ -8,7 +8,30 @@ spec fn Estimate.is_sound(self) -> Bool {
     and adds_up(@entries)
     and adds_up(@exits)
     and waits.is_possible(@wait)
-    and if @is_settled { @wait is not :at_least(_) } else { @exits.correction == 0 }
+    and (@wait is :unknown) == (not @is_settled and @entries.silent_seconds > 0)
+    and if @is_settled {
+      @wait is not :at_least(_) and @blind_seconds == 0
+    } else {
+      @exits.correction == 0
+    }
+}
+
+// Whether it owns up to every second, from the Unix time `since` to its own end, that some entrance
+// didn't report on.
+spec fn Estimate.shows_silence(self, accepted: Ledger, since: Int) -> Bool {
+  every name in accepted.entrances {
+    every time in since..@minute + 60 {
+      accepted.was_heard(name, time)
+        or (@blind_seconds > 0 and (time < @minute or @wait is :unknown))
+    }
+  }
+}
+
+// Whether each blind time is the entrances' silent time so far.
+spec fn blind_times_follow(estimates: [Estimate]) -> Bool {
+  every i, estimate in estimates {
+    estimate.blind_seconds == estimates[..i + 1].sum(earlier => earlier.entries.silent_seconds)
+  }
 }
 
 // Whether its raw counts and silent time are those of the accepted reports.
@@ -27,15 +50,16 @@ spec fn lengths_follow(estimates: [Estimate]) -> Bool {
 
 spec fn length_after(estimates: [Estimate]) -> Int { estimates.last()?.queue_length else 0 }
 
-// Whether each wait is what the corrected counts give, first in, first out.
+// Whether each wait that's known is what the corrected counts give, first in, first out.
 spec fn waits_follow(estimates: [Estimate]) -> Bool {
   every i, estimate in estimates {
-    timing.is_mean_wait(
-      estimate.wait,
-      estimate.entries.corrected,
-      length_after(estimates[..i]),
-      exits_of(estimates[i..]),
-    )
+    estimate.wait is :unknown
+      or timing.is_mean_wait(
+        estimate.wait,
+        estimate.entries.corrected,
+        length_after(estimates[..i]),
+        exits_of(estimates[i..]),
+      )
   }
 }
 
@@ -98,6 +122,7 @@ spec fn Queue.is_up_to_date(self) -> Bool {
   lengths_follow(@latest())
     and waits_follow(@latest())
     and adds_fewest(@provisional)
+    and blind_times_follow(@provisional)
     and every estimate in @latest() { estimate.agrees_with(@timeline.ledger) }
 }
 

@@ -24,6 +24,7 @@ pub spec fn is_mean_wait(wait: Wait, arrivals: Int, ahead: Int, exits: [Int]) ->
     :mean(seconds) => ahead + arrivals <= exits.sum() and is_close(seconds, arrivals, ahead, exits)
     :at_least(seconds) =>
       ahead + arrivals > exits.sum() and is_close(seconds, arrivals, ahead, exits)
+    :unknown => false
   }
 }
 

@@ -5,14 +5,15 @@ import ./correction { CorrectedMinute, is_sound, lengths_follow }
 import ./timing
 
 // How long the people who joined in one minute waited, on average and in seconds. It's `at_least`
-// while some are still in the queue, and those are timed up to the end of the latest minute.
-pub type Wait = no_arrivals | mean(Int) | at_least(Int)
+// while some are still in the queue, and those are timed up to the end of the latest minute. It's
+// `unknown` while the minute is provisional, if an entrance was silent for any of it.
+pub type Wait = no_arrivals | mean(Int) | at_least(Int) | unknown
 
 const minute_ms = 60_000
 
 pub spec fn is_possible(wait: Wait) -> Bool {
   match wait {
-    :no_arrivals => true
+    :no_arrivals | :unknown => true
     :mean(seconds) | :at_least(seconds) => seconds >= 0
   }
 }

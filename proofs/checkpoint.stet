@@ -20,12 +20,13 @@ proof fn waits_join(settled: [Estimate], later: [Estimate]) {
 
   all = settled + later
   prove every i, estimate in all {
-    timing.is_mean_wait(
-      estimate.wait,
-      estimate.entries.corrected,
-      length_after(all[..i]),
-      exits_of(all[i..]),
-    )
+    estimate.wait is :unknown
+      or timing.is_mean_wait(
+        estimate.wait,
+        estimate.entries.corrected,
+        length_after(all[..i]),
+        exits_of(all[i..]),
+      )
   } by {
     if i < settled.size {
       timing.finished_wait_stays(

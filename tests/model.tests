@@ -92,11 +92,17 @@ fn Model.check_count(self, count: checkpoint.Count, names: [Str], minute: Int) {
 
 fn Model.check(self, latest: [Estimate]) {
   expect latest.size == @estimated
-  var run = 0
+  var run = 0, blind_seconds = 0
   for minute, estimate in latest {
     expect estimate.minute == start + 60 * minute and estimate.is_settled == (minute < @settled)
     @check_count(estimate.entries, ["east", "west"], minute)
     @check_count(estimate.exits, ["left", "right"], minute)
+
+    // Only an entrance's silence counts, and only in minutes that aren't settled.
+    unheard = 120 - @heard("east", minute).size - @heard("west", minute).size
+    if minute >= @settled { blind_seconds += unheard }
+    expect estimate.blind_seconds == blind_seconds
+    expect (estimate.wait is :unknown) == (minute >= @settled and unheard > 0)
 
     // Wherever the lanes have been idle for long enough, nobody is shown as queueing.
     run = if @is_idle(minute) { run + 1 } else { 0 }
