@@ -158,6 +158,8 @@ export fn Queue.advance(edit self, now: Int, on_estimate: fn(Estimate)) fails Re
   // No provisional estimate rests on an entrance's silence without saying so.
   claim if succeeds {
     every estimate in @provisional { estimate.shows_silence(@timeline.ledger, @timeline.start) }
+  } by {
+    silence_is_shown(@provisional, @timeline.ledger, @timeline.start)
   }
 
   // Nothing is held back, so enough idle time is settled by the time that the grace is over.
@@ -268,13 +270,17 @@ fn Queue.estimates(self, minutes: Size, is_settled: Bool) -> List<Estimate> {
 
   corrected = correction.correct(@timeline.raw_minutes(minutes), ends_empty: is_settled)
   matched = waits.match_totals(corrected)
+
+  // Until an empty queue shows how many were missed, the counts can't say who joined unseen.
+  unseen = corrected.map(minute => if is_settled { 0 } else { minute.entries.silent_seconds })
+  unseen_before = waits.running_totals(unseen)
   List.filled_by(minutes, i => Estimate {
     minute: @timeline.time_of(i),
     is_settled,
-    wait: matched[i],
+    wait: if unseen[i] > 0 { :unknown } else { matched[i] },
     entries: corrected[i].entries,
     exits: corrected[i].exits,
     queue_length: corrected[i].queue_length,
-    blind_seconds: 0,
+    blind_seconds: unseen_before[i + 1],
   })
 }

@@ -147,3 +147,13 @@ pub proof fn keeps_earlier_totals(before: Ledger, report: Report, names: [Text],
   after = before.with_report(report)
   prove every name in names { after.people_in(name, from) == before.people_in(name, from) }
 }
+
+// One second that a counter didn't report on gives its side some silent time in that minute.
+pub proof fn counts_as_silent(accepted: Ledger, names: [Text], name: Text, from: Int, time: Int) {
+  require names.has(name), from <= time < from + 60
+  claim accepted.was_heard(name, time)
+    or names.sum(other => accepted.silent_seconds_in(other, from)) > 0
+
+  prove range_list(from, from + 60)[time - from] == time
+  prove accepted.was_heard(name, time) or accepted.silent_seconds_in(name, from) > 0
+}

@@ -48,7 +48,7 @@ pub fn match_totals(minutes: [CorrectedMinute]) -> List<Wait> {
 }
 
 // Returns the total before each minute, and then after the last.
-fn running_totals(counts: [Int]) -> List<Int> {
+pub fn running_totals(counts: [Int]) -> List<Int> {
   proved require every count in counts { count >= 0 }
   claim result.size == counts.size + 1 and result[0] == 0 and result.is_sorted()
   claim every i, count in counts { result[i + 1] == result[i] + count }

@@ -39,3 +39,25 @@ proof fn waits_join(settled: [Estimate], later: [Estimate]) {
     }
   }
 }
+
+// A second that an entrance didn't report on is in some minute's silent time, and so in the blind
+// time of that minute and of every later one.
+proof fn silence_is_shown(estimates: [Estimate], accepted: Ledger, since: Int) {
+  require is_run(estimates, since, is_settled: false), blind_times_follow(estimates)
+  require every estimate in estimates { estimate.agrees_with(accepted) }
+  claim every estimate in estimates { estimate.shows_silence(accepted, since) }
+
+  prove every estimate in estimates { estimate.entries.silent_seconds >= 0 }
+  prove every estimate in estimates {
+    every name in accepted.entrances {
+      every time in since..estimate.minute + 60 {
+        accepted.was_heard(name, time)
+          or (estimate.blind_seconds > 0 and (time < estimate.minute or estimate.wait is :unknown))
+      }
+    }
+  } by {
+    silent = estimates[(time - since) / 60]
+    ledger.counts_as_silent(accepted, accepted.entrances, name, silent.minute, time)
+    prove estimate.blind_seconds >= silent.entries.silent_seconds
+  }
+}

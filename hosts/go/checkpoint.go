@@ -47,6 +47,11 @@ type Estimate struct {
 	WaitKind       WaitKind
 	Entries, Exits Count
 	QueueLength    int64 // The people in the queue as the minute ends.
+
+	// The entrances' silent time, added up from the first unsettled minute through this one. Above
+	// zero, QueueLength and Wait may be too low, and a length of 0 doesn't mean empty. A settled
+	// estimate has none.
+	Blind time.Duration
 }
 
 // WaitKind says how to read an estimate's Wait.
@@ -56,6 +61,7 @@ const (
 	NoArrivals WaitKind = iota // Nobody joined in this minute, so there's no wait.
 	Mean                       // All who joined have left, and this is their mean wait.
 	AtLeast                    // Some are still queueing, and this is the mean so far.
+	Unknown                    // An entrance was silent in this provisional minute, so there's no figure.
 )
 
 // Count is the people who passed all the entrances, or all the lanes, in one minute.

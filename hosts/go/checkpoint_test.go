@@ -70,3 +70,28 @@ func TestProvisionalThenSettled(t *testing.T) {
 		t.Errorf("got  %+v\nwant %+v", got, want)
 	}
 }
+
+func TestASilentEntranceIsShown(t *testing.T) {
+	type sign struct {
+		kind        WaitKind
+		wait, blind time.Duration
+		length      int64
+	}
+	var got []sign
+	queue := open(t, oneLane(func(e Estimate) { got = append(got, sign{e.WaitKind, e.Wait, e.Blind, e.QueueLength}) }))
+	pushMinutes(t, queue, "door", 30)
+	pushMinutes(t, queue, "lane", 10, 10, 10, 10, 10)
+	must(t, queue.Push(saw("door", 4, 10), at(5)))
+	must(t, queue.Advance(at(5)))
+
+	want := []sign{
+		{Mean, time.Minute, 0, 20},
+		{Unknown, 0, time.Minute, 13},
+		{Unknown, 0, 2 * time.Minute, 7},
+		{Unknown, 0, 3 * time.Minute, 0},
+		{Mean, 0, 3 * time.Minute, 0},
+	}
+	if !slices.Equal(got, want) {
+		t.Errorf("got  %+v\nwant %+v", got, want)
+	}
+}

@@ -148,18 +148,21 @@ func checkpointCollect(context unsafe.Pointer, estimate *C.checkpoint_Estimate) 
 		Entries:     toCount(estimate.entries),
 		Exits:       toCount(estimate.exits),
 		QueueLength: int64(estimate.queue_length),
+		Blind:       seconds(estimate.blind_seconds),
 	})
 }
 
 func toWait(wait *C.checkpoint_Wait) (time.Duration, WaitKind) {
 	payload := (*C.int64_t)(unsafe.Pointer(&wait.anon0))
 	switch wait.kind {
+	case C.checkpoint_Wait_no_arrivals:
+		return 0, NoArrivals
 	case C.checkpoint_Wait_mean:
 		return seconds(*payload), Mean
 	case C.checkpoint_Wait_at_least:
 		return seconds(*payload), AtLeast
 	default:
-		return 0, NoArrivals
+		return 0, Unknown
 	}
 }
 
