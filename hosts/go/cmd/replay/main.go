@@ -94,14 +94,20 @@ func describe(e checkpoint.Estimate) string {
 	if e.Settled {
 		status = "settled"
 	}
-	wait := "no arrivals"
+	wait := "wait unknown"
 	switch e.WaitKind {
+	case checkpoint.NoArrivals:
+		wait = "no arrivals"
 	case checkpoint.Mean:
 		wait = "waited " + e.Wait.String()
 	case checkpoint.AtLeast:
 		wait = "at least " + e.Wait.String()
 	}
-	return fmt.Sprintf("%s %-11s  in %3d%+-3d  out %3d%+-3d  queue %3d  %s",
+	warning := ""
+	if e.Blind > 0 {
+		warning = "  (blind for " + e.Blind.String() + ", so may be low)"
+	}
+	return fmt.Sprintf("%s %-11s  in %3d%+-3d  out %3d%+-3d  queue %3d  %s%s",
 		e.Minute.Format("15:04"), status, e.Entries.Raw, e.Entries.Correction,
-		e.Exits.Raw, e.Exits.Correction, e.QueueLength, wait)
+		e.Exits.Raw, e.Exits.Correction, e.QueueLength, wait, warning)
 }

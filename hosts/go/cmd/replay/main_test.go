@@ -53,6 +53,29 @@ func TestReplay(t *testing.T) {
 	}
 }
 
+//go:embed silent_door.csv
+var silentDoor string
+
+func TestASilentDoorIsShown(t *testing.T) {
+	latest := make([]string, 5)
+	config := checkpoint.Config{
+		Entrances:  []string{"door"},
+		Lanes:      []string{"lane"},
+		OnEstimate: func(e checkpoint.Estimate) { latest[e.Minute.Minute()] = describe(e) },
+	}
+	var warnings strings.Builder
+	err := replay(config, strings.NewReader(silentDoor), &warnings)
+
+	const want = `06:00 provisional  in  30+0   out  10+0   queue  20  waited 1m0s
+06:01 provisional  in   0+3   out  10+0   queue  13  wait unknown  (blind for 1m0s, so may be low)
+06:02 provisional  in   0+4   out  10+0   queue   7  wait unknown  (blind for 2m0s, so may be low)
+06:03 provisional  in   0+3   out  10+0   queue   0  wait unknown  (blind for 3m0s, so may be low)
+06:04 provisional  in  10+0   out  10+0   queue   0  waited 0s  (blind for 3m0s, so may be low)`
+	if got := strings.Join(latest, "\n"); got != want || warnings.Len() > 0 || err != nil {
+		t.Errorf("got the error %v, the warnings %q, and\n%s", err, &warnings, got)
+	}
+}
+
 func TestAnUnreadableLineIsNamed(t *testing.T) {
 	for _, field := range []string{"open", ",open", "12", "06:00:00Z", "06:01:00Z"} {
 		_, _, err := replaySettled(strings.Replace(morning, field, "?", 1))
