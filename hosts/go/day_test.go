@@ -128,3 +128,39 @@ func TestSettledWaitsAreCloseToTheTruth(t *testing.T) {
 		})
 	}
 }
+
+func TestAnHourOfSilenceAtTheDoorMisleadsNobody(t *testing.T) {
+	random := rand.New(rand.NewPCG(1, 2))
+	passengers := simulateDay(random)
+	var trueLengths [dayMinutes]int64
+	for _, p := range passengers {
+		for minute := int(p.joined) / 60; minute < int(p.left)/60; minute++ {
+			trueLengths[minute]++
+		}
+	}
+
+	// A report that spans two minutes is divided by time, which may put a few people in the wrong one.
+	const slack = 5
+	tooLow := 0
+	queue := open(t, Config{Entrances: dayCounters[:1], Lanes: dayCounters[1:], OnEstimate: func(e Estimate) {
+		if (e.WaitKind == Unknown) != (!e.Settled && e.Minute.Hour() == 7) {
+			t.Fatalf("got the wrong kind of wait in %+v", e)
+		}
+		want := trueLengths[e.Minute.Sub(opening)/time.Minute]
+		if !e.Settled && e.QueueLength < want-slack {
+			tooLow++
+			if e.Blind == 0 {
+				t.Fatalf("with %d people in the queue, got %+v", want, e)
+			}
+		}
+	}})
+	for _, report := range countDay(random, passengers, faults{}) {
+		if report.Counter != "door" || report.From.Hour() != 7 {
+			must(t, queue.Push(report, report.Until))
+			must(t, queue.Advance(report.Until))
+		}
+	}
+	if tooLow == 0 {
+		t.Error("the silence made no length too low, so this day tests nothing")
+	}
+}
