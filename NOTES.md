@@ -1,17 +1,10 @@
 # Notes
 
 ## Open questions about the spec
-- **Are idle lanes enough by themselves?** Lanes also stand still before opening time and during a
-  security hold, with people waiting. So the entrances have to be quiet too, and a lane has to be
-  open. A hold that stops the entrances as well looks like an empty queue, unless the caller
-  reports the lanes as closed.
-- **May the other lanes show an empty queue while one counter is silent?** We say no, since people
-  may be passing that counter. So one dead counter keeps every wait provisional until it's back, or
-  until the caller, knowing that its lane is shut, reports it as closed.
-- **May a provisional queue length be zero while an entrance's counter is silent?** We say yes. The
-  exits use up the people who were counted in, and we don't guess at more. Nothing is settled, and
-  the estimate shows its silent time, but a sign that ignores that would show too short a wait.
-- **What if the lanes are never idle?** Nothing is settled without evidence, however long it takes.
+- **Should a minute before an entrance's gap say that the gap touched it?** The entries that are
+  missed in a gap are spread backward, so an earlier minute can get a small share of them, which
+  lengthens its queue and its wait. We say no: blind time only runs through an estimate's own minute,
+  and warns of figures that are too low. The share is listed as that minute's correction.
 
 ## Rules that must always hold
 1. The corrected queue length is never negative.
@@ -20,12 +13,18 @@
 4. Everyone in an accepted report is counted once, and a refused report changes nothing.
 5. Minutes are settled once each, in order, and a settled minute never changes.
 6. No miscount is carried past an empty queue, and counts that already add up are left alone.
-7. A wait is never negative, and is the mean that the corrected counts give, first in, first out.
+7. A wait is never negative. Unless it's unknown, it's the mean that the corrected counts give,
+   first in, first out.
 8. A minute is only idle if one lane was open all through it, and enough idle time does settle.
 9. The caller gets every estimate that's new or has changed, in order, and each queue length follows
    from the one before.
+10. No provisional estimate rests on an entrance's silence without saying so, by its blind time and,
+    in the silent minute itself, by an unknown wait. A settled estimate has neither.
 
 ## Other rules
+- One silent counter keeps every wait provisional until it's back, or its lane is reported as closed.
+- Nothing is settled without idle time, however long that takes.
+- Two entrances that are silent for the same minute add two minutes of blind time.
 - A correction adds as few people as will explain the counts. Misses on the two sides that cancel
   out can't be seen.
 - Missed entries go before the raw queue length's lowest point, and missed exits after it. Each

@@ -26,7 +26,13 @@ In that log 38 people are counted in and 35 out, so three exits are added:
     06:04 settled      in   0+0   out   8+1   queue   2  no arrivals
     …
 
-Leave out `-settled` to see the provisional waits too. `go test ./...` runs the Go tests.
+Leave out `-settled` to see the provisional waits too. In another log the door's counter is silent
+for three minutes, and `go run ./cmd/replay -lanes lane < cmd/replay/silent_door.csv` ends with:
+
+    06:03 provisional  in   0+3   out  10+0   queue   0  wait unknown  (blind for 3m0s, so may be low)
+    06:04 provisional  in  10+0   out  10+0   queue   0  waited 0s  (blind for 3m0s, so may be low)
+
+`go test ./...` runs the Go tests.
 
 ## Use it
 
@@ -39,11 +45,16 @@ func watch(ctx context.Context, reports <-chan checkpoint.Report) error {
 		Entrances: []string{"door"},
 		Lanes:     []string{"lane1", "lane2"},
 		OnEstimate: func(e checkpoint.Estimate) {
+			if e.Blind > 0 {
+				log.Println(e.Minute, "may read too low: the entrances were silent for", e.Blind)
+			}
 			switch e.WaitKind {
 			case checkpoint.Mean:
 				log.Println(e.Minute, "waited", e.Wait, "settled:", e.Settled)
 			case checkpoint.AtLeast:
 				log.Println(e.Minute, "still waiting after", e.Wait)
+			case checkpoint.Unknown:
+				log.Println(e.Minute, "wait unknown")
 			}
 		},
 	}, time.Now())
@@ -73,12 +84,18 @@ func watch(ctx context.Context, reports <-chan checkpoint.Report) error {
 - **Every counter has to keep reporting,** even when it sees nobody. The queue is taken to be empty
   after `IdleMinutes` in which every counter reported nobody, each with a lane open throughout.
 - **Set `Closed` on a lane that isn't taking people,** or those who wait for it to open will be
-  taken for miscounts.
+  taken for miscounts. A hold that stops the entrances too looks like an empty queue, unless the
+  lanes are reported as closed.
 - **Reports may be late, in any order and of any length.** A backlog is accepted until its minutes
   are settled. A repeat is refused, so it's safe to send one again.
 - **Provisional waits drift** until the next idle time, and run long while a lane's counter is
-  silent. While an entrance's is, they run short, and the queue can read as empty. `Count.Silent`
-  shows the minutes that lack reports, so look at it before you put a wait on a sign.
+  silent. `Count.Silent` shows the minutes that lack reports.
+- **Look at `Blind` before you put a figure on a sign.** It's the entrances' silent time, added up
+  from the first unsettled minute through the estimate's own. Above zero, the queue length and the
+  wait may be too low, and a length of 0 doesn't mean empty. A provisional minute in which an
+  entrance was silent has an `Unknown` wait, with no figure. A backlog lifts both, as far as it fills
+  the gap. After a gap that's never filled, provisional figures may stay low until the stretch
+  settles.
 - **Unsettled minutes are kept in memory.** With 24 counters, a month with no idle time takes about
   110 MB, and 30 ms for each `Advance`. Nothing is saved over a restart.
 
@@ -99,9 +116,15 @@ checkpoint.stet, and their terms in rules.stet, core/ledger.stet and core/timing
   corrected exits, all the way from the first minute.
 - The raw count plus the listed correction equals the corrected count. A correction only adds
   people, and adds as few as will explain a stretch, so counts that already add up are left alone.
-- A wait is never negative. It's within 0.502 seconds of the mean of timing each person, first in,
-  first out, with each minute's corrected people evenly spaced. It's `AtLeast` exactly when some of
-  them haven't left, and so never once it's settled.
+- A wait is never negative. Unless it's `Unknown`, it's within 0.502 seconds of the mean of timing
+  each person, first in, first out, with each minute's corrected people evenly spaced, and it's
+  `AtLeast` exactly when some of them haven't left, and so never once it's settled.
+
+**Silent entrances**
+- A wait is `Unknown` exactly when its minute is provisional and an entrance has silent time in it.
+- A provisional estimate's blind time is the entrances' silent time, from the first unsettled minute
+  through its own. So if it's zero, every entrance reported on every second of those minutes. A
+  settled estimate has none.
 
 **Settling**
 - A stretch is only settled, and exits are only added, after `IdleMinutes` in which every counter
