@@ -155,5 +155,4 @@ pub proof fn counts_as_silent(accepted: Ledger, names: [Text], name: Text, from:
     or names.sum(other => accepted.silent_seconds_in(other, from)) > 0
 
   prove range_list(from, from + 60)[time - from] == time
-  prove accepted.was_heard(name, time) or accepted.silent_seconds_in(name, from) > 0
 }

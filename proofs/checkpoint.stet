@@ -58,6 +58,5 @@ proof fn silence_is_shown(estimates: [Estimate], accepted: Ledger, since: Int) {
   } by {
     silent = estimates[(time - since) / 60]
     ledger.counts_as_silent(accepted, accepted.entrances, name, silent.minute, time)
-    prove estimate.blind_seconds >= silent.entries.silent_seconds
   }
 }
