@@ -113,6 +113,34 @@ fn Queue.push_minutes(edit self, counter: Str, first: Int, counts: [Int]) {
   for i, people in counts { @push_minute(counter, first + i, people) }
 }
 
+// Reports that the lane took nobody from one minute up to another.
+fn Queue.close_lane(edit self, first: Int, end: Int) {
+  (from, until) = (60 * first, 60 * end)
+  @push(Report { counter: "lane", from, until, people: 0, is_closed: true }, until)
+}
+
+test "someone whom the lane misses has still waited for it to open" {
+  var queue = morning_queue()
+  queue.push_minutes("door", six, [1] + List.filled(32, 0))
+  queue.close_lane(six, six + 30)
+  queue.push_minutes("lane", six + 30, [0, 0, 0])
+  news = queue.news_at(60 * (six + 33))
+  expect outline(news)[0] == (six, true, :mean(1800))
+  expect news.map(estimate => estimate.exits.correction).find(1) == 30
+}
+
+test "missed exits aren't put in a closure between two busy times" {
+  // The lane misses one person before it closes, and three after. Two people wait all through it.
+  var queue = morning_queue()
+  queue.push_minutes("door", six, [100, 91, 2, 0, 18, 0, 0, 0, 0, 0])
+  queue.push_minutes("lane", six, [95, 95])
+  queue.close_lane(six + 2, six + 5)
+  queue.push_minutes("lane", six + 5, [9, 8, 0, 0, 0])
+  news = queue.news_at(60 * (six + 10))
+  expect news.map(estimate => estimate.queue_length) == [4, 0, 2, 2, 20, 8, 0, 0, 0, 0]
+  expect outline(news)[2] == (six + 2, true, :mean(155))
+}
+
 // The door reports on 06:00, and then falls silent while the lane goes on.
 fn queue_with_silent_door() -> Queue {
   var queue = morning_queue()
