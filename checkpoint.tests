@@ -266,6 +266,26 @@ test "counters that miss nobody are never corrected, whenever the lane closes" (
   expect latest.all(estimate => estimate.entries.correction == 0 and estimate.exits.correction == 0)
 }
 
+test "whoever the lane misses, nobody leaves while it's closed" (minutes: [(u8, u8?)]) {
+  // In each minute some people join, and the lane counts some or is closed. Then it's idle.
+  var queue = Queue(Settings { ..usual_settings(), max_gap_seconds: Int.max_value() }, 0)
+  for minute, (joined, left) in minutes {
+    queue.push_minute("door", minute, joined)
+    if left is some(people) {
+      queue.push_minute("lane", minute, people)
+    } else {
+      queue.close_lane(minute, minute + 1)
+    }
+  }
+
+  for counter in ["door", "lane"] { queue.push_minutes(counter, minutes.size, [0, 0]) }
+  news = queue.news_at(60 * (minutes.size + 2))
+  for minute, (_, left) in minutes {
+    expect news[minute].is_settled
+    if left is none { expect news[minute].exits.corrected == 0 }
+  }
+}
+
 test "wild clocks and strangers are refused" {
   var queue = Queue(usual_settings(), 0)
   report = Report { counter: "door", from: 0, until: 60, people: 1 }

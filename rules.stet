@@ -34,10 +34,12 @@ spec fn blind_times_follow(estimates: [Estimate]) -> Bool {
   }
 }
 
-// Whether its raw counts and silent time are those of the accepted reports.
+// Whether its raw counts and silent time are those of the accepted reports, and nobody leaves while
+// they say that there was no way out.
 spec fn Estimate.agrees_with(self, accepted: Ledger) -> Bool {
   accepted.has_totals(accepted.entrances, @minute, @entries.raw, @entries.silent_seconds)
     and accepted.has_totals(accepted.lanes, @minute, @exits.raw, @exits.silent_seconds)
+    and (@exits.corrected == 0 or not accepted.all_lanes_were_closed(@minute, @minute + 60))
 }
 
 // Whether each length follows from the one before and the corrected counts, starting from nobody.

@@ -68,6 +68,13 @@ pub spec fn Ledger.had_open_lane(self, from: Int, until: Int) -> Bool {
   }
 }
 
+// Whether every lane was reported as closed for every second between two times.
+pub spec fn Ledger.all_lanes_were_closed(self, from: Int, until: Int) -> Bool {
+  every lane in @lanes {
+    every time in from..until { @saw_nobody(lane, time) and not @stood_open(lane, time) }
+  }
+}
+
 pub spec fn Ledger.is_idle_minute(self, from: Int) -> Bool {
   @all_reported_nobody(from, from + 60) and @had_open_lane(from, from + 60)
 }

@@ -63,6 +63,11 @@ fn Model.is_idle(self, minute: Int) -> Bool {
     and ["left", "right"].any(lane => @heard(lane, minute).all(report => not report.is_closed))
 }
 
+fn Model.is_closed(self, minute: Int) -> Bool {
+  heard = @heard("left", minute) + @heard("right", minute)
+  heard.count(report => report.is_closed) == 120
+}
+
 fn Model.advance(edit self) {
   loop {
     age = @now - (start + 60 * @estimated + 60)
@@ -103,6 +108,8 @@ fn Model.check(self, latest: [Estimate]) {
     if minute >= @settled { blind_seconds += unheard }
     expect estimate.blind_seconds == blind_seconds
     expect (estimate.wait is :unknown) == (minute >= @settled and unheard > 0)
+
+    if @is_closed(minute) { expect estimate.exits.corrected == 0 }
 
     // Wherever the lanes have been idle for long enough, nobody is shown as queueing.
     run = if @is_idle(minute) { run + 1 } else { 0 }
