@@ -20,6 +20,7 @@
    from the one before.
 10. No provisional estimate rests on an entrance's silence without saying so, by its blind time and,
     in the silent minute itself, by an unknown wait. A settled estimate has neither.
+11. Nobody leaves in a minute in which every lane was closed throughout.
 
 ## Other rules
 - One silent counter keeps every wait provisional until it's back, or its lane is reported as closed.
@@ -29,6 +30,7 @@
   out can't be seen.
 - Missed entries go before the raw queue length's lowest point, and missed exits after it. Each
   minute's share follows its count, and silent time weighs 50 times its side's average flow.
+- A missed exit that would fall while every lane is closed goes in the next minute in which one isn't.
 - Extra exits correct the entries at once, in provisional estimates. Exits wait for an empty queue.
 - A report that spans minutes is divided among them by time. If it counted anyone, none of it is idle.
 - A report that overlaps an earlier one from its counter, or begins before the first unsettled

@@ -116,6 +116,7 @@ checkpoint.stet, and their terms in rules.stet, core/ledger.stet and core/timing
   corrected exits, all the way from the first minute.
 - The raw count plus the listed correction equals the corrected count. A correction only adds
   people, and adds as few as will explain a stretch, so counts that already add up are left alone.
+- Nobody leaves in a minute for which every lane was reported as closed throughout.
 - A wait is never negative. Unless it's `Unknown`, it's within 0.502 seconds of the mean of timing
   each person, first in, first out, with each minute's corrected people evenly spaced, and it's
   `AtLeast` exactly when some of them haven't left, and so never once it's settled.

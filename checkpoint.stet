@@ -268,6 +268,14 @@ fn Queue.estimates(self, minutes: Size, is_settled: Bool) -> List<Estimate> {
   claim is_settled or blind_times_follow(result)
   claim if is_settled and result.last() is some(last) { last.queue_length == 0 }
 
+  proof if is_settled {
+    ledger.evidence_ends_open(
+      @timeline.ledger,
+      @timeline.start + 60 * minutes,
+      @settings.idle_minutes,
+    )
+  }
+
   corrected = correction.correct(@timeline.raw_minutes(minutes), ends_empty: is_settled)
   matched = waits.match_totals(corrected)
 

@@ -7,7 +7,12 @@
 // the counters.
 pub data Seen { people: Size, heard_seconds: Size, silent_seconds: Size = 0 }
 
-pub data RawMinute { entries: Seen, exits: Seen }
+pub data RawMinute {
+  entries: Seen,
+  exits: Seen,
+  // Every lane was closed all through it, so nobody can have left.
+  is_closed: Bool = false,
+}
 
 // The people who passed all the entrances, or all the lanes, in one minute.
 pub data Count {
@@ -54,6 +59,7 @@ pub spec fn turns_at(minutes: [CorrectedMinute], turn: Int) -> Bool {
 // More exits than entries always show that the entrances missed people. More entries than exits may
 // just be a queue, so they're only put down to the lanes if the stretch `ends_empty`.
 pub fn correct(minutes: [RawMinute], ends_empty: Bool) -> List<CorrectedMinute> {
+  proved require if ends_empty { minutes.last()?.is_closed != true }
   claim result.size == minutes.size
   claim every minute in result { is_sound(minute) }
   claim lengths_follow(result)
@@ -71,6 +77,11 @@ pub fn correct(minutes: [RawMinute], ends_empty: Bool) -> List<CorrectedMinute> 
 
   // Nobody is taken out of the queue without evidence.
   claim ends_empty or every minute in result { minute.exits.correction == 0 }
+
+  // Nobody is taken to have left through a closed lane.
+  claim every i, minute in minutes {
+    if minute.is_closed { result[i].exits.correction == 0 }
+  }
 
   // Nobody is invented, who would join and leave again without being needed.
   claim any turn in 0..result.size + 1 { turns_at(result, turn) }
@@ -142,6 +153,7 @@ fn missed_entries(minutes: [RawMinute], lengths: [Int]) -> List<Int> {
 // time is played backward from there, the lanes are the way in, so the same method serves.
 fn missed_exits(minutes: [RawMinute], lengths: [Int]) -> List<Int> {
   require lengths.size == minutes.size + 1
+  proved require minutes.last()?.is_closed != true
   claim result.size == lengths.size and result[minutes.size] == 0
   claim every i in 0..result.size {
     every j in i..result.size { result[i] >= result[j] }
@@ -149,9 +161,19 @@ fn missed_exits(minutes: [RawMinute], lengths: [Int]) -> List<Int> {
 
   claim every i, length in lengths { result[i] >= lengths[minutes.size] - length }
   claim any length in lengths { result[0] == lengths[minutes.size] - length }
+  claim every i, minute in minutes {
+    if minute.is_closed { result[i] == result[i + 1] }
+  }
 
   shortfalls = lengths.reversed().map(length => lengths[minutes.size] - length)
-  spread(minutes.reversed().map(minute => minute.exits), shortfalls).reversed()
+  var missed = spread(minutes.reversed().map(minute => minute.exits), shortfalls).reversed()
+
+  // Anyone who would have left while the lanes were closed waits until one opens.
+  for i, minute in minutes {
+    if minute.is_closed { missed[i + 1] = missed[i] }
+  }
+
+  missed
 }
 
 // Returns a running total of the people that one side missed, given that it missed at least

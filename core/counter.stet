@@ -149,6 +149,17 @@ pub fn Counter.is_idle_lane_in(self, minute: Size) -> Bool {
   @is_lane and @readings_in(from, from + 60).count(reading => reading is :quiet) == 60
 }
 
+// Whether it took nobody, and said that it was closed, all through the minute.
+pub fn Counter.is_closed_in(self, minute: Size) -> Bool {
+  claim result == every time in @start + 60 * minute..@start + 60 * minute + 60 {
+    @reading_at(time) is :closed
+  }
+
+  from = @start + 60 * minute
+  readings = @readings_in(from, from + 60)
+  readings.size == 60 and readings.all(reading => reading is :closed)
+}
+
 // Drops the first minutes, after which reports about them are too late.
 pub fn Counter.forget(edit self, minutes: Size) {
   claim @start == old @start + 60 * minutes

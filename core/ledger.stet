@@ -89,6 +89,36 @@ pub proof fn spoils_evidence(accepted: Ledger, time: Int, idle_minutes: Int, bac
   claim not accepted.shows_empty_queue(time, idle_minutes)
 }
 
+// A lane was open in the last minute of that evidence.
+pub proof fn evidence_ends_open(accepted: Ledger, time: Int, idle_minutes: Int) {
+  require idle_minutes >= 1, accepted.shows_empty_queue(time, idle_minutes)
+  claim not accepted.all_lanes_were_closed(time - 60, time)
+
+  prove accepted.is_idle_minute(time - 60)
+  prove any lane in accepted.lanes { accepted.stood_open(lane, time - 60) }
+}
+
+// With every lane closed, no lane counts anyone.
+pub proof fn closed_lanes_count_nobody(accepted: Ledger, from: Int) {
+  require accepted.has_no_repeats(), every report in accepted.reports { report.from < report.until }
+  claim if accepted.all_lanes_were_closed(from, from + 60) {
+    accepted.lanes.sum(lane => accepted.people_in(lane, from)) == 0
+  }
+
+  if accepted.all_lanes_were_closed(from, from + 60) {
+    prove every lane in accepted.lanes {
+      every report in accepted.reports { report.counter != lane or share_of(report, from) == 0 }
+    } by {
+      prove report.counter != lane
+        or report.people == 0
+        or not covers(report, lane, max(report.from, from))
+        or report.from >= from + 60
+    }
+
+    prove every lane in accepted.lanes { accepted.people_in(lane, from) == 0 }
+  }
+}
+
 // Whether that evidence lies anywhere within some minutes, which begin at `from`.
 pub spec fn Ledger.has_idle_run(self, from: Int, minutes: Int, idle_minutes: Int) -> Bool {
   any end in idle_minutes..minutes + 1 { @shows_empty_queue(from + 60 * end, idle_minutes) }

@@ -2,7 +2,7 @@
 
 import ./correction { RawMinute, Seen }
 import ./counter { Counter }
-import ./ledger { Ledger, covers, spoils_evidence }
+import ./ledger { Ledger, closed_lanes_count_nobody, covers, spoils_evidence }
 import ./report { Refusal, Report }
 
 // Its minutes are numbered from `start`, which is a Unix time.
@@ -74,11 +74,17 @@ pub fn Timeline.raw_minutes(self, count: Size) -> List<RawMinute> {
     from = @start + 60 * minute
     @ledger.has_totals(@ledger.entrances, from, raw.entries.people, raw.entries.silent_seconds)
       and @ledger.has_totals(@ledger.lanes, from, raw.exits.people, raw.exits.silent_seconds)
+      and raw.is_closed == @ledger.all_lanes_were_closed(from, from + 60)
+  }
+
+  claim every minute, raw in result { not raw.is_closed or raw.exits.people == 0 } by {
+    closed_lanes_count_nobody(@ledger, @start + 60 * minute)
   }
 
   List.filled_by(count, minute => RawMinute {
     entries: @seen_in(minute, by_lanes: false),
     exits: @seen_in(minute, by_lanes: true),
+    is_closed: @is_closed(minute),
   })
 }
 
@@ -105,6 +111,12 @@ fn Timeline.seen_in(self, minute: Size, by_lanes: Bool) -> Seen {
   }
 
   seen
+}
+
+fn Timeline.is_closed(self, minute: Size) -> Bool {
+  claim result == @ledger.all_lanes_were_closed(@start + 60 * minute, @start + 60 * minute + 60)
+
+  @counters.all(counter => not counter.is_lane or counter.is_closed_in(minute))
 }
 
 pub fn Timeline.is_fully_reported(self, minute: Size) -> Bool {

@@ -29,6 +29,11 @@ test "a side's counters are added up, and so is their silence" {
   ]
 }
 
+test "a minute is only closed if every lane says so" {
+  minutes = drawn("1x xxx", "xxxxxx", "xxx0 1").raw_minutes(6)
+  expect minutes.map(minute => minute.is_closed) == [true, true, true, false, false, false]
+}
+
 test "the queue is empty at the end of the first idle run that's long enough" {
   expect empty_at("500000", "201000", "100000") == 5
 }
