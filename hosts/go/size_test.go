@@ -2,6 +2,7 @@ package checkpoint
 
 import (
 	"fmt"
+	"syscall"
 	"testing"
 	"time"
 )
@@ -57,4 +58,40 @@ func TestAMonthOfTheLargestReportsWithNoIdleTime(t *testing.T) {
 	if want := int64(len(config.Lanes)) * busy * MaxPeople; entries != want || exits != want {
 		t.Errorf("settled %d entries and %d exits, want %d of each", entries, exits, want)
 	}
+}
+
+func TestClosingALongDeadLaneDoesNotStallTheQueue(t *testing.T) {
+	const minutes = 14 * dayMinutes
+	settled := 0
+	config, counters := largeCheckpoint(func(e Estimate) {
+		if e.Settled {
+			settled++
+		}
+	})
+	config.MaxGap = 2 * minutes * time.Minute
+	queue := open(t, config)
+	dead, end := counters[len(counters)-1], at(minutes)
+	for _, counter := range counters[:len(counters)-1] {
+		must(t, queue.Push(Report{Counter: counter, From: opening, Until: end}, end))
+	}
+	usual := timeAdvance(t, queue, end.Add(time.Minute))
+
+	must(t, queue.Push(Report{Counter: dead, From: opening, Until: end, Closed: true}, end))
+	settling := timeAdvance(t, queue, end.Add(time.Minute))
+	if settled != minutes || settling > 10*usual {
+		t.Errorf("settled %d of %d minutes in %v, where estimating them took %v", settled, minutes, settling, usual)
+	}
+}
+
+// timeAdvance returns the processor's time, which other work on the machine doesn't add to.
+func timeAdvance(t *testing.T, queue *Queue, now time.Time) time.Duration {
+	t.Helper()
+	used := func() time.Duration {
+		var usage syscall.Rusage
+		must(t, syscall.Getrusage(syscall.RUSAGE_SELF, &usage))
+		return time.Duration(usage.Utime.Nano() + usage.Stime.Nano())
+	}
+	before := used()
+	must(t, queue.Advance(now))
+	return used() - before
 }
