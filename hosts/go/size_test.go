@@ -2,6 +2,8 @@ package checkpoint
 
 import (
 	"fmt"
+	"math/rand/v2"
+	"slices"
 	"syscall"
 	"testing"
 	"time"
@@ -83,15 +85,84 @@ func TestClosingALongDeadLaneDoesNotStallTheQueue(t *testing.T) {
 	}
 }
 
-// timeAdvance returns the processor's time, which other work on the machine doesn't add to.
 func timeAdvance(t *testing.T, queue *Queue, now time.Time) time.Duration {
-	t.Helper()
+	return processorTime(t, func() { must(t, queue.Advance(now)) })
+}
+
+// processorTime leaves out the time that other work on the machine takes.
+func processorTime(t *testing.T, work func()) time.Duration {
 	used := func() time.Duration {
 		var usage syscall.Rusage
 		must(t, syscall.Getrusage(syscall.RUSAGE_SELF, &usage))
 		return time.Duration(usage.Utime.Nano() + usage.Stime.Nano())
 	}
 	before := used()
-	must(t, queue.Advance(now))
+	work()
 	return used() - before
+}
+
+// An outage holds back one counter's reports, while a pattern of traffic repeats.
+type outage struct {
+	idleMinutes, busyFor, stillFor int
+	counter                        int
+	newestFirst                    bool
+}
+
+// costs returns the time taken to push the other counters' reports, to estimate the minutes, to
+// push the backlog, and to settle.
+func (o outage) costs(t *testing.T, minutes int) [4]time.Duration {
+	config, counters := largeCheckpoint(ignore)
+	config.IdleMinutes, config.MaxGap = o.idleMinutes, time.Duration(2*minutes)*time.Minute
+	queue := open(t, config)
+	defer queue.Close()
+
+	var traffic []Report
+	for from := 0; from < minutes; from += o.busyFor + o.stillFor {
+		pause := from + o.busyFor
+		traffic = append(traffic,
+			Report{From: at(from), Until: at(pause), People: 100},
+			Report{From: at(pause), Until: at(pause + o.stillFor)})
+	}
+	end := traffic[len(traffic)-1].Until.Add(time.Minute)
+	if o.newestFirst {
+		slices.Reverse(traffic)
+	}
+	push := func(counters []string) time.Duration {
+		return processorTime(t, func() {
+			for _, report := range traffic {
+				for _, report.Counter = range counters {
+					must(t, queue.Push(report, end))
+				}
+			}
+		})
+	}
+	others := slices.Concat(counters[:o.counter], counters[o.counter+1:])
+	return [4]time.Duration{
+		push(others), timeAdvance(t, queue, end), push(counters[o.counter:][:1]), timeAdvance(t, queue, end),
+	}
+}
+
+func TestOneLongOutageCostsAboutAsMuchAsManyShortOnes(t *testing.T) {
+	const days, clockTick = 20, 20 * time.Millisecond
+	random := rand.New(rand.NewPCG(1, 2))
+	for draw := range 4 {
+		o := outage{
+			idleMinutes: 1 + random.IntN(5),
+			busyFor:     1 + random.IntN(120),
+			stillFor:    1 + random.IntN(120),
+			counter:     random.IntN(24),
+			newestFirst: draw%2 == 0,
+		}
+		var short [4]time.Duration
+		for range days {
+			for step, cost := range o.costs(t, dayMinutes) {
+				short[step] += cost
+			}
+		}
+		for step, long := range o.costs(t, days*dayMinutes) {
+			if long > 5*(short[step]+clockTick) {
+				t.Errorf("%+v: step %d took %v, and %v a day at a time", o, step, long, short[step])
+			}
+		}
+	}
 }
