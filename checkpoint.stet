@@ -198,23 +198,14 @@ fn Queue.update(edit self) -> List<Estimate> {
     and @clock == old @clock
     and @timeline.ledger == old @timeline.ledger
 
-  spec from = @timeline.start
-  var news = List<Estimate>(), ready = @provisional.size
+  var ready = @provisional.size
   while @is_ready(ready) { ready += 1 }
 
-  while @timeline.find_empty_queue(ready, @settings.idle_minutes) is some(minutes) {
-    invariant @timeline.start == from + 60 * news.size and is_run(news, from, is_settled: true)
-    invariant @settled == (old @settled) + news
-    invariant @provisional == (old @provisional)[min(news.size, (old @provisional).size)..]
-    invariant ready >= @provisional.size
-    invariant @timeline.start + 60 * ready <= @clock and not @is_due(@timeline.start + 60 * ready)
-
-    news.append(@settle(minutes))
-    ready -= minutes
-  }
+  var news = @settle(ready)
+  ready -= news.size
 
   spec newly_settled = news
-  told = replace(edit @provisional, @estimates(ready, is_settled: false))
+  told = replace(edit @provisional, @estimates(0, ready, is_settled: false))
   for i, estimate in @provisional {
     invariant news
       == newly_settled + @provisional[..i].filter(other => not (old self).latest().has(other))
@@ -236,54 +227,69 @@ fn Queue.is_ready(self, minute: Size) -> Bool {
   age >= @settings.grace_seconds or (age >= 0 and @timeline.is_fully_reported(minute))
 }
 
-fn Queue.settle(edit self, minutes: Size) -> List<Estimate> {
-  proved require @has_evidence_after(minutes), @timeline.start + 60 * minutes <= @clock
-
-  // A stretch ends at its first empty queue, so that no miscount is carried past one.
-  proved require not @timeline.ledger.has_idle_run(
+// Settles each stretch that ends with an empty queue within the first `ready` minutes.
+fn Queue.settle(edit self, ready: Size) -> List<Estimate> {
+  proved require @timeline.start + 60 * ready <= @clock
+  claim @timeline.start == old @timeline.start + 60 * result.size and result.size <= ready
+  claim is_run(result, old @timeline.start, is_settled: true)
+  claim @settled == old @settled + result
+  claim @provisional == (old @provisional)[min(result.size, (old @provisional).size)..]
+  claim every estimate in result { estimate.agrees_with(@timeline.ledger) }
+  claim not @timeline.ledger.has_idle_run(
     @timeline.start,
-    minutes - 1,
+    ready - result.size,
     @settings.idle_minutes,
   )
-  claim @timeline.start == old @timeline.start + 60 * minutes and result.size == minutes
-  claim is_run(result, old @timeline.start, is_settled: true)
-  claim @settled == old @settled + result and adds_fewest(result)
-  claim @provisional == (old @provisional)[min(minutes, (old @provisional).size)..]
-  claim every estimate in result { estimate.agrees_with(@timeline.ledger) }
 
-  settled = @estimates(minutes, is_settled: true)
+  var settled = List<Estimate>()
+  while @timeline.find_empty_queue(settled.size, ready - settled.size, @settings.idle_minutes)
+      is some(minutes) {
+    invariant settled.size <= ready and is_run(settled, @timeline.start, is_settled: true)
+    invariant every estimate in settled { estimate.agrees_with(@timeline.ledger) }
+    invariant lengths_follow(settled) and waits_follow(settled) and length_after(settled) == 0
+    invariant settled.is_empty() or @has_evidence_after(settled.size)
+
+    stretch = @estimates(settled.size, minutes, is_settled: true)
+    proof waits_join(settled, stretch)
+    settled.append(stretch)
+  }
+
+  // Dropping minutes moves all the later ones, so it's done once, and not for each stretch.
   proof waits_join(@settled, settled)
-  @timeline.forget(minutes)
-  @provisional.remove_range(0, min(minutes, @provisional.size))
+  @timeline.forget(settled.size)
+  @provisional.remove_range(0, min(settled.size, @provisional.size))
   @settled = proof_only(@settled + settled)
   settled
 }
 
-// Estimates the first minutes of the timeline.
-fn Queue.estimates(self, minutes: Size, is_settled: Bool) -> List<Estimate> {
-  proved require if is_settled { @has_evidence_after(minutes) }
-  claim result.size == minutes and is_run(result, @timeline.start, is_settled)
+// Estimates some minutes of the timeline, from a minute that begins with an empty queue.
+fn Queue.estimates(self, first: Size, minutes: Size, is_settled: Bool) -> List<Estimate> {
+  spec from = @timeline.start + 60 * first
+
+  // A settled stretch ends at its first empty queue, so that no miscount is carried past one.
+  proved require if is_settled {
+    @has_evidence_after(first + minutes)
+      and not @timeline.ledger.has_idle_run(from, minutes - 1, @settings.idle_minutes)
+  }
+
+  claim result.size == minutes and is_run(result, from, is_settled)
   claim every estimate in result { estimate.agrees_with(@timeline.ledger) }
   claim lengths_follow(result) and waits_follow(result) and adds_fewest(result)
   claim is_settled or blind_times_follow(result)
   claim if is_settled and result.last() is some(last) { last.queue_length == 0 }
 
   proof if is_settled {
-    ledger.evidence_ends_open(
-      @timeline.ledger,
-      @timeline.start + 60 * minutes,
-      @settings.idle_minutes,
-    )
+    ledger.evidence_ends_open(@timeline.ledger, from + 60 * minutes, @settings.idle_minutes)
   }
 
-  corrected = correction.correct(@timeline.raw_minutes(minutes), ends_empty: is_settled)
+  corrected = correction.correct(@timeline.raw_minutes(first, minutes), ends_empty: is_settled)
   matched = waits.match_totals(corrected)
 
   // Until an empty queue shows how many were missed, the counts can't say who joined unseen.
   unseen = corrected.map(minute => if is_settled { 0 } else { minute.entries.silent_seconds })
   unseen_before = waits.running_totals(unseen)
   List.filled_by(minutes, i => Estimate {
-    minute: @timeline.time_of(i),
+    minute: @timeline.time_of(first + i),
     is_settled,
     wait: if unseen[i] > 0 { :unknown } else { matched[i] },
     entries: corrected[i].entries,

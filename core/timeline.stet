@@ -67,24 +67,24 @@ pub fn Timeline.record(edit self, report: Report) fails Refusal {
 // Returns the Unix time at which a minute begins.
 pub fn Timeline.time_of(self, minute: Int) -> Int { @start + 60 * minute }
 
-// Returns the raw counts of the first minutes.
-pub fn Timeline.raw_minutes(self, count: Size) -> List<RawMinute> {
+// Returns the raw counts of `count` minutes, from `first` on.
+pub fn Timeline.raw_minutes(self, first: Size, count: Size) -> List<RawMinute> {
   claim result.size == count
-  claim every minute, raw in result {
-    from = @start + 60 * minute
+  claim every i, raw in result {
+    from = @start + 60 * (first + i)
     @ledger.has_totals(@ledger.entrances, from, raw.entries.people, raw.entries.silent_seconds)
       and @ledger.has_totals(@ledger.lanes, from, raw.exits.people, raw.exits.silent_seconds)
       and raw.is_closed == @ledger.all_lanes_were_closed(from, from + 60)
   }
 
-  claim every minute, raw in result { not raw.is_closed or raw.exits.people == 0 } by {
-    closed_lanes_count_nobody(@ledger, @start + 60 * minute)
+  claim every i, raw in result { not raw.is_closed or raw.exits.people == 0 } by {
+    closed_lanes_count_nobody(@ledger, @start + 60 * (first + i))
   }
 
-  List.filled_by(count, minute => RawMinute {
-    entries: @seen_in(minute, by_lanes: false),
-    exits: @seen_in(minute, by_lanes: true),
-    is_closed: @is_closed(minute),
+  List.filled_by(count, i => RawMinute {
+    entries: @seen_in(first + i, by_lanes: false),
+    exits: @seen_in(first + i, by_lanes: true),
+    is_closed: @is_closed(first + i),
   })
 }
 
@@ -125,34 +125,36 @@ pub fn Timeline.is_fully_reported(self, minute: Size) -> Bool {
   @counters.all(counter => counter.silent_seconds_in(minute) == 0)
 }
 
-// Looks among the first `minutes` for `idle_minutes` in a row that are idle, which show that the
-// queue is empty. Returns where the first such run ends.
-pub fn Timeline.find_empty_queue(self, minutes: Size, idle_minutes: Int) -> Size? {
+// Looks among some `minutes`, from `first` on, for `idle_minutes` in a row that are idle, which
+// show that the queue is empty. Returns how many minutes after `first` the earliest such run ends.
+pub fn Timeline.find_empty_queue(self, first: Size, minutes: Size, idle_minutes: Int) -> Size? {
   require idle_minutes >= 1
+
+  spec from = @start + 60 * first
   claim if result is some(end) {
-    idle_minutes <= end <= minutes and @ledger.shows_empty_queue(@start + 60 * end, idle_minutes)
+    idle_minutes <= end <= minutes and @ledger.shows_empty_queue(from + 60 * end, idle_minutes)
   }
 
   // No run is overlooked.
   claim not @ledger.has_idle_run(
-    @start,
+    from,
     if result is some(end) { end - 1 } else { minutes },
     idle_minutes,
   )
 
   var run = 0
   for minute in 0..minutes {
-    invariant every idle in minute - run..minute { @ledger.is_idle_minute(@start + 60 * idle) }
+    invariant every idle in minute - run..minute { @ledger.is_idle_minute(from + 60 * idle) }
     invariant run < idle_minutes
-      and (run == minute or not @ledger.is_idle_minute(@start + 60 * (minute - run - 1)))
+      and (run == minute or not @ledger.is_idle_minute(from + 60 * (minute - run - 1)))
 
-    run = if @is_idle(minute) { run + 1 } else { 0 }
+    run = if @is_idle(first + minute) { run + 1 } else { 0 }
     if run == idle_minutes { return minute + 1 }
 
     // A longer run would take in the minute before this one, which isn't idle. This step also
     // keeps the proof quick.
     proof if idle_minutes <= minute + 1 {
-      spoils_evidence(@ledger, @start + 60 * (minute + 1), idle_minutes, run + 1)
+      spoils_evidence(@ledger, from + 60 * (minute + 1), idle_minutes, run + 1)
     }
   }
 

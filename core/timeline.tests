@@ -13,11 +13,11 @@ fn drawn(door: Str, left_lane: Str, right_lane: Str) -> Timeline {
 }
 
 fn empty_at(door: Str, left_lane: Str, right_lane: Str) -> Size? {
-  drawn(door, left_lane, right_lane).find_empty_queue(door.size, 2)
+  drawn(door, left_lane, right_lane).find_empty_queue(0, door.size, 2)
 }
 
 test "a side's counters are added up, and so is their silence" {
-  expect drawn("7 ", "12", "3 ").raw_minutes(2) == [
+  expect drawn("7 ", "12", "3 ").raw_minutes(0, 2) == [
     RawMinute {
       entries: Seen { people: 7, heard_seconds: 60 },
       exits: Seen { people: 4, heard_seconds: 120 },
@@ -30,7 +30,7 @@ test "a side's counters are added up, and so is their silence" {
 }
 
 test "a minute is only closed if every lane says so" {
-  minutes = drawn("1x xxx", "xxxxxx", "xxx0 1").raw_minutes(6)
+  minutes = drawn("1x xxx", "xxxxxx", "xxx0 1").raw_minutes(0, 6)
   expect minutes.map(minute => minute.is_closed) == [true, true, true, false, false, false]
 }
 
@@ -53,10 +53,10 @@ test "one second of silence is enough to spoil an idle run" {
   }
 
   timeline.record(Report { counter: "right", from: gap + 1, until: 130, people: 0 })
-  expect timeline.find_empty_queue(2, 2) is none and not timeline.is_fully_reported(1)
+  expect timeline.find_empty_queue(0, 2, 2) is none and not timeline.is_fully_reported(1)
 
   timeline.record(Report { counter: "right", from: gap, until: gap + 1, people: 0 })
-  expect timeline.find_empty_queue(2, 2) == 2 and timeline.is_fully_reported(1)
+  expect timeline.find_empty_queue(0, 2, 2) == 2 and timeline.is_fully_reported(1)
 }
 
 test "closed lanes show nothing, but don't hide an idle one" {
@@ -77,7 +77,7 @@ test "a lane that's closed for one second of a minute isn't idle in it" {
   timeline.stand_still("right", 0, second, is_closed: false)
   timeline.stand_still("right", second, second + 1, is_closed)
   timeline.stand_still("right", second + 1, 60, is_closed: false)
-  expect timeline.find_empty_queue(2, 2) == if is_closed { none } else { 2 }
+  expect timeline.find_empty_queue(0, 2, 2) == if is_closed { none } else { 2 }
 }
 
 test "lanes can take turns by the minute, but not within one" {
@@ -90,7 +90,7 @@ test "lanes can take turns by the minute, but not within one" {
     timeline.stand_still(lane, handover, 60, is_closed: is_first)
   }
 
-  expect timeline.find_empty_queue(2, 2) is none
+  expect timeline.find_empty_queue(0, 2, 2) is none
 }
 
 test "being closed means nothing on an entrance, or on a report that counted people" {
@@ -98,7 +98,7 @@ test "being closed means nothing on an entrance, or on a report that counted peo
 
   var timeline = drawn("00", "00", "0 ")
   timeline.record(Report { counter: "right", from: 60, until: 120, people: 1, is_closed: true })
-  expect timeline.find_empty_queue(2, 2) is none
+  expect timeline.find_empty_queue(0, 2, 2) is none
 }
 
 test "lanes that take nobody while people arrive aren't idle" {
@@ -108,13 +108,14 @@ test "lanes that take nobody while people arrive aren't idle" {
 test "no part of a long report that counted someone is idle" {
   var timeline = drawn("000000", "000000", "")
   timeline.record(Report { counter: "right", from: 0, until: 360, people: 1 })
-  expect timeline.find_empty_queue(6, 2) is none
+  expect timeline.find_empty_queue(0, 6, 2) is none
 }
 
 test "forgetting minutes keeps the later ones" {
   var timeline = drawn("12300", "01200", "00000")
-  later = copy timeline.raw_minutes(5)[2..]
+  later = copy timeline.raw_minutes(0, 5)[2..]
+  expect timeline.raw_minutes(2, 3) == later and timeline.find_empty_queue(2, 3, 2) == 3
   timeline.forget(2)
-  expect timeline.raw_minutes(3) == later and timeline.find_empty_queue(3, 2) == 3
+  expect timeline.raw_minutes(0, 3) == later and timeline.find_empty_queue(0, 3, 2) == 3
   expect timeline.time_of(0) == 120
 }
