@@ -2,6 +2,8 @@ package main
 
 import (
 	_ "embed"
+	"os"
+	"os/exec"
 	"strings"
 	"testing"
 
@@ -81,6 +83,34 @@ func TestAnUnreadableLineIsNamed(t *testing.T) {
 		_, _, err := replaySettled(strings.Replace(morning, field, "?", 1))
 		if err == nil || !strings.Contains(err.Error(), "line 1:") {
 			t.Errorf("without %q, got the error %v", field, err)
+		}
+	}
+}
+
+// TestMain lets a test run this program as the command itself.
+func TestMain(m *testing.M) {
+	if os.Getenv("RUN_REPLAY") != "" {
+		main()
+		return
+	}
+	m.Run()
+}
+
+func TestLostOutputIsAFailure(t *testing.T) {
+	for mode, want := range map[int]int{os.O_WRONLY: 0, os.O_RDONLY: 1} {
+		output, err := os.OpenFile(os.DevNull, mode, 0)
+		if err != nil {
+			t.Fatal(err)
+		}
+		defer output.Close()
+
+		var complaint strings.Builder
+		command := exec.Command(os.Args[0])
+		command.Env = append(os.Environ(), "RUN_REPLAY=1")
+		command.Stdin, command.Stdout, command.Stderr = strings.NewReader(morning), output, &complaint
+		err = command.Run()
+		if command.ProcessState.ExitCode() != want || (complaint.Len() == 0) != (want == 0) {
+			t.Errorf("got the error %v and the complaint %q, want the exit code %d", err, &complaint, want)
 		}
 	}
 }
