@@ -29,11 +29,16 @@ func main() {
 		IdleMinutes: *idleMinutes,
 		OnEstimate: func(estimate checkpoint.Estimate) {
 			if estimate.Settled || !*settledOnly {
-				fmt.Println(describe(estimate))
+				_, err := fmt.Println(describe(estimate))
+				exitOnError(err)
 			}
 		},
 	}
-	if err := replay(config, os.Stdin, os.Stderr); err != nil {
+	exitOnError(replay(config, os.Stdin, os.Stderr))
+}
+
+func exitOnError(err error) {
+	if err != nil {
 		fmt.Fprintln(os.Stderr, err)
 		os.Exit(1)
 	}
