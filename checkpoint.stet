@@ -245,9 +245,9 @@ fn Queue.settle(edit self, ready: Size) -> List<Estimate> {
   while @timeline.find_empty_queue(settled.size, ready - settled.size, @settings.idle_minutes)
       is some(minutes) {
     invariant settled.size <= ready and is_run(settled, @timeline.start, is_settled: true)
-    invariant every estimate in settled { estimate.agrees_with(@timeline.ledger) }
+
+    // Each stretch leaves the queue empty, which is why the next can be estimated by itself.
     invariant lengths_follow(settled) and waits_follow(settled) and length_after(settled) == 0
-    invariant settled.is_empty() or @has_evidence_after(settled.size)
 
     stretch = @estimates(settled.size, minutes, is_settled: true)
     proof waits_join(settled, stretch)

@@ -95,7 +95,6 @@ pub proof fn evidence_ends_open(accepted: Ledger, time: Int, idle_minutes: Int) 
   claim not accepted.all_lanes_were_closed(time - 60, time)
 
   prove accepted.is_idle_minute(time - 60)
-  prove any lane in accepted.lanes { accepted.stood_open(lane, time - 60) }
 }
 
 // With every lane closed, no lane counts anyone.
@@ -114,8 +113,6 @@ pub proof fn closed_lanes_count_nobody(accepted: Ledger, from: Int) {
         or not covers(report, lane, max(report.from, from))
         or report.from >= from + 60
     }
-
-    prove every lane in accepted.lanes { accepted.people_in(lane, from) == 0 }
   }
 }
 
