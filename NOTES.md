@@ -1,10 +1,35 @@
 # Notes
 
 ## Open questions about the spec
+The figures here are for a queue with 10 people a minute.
+
+- **Does a long closure show that the queue is empty?** We say no, since people may be waiting for a
+  lane to open. So if the last lane closes with no idle time, the day's missed exits stay queued all
+  night. After five hours with lanes that miss 2%, the last 30 people are settled as waiting six
+  hours, and the morning's provisional waits begin six minutes too long. The alternative is a
+  setting for how long a closure, with quiet entrances, has to be to count as empty.
 - **Should a minute before an entrance's gap say that the gap touched it?** The entries that are
-  missed in a gap are spread backward, so an earlier minute can get a small share of them, which
-  lengthens its queue and its wait. We say no: blind time only runs through an estimate's own minute,
-  and warns of figures that are too low. The share is listed as that minute's correction.
+  missed in a gap are spread backward, and the longer the stretch, the more of them go before it.
+  After ten hours with no idle time and no queue, a gap of 20 minutes gives the minute before it a
+  queue of 71 and a wait of 7 minutes, with no blind time. We say no: blind time only runs through
+  an estimate's own minute, and warns of figures that are too low. So rule 10 doesn't cover those
+  minutes. The alternatives are to flag them, or to fill a gap first.
+- **Should a settled wait say that it spans a gap?** If both sides lose the same 20 minutes, as when
+  the network fails, the misses cancel and nobody is added. Those minutes settle as "no arrivals",
+  with their silent time. People who joined just before are settled as waiting 25 minutes and not 5,
+  with nothing to show it. The alternative is a flag, or a guess at the flow in the gap.
+- **May a queue begin with people in it?** We take it to be empty. After a restart with 200 people
+  waiting, a wait of 20 minutes reads as 0 s, and if the first minute is reported in full there's no
+  blind time. Once settled, those waits rise from 9 s to 20 minutes. The alternative is to flag
+  every estimate until the first idle time, or to let the caller give a starting length.
+- **May the library's clock be put right?** It never steps back. After one `Advance` that's an hour
+  ahead, someone who has just joined reads as "at least 58 minutes", and that wears off over the
+  hour. After a pause longer than `MaxGap`, every call at the real time is refused until the caller
+  advances in shorter steps. The small caller doesn't, so it warns of each line after such a pause.
+  The alternative is to drop provisional minutes that are ahead of `now`.
+- **Should a long report's people be placed by the other side's counts?** We divide them by time. If
+  10 people join in the last minute of a lane's five-minute report of 10, it seems that 8 left
+  before they came, and 8 entries and 8 exits are added though nobody was missed.
 
 ## Rules that must always hold
 1. The corrected queue length is never negative.
@@ -30,7 +55,8 @@
   out can't be seen.
 - Missed entries go before the raw queue length's lowest point, and missed exits after it. Each
   minute's share follows its count, and silent time weighs 50 times its side's average flow.
-- A missed exit that would fall while every lane is closed goes in the next minute in which one isn't.
+  Closed lanes count toward that average.
+- A missed exit that would fall while every lane is closed goes in the next minute when one isn't.
 - Extra exits correct the entries at once, in provisional estimates. Exits wait for an empty queue.
 - A report that spans minutes is divided among them by time. If it counted anyone, none of it is idle.
 - A report that overlaps an earlier one from its counter, or begins before the first unsettled

@@ -86,8 +86,17 @@ func watch(ctx context.Context, reports <-chan checkpoint.Report) error {
 - **Set `Closed` on a lane that isn't taking people,** or those who wait for it to open will be
   taken for miscounts. A hold that stops the entrances too looks like an empty queue, unless the
   lanes are reported as closed.
+- **At closing time, report one lane as open for `IdleMinutes` after the last person has left.**
+  Otherwise the people that the lanes missed are taken to queue all night, and the day's last waits
+  are settled as hours long.
+- **Begin while the queue is empty.** After a restart with people in it, waits read too low until
+  the next idle time, and `Blind` doesn't warn of that.
+- **Keep `now` right.** The library's clock never steps back, so a time that's too far ahead makes
+  `AtLeast` waits too long until the real time catches up. After a pause longer than `MaxGap`, call
+  `Advance` in shorter steps.
 - **Reports may be late, in any order and of any length.** A backlog is accepted until its minutes
-  are settled. A repeat is refused, so it's safe to send one again.
+  are settled. A repeat is refused, so it's safe to send one again. Keep them to about a minute
+  or less if you can: a longer one is divided evenly by time, which can look like a miscount.
 - **Provisional waits drift** until the next idle time, and run long while a lane's counter is
   silent. `Count.Silent` shows the minutes that lack reports.
 - **Look at `Blind` before you put a figure on a sign.** It's the entrances' silent time, added up
@@ -95,7 +104,8 @@ func watch(ctx context.Context, reports <-chan checkpoint.Report) error {
   wait may be too low, and a length of 0 doesn't mean empty. A provisional minute in which an
   entrance was silent has an `Unknown` wait, with no figure. A backlog lifts both, as far as it fills
   the gap. After a gap that's never filled, provisional figures may stay low until the stretch
-  settles.
+  settles, and those of the minutes before the gap may be too high, with no `Blind`. If both sides
+  lose the same minutes, the waits that span them stay too long even once they're settled.
 - **Unsettled minutes are kept in memory.** With 24 counters, a month with no idle time takes about
   110 MB, and 30 ms for each `Advance`. Nothing is saved over a restart.
 
@@ -115,7 +125,8 @@ checkpoint.stet, and their terms in rules.stet, core/ledger.stet and core/timing
 - The queue length is never negative. It's the one before, plus the corrected entries, less the
   corrected exits, all the way from the first minute.
 - The raw count plus the listed correction equals the corrected count. A correction only adds
-  people, and adds as few as will explain a stretch, so counts that already add up are left alone.
+  people, and adds as few as will explain a stretch, so counts that already add up, minute by
+  minute, are left alone.
 - Nobody leaves in a minute for which every lane was reported as closed throughout.
 - A wait is never negative. Unless it's `Unknown`, it's within 0.502 seconds of the mean of timing
   each person, first in, first out, with each minute's corrected people evenly spaced, and it's
@@ -137,17 +148,19 @@ checkpoint.stet, and their terms in rules.stet, core/ledger.stet and core/timing
 **Callbacks**
 - `Advance` delivers every estimate that's new or has changed, once, oldest first, and no others.
   A settled estimate never changes.
-- No minute is estimated before it's over. It's estimated once it and all those before it are either
-  fully reported or `Grace` old.
+- No minute is estimated before it's over, by the latest time that `Advance` was given. It's
+  estimated once it and all those before it are either fully reported or `Grace` old.
 
 The proofs stop at the one line that calls the callback, `deliver`, and don't see a call that goes
 round it. They're about calls that return, and they take the reports' word for what's closed.
 
 ## What's only tested
 
-- Which minutes get the corrections, and so how close the waits are to the true ones. On a simulated
-  day of 10,000 passengers, with counters that miss up to 4% or go silent for 20 minutes, settled
-  waits are off by under 30 seconds on average. They haven't been compared with a real airport's.
+- Which of the possible minutes get the corrections, and so how close the waits are to the true
+  ones. On simulated days of 10,000 passengers, with counters that miss up to 4%, settled waits are
+  off by 15 to 30 seconds on average. If a counter is also silent for 20 minutes, on the side that
+  misses fewer, that rises to as much as a minute. They haven't been compared with a real airport's.
+- That the time to settle a backlog grows only in step with its length.
 - Which reason a refusal gives, that a minute with missing reports waits out the whole grace, and
   that the callback itself is called. tests/model.tests runs the library beside a model that goes
   second by second.

@@ -116,6 +116,10 @@ func TestSettledWaitsAreCloseToTheTruth(t *testing.T) {
 		{"the door goes silent", faults{0.03, 0.01, "door"}, 30 * time.Second},
 		{"only a lane's silence", faults{0, 0, "2"}, 30 * time.Second},
 		{"only the door's silence", faults{0, 0, "door"}, 30 * time.Second},
+
+		// The two sides' misses partly cancel in these, which hides some of them.
+		{"a lane goes silent, and the door misses more", faults{0.04, 0.01, "2"}, 40 * time.Second},
+		{"the door goes silent, and the lanes miss more", faults{0.01, 0.04, "door"}, 50 * time.Second},
 	} {
 		t.Run(day.name, func(t *testing.T) {
 			random := rand.New(rand.NewPCG(1, 2))
