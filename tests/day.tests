@@ -1,0 +1,76 @@
+// A day at a checkpoint, as a caller sees it. Reports are a minute long and come as they end, and
+// each minute is followed by an `advance`.
+
+import checkpoint { Estimate, Queue, Report, Settings }
+
+// What becomes of one counter's report on one minute.
+pub type Sight = counts(Int) | closed | lost
+
+pub type Day {
+  queue: Queue,
+  counters: List<Text>,
+  // The Unix time, which is always a whole minute.
+  now: Int,
+  // The latest estimate of each minute so far.
+  pub readonly latest: List<Estimate> = [],
+}
+
+const opening = 6 * 3600
+
+// The settings that Go defaults to.
+pub fn default_settings() -> Settings {
+  Settings {
+    entrances: ["door"],
+    lanes: ["lane"],
+    idle_minutes: 3,
+    grace_seconds: 60,
+    max_gap_seconds: 24 * 3600,
+  }
+}
+
+// Begins at 06:00.
+pub fn Day.new(settings: Settings = default_settings()) -> Day {
+  Day {
+    queue: Queue(settings, opening),
+    counters: settings.entrances + settings.lanes,
+    now: opening,
+  }
+}
+
+// Lives through some minutes that are all alike, given a sight for each entrance and then each
+// lane.
+pub fn Day.live(edit self, minutes: Int, sights: [Sight]) {
+  for _ in 0..minutes {
+    @now += 60
+    for i, sight in sights { @report(i, @now - 60, sight) }
+    @advance()
+  }
+}
+
+fn Day.report(edit self, counter: Int, from: Int, sight: Sight) {
+  if sight is :lost { return }
+  people = if sight is :counts(count) { count } else { 0 }
+  is_closed = sight is :closed
+  @queue.push(
+    Report { counter: @counters[counter], from, until: from + 60, people, is_closed },
+    @now,
+  )
+}
+
+fn Day.advance(edit self) {
+  var news = List<Estimate>()
+  @queue.advance(@now, estimate => news.push(estimate))
+  for estimate in news {
+    minute = (estimate.minute - opening) / 60
+    if minute == @latest.size { @latest.push(estimate) } else { @latest[minute] = estimate }
+  }
+}
+
+// The latest estimate of the minute that begins at some time of day.
+pub fn Day.at(self, hour: Int, minute: Int) -> Estimate { @latest[60 * (hour - 6) + minute] }
+
+pub fn Day.settled_minutes(self) -> Int { @latest.count(estimate => estimate.is_settled) }
+
+pub fn is_uncorrected(estimate: Estimate) -> Bool {
+  estimate.entries.correction == 0 and estimate.exits.correction == 0
+}
