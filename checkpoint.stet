@@ -23,6 +23,9 @@ pub data Settings {
   lanes: List<Text>,
   // How long the lanes have to be idle to show that the queue is empty.
   idle_minutes: Int,
+  // How long every lane has to be closed, with nobody joining, to show that it was empty at
+  // closing.
+  closed_minutes: Int,
   // How long a minute waits for missing reports, and how far ahead a counter's clock may run.
   grace_seconds: Int,
   // How far `now` may be past the latest `advance`. Time can't be turned back, so without this one
@@ -35,6 +38,7 @@ pub type BadSettings =
   | no_lane
   | repeated_name
   | bad_idle
+  | bad_closed
   | bad_grace
   | bad_max_gap
   | bad_start
@@ -67,7 +71,9 @@ pub type Queue {
   // Every estimate that was ever settled.
   settled: ProofOnly<List<Estimate>> = proof_only([]),
 }
-  claim @settings.idle_minutes >= 1 and @settings.grace_seconds >= 0
+  claim @settings.idle_minutes >= 1
+    and @settings.closed_minutes >= 1
+    and @settings.grace_seconds >= 0
   claim @timeline.ledger.entrances == @settings.entrances
     and @timeline.ledger.lanes == @settings.lanes
 
@@ -105,6 +111,7 @@ fn Settings.defect(self) -> BadSettings? {
   if @lanes.is_empty() { return :no_lane }
   if Set.of(names).size < names.size { return :repeated_name }
   if @idle_minutes < 1 { return :bad_idle }
+  if @closed_minutes < 1 { return :bad_closed }
   if @grace_seconds < 0 { return :bad_grace }
   if @max_gap_seconds < 1 { :bad_max_gap } else { none }
 }
@@ -162,11 +169,12 @@ export fn Queue.advance(edit self, now: Int, on_estimate: fn(Estimate)) fails Re
     silence_is_shown(@provisional, @timeline.ledger, @timeline.start)
   }
 
-  // Nothing is held back, so enough idle time is settled by the time that the grace is over.
+  // Nothing is held back, so idle time and long closures have settled by the end of the grace.
   claim if succeeds { @has_nothing_pending() }
   claim if succeeds {
     overdue = (@clock - @settings.grace_seconds - @timeline.start) / 60
     not @timeline.ledger.has_idle_run(@timeline.start, overdue, @settings.idle_minutes)
+      and not @timeline.ledger.has_long_closure(@timeline.start, overdue, @settings.closed_minutes)
   }
 
   // No report is dropped, and none is made up for a silent counter.

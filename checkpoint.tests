@@ -3,6 +3,7 @@ fn usual_settings() -> Settings {
     entrances: ["door"],
     lanes: ["lane"],
     idle_minutes: 2,
+    closed_minutes: 60,
     grace_seconds: 30,
     max_gap_seconds: 3600,
   }
@@ -306,6 +307,7 @@ test "settings that can't work are refused" {
   expect Queue(Settings { ..usual, lanes: [] }, 0) fails :no_lane
   expect Queue(Settings { ..usual, lanes: ["door"] }, 0) fails :repeated_name
   expect Queue(Settings { ..usual, idle_minutes: 0 }, 0) fails :bad_idle
+  expect Queue(Settings { ..usual, closed_minutes: 0 }, 0) fails :bad_closed
   expect Queue(Settings { ..usual, grace_seconds: -1 }, 0) fails :bad_grace
   expect Queue(Settings { ..usual, max_gap_seconds: 0 }, 0) fails :bad_max_gap
   expect Queue(usual, -1) fails :bad_start

@@ -101,6 +101,7 @@ spec fn Settings.can_work(self) -> Bool {
     and @lanes.size > 0
     and (@entrances + @lanes).all_distinct(name => name)
     and @idle_minutes > 0
+    and @closed_minutes > 0
     and @grace_seconds >= 0
     and @max_gap_seconds > 0
 }
@@ -134,11 +135,14 @@ spec fn Queue.is_due(self, from: Int) -> Bool {
     or (from + 60 <= @clock and @timeline.ledger.all_were_heard(from, from + 60))
 }
 
-// Whether the first minute with no estimate isn't due yet, and no idle run is left to be settled.
+// Whether the first minute with no estimate isn't due yet, and nothing is left to be settled.
 spec fn Queue.has_nothing_pending(self) -> Bool {
   not @is_due(@timeline.start + 60 * @provisional.size)
     and not @timeline.ledger.has_idle_run(
       @timeline.start, @provisional.size, @settings.idle_minutes,
+    )
+    and not @timeline.ledger.has_long_closure(
+      @timeline.start, @provisional.size, @settings.closed_minutes,
     )
 }
 

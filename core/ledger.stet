@@ -121,6 +121,25 @@ pub spec fn Ledger.has_idle_run(self, from: Int, minutes: Int, idle_minutes: Int
   any end in idle_minutes..minutes + 1 { @shows_empty_queue(from + 60 * end, idle_minutes) }
 }
 
+// Whether a closure begins at `from`, and is still unbroken at `until`, when nobody has joined for
+// `closed_minutes` of it.
+pub spec fn Ledger.is_long_closure(self, from: Int, until: Int, closed_minutes: Int) -> Bool {
+  from <= until - 60 * closed_minutes
+    and (until - from) % 60 == 0
+    and not @all_lanes_were_closed(from - 60, from)
+    and @all_lanes_were_closed(from, until)
+    and @all_reported_nobody(until - 60 * closed_minutes, until)
+}
+
+// Whether a long closure lies within some minutes, which begin at `from`, and has any before it.
+pub spec fn Ledger.has_long_closure(self, from: Int, minutes: Int, closed_minutes: Int) -> Bool {
+  any end in 1..minutes + 1 {
+    any begin in 1..end {
+      @is_long_closure(from + 60 * begin, from + 60 * end, closed_minutes)
+    }
+  }
+}
+
 // How many of a report's people had passed by some time at an even rate, to the nearest person. A
 // tie goes to the even number.
 pub spec fn passed_by(report: Report, time: Int) -> Int {

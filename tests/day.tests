@@ -23,6 +23,7 @@ pub fn default_settings() -> Settings {
     entrances: ["door"],
     lanes: ["lane"],
     idle_minutes: 3,
+    closed_minutes: 60,
     grace_seconds: 60,
     max_gap_seconds: 24 * 3600,
   }

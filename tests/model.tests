@@ -9,6 +9,7 @@ const grace = 30
 type Name = east | west | left | right
 type Sight = open | closed | busy(u8)
 type Seconds = Int where 1 <= it <= 130
+type Minutes = Int where 1 <= it <= 2
 
 type Step =
   // One counter reports on its next seconds, or its report is lost.
@@ -18,12 +19,15 @@ type Step =
   | backfill(Name, u8, Seconds, Sight)
   // Every counter catches up, and reports nobody for a while longer.
   | rest(Seconds)
+  // The same, with both lanes closed.
+  | close(Seconds)
   | wait(Seconds)
 
 type Steps = List<Step> where it.size <= 24
 
 type Model {
   idle_minutes: Int,
+  closed_minutes: Int,
   now: Int = start,
   // What each counter's report says of each second.
   seconds: Map<(Text, Int), Report> = Map(),
@@ -68,6 +72,20 @@ fn Model.is_closed(self, minute: Int) -> Bool {
   heard.count(report => report.is_closed) == 120
 }
 
+// Whether a closure begins with this minute, and the estimated minutes show it to be long.
+fn Model.begins_long_closure(self, first: Int) -> Bool {
+  if @is_closed(first - 1) { return false }
+  var quiet = 0
+  for minute in first..@estimated {
+    if not @is_closed(minute) { break }
+    heard = @heard("east", minute) + @heard("west", minute)
+    quiet = if heard.count(report => report.people == 0) == 120 { quiet + 1 } else { 0 }
+    if quiet == @closed_minutes { return true }
+  }
+
+  false
+}
+
 fn Model.advance(edit self) {
   loop {
     age = @now - (start + 60 * @estimated + 60)
@@ -77,6 +95,7 @@ fn Model.advance(edit self) {
 
   var run = 0
   for minute in copy @settled..@estimated {
+    if @begins_long_closure(minute) { @settled = minute }
     run = if @is_idle(minute) { run + 1 } else { 0 }
     if run == @idle_minutes { (run, @settled) = (0, minute + 1) }
   }
@@ -114,6 +133,9 @@ fn Model.check(self, latest: [Estimate]) {
     // Wherever the lanes have been idle for long enough, nobody is shown as queueing.
     run = if @is_idle(minute) { run + 1 } else { 0 }
     if run >= @idle_minutes { expect estimate.queue_length == 0 }
+
+    // Nor is anyone as a long closure begins.
+    if @begins_long_closure(minute + 1) { expect estimate.queue_length == 0 }
   }
 }
 
@@ -122,12 +144,17 @@ fn saw(name: Name, from: Int, seconds: Int, sight: Sight) -> Report {
   Report { counter: name.name, from, until: from + seconds, people, is_closed: sight is :closed }
 }
 
-test "the library agrees with a model that goes second by second" (steps: Steps, is_long: Bool) {
-  var model = Model { idle_minutes: if is_long { 2 } else { 1 } }
+test "the library agrees with a model that goes second by second" (
+  steps: Steps,
+  idle_minutes: Minutes,
+  closed_minutes: Minutes,
+) {
+  var model = Model { idle_minutes, closed_minutes }
   settings = Settings {
     entrances: ["east", "west"],
     lanes: ["left", "right"],
-    idle_minutes: model.idle_minutes,
+    idle_minutes,
+    closed_minutes,
     grace_seconds: grace,
     max_gap_seconds: 3600,
   }
@@ -144,9 +171,10 @@ test "the library agrees with a model that goes second by second" (steps: Steps,
       :lose(name, seconds) => next[Int(name)] += seconds
       :backfill(name, ago, seconds, sight) =>
         reports.push(saw(name, next[Int(name)] - ago, seconds, sight))
-      :rest(seconds) => {
+      :rest(seconds) | :close(seconds) => {
+        sight: Sight = if step is :close(_) { :closed } else { :open }
         until = (next.max() else start) + seconds
-        for i, name in Name.all { reports.push(saw(name, next[i], until - next[i], :open)) }
+        for i, name in Name.all { reports.push(saw(name, next[i], until - next[i], sight)) }
         (next, model.now) = ([until; 4], max(model.now, until))
       }
       :wait(seconds) => model.now += seconds

@@ -18,6 +18,10 @@ type Config struct {
 	// walk through an empty queue, and than any ordinary pause in screening. The default is 3.
 	IdleMinutes int
 
+	// How long every lane has to be closed, with nobody joining, to show that the queue was empty as
+	// they closed. Make it longer than any hold in which people stay queueing. The default is 60.
+	ClosedMinutes int
+
 	// How long a minute waits for missing reports before its first estimate, and how far ahead a
 	// counter's clock may run. It's in whole seconds, and the default is a minute.
 	Grace time.Duration
@@ -107,6 +111,7 @@ func New(config Config, now time.Time) (*Queue, error) {
 		return nil, badConfig("OnEstimate is nil")
 	}
 	config.IdleMinutes = cmp.Or(config.IdleMinutes, 3)
+	config.ClosedMinutes = cmp.Or(config.ClosedMinutes, 60)
 	config.Grace = cmp.Or(config.Grace, time.Minute)
 	config.MaxGap = cmp.Or(config.MaxGap, 24*time.Hour)
 

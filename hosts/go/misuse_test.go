@@ -44,6 +44,7 @@ func TestBadConfigs(t *testing.T) {
 		func(c *Config) { c.Lanes = c.Entrances },
 		func(c *Config) { c.Lanes = []string{"\xff"} },
 		func(c *Config) { c.IdleMinutes = -1 },
+		func(c *Config) { c.ClosedMinutes = -1 },
 		func(c *Config) { c.Grace = -time.Second },
 		func(c *Config) { c.Grace = 30 },
 		func(c *Config) { c.MaxGap = -time.Second },

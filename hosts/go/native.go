@@ -43,6 +43,7 @@ var badSettings = map[C.checkpoint_BadSettings]error{
 	C.checkpoint_BadSettings_no_lane:       badConfig("there are no Lanes"),
 	C.checkpoint_BadSettings_repeated_name: badConfig("two counters have the same name"),
 	C.checkpoint_BadSettings_bad_idle:      badConfig("IdleMinutes is negative"),
+	C.checkpoint_BadSettings_bad_closed:    badConfig("ClosedMinutes is negative"),
 	C.checkpoint_BadSettings_bad_grace:     badConfig("Grace is negative"),
 	C.checkpoint_BadSettings_bad_max_gap:   badConfig("MaxGap is negative"),
 	C.checkpoint_BadSettings_bad_start:     ErrBadTime,
@@ -78,6 +79,7 @@ func newNativeQueue(config Config, now time.Time) (*nativeQueue, error) {
 		entrances:       lendTexts(&pinner, config.Entrances),
 		lanes:           lendTexts(&pinner, config.Lanes),
 		idle_minutes:    C.int64_t(config.IdleMinutes),
+		closed_minutes:  C.int64_t(config.ClosedMinutes),
 		grace_seconds:   C.int64_t(config.Grace / time.Second),
 		max_gap_seconds: C.int64_t(config.MaxGap / time.Second),
 	}
