@@ -3,11 +3,10 @@
 ## Open questions about the spec
 The figures here are for a queue with 10 people a minute.
 
-- **Does a long closure show that the queue is empty?** We say no, since people may be waiting for a
-  lane to open. So if the last lane closes with no idle time, the day's missed exits stay queued all
-  night. After five hours with lanes that miss 2%, the last 30 people are settled as waiting six
-  hours, and the morning's provisional waits begin six minutes too long. The alternative is a
-  setting for how long a closure, with quiet entrances, has to be to count as empty.
+- **Should a lane's lost report split a closure in two?** We say yes, since a closure is unbroken.
+  So if someone joins at 02:00, a closed lane loses its report for 03:00 and nobody joins for the
+  next hour, the queue is taken to be empty at 03:01, and they're settled as leaving at 03:00. The
+  alternative is to let a closure run on through silence, without counting that time.
 - **Should a minute before an entrance's gap say that the gap touched it?** The entries that are
   missed in a gap are spread backward, and the longer the stretch, the more of them go before it.
   After ten hours with no idle time and no queue, a gap of 20 minutes gives the minute before it a
@@ -46,10 +45,14 @@ The figures here are for a queue with 10 people a minute.
 10. No provisional estimate rests on an entrance's silence without saying so, by its blind time and,
     in the silent minute itself, by an unknown wait. A settled estimate has neither.
 11. Nobody leaves in a minute in which every lane was closed throughout.
+12. Nothing settles without idle time or a long closure, and a counter's silence never counts toward
+    either.
+13. A long closure does settle the minutes before it, and takes nobody who joined during it out of
+    the queue.
 
 ## Other rules
 - One silent counter keeps every wait provisional until it's back, or its lane is reported as closed.
-- Nothing is settled without idle time, however long that takes.
+- Minutes wait for idle time or a long closure, however long that takes.
 - Two entrances that are silent for the same minute add two minutes of blind time.
 - A correction adds as few people as will explain the counts. Misses on the two sides that cancel
   out can't be seen.
@@ -62,7 +65,6 @@ The figures here are for a queue with 10 people a minute.
 - A report that overlaps an earlier one from its counter, or begins before the first unsettled
   minute, is refused whole. So is one of more than 1,000,000 people.
 - `Closed` means nothing on an entrance, or on a report that counted people.
-- While every lane is closed nothing settles, so a day that ends with no idle time is settled at the
-  next day's first.
+- A long closure's own minutes begin the next stretch, so they stay provisional until that settles.
 - The queue is taken to begin empty. Anyone who was already in it is later taken for a missed entry.
 - If the caller's clock steps back, the library's stays where it was.

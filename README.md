@@ -5,9 +5,10 @@ waiting times for an airport's security queue. You push reports in, and get an e
 minute by callback. The clock, the network and the signs stay with you.
 
 It matches the running totals of entries and exits, first in, first out. When the lanes fall idle,
-the queue must be empty, so any difference between the totals is people that the counters missed.
-Those are spread back over the minutes since the queue was last empty, which are then **settled**.
-Until then a minute's estimate is **provisional**, and comes again whenever it changes.
+or close for the night, the queue must be empty, so any difference between the totals is people that
+the counters missed. Those are spread back over the **stretch** of minutes since the queue was last
+empty, which are then **settled**. Until then a minute's estimate is **provisional**, and comes again
+whenever it changes.
 
 ## Try it
 
@@ -86,9 +87,11 @@ func watch(ctx context.Context, reports <-chan checkpoint.Report) error {
 - **Set `Closed` on a lane that isn't taking people,** or those who wait for it to open will be
   taken for miscounts. A hold that stops the entrances too looks like an empty queue, unless the
   lanes are reported as closed.
-- **At closing time, report one lane as open for `IdleMinutes` after the last person has left.**
-  Otherwise the people that the lanes missed are taken to queue all night, and the day's last waits
-  are settled as hours long.
+- **A long closure shows that the queue was empty as it began.** A closure is an unbroken run of
+  minutes in which every lane was reported as closed throughout. It's long once it holds
+  `ClosedMinutes` in a row (60 by default) in which every entrance reported nobody. The minutes
+  before it settle then, and whoever joined during it stays queued. Make that setting longer than
+  any hold in which people stay queueing, or they'll be settled as having left before it.
 - **Begin while the queue is empty.** After a restart with people in it, waits read too low until
   the next idle time, and `Blind` doesn't warn of that.
 - **Keep `now` right.** The library's clock never steps back, so a time that's too far ahead makes
@@ -97,7 +100,7 @@ func watch(ctx context.Context, reports <-chan checkpoint.Report) error {
 - **Reports may be late, in any order and of any length.** A backlog is accepted until its minutes
   are settled. A repeat is refused, so it's safe to send one again. Keep them to about a minute
   or less if you can: a longer one is divided evenly by time, which can look like a miscount.
-- **Provisional waits drift** until the next idle time, and run long while a lane's counter is
+- **Provisional waits drift** until their stretch settles, and run long while a lane's counter is
   silent. `Count.Silent` shows the minutes that lack reports.
 - **Look at `Blind` before you put a figure on a sign.** It's the entrances' silent time, added up
   from the first unsettled minute through the estimate's own. Above zero, the queue length and the
@@ -139,11 +142,14 @@ checkpoint.stet, and their terms in rules.stet, core/ledger.stet and core/timing
   settled estimate has none.
 
 **Settling**
-- A stretch is only settled, and exits are only added, after `IdleMinutes` in which every counter
-  sent a report of nobody for every second, and each minute had a lane that was open all through it.
+- A stretch is only settled, and exits are only added, up to the end of idle time or the beginning
+  of a long closure. Idle time is `IdleMinutes` in which every counter sent a report of nobody for
+  every second, and each minute had a lane that was open all through it. Both rest on reports alone,
+  so silence counts toward neither.
 - It ends at the first such time, with nobody in the queue.
-- Enough idle time does settle. After `Advance`, the unsettled minutes hold no such time that ended
-  at least `Grace` ago.
+- Both do settle. After `Advance`, the unsettled minutes hold no idle time that ended at least
+  `Grace` ago, and none comes before a closure that was long by then.
+- Everyone who joins during a closure stays in the queue all through it.
 
 **Callbacks**
 - `Advance` delivers every estimate that's new or has changed, once, oldest first, and no others.

@@ -169,6 +169,9 @@ export fn Queue.advance(edit self, now: Int, on_estimate: fn(Estimate)) fails Re
     silence_is_shown(@provisional, @timeline.ledger, @timeline.start)
   }
 
+  // A closure takes nobody who joined during it out of the queue, however long it is.
+  claim if succeeds { closures_keep_people(@latest(), @timeline.ledger) }
+
   // Nothing is held back, so idle time and long closures have settled by the end of the grace.
   claim if succeeds { @has_nothing_pending() }
   claim if succeeds {
@@ -249,9 +252,19 @@ fn Queue.settle(edit self, ready: Size) -> List<Estimate> {
     @settings.idle_minutes,
   )
 
+  claim not @timeline.ledger.has_long_closure(
+    @timeline.start,
+    ready - result.size,
+    @settings.closed_minutes,
+  )
+
   var settled = List<Estimate>()
-  while @timeline.find_empty_queue(settled.size, ready - settled.size, @settings.idle_minutes)
-      is some(minutes) {
+  while @timeline.find_empty_queue(
+    settled.size,
+    ready - settled.size,
+    @settings.idle_minutes,
+    @settings.closed_minutes,
+  ) is some(minutes) {
     invariant settled.size <= ready and is_run(settled, @timeline.start, is_settled: true)
 
     // Each stretch leaves the queue empty, which is why the next can be estimated by itself.
@@ -276,8 +289,7 @@ fn Queue.estimates(self, first: Size, minutes: Size, is_settled: Bool) -> List<E
 
   // A settled stretch ends at its first empty queue, so that no miscount is carried past one.
   proved require if is_settled {
-    @has_evidence_after(first + minutes)
-      and not @timeline.ledger.has_idle_run(from, minutes - 1, @settings.idle_minutes)
+    @timeline.ledger.is_stretch(from, minutes, @settings.idle_minutes, @settings.closed_minutes)
   }
 
   claim result.size == minutes and is_run(result, from, is_settled)
@@ -286,7 +298,8 @@ fn Queue.estimates(self, first: Size, minutes: Size, is_settled: Bool) -> List<E
   claim is_settled or blind_times_follow(result)
   claim if is_settled and result.last() is some(last) { last.queue_length == 0 }
 
-  proof if is_settled {
+  proof if is_settled
+      and @timeline.ledger.ends_idle_run(from + 60 * minutes, @settings.idle_minutes) {
     ledger.evidence_ends_open(@timeline.ledger, from + 60 * minutes, @settings.idle_minutes)
   }
 

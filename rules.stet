@@ -52,6 +52,14 @@ spec fn lengths_follow(estimates: [Estimate]) -> Bool {
 
 spec fn length_after(estimates: [Estimate]) -> Int { estimates.last()?.queue_length else 0 }
 
+// Whether everyone who's in the queue, or joins it, stays there while every lane is closed.
+spec fn closures_keep_people(estimates: [Estimate], accepted: Ledger) -> Bool {
+  every i, estimate in estimates {
+    not accepted.all_lanes_were_closed(estimate.minute, estimate.minute + 60)
+      or estimate.queue_length >= length_after(estimates[..i]) + estimate.entries.raw
+  }
+}
+
 // Whether each wait that's known is what the corrected counts give, first in, first out.
 spec fn waits_follow(estimates: [Estimate]) -> Bool {
   every i, estimate in estimates {
@@ -112,7 +120,10 @@ spec fn Queue.accepts_time(self, now: Int) -> Bool {
 
 // The queue may only be taken to be empty after these minutes if the reports show that it was.
 spec fn Queue.has_evidence_after(self, minutes: Int) -> Bool {
-  @timeline.ledger.shows_empty_queue(@timeline.start + 60 * minutes, @settings.idle_minutes)
+  time = @timeline.start + 60 * minutes
+  @timeline.ledger.ends_idle_run(time, @settings.idle_minutes) or any until: Int {
+    @timeline.ledger.is_long_closure(time, until, @settings.closed_minutes)
+  }
 }
 
 spec fn Queue.first_minute(self) -> Int { @timeline.start - 60 * @settled.size }

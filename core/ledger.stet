@@ -79,19 +79,19 @@ pub spec fn Ledger.is_idle_minute(self, from: Int) -> Bool {
   @all_reported_nobody(from, from + 60) and @had_open_lane(from, from + 60)
 }
 
-// The only evidence that the queue is empty at some time: the minutes before it were all idle.
-pub spec fn Ledger.shows_empty_queue(self, time: Int, idle_minutes: Int) -> Bool {
+// One kind of evidence that the queue is empty at some time: the minutes before it were all idle.
+pub spec fn Ledger.ends_idle_run(self, time: Int, idle_minutes: Int) -> Bool {
   every from in time - 60 * idle_minutes..time by 60 { @is_idle_minute(from) }
 }
 
 pub proof fn spoils_evidence(accepted: Ledger, time: Int, idle_minutes: Int, back: Int) {
   require 1 <= back <= idle_minutes, not accepted.is_idle_minute(time - 60 * back)
-  claim not accepted.shows_empty_queue(time, idle_minutes)
+  claim not accepted.ends_idle_run(time, idle_minutes)
 }
 
 // A lane was open in the last minute of that evidence.
 pub proof fn evidence_ends_open(accepted: Ledger, time: Int, idle_minutes: Int) {
-  require idle_minutes >= 1, accepted.shows_empty_queue(time, idle_minutes)
+  require idle_minutes >= 1, accepted.ends_idle_run(time, idle_minutes)
   claim not accepted.all_lanes_were_closed(time - 60, time)
 
   prove accepted.is_idle_minute(time - 60)
@@ -118,17 +118,29 @@ pub proof fn closed_lanes_count_nobody(accepted: Ledger, from: Int) {
 
 // Whether that evidence lies anywhere within some minutes, which begin at `from`.
 pub spec fn Ledger.has_idle_run(self, from: Int, minutes: Int, idle_minutes: Int) -> Bool {
-  any end in idle_minutes..minutes + 1 { @shows_empty_queue(from + 60 * end, idle_minutes) }
+  any end in idle_minutes..minutes + 1 { @ends_idle_run(from + 60 * end, idle_minutes) }
 }
 
-// Whether a closure begins at `from`, and is still unbroken at `until`, when nobody has joined for
-// `closed_minutes` of it.
+// The other kind: a closure begins at `from`, and is still unbroken at `until`, when nobody has
+// joined for `closed_minutes` of it.
 pub spec fn Ledger.is_long_closure(self, from: Int, until: Int, closed_minutes: Int) -> Bool {
   from <= until - 60 * closed_minutes
     and (until - from) % 60 == 0
     and not @all_lanes_were_closed(from - 60, from)
     and @all_lanes_were_closed(from, until)
     and @all_reported_nobody(until - 60 * closed_minutes, until)
+}
+
+// A later report can't undo a long closure, or make it begin earlier.
+pub proof fn keeps_long_closure(
+  before: Ledger,
+  report: Report,
+  from: Int,
+  until: Int,
+  closed_minutes: Int,
+) {
+  require before.has_room_for(report, from), before.is_long_closure(from, until, closed_minutes)
+  claim before.with_report(report).is_long_closure(from, until, closed_minutes)
 }
 
 // Whether a long closure lies within some minutes, which begin at `from`, and has any before it.
@@ -138,6 +150,22 @@ pub spec fn Ledger.has_long_closure(self, from: Int, minutes: Int, closed_minute
       @is_long_closure(from + 60 * begin, from + 60 * end, closed_minutes)
     }
   }
+}
+
+// Whether some minutes, which begin at `from`, end at the first evidence of an empty queue.
+pub spec fn Ledger.is_stretch(
+  self,
+  from: Int,
+  minutes: Int,
+  idle_minutes: Int,
+  closed_minutes: Int,
+) -> Bool {
+  end = from + 60 * minutes
+  minutes >= 1
+    and ((minutes >= idle_minutes and @ends_idle_run(end, idle_minutes))
+      or any until: Int { @is_long_closure(end, until, closed_minutes) })
+    and not @has_idle_run(from, minutes - 1, idle_minutes)
+    and not @has_long_closure(from, minutes, closed_minutes)
 }
 
 // How many of a report's people had passed by some time at an even rate, to the nearest person. A

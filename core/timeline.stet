@@ -125,36 +125,60 @@ pub fn Timeline.is_fully_reported(self, minute: Size) -> Bool {
   @counters.all(counter => counter.silent_seconds_in(minute) == 0)
 }
 
-// Looks among some `minutes`, from `first` on, for `idle_minutes` in a row that are idle, which
-// show that the queue is empty. Returns how many minutes after `first` the earliest such run ends.
-pub fn Timeline.find_empty_queue(self, first: Size, minutes: Size, idle_minutes: Int) -> Size? {
-  require idle_minutes >= 1
+// Looks among some `minutes`, from `first` on, for what shows that the queue is empty: the end of
+// `idle_minutes` in a row that are idle, or the beginning of a long closure. Returns how many
+// minutes after `first` the earliest such time is. A closure that begins at `first` has nothing to
+// settle.
+pub fn Timeline.find_empty_queue(
+  self,
+  first: Size,
+  minutes: Size,
+  idle_minutes: Int,
+  closed_minutes: Int,
+) -> Size? {
+  require idle_minutes >= 1, closed_minutes >= 1
 
   spec from = @start + 60 * first
   claim if result is some(end) {
-    idle_minutes <= end <= minutes and @ledger.shows_empty_queue(from + 60 * end, idle_minutes)
+    end <= minutes and @ledger.is_stretch(from, end, idle_minutes, closed_minutes)
   }
 
-  // No run is overlooked.
-  claim not @ledger.has_idle_run(
-    from,
-    if result is some(end) { end - 1 } else { minutes },
-    idle_minutes,
-  )
+  // Nothing is overlooked.
+  claim if result is none {
+    not @ledger.has_idle_run(from, minutes, idle_minutes)
+      and not @ledger.has_long_closure(from, minutes, closed_minutes)
+  }
 
-  var run = 0
+  // How many minutes in a row have been idle, have been closed, and have been closed and still.
+  var idle = 0, closed = 0, still = 0
   for minute in 0..minutes {
-    invariant every idle in minute - run..minute { @ledger.is_idle_minute(from + 60 * idle) }
-    invariant run < idle_minutes
-      and (run == minute or not @ledger.is_idle_minute(from + 60 * (minute - run - 1)))
+    spec now = from + 60 * minute
 
-    run = if @is_idle(first + minute) { run + 1 } else { 0 }
-    if run == idle_minutes { return minute + 1 }
+    invariant every earlier in minute - idle..minute { @ledger.is_idle_minute(from + 60 * earlier) }
+    invariant idle < idle_minutes
+      and (idle == minute or not @ledger.is_idle_minute(from + 60 * (minute - idle - 1)))
+    invariant 0 <= still <= closed <= minute and (still < closed_minutes or closed == minute)
+    invariant @ledger.all_lanes_were_closed(now - 60 * closed, now)
+    invariant closed == minute
+      or not @ledger.all_lanes_were_closed(now - 60 * closed - 60, now - 60 * closed)
+    invariant @ledger.all_reported_nobody(now - 60 * still, now)
+    invariant still == closed
+      or not @ledger.all_reported_nobody(now - 60 * still - 60, now - 60 * still)
+    invariant not @ledger.has_idle_run(from, minute, idle_minutes)
+    invariant not @ledger.has_long_closure(from, minute, closed_minutes)
+
+    is_still = @is_still(first + minute)
+    idle = if is_still and @has_idle_lane(first + minute) { idle + 1 } else { 0 }
+    closed = if @is_closed(first + minute) { closed + 1 } else { 0 }
+    still = if is_still and closed > 0 { still + 1 } else { 0 }
+
+    if idle == idle_minutes { return minute + 1 }
+    if still >= closed_minutes and closed <= minute { return minute + 1 - closed }
 
     // A longer run would take in the minute before this one, which isn't idle. This step also
     // keeps the proof quick.
     proof if idle_minutes <= minute + 1 {
-      spoils_evidence(@ledger, from + 60 * (minute + 1), idle_minutes, run + 1)
+      spoils_evidence(@ledger, from + 60 * (minute + 1), idle_minutes, idle + 1)
     }
   }
 
@@ -163,11 +187,16 @@ pub fn Timeline.find_empty_queue(self, first: Size, minutes: Size, idle_minutes:
 
 // The entrances have to be still too, since lanes that take nobody while people arrive have
 // stopped, and aren't idle.
-fn Timeline.is_idle(self, minute: Size) -> Bool {
-  claim result == @ledger.is_idle_minute(@start + 60 * minute)
+fn Timeline.is_still(self, minute: Size) -> Bool {
+  claim result == @ledger.all_reported_nobody(@start + 60 * minute, @start + 60 * minute + 60)
 
   @counters.all(counter => counter.is_still_in(minute))
-    and @counters.any(counter => counter.is_idle_lane_in(minute))
+}
+
+fn Timeline.has_idle_lane(self, minute: Size) -> Bool {
+  claim result == @ledger.had_open_lane(@start + 60 * minute, @start + 60 * minute + 60)
+
+  @counters.any(counter => counter.is_idle_lane_in(minute))
 }
 
 // Drops the first minutes, once they're settled.

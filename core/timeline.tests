@@ -13,7 +13,7 @@ fn drawn(door: Str, left_lane: Str, right_lane: Str) -> Timeline {
 }
 
 fn empty_at(door: Str, left_lane: Str, right_lane: Str) -> Size? {
-  drawn(door, left_lane, right_lane).find_empty_queue(0, door.size, 2)
+  drawn(door, left_lane, right_lane).find_empty_queue(0, door.size, 2, 3)
 }
 
 test "a side's counters are added up, and so is their silence" {
@@ -53,15 +53,42 @@ test "one second of silence is enough to spoil an idle run" {
   }
 
   timeline.record(Report { counter: "right", from: gap + 1, until: 130, people: 0 })
-  expect timeline.find_empty_queue(0, 2, 2) is none and not timeline.is_fully_reported(1)
+  expect timeline.find_empty_queue(0, 2, 2, 3) is none and not timeline.is_fully_reported(1)
 
   timeline.record(Report { counter: "right", from: gap, until: gap + 1, people: 0 })
-  expect timeline.find_empty_queue(0, 2, 2) == 2 and timeline.is_fully_reported(1)
+  expect timeline.find_empty_queue(0, 2, 2, 3) == 2 and timeline.is_fully_reported(1)
 }
 
-test "closed lanes show nothing, but don't hide an idle one" {
+test "closed lanes aren't idle, but don't hide an idle one" {
   expect empty_at("5000", "xxxx", "xxxx") is none
   expect empty_at("5000", "xxxx", "4000") == 3
+}
+
+test "the queue was empty as a long closure began, even if people join early in it" {
+  expect empty_at("5000", "2xxx", "1xxx") == 1
+  expect empty_at("500", "2xx", "1xx") is none
+  expect empty_at("5001000", "2xxxxxx", "1xxxxxx") == 1
+  expect empty_at("500100", "2xxxxx", "1xxxxx") is none
+}
+
+test "silence doesn't help to make a closure long" {
+  expect empty_at("500 00", "2xxxxx", "1xxxxx") is none
+  expect empty_at("500000", "2xxxxx", "1xx xx") is none
+  expect empty_at("5000", "2xxx", "1   ") is none
+}
+
+test "a closure begins again after a minute in which a lane was open or silent" {
+  expect empty_at("5000000", "2xxxxxx", each("1xx0xxx", "1xx xxx")) == 4
+}
+
+test "a closure with nothing before it doesn't hide what comes after" {
+  expect empty_at("000500", "xxxxxx", "xxx400") == 6
+  expect empty_at("0005000", "xxxxxxx", "xxx4xxx") == 4
+}
+
+test "idle time and long closures are found in the order that they came" {
+  expect empty_at("500000", "2xxxxx", "100xxx") == 3
+  expect empty_at("500000", "2xxxxx", "1xxx00") == 1
 }
 
 // Reports nobody from one second of the second minute up to another.
@@ -77,7 +104,7 @@ test "a lane that's closed for one second of a minute isn't idle in it" {
   timeline.stand_still("right", 0, second, is_closed: false)
   timeline.stand_still("right", second, second + 1, is_closed)
   timeline.stand_still("right", second + 1, 60, is_closed: false)
-  expect timeline.find_empty_queue(0, 2, 2) == if is_closed { none } else { 2 }
+  expect timeline.find_empty_queue(0, 2, 2, 3) == if is_closed { none } else { 2 }
 }
 
 test "lanes can take turns by the minute, but not within one" {
@@ -90,7 +117,7 @@ test "lanes can take turns by the minute, but not within one" {
     timeline.stand_still(lane, handover, 60, is_closed: is_first)
   }
 
-  expect timeline.find_empty_queue(0, 2, 2) is none
+  expect timeline.find_empty_queue(0, 2, 2, 3) is none
 }
 
 test "being closed means nothing on an entrance, or on a report that counted people" {
@@ -98,7 +125,7 @@ test "being closed means nothing on an entrance, or on a report that counted peo
 
   var timeline = drawn("00", "00", "0 ")
   timeline.record(Report { counter: "right", from: 60, until: 120, people: 1, is_closed: true })
-  expect timeline.find_empty_queue(0, 2, 2) is none
+  expect timeline.find_empty_queue(0, 2, 2, 3) is none
 }
 
 test "lanes that take nobody while people arrive aren't idle" {
@@ -108,14 +135,14 @@ test "lanes that take nobody while people arrive aren't idle" {
 test "no part of a long report that counted someone is idle" {
   var timeline = drawn("000000", "000000", "")
   timeline.record(Report { counter: "right", from: 0, until: 360, people: 1 })
-  expect timeline.find_empty_queue(0, 6, 2) is none
+  expect timeline.find_empty_queue(0, 6, 2, 3) is none
 }
 
 test "forgetting minutes keeps the later ones" {
   var timeline = drawn("12300", "01200", "00000")
   later = copy timeline.raw_minutes(0, 5)[2..]
-  expect timeline.raw_minutes(2, 3) == later and timeline.find_empty_queue(2, 3, 2) == 3
+  expect timeline.raw_minutes(2, 3) == later and timeline.find_empty_queue(2, 3, 2, 3) == 3
   timeline.forget(2)
-  expect timeline.raw_minutes(0, 3) == later and timeline.find_empty_queue(0, 3, 2) == 3
+  expect timeline.raw_minutes(0, 3) == later and timeline.find_empty_queue(0, 3, 2, 3) == 3
   expect timeline.time_of(0) == 120
 }

@@ -1,6 +1,6 @@
 part of checkpoint
 
-// A report that's in time can't make a settled estimate wrong.
+// A report that's in time can't make a settled estimate wrong, or undo what settled it.
 proof fn leaves_settled_minutes_alone(queue: Queue, report: Report) {
   before = queue.timeline.ledger
   claim every estimate in queue.settled {
@@ -8,6 +8,15 @@ proof fn leaves_settled_minutes_alone(queue: Queue, report: Report) {
   } by {
     keeps_earlier_totals(before, report, before.entrances, estimate.minute)
     keeps_earlier_totals(before, report, before.lanes, estimate.minute)
+  }
+
+  (start, closed_minutes) = (queue.timeline.start, queue.settings.closed_minutes)
+  claim every until: Int {
+    if before.has_room_for(report, start) and before.is_long_closure(start, until, closed_minutes) {
+      before.with_report(report).is_long_closure(start, until, closed_minutes)
+    }
+  } by {
+    ledger.keeps_long_closure(before, report, start, until, closed_minutes)
   }
 }
 

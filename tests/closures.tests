@@ -34,3 +34,26 @@ test "the last passengers aren't taken to queue all night" {
   expect day.at(12, 2).is_settled and day.at(12, 2).entries.raw == 16
   expect is_uncorrected(day.at(12, 2))
 }
+
+test "someone who joins during a long closure stays in the queue" {
+  var day = at_closing_time()
+  day.live(8, [:counts(0), :closed])
+  day.live(1, [:counts(1), :closed])
+  day.live(59, [:counts(0), :closed])
+  expect day.settled_minutes() == 0
+
+  day.live(1, [:counts(0), :closed])
+  expect_settled_up_to_closure(day)
+  expect day.at(6, 10).queue_length == 1 and day.at(6, 10).wait == :at_least(3630)
+}
+
+test "a closure isn't long until an hour after the door's silence" {
+  var day = at_closing_time()
+  day.live(28, [:counts(0), :closed])
+  day.live(1, [:lost, :closed])
+  day.live(59, [:counts(0), :closed])
+  expect day.settled_minutes() == 0
+
+  day.live(1, [:counts(0), :closed])
+  expect_settled_up_to_closure(day)
+}

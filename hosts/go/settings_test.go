@@ -55,6 +55,26 @@ func TestSettingsAndTheirDefaultsTakeEffect(t *testing.T) {
 	}
 }
 
+func TestClosedMinutesAndItsDefaultTakeEffect(t *testing.T) {
+	for given, want := range map[int]int{0: 60, 1: 1, 90: 90} {
+		settled := false
+		config := oneLane(func(estimate Estimate) { settled = settled || estimate.Settled })
+		config.ClosedMinutes = given
+		queue := open(t, config)
+		pushMinutes(t, queue, "door", 10)
+		pushMinutes(t, queue, "lane", 8)
+		for minute := 1; minute <= want; minute++ {
+			now := at(minute + 1)
+			must(t, queue.Push(saw("door", minute, 0), now))
+			must(t, queue.Push(Report{Counter: "lane", From: at(minute), Until: now, Closed: true}, now))
+			must(t, queue.Advance(now))
+			if settled != (minute == want) {
+				t.Fatalf("with ClosedMinutes %d, Settled is %v after %d of them", given, settled, minute)
+			}
+		}
+	}
+}
+
 func TestOneClosedSecondKeepsPeopleInTheQueue(t *testing.T) {
 	for closed, want := range map[bool]int64{true: 5, false: 0} {
 		var latest Estimate

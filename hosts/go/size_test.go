@@ -85,6 +85,29 @@ func TestClosingALongDeadLaneDoesNotStallTheQueue(t *testing.T) {
 	}
 }
 
+func TestABacklogOfManyClosuresDoesNotStallTheQueue(t *testing.T) {
+	const minutes = 14 * dayMinutes
+	settled := 0
+	config := oneLane(func(e Estimate) {
+		if e.Settled {
+			settled++
+		}
+	})
+	config.ClosedMinutes, config.MaxGap = 1, 2*minutes*time.Minute
+	queue := open(t, config)
+	end := at(minutes)
+	must(t, queue.Push(Report{Counter: "door", From: opening, Until: end}, end))
+	usual := timeAdvance(t, queue, end.Add(time.Minute))
+
+	for minute := range minutes {
+		must(t, queue.Push(Report{Counter: "lane", From: at(minute), Until: at(minute + 1), Closed: minute%2 == 1}, end))
+	}
+	settling := timeAdvance(t, queue, end.Add(time.Minute))
+	if settled != minutes-1 || settling > 10*usual {
+		t.Errorf("settled %d of %d minutes in %v, where estimating them took %v", settled, minutes, settling, usual)
+	}
+}
+
 func timeAdvance(t *testing.T, queue *Queue, now time.Time) time.Duration {
 	return processorTime(t, func() { must(t, queue.Advance(now)) })
 }

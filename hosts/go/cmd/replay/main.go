@@ -20,13 +20,15 @@ func main() {
 	entrances := flag.String("entrances", "door", "the entrance counters, separated by commas")
 	lanes := flag.String("lanes", "lane1,lane2", "the lane counters, separated by commas")
 	idleMinutes := flag.Int("idle", 3, "the idle minutes that show an empty queue")
+	closedMinutes := flag.Int("closed", 60, "the closed minutes, with nobody joining, that show an empty queue")
 	settledOnly := flag.Bool("settled", false, "leave out provisional estimates")
 	flag.Parse()
 
 	config := checkpoint.Config{
-		Entrances:   strings.Split(*entrances, ","),
-		Lanes:       strings.Split(*lanes, ","),
-		IdleMinutes: *idleMinutes,
+		Entrances:     strings.Split(*entrances, ","),
+		Lanes:         strings.Split(*lanes, ","),
+		IdleMinutes:   *idleMinutes,
+		ClosedMinutes: *closedMinutes,
 		OnEstimate: func(estimate checkpoint.Estimate) {
 			if estimate.Settled || !*settledOnly {
 				_, err := fmt.Println(describe(estimate))

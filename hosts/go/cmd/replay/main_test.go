@@ -114,3 +114,19 @@ func TestLostOutputIsAFailure(t *testing.T) {
 		}
 	}
 }
+
+func TestTheLengthOfALongClosureIsAnOption(t *testing.T) {
+	const log = `door,2027-01-08T06:00:00Z,2027-01-08T06:01:00Z,10,open
+lane,2027-01-08T06:00:00Z,2027-01-08T06:01:00Z,8,open
+door,2027-01-08T06:01:00Z,2027-01-08T07:01:00Z,0,open
+lane,2027-01-08T06:01:00Z,2027-01-08T07:01:00Z,0,closed`
+	const settled = "06:00 settled      in  10+0   out   8+2   queue   0  waited 0s\n"
+	for option, want := range map[string]string{"": settled, "-closed 60": settled, "-closed 61": ""} {
+		command := exec.Command(os.Args[0], strings.Fields("-settled -lanes lane "+option)...)
+		command.Env = append(os.Environ(), "RUN_REPLAY=1")
+		command.Stdin = strings.NewReader(log)
+		if got, err := command.Output(); string(got) != want || err != nil {
+			t.Errorf("with %q, got the error %v and\n%s", option, err, got)
+		}
+	}
+}
