@@ -1,7 +1,7 @@
 // What happens around reports that never come.
 
 import checkpoint { Settings }
-import ./day { Day, default_settings, is_uncorrected }
+import ./day { Day, Sight, default_settings, is_uncorrected }
 
 test "a gap at the door gives no wait to the ten hours before it" {
   var day = Day()
@@ -35,5 +35,49 @@ test "a lane's gap gives no wait to the ten hours after it" {
     }
 
     expect estimate.wait == if minute < 621 { :mean(0) } else { :no_arrivals }
+  }
+}
+
+// Steady traffic, in which some of one side's counters lose their reports for a while.
+data Outage {
+  // Each entrance and each open lane counts this many in a minute.
+  flow: UpToTwenty,
+  pairs: Pairs,
+  closed_lanes: Spares,
+  is_at_lanes: Bool,
+  are_all_lost: Bool,
+  before: u8,
+  length: UpToTwenty,
+  after: u8,
+}
+
+type Spares = Int where 0 <= it <= 2
+type Pairs = Int where 1 <= it <= 3
+type UpToTwenty = Int where 1 <= it <= 20
+
+test "in steady traffic, a gap gets just the people who passed in it" (outage: Outage) {
+  entrances = List.filled_by(outage.pairs, i => "door {i}")
+  lanes = List.filled_by(outage.pairs + outage.closed_lanes, i => "lane {i}")
+  spares = List.filled(outage.closed_lanes, Sight.closed)
+  steady = List.filled(2 * outage.pairs, Sight.counts(outage.flow)) + spares
+
+  var gap = copy steady
+  first = if outage.is_at_lanes { outage.pairs } else { 0 }
+  for i in 0..if outage.are_all_lost { outage.pairs } else { 1 } { gap[first + i] = :lost }
+
+  // A lull before the traffic, too short to be idle time, mustn't lower the usual flow.
+  still = List.filled(2 * outage.pairs, Sight.counts(0)) + spares
+  var day = Day(Settings { ..default_settings(), entrances, lanes })
+  day.live(2, still)
+  day.live(Int(outage.before) + 1, steady)
+  day.live(outage.length, gap)
+  day.live(outage.after, steady)
+  day.live(3, still)
+
+  people = outage.pairs * outage.flow
+  expect day.settled_minutes() == day.latest.size
+  for estimate in day.latest[2..day.latest.size - 3] {
+    expect estimate.entries.corrected == people and estimate.exits.corrected == people
+    expect estimate.wait == :mean(0)
   }
 }
