@@ -7,12 +7,6 @@ The figures here are for a queue with 10 people a minute.
   So if someone joins at 02:00, a closed lane loses its report for 03:00 and nobody joins for the
   next hour, the queue is taken to be empty at 03:01, and they're settled as leaving at 03:00. The
   alternative is to let a closure run on through silence, without counting that time.
-- **Should a minute before an entrance's gap say that the gap touched it?** The entries that are
-  missed in a gap are spread backward, and the longer the stretch, the more of them go before it.
-  After ten hours with no idle time and no queue, a gap of 20 minutes gives the minute before it a
-  queue of 71 and a wait of 7 minutes, with no blind time. We say no: blind time only runs through
-  an estimate's own minute, and warns of figures that are too low. So rule 10 doesn't cover those
-  minutes. The alternatives are to flag them, or to fill a gap first.
 - **Should a settled wait say that it spans a gap?** If both sides lose the same 20 minutes, as when
   the network fails, the misses cancel and nobody is added. Those minutes settle as "no arrivals",
   with their silent time. People who joined just before are settled as waiting 25 minutes and not 5,
@@ -58,7 +52,9 @@ The figures here are for a queue with 10 people a minute.
   out can't be seen.
 - Missed entries go before the raw queue length's lowest point, and missed exits after it. Each
   minute's share follows its count, and silent time weighs 50 times its side's average flow.
-  Closed lanes count toward that average.
+  Closed lanes count toward that average, though not toward the usual flow.
+- The people who would pass in silent time at the usual flow are rounded up to a whole person. Only
+  silent time in the minutes that may take missed people counts toward that.
 - A missed exit that would fall while every lane is closed goes in the next minute when one isn't.
 - Extra exits correct the entries at once, in provisional estimates. Exits wait for an empty queue.
 - A report that spans minutes is divided among them by time. If it counted anyone, none of it is idle.

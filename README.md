@@ -109,6 +109,14 @@ func watch(ctx context.Context, reports <-chan checkpoint.Report) error {
   the gap. After a gap that's never filled, provisional figures may stay low until the stretch
   settles, and those of the minutes before the gap may be too high, with no `Blind`. If both sides
   lose the same minutes, the waits that span them stay too long even once they're settled.
+- **The people in a gap are a guess.** Of the people that a side missed, its silent time gets at
+  least as many as would pass in it at the usual flow, as far as there are any to place. That flow
+  is the people counted per second that a counter reported and wasn't closed, over the stretch's
+  minutes in which that side counted anyone. The guess is only as good as the gap was usual. If it
+  was busier, the extra people may go in minutes that were reported in full: after ten hours of 10
+  a minute with no queue, 20 minutes of 15 that the door doesn't report give the minute before them
+  a wait of nearly 7 minutes, with no flag. If it was quieter, it takes people who were missed at
+  other times.
 - **Unsettled minutes are kept in memory.** With 24 counters, a month with no idle time takes about
   110 MB, and 30 ms for each `Advance`. Nothing is saved over a restart.
 
@@ -162,10 +170,11 @@ round it. They're about calls that return, and they take the reports' word for w
 
 ## What's only tested
 
-- Which of the possible minutes get the corrections, and so how close the waits are to the true
-  ones. On simulated days of 10,000 passengers, with counters that miss up to 4%, settled waits are
-  off by 15 to 30 seconds on average. If a counter is also silent for 20 minutes, on the side that
-  misses fewer, that rises to as much as a minute. They haven't been compared with a real airport's.
+- Which of the possible minutes get the corrections, including a gap's usual flow, and so how close
+  the waits are to the true ones. On simulated days of 10,000 passengers, with counters that miss up
+  to 4%, settled waits are off by 15 to 30 seconds on average. If a counter is also silent for 20
+  minutes, on the side that misses fewer, that rises to as much as a minute. They haven't been
+  compared with a real airport's.
 - That the time to settle a backlog grows only in step with its length.
 - Which reason a refusal gives, that a minute with missing reports waits out the whole grace, and
   that the callback itself is called. tests/model.tests runs the library beside a model that goes

@@ -236,9 +236,9 @@ test "a few silent seconds at one of two entrances are enough" {
 test "a minute before the gap has no blind time, even if it gets a share of the correction" {
   var queue = morning_queue()
   queue.push_minutes("door", six, [60])
-  queue.push_minutes("lane", six, [60, 60])
+  queue.push_minutes("lane", six, [60, 120])
   news = queue.news_at(60 * (six + 3))
-  expect news.map(estimate => estimate.entries.correction) == [1, 59]
+  expect news.map(estimate => estimate.entries.correction) == [2, 118]
   expect signs(news) == [(0, :mean(1), 0), (1, :unknown, 60)]
 }
 

@@ -5,7 +5,13 @@
 
 // What all the entrances, or all the lanes, reported for one minute. The seconds are added up over
 // the counters.
-pub data Seen { people: Size, heard_seconds: Size, silent_seconds: Size = 0 }
+pub data Seen {
+  people: Size,
+  heard_seconds: Size,
+  // The part of the heard time for which a lane was closed.
+  closed_seconds: Size = 0,
+  silent_seconds: Size = 0,
+}
 
 pub data RawMinute {
   entries: Seen,
@@ -186,19 +192,61 @@ fn spread(side: [Seen], shortfalls: [Int]) -> List<Int> {
   claim shortfalls.has(result[side.size])
 
   worst = shortfalls.find_max_by(shortfall => shortfall) else never
-  weights = miss_weights(side[..worst])
-  whole_weight = weights.sum()
+  due = share_out(shortfalls[worst], side, worst)
 
-  var missed: List<Int> = [0], weight = 0
+  var missed: List<Int> = [0]
   for i in 0..side.size {
     invariant missed.size == i + 1 and shortfalls[min(i, worst)] <= missed[i] <= shortfalls[worst]
 
-    if i < worst { weight += weights[i] }
-    due = share(shortfalls[worst], weight, whole_weight)
-    missed.push(max(missed[i], max(due, shortfalls[i + 1])))
+    missed.push(max(missed[i], max(due[min(i + 1, worst)], shortfalls[i + 1])))
   }
 
   missed
+}
+
+// Shares some people among the first `minutes` of a stretch, and returns the running total. They go
+// by weight, unless silent time would get fewer than pass in it at the usual flow. Then it gets
+// that many, or all that there are, and the rest go by count.
+fn share_out(people: Int, side: [Seen], minutes: Size) -> List<Int> {
+  require people >= 0, minutes <= side.size
+  claim result.size == minutes + 1
+  claim every total in result { 0 <= total <= people }
+
+  counts = side[..minutes].map(seen => Int(seen.people))
+  silences = side[..minutes].map(seen => Int(seen.silent_seconds))
+  per_second = silent_second_weight(side[..minutes])
+  weights = List.filled_by(minutes, i => counts[i] + per_second * silences[i])
+  by_weight = running_shares(people, weights)
+
+  // Silent time's share has to be enough, and still be enough once it's rounded to whole people.
+  least = min(people, people_at_usual_flow(side, silences.sum()))
+  is_enough = i128(people) * per_second * silences.sum() >= i128(least) * weights.sum()
+  var rounded = 0
+  for i, silence in silences {
+    if silence > 0 { rounded += by_weight[i + 1] - by_weight[i] }
+  }
+
+  if is_enough and rounded >= least { return by_weight }
+
+  by_silence = running_shares(least, silences)
+  by_count = running_shares(people - least, counts)
+  List.filled_by(minutes + 1, i => by_silence[i] + by_count[i])
+}
+
+// Returns how many of the people are due before each weight, and then after the last.
+fn running_shares(people: Int, weights: [Int]) -> List<Int> {
+  require people >= 0
+  claim result.size == weights.size + 1
+  claim every total in result { 0 <= total <= people }
+
+  whole_weight = weights.sum()
+  var totals: List<Int> = [0], weight_so_far = 0
+  for weight in weights {
+    weight_so_far += weight
+    totals.push(share(people, weight_so_far, whole_weight))
+  }
+
+  totals
 }
 
 // A side that saw nobody and was never silent has no weight. It gets no shares, and so its people
@@ -215,7 +263,8 @@ fn share(people: Int, weight: Int, whole_weight: Int) -> Int {
 // how an error is shared between silent time and the rest, and not how large it is.
 const counted_per_miss = 50
 
-// A silent counter misses everyone, who are taken to pass at the average rate of its side.
+// A weight says how likely a missed person is to belong somewhere, and a counted person's is 1. A
+// silent counter misses everyone, who are taken to pass at the average rate of its side.
 fn silent_second_weight(side: [Seen]) -> Size {
   heard_seconds = side.sum(seen => Int(seen.heard_seconds))
   people = side.sum(seen => Int(seen.people))
@@ -223,8 +272,13 @@ fn silent_second_weight(side: [Seen]) -> Size {
   (counted_per_miss * people).ceil_div(heard_seconds)
 }
 
-// Returns how likely a missed person is to belong to each minute, compared with the others.
-fn miss_weights(side: [Seen]) -> List<Int> {
-  per_second = silent_second_weight(side)
-  side.map(seen => seen.people + per_second * seen.silent_seconds)
+// Returns how many people would pass one counter in some seconds, rounded up. Closed lanes, and
+// minutes in which the side counted nobody, are left out of its flow.
+fn people_at_usual_flow(side: [Seen], seconds: Int) -> Size {
+  busy = side.filter(seen => seen.people > 0)
+  if busy.is_empty() { return 0 }
+
+  people = busy.sum(seen => Int(seen.people))
+  open_seconds = busy.sum(seen => seen.heard_seconds - seen.closed_seconds)
+  people.mul_div(seconds, open_seconds, :ceiling) else panic("a counter was open to count them")
 }

@@ -127,6 +127,13 @@ pub fn Counter.silent_seconds_in(self, minute: Size) -> Size {
   60 - @readings_in(from, from + 60).count(reading => reading is not :silent)
 }
 
+// Being closed means nothing on an entrance.
+pub fn Counter.closed_seconds_in(self, minute: Size) -> Size {
+  if not @is_lane { return 0 }
+  from = @start + 60 * minute
+  @readings_in(from, from + 60).count(reading => reading is :closed)
+}
+
 // Whether it reported all through the minute, and saw nobody.
 pub fn Counter.is_still_in(self, minute: Size) -> Bool {
   claim result == every time in @start + 60 * minute..@start + 60 * minute + 60 {

@@ -107,6 +107,7 @@ fn Timeline.seen_in(self, minute: Size, by_lanes: Bool) -> Seen {
     silent_seconds = counter.silent_seconds_in(minute)
     seen.people += counter.people_in(minute)
     seen.heard_seconds += 60 - silent_seconds
+    seen.closed_seconds += counter.closed_seconds_in(minute)
     seen.silent_seconds += silent_seconds
   }
 

@@ -29,6 +29,12 @@ test "a side's counters are added up, and so is their silence" {
   ]
 }
 
+test "only a lane's closed time is counted" {
+  [minute] = drawn("x", "x", "3").raw_minutes(0, 1) else panic("one minute was asked for")
+  expect minute.entries == Seen { people: 0, heard_seconds: 60 }
+  expect minute.exits == Seen { people: 3, heard_seconds: 120, closed_seconds: 60 }
+}
+
 test "a minute is only closed if every lane says so" {
   minutes = drawn("1x xxx", "xxxxxx", "xxx0 1").raw_minutes(0, 6)
   expect minutes.map(minute => minute.is_closed) == [true, true, true, false, false, false]
