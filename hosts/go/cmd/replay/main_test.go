@@ -78,6 +78,21 @@ func TestASilentDoorIsShown(t *testing.T) {
 	}
 }
 
+//go:embed lost_reports.csv
+var lostReports string
+
+func TestAWaitThatSpansLostReportsIsShown(t *testing.T) {
+	got, warnings, err := replaySettled(lostReports)
+	const want = `06:00 settled      in  10+0   out   0+0   queue  10  waited 3m0s  (lanes silent for 4m0s, so may be too long)
+06:01 settled      in   0+0   out   0+0   queue  10  no arrivals
+06:02 settled      in   0+0   out   0+0   queue  10  no arrivals
+06:03 settled      in  10+0   out  10+0   queue  10  waited 1m0s
+`
+	if !strings.HasPrefix(got, want) || warnings != "" || err != nil {
+		t.Errorf("got the error %v, the warnings %q, and\n%s", err, warnings, got)
+	}
+}
+
 func TestAnUnreadableLineIsNamed(t *testing.T) {
 	for _, field := range []string{"open", ",open", "12", "06:00:00Z", "06:01:00Z"} {
 		_, _, err := replaySettled(strings.Replace(morning, field, "?", 1))
