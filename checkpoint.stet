@@ -57,6 +57,10 @@ pub data Estimate {
   // The entrances' silent time, from the first unsettled minute through this one. Above zero, the
   // queue length and the wait may be too low, and a length of 0 doesn't mean empty.
   blind_seconds: Int,
+  // The lanes' silent time, from this minute through the one in which the last of its arrivals
+  // leaves, or through the latest if some haven't. Above zero, the wait may be too long. It's zero
+  // where the wait has no figure.
+  lane_silence_seconds: Int,
 }
 
 // One security queue.
@@ -84,6 +88,7 @@ pub type Queue {
   // Settled minutes stay right, whatever is reported later, and leave nobody in the queue.
   claim every estimate in @settled { estimate.agrees_with(@timeline.ledger) }
   claim lengths_follow(@settled) and waits_follow(@settled) and length_after(@settled) == 0
+  claim lane_silences_follow(@settled)
 
   // Minutes are only settled up to an empty queue, and only estimated once they're over.
   claim @settled.is_empty() or @has_evidence_after(0)
@@ -168,6 +173,9 @@ export fn Queue.advance(edit self, now: Int, on_estimate: fn(Estimate)) fails Re
   } by {
     silence_is_shown(@provisional, @timeline.ledger, @timeline.start)
   }
+
+  // No wait spans a lane's silence without saying so.
+  claim if succeeds { waits_show_silence(@latest(), @timeline.ledger) }
 
   // A closure takes nobody who joined during it out of the queue, however long it is.
   claim if succeeds { closures_keep_people(@latest(), @timeline.ledger) }
@@ -296,6 +304,7 @@ fn Queue.estimates(self, first: Size, minutes: Size, is_settled: Bool) -> List<E
   claim every estimate in result { estimate.agrees_with(@timeline.ledger) }
   claim lengths_follow(result) and waits_follow(result) and adds_fewest(result)
   claim is_settled or blind_times_follow(result)
+  claim lane_silences_follow(result)
   claim if is_settled and result.last() is some(last) { last.queue_length == 0 }
 
   proof if is_settled
@@ -317,5 +326,6 @@ fn Queue.estimates(self, first: Size, minutes: Size, is_settled: Bool) -> List<E
     exits: corrected[i].exits,
     queue_length: corrected[i].queue_length,
     blind_seconds: unseen_before[i + 1],
+    lane_silence_seconds: 0,
   })
 }

@@ -77,6 +77,36 @@ spec fn exits_of(estimates: [Estimate]) -> [Int] {
   estimates.map(estimate => estimate.exits.corrected)
 }
 
+// Whether each lane silence is the lanes' silent time while the minute's arrivals were queueing.
+spec fn lane_silences_follow(estimates: [Estimate]) -> Bool {
+  every i, estimate in estimates {
+    estimate.lane_silence_seconds
+      == if estimate.wait is :no_arrivals | :unknown {
+        0
+      } else {
+        timing.silence_until_gone(
+          exits_of(estimates[i..]),
+          estimates[i..].map(later => later.exits.silent_seconds),
+          length_after(estimates[..i]) + estimate.entries.corrected,
+        )
+      }
+  }
+}
+
+// Whether each known wait owns up to every second that a lane didn't report on, from the start of
+// its minute until any one of its people left.
+spec fn waits_show_silence(estimates: [Estimate], accepted: Ledger) -> Bool {
+  every i, estimate in estimates {
+    ahead = length_after(estimates[..i])
+    estimate.wait is :unknown
+      or estimate.lane_silence_seconds > 0
+      or every person in ahead..ahead + estimate.entries.corrected {
+        waited_ms = timing.passing_ms(exits_of(estimates[i..]), person)
+        accepted.lanes_were_heard(estimate.minute, estimate.minute + waited_ms.ceil_div(1000))
+      }
+  }
+}
+
 // Whether as few people are added as will explain a stretch's counts. They are if the queue is
 // empty at some point, with no exit added before it and no entry after.
 spec fn adds_fewest(estimates: [Estimate]) -> Bool {
@@ -135,6 +165,7 @@ spec fn Queue.latest(self) -> [Estimate] { @settled + @provisional }
 spec fn Queue.is_up_to_date(self) -> Bool {
   lengths_follow(@latest())
     and waits_follow(@latest())
+    and lane_silences_follow(@latest())
     and adds_fewest(@provisional)
     and blind_times_follow(@provisional)
     and every estimate in @latest() { estimate.agrees_with(@timeline.ledger) }

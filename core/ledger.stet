@@ -54,6 +54,12 @@ pub spec fn Ledger.all_were_heard(self, from: Int, until: Int) -> Bool {
   }
 }
 
+pub spec fn Ledger.lanes_were_heard(self, from: Int, until: Int) -> Bool {
+  every lane in @lanes {
+    every time in from..until { @was_heard(lane, time) }
+  }
+}
+
 // Whether, for every second between two times, every counter sent a report of nobody.
 pub spec fn Ledger.all_reported_nobody(self, from: Int, until: Int) -> Bool {
   every name in @names() {

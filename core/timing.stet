@@ -35,6 +35,12 @@ pub spec fn is_close(seconds: Int, arrivals: Int, ahead: Int, exits: [Int]) -> B
     and (1000 * seconds - 502) * arrivals <= waited_ms <= (1000 * seconds + 502) * arrivals
 }
 
+// Adds up each minute's silent time, until some people have all left or the minutes run out.
+pub spec fn silence_until_gone(exits: [Int], silences: [Int], people: Int) -> Int {
+  if people <= 0 or exits.is_empty() or silences.is_empty() { return 0 }
+  silences[0] + silence_until_gone(exits[1..], silences[1..], people - exits[0])
+}
+
 // The counts that some running totals were made from.
 pub spec fn counts_of(totals: [Int]) -> [Int] {
   range_list(1, totals.size).map(i => totals[i] - totals[i - 1])

@@ -114,6 +114,21 @@ fn Model.check_count(self, count: checkpoint.Count, names: [Str], minute: Int) {
   expect (F64(count.raw) - people).abs() <= F64(names.size) + 1e-9
 }
 
+// Follows the last of a minute's arrivals up the queue, and counts the lanes' silent seconds.
+fn Model.lane_silence(self, latest: [Estimate], joined: Int) -> Int {
+  estimate = latest[joined]
+  if estimate.entries.corrected == 0 or estimate.wait is :unknown { return 0 }
+
+  var place = estimate.queue_length + estimate.exits.corrected, seconds = 0
+  for minute in joined..latest.size {
+    seconds += 120 - @heard("left", minute).size - @heard("right", minute).size
+    place -= latest[minute].exits.corrected
+    if place <= 0 { break }
+  }
+
+  seconds
+}
+
 fn Model.check(self, latest: [Estimate]) {
   expect latest.size == @estimated
   var run = 0, blind_seconds = 0
@@ -127,6 +142,8 @@ fn Model.check(self, latest: [Estimate]) {
     if minute >= @settled { blind_seconds += unheard }
     expect estimate.blind_seconds == blind_seconds
     expect (estimate.wait is :unknown) == (minute >= @settled and unheard > 0)
+
+    expect estimate.lane_silence_seconds == @lane_silence(latest, minute)
 
     if @is_closed(minute) { expect estimate.exits.corrected == 0 }
 
