@@ -7,10 +7,6 @@ The figures here are for a queue with 10 people a minute.
   So if someone joins at 02:00, a closed lane loses its report for 03:00 and nobody joins for the
   next hour, the queue is taken to be empty at 03:01, and they're settled as leaving at 03:00. The
   alternative is to let a closure run on through silence, without counting that time.
-- **Should a settled wait say that it spans a gap?** If both sides lose the same 20 minutes, as when
-  the network fails, the misses cancel and nobody is added. Those minutes settle as "no arrivals",
-  with their silent time. People who joined just before are settled as waiting 25 minutes and not 5,
-  with nothing to show it. The alternative is a flag, or a guess at the flow in the gap.
 - **May a queue begin with people in it?** We take it to be empty. After a restart with 200 people
   waiting, a wait of 20 minutes reads as 0 s, and if the first minute is reported in full there's no
   blind time. Once settled, those waits rise from 9 s to 20 minutes. The alternative is to flag
@@ -43,11 +39,12 @@ The figures here are for a queue with 10 people a minute.
     either.
 13. A long closure does settle the minutes before it, and takes nobody who joined during it out of
     the queue.
+14. No wait spans a lane's silence without saying so, settled or not.
 
 ## Other rules
 - One silent counter keeps every wait provisional until it's back, or its lane is reported as closed.
 - Minutes wait for idle time or a long closure, however long that takes.
-- Two entrances that are silent for the same minute add two minutes of blind time.
+- Two counters that are silent for the same minute add two minutes of blind time or lane silence.
 - A correction adds as few people as will explain the counts. Misses on the two sides that cancel
   out can't be seen.
 - Missed entries go before the raw queue length's lowest point, and missed exits after it. Each

@@ -33,7 +33,11 @@ for three minutes, and `go run ./cmd/replay -lanes lane < cmd/replay/silent_door
     06:03 provisional  in   0+3   out  10+0   queue   0  wait unknown  (blind for 3m0s, so may be low)
     06:04 provisional  in  10+0   out  10+0   queue   0  waited 0s  (blind for 3m0s, so may be low)
 
-`go test ./...` runs the Go tests.
+In cmd/replay/lost_reports.csv, no counter reports on 06:01 or 06:02:
+
+    06:00 settled      in  10+0   out   0+0   queue  10  waited 3m0s  (lanes silent for 4m0s, so may be too long)
+
+`-help` lists the options, and `go test ./...` runs the Go tests.
 
 ## Use it
 
@@ -48,6 +52,9 @@ func watch(ctx context.Context, reports <-chan checkpoint.Report) error {
 		OnEstimate: func(e checkpoint.Estimate) {
 			if e.Blind > 0 {
 				log.Println(e.Minute, "may read too low: the entrances were silent for", e.Blind)
+			}
+			if e.LaneSilence > 0 {
+				log.Println(e.Minute, "may read too long: the lanes were silent for", e.LaneSilence)
 			}
 			switch e.WaitKind {
 			case checkpoint.Mean:
@@ -107,8 +114,12 @@ func watch(ctx context.Context, reports <-chan checkpoint.Report) error {
   wait may be too low, and a length of 0 doesn't mean empty. A provisional minute in which an
   entrance was silent has an `Unknown` wait, with no figure. A backlog lifts both, as far as it fills
   the gap. After a gap that's never filled, provisional figures may stay low until the stretch
-  settles, and those of the minutes before the gap may be too high, with no `Blind`. If both sides
-  lose the same minutes, the waits that span them stay too long even once they're settled.
+  settles, and the minutes before the gap have no `Blind`.
+- **Look at `LaneSilence` too, even once a minute is settled.** It's the lanes' silent time, added up
+  from the estimate's own minute through the one in which the last of its arrivals leaves, or
+  through the latest estimated minute if some haven't left. Above zero, the wait may be too long: if
+  both sides lose the same 20 minutes, a wait of 5 minutes settles as 25. It's zero where there are
+  no arrivals or the wait is `Unknown`.
 - **The people in a gap are a guess.** Of the people that a side missed, its silent time gets at
   least as many as would pass in it at the usual flow, as far as there are any to place. That flow
   is the people counted per second that a counter reported and wasn't closed, over the stretch's
@@ -148,6 +159,12 @@ checkpoint.stet, and their terms in rules.stet, core/ledger.stet and core/timing
 - A provisional estimate's blind time is the entrances' silent time, from the first unsettled minute
   through its own. So if it's zero, every entrance reported on every second of those minutes. A
   settled estimate has none.
+
+**Silent lanes**
+- An estimate's lane silence is exactly as described above, whether it's settled or not.
+- So if it's zero and the wait isn't `Unknown`, every lane reported on every second from the start
+  of the minute until its last arrival left, by the corrected counts, or until the latest minute's
+  end.
 
 **Settling**
 - A stretch is only settled, and exits are only added, up to the end of idle time or the beginning

@@ -175,7 +175,9 @@ export fn Queue.advance(edit self, now: Int, on_estimate: fn(Estimate)) fails Re
   }
 
   // No wait spans a lane's silence without saying so.
-  claim if succeeds { waits_show_silence(@latest(), @timeline.ledger) }
+  claim if succeeds { waits_show_silence(@latest(), @timeline.ledger) } by {
+    lane_silence_is_shown(@latest(), @timeline.ledger, @first_minute())
+  }
 
   // A closure takes nobody who joined during it out of the queue, however long it is.
   claim if succeeds { closures_keep_people(@latest(), @timeline.ledger) }
@@ -233,6 +235,7 @@ fn Queue.update(edit self) -> List<Estimate> {
   }
 
   proof waits_join(@settled, @provisional)
+  proof lane_silences_join(@settled, @provisional)
   prove (old @settled).filter(other => not (old self).latest().has(other)).is_empty()
   prove newly_settled.filter(other => not (old self).latest().has(other)) == newly_settled
   news
@@ -277,14 +280,17 @@ fn Queue.settle(edit self, ready: Size) -> List<Estimate> {
 
     // Each stretch leaves the queue empty, which is why the next can be estimated by itself.
     invariant lengths_follow(settled) and waits_follow(settled) and length_after(settled) == 0
+    invariant lane_silences_follow(settled)
 
     stretch = @estimates(settled.size, minutes, is_settled: true)
     proof waits_join(settled, stretch)
+    proof lane_silences_join(settled, stretch)
     settled.append(stretch)
   }
 
   // Dropping minutes moves all the later ones, so it's done once, and not for each stretch.
   proof waits_join(@settled, settled)
+  proof lane_silences_join(@settled, settled)
   @timeline.forget(settled.size)
   @provisional.remove_range(0, min(settled.size, @provisional.size))
   @settled = proof_only(@settled + settled)
@@ -314,6 +320,7 @@ fn Queue.estimates(self, first: Size, minutes: Size, is_settled: Bool) -> List<E
 
   corrected = correction.correct(@timeline.raw_minutes(first, minutes), ends_empty: is_settled)
   matched = waits.match_totals(corrected)
+  lane_silences = waits.lane_silences(corrected)
 
   // Until an empty queue shows how many were missed, the counts can't say who joined unseen.
   unseen = corrected.map(minute => if is_settled { 0 } else { minute.entries.silent_seconds })
@@ -326,6 +333,6 @@ fn Queue.estimates(self, first: Size, minutes: Size, is_settled: Bool) -> List<E
     exits: corrected[i].exits,
     queue_length: corrected[i].queue_length,
     blind_seconds: unseen_before[i + 1],
-    lane_silence_seconds: 0,
+    lane_silence_seconds: if unseen[i] > 0 { 0 } else { lane_silences[i] },
   })
 }

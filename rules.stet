@@ -77,6 +77,10 @@ spec fn exits_of(estimates: [Estimate]) -> [Int] {
   estimates.map(estimate => estimate.exits.corrected)
 }
 
+spec fn lane_gaps_of(estimates: [Estimate]) -> [Int] {
+  estimates.map(estimate => estimate.exits.silent_seconds)
+}
+
 // Whether each lane silence is the lanes' silent time while the minute's arrivals were queueing.
 spec fn lane_silences_follow(estimates: [Estimate]) -> Bool {
   every i, estimate in estimates {
@@ -86,7 +90,7 @@ spec fn lane_silences_follow(estimates: [Estimate]) -> Bool {
       } else {
         timing.silence_until_gone(
           exits_of(estimates[i..]),
-          estimates[i..].map(later => later.exits.silent_seconds),
+          lane_gaps_of(estimates[i..]),
           length_after(estimates[..i]) + estimate.entries.corrected,
         )
       }

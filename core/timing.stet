@@ -169,3 +169,63 @@ pub proof fn finished_wait_stays(
     passing_stays(exits, later, person)
   }
 }
+
+// Silent time can be read off its running total, at the end of the minute in which they've all
+// left.
+pub proof fn silence_is_a_difference(left: [Int], silent: [Int], people: Int, end: Int) {
+  require left.is_sorted(), 0 <= end < left.size, left.size == silent.size
+  require end == 0 or left[end - 1] - left[0] < people
+  require end + 1 == left.size or left[end] - left[0] >= people
+  decreases end
+  claim silence_until_gone(counts_of(left), counts_of(silent), people) == silent[end] - silent[0]
+
+  if end > 0 {
+    prove counts_of(left)[1..] == counts_of(left[1..])
+    prove counts_of(silent)[1..] == counts_of(silent[1..])
+    silence_is_a_difference(left[1..], silent[1..], people - (left[1] - left[0]), end - 1)
+  }
+}
+
+// Once they've all left, later silence makes no difference.
+pub proof fn finished_silence_stays(
+  exits: [Int],
+  silences: [Int],
+  people: Int,
+  later_exits: [Int],
+  later_silences: [Int],
+) {
+  require people <= exits.sum(), exits.size == silences.size
+  decreases exits.size
+  claim silence_until_gone(exits + later_exits, silences + later_silences, people)
+    == silence_until_gone(exits, silences, people)
+
+  if people > 0 {
+    finished_silence_stays(
+      exits[1..],
+      silences[1..],
+      people - exits[0],
+      later_exits,
+      later_silences,
+    )
+  }
+}
+
+// It takes in every minute that had begun before any one of them passed.
+pub proof fn silence_covers(exits: [Int], silences: [Int], people: Int, person: Int, minute: Int) {
+  require exits.size == silences.size, 0 <= person < people
+  require every count in exits { count >= 0 }
+  require every seconds in silences { seconds >= 0 }
+  require 0 <= 60_000 * minute < passing_ms(exits, person)
+  decreases minute
+  claim minute < silences.size and silences[minute] <= silence_until_gone(exits, silences, people)
+
+  silence_is_not_negative(exits[1..], silences[1..], people - exits[0])
+  if minute > 0 {
+    silence_covers(exits[1..], silences[1..], people - exits[0], person - exits[0], minute - 1)
+  }
+}
+
+pub proof fn silence_is_not_negative(exits: [Int], silences: [Int], people: Int) {
+  require every seconds in silences { seconds >= 0 }
+  claim silence_until_gone(exits, silences, people) >= 0
+}

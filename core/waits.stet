@@ -47,6 +47,55 @@ pub fn match_totals(minutes: [CorrectedMinute]) -> List<Wait> {
   List.filled_by(minutes.size, minute => wait_of(minute, entered, left))
 }
 
+// Returns the lanes' silent time during each minute's wait, which runs from that minute through the
+// one in which the last of its arrivals leaves, or through the latest.
+pub fn lane_silences(minutes: [CorrectedMinute]) -> List<Int> {
+  proved require lengths_follow(minutes), every minute in minutes { is_sound(minute) }
+  proved require every minute in minutes { minute.exits.silent_seconds >= 0 }
+  claim result.size == minutes.size
+  claim every i, minute in minutes {
+    ahead = if i == 0 { 0 } else { minutes[i - 1].queue_length }
+    result[i]
+      == if minute.entries.corrected == 0 {
+        0
+      } else {
+        timing.silence_until_gone(
+          minutes[i..].map(later => later.exits.corrected),
+          minutes[i..].map(later => later.exits.silent_seconds),
+          ahead + minute.entries.corrected,
+        )
+      }
+  }
+
+  left = running_totals(minutes.map(minute => minute.exits.corrected))
+  silent = running_totals(minutes.map(minute => minute.exits.silent_seconds))
+  prove every i in 0..minutes.size {
+    timing.counts_of(left[i..]) == minutes[i..].map(later => later.exits.corrected)
+  }
+
+  prove every i in 0..minutes.size {
+    timing.counts_of(silent[i..]) == minutes[i..].map(later => later.exits.silent_seconds)
+  }
+
+  List.filled_by(minutes.size, i => if minutes[i].entries.corrected == 0 {
+    0
+  } else {
+    silence_until_gone(left[i..], silent[i..], minutes[i].exits.corrected + minutes[i].queue_length)
+  })
+}
+
+// Both lists are running totals.
+fn silence_until_gone(left: [Int], silent: [Int], people: Int) -> Int {
+  require 0 < left.size == silent.size
+  proved require left.is_sorted()
+  claim result
+    == timing.silence_until_gone(timing.counts_of(left), timing.counts_of(silent), people)
+
+  end = min(left.partition_point(total => total - left[0] < people), left.size - 1)
+  proof timing.silence_is_a_difference(left, silent, people, end)
+  silent[end] - silent[0]
+}
+
 // Returns the total before each minute, and then after the last.
 pub fn running_totals(counts: [Int]) -> List<Int> {
   proved require every count in counts { count >= 0 }

@@ -48,6 +48,12 @@ pub fn Day.live(edit self, minutes: Int, sights: [Sight]) {
   }
 }
 
+// A lost report comes after all, for the minute that began some minutes ago.
+pub fn Day.backfill(edit self, counter: Int, minutes_ago: Int, people: Int) {
+  @report(counter, @now - 60 * minutes_ago, :counts(people))
+  @advance()
+}
+
 fn Day.report(edit self, counter: Int, from: Int, sight: Sight) {
   if sight is :lost { return }
   people = if sight is :counts(count) { count } else { 0 }

@@ -1,6 +1,6 @@
 // What happens around reports that never come.
 
-import checkpoint { Settings }
+import checkpoint { Estimate, Settings, Wait }
 import ./day { Day, Sight, default_settings, is_uncorrected }
 
 test "a gap at the door gives no wait to the ten hours before it" {
@@ -29,13 +29,50 @@ test "a lane's gap gives no wait to the ten hours after it" {
   for minute, estimate in day.latest {
     if 1 <= minute <= 20 {
       expect estimate.exits.raw == 0 and estimate.exits.correction == 10
-      expect estimate.entries.correction == 0
+      expect estimate.entries.correction == 0 and estimate.lane_silence_seconds == 60
     } else {
-      expect is_uncorrected(estimate)
+      expect is_uncorrected(estimate) and estimate.lane_silence_seconds == 0
     }
 
     expect estimate.wait == if minute < 621 { :mean(0) } else { :no_arrivals }
   }
+}
+
+fn sign(estimate: Estimate) -> (Wait, Int) { (estimate.wait, estimate.lane_silence_seconds) }
+
+test "the waits that span a gap on both sides say so" {
+  var day = Day()
+  day.live(5, [:counts(10), :counts(0)])
+  day.live(25, [:counts(10), :counts(10)])
+  day.live(20, [:lost, :lost])
+  day.live(10, [:counts(10), :counts(10)])
+  day.live(5, [:counts(0), :counts(10)])
+  day.live(3, [:counts(0), :counts(0)])
+  expect day.settled_minutes() == 68 and day.latest.all(is_uncorrected)
+  for minute in [24, 50] { expect sign(day.at(6, minute)) == (:mean(300), 0) }
+  for minute in 25..=29 { expect sign(day.at(6, minute)) == (:mean(1500), 1200) }
+  expect sign(day.at(6, 30)) == (:no_arrivals, 0)
+}
+
+test "a lane's backlog lifts the lane silence of provisional waits" {
+  var day = Day()
+  day.live(1, [:counts(10), :counts(5)])
+  day.live(1, [:counts(10), :lost])
+  day.live(1, [:lost, :lost])
+  expect day.latest.map(sign) == [(:at_least(45), 60), (:at_least(30), 60)]
+
+  day.backfill(counter: 1, minutes_ago: 2, people: 15)
+  expect day.latest.map(sign) == [(:mean(20), 0), (:mean(10), 0)]
+}
+
+test "an unknown wait has no lane silence until it's settled" {
+  var day = Day()
+  day.live(1, [:lost, :lost])
+  day.live(1, [:counts(0), :counts(4)])
+  expect day.at(6, 0).entries.corrected == 4 and sign(day.at(6, 0)) == (:unknown, 0)
+
+  day.live(3, [:counts(0), :counts(0)])
+  expect sign(day.at(6, 0)) == (:mean(60), 60)
 }
 
 // Steady traffic, in which some of one side's counters lose their reports for a while.

@@ -56,6 +56,11 @@ type Estimate struct {
 	// zero, QueueLength and Wait may be too low, and a length of 0 doesn't mean empty. A settled
 	// estimate has none.
 	Blind time.Duration
+
+	// The lanes' silent time, added up from this minute through the one in which the last of its
+	// arrivals leaves, or through the latest estimated minute if some haven't left. Above zero, Wait
+	// may be too long, even once it's settled. It's zero if WaitKind is NoArrivals or Unknown.
+	LaneSilence time.Duration
 }
 
 // WaitKind says how to read an estimate's Wait.

@@ -59,7 +59,7 @@ func TestProvisionalThenSettled(t *testing.T) {
 
 	ten, silent := Count{Raw: 10, Corrected: 10}, Count{Silent: time.Minute}
 	want := []Estimate{
-		{Minute: at(0), Wait: 30 * time.Second, WaitKind: AtLeast, Entries: ten, Exits: silent, QueueLength: 10},
+		{Minute: at(0), Wait: 30 * time.Second, WaitKind: AtLeast, Entries: ten, Exits: silent, QueueLength: 10, LaneSilence: time.Minute},
 		{Minute: at(0), Settled: true, Wait: time.Minute, WaitKind: Mean, Entries: ten, QueueLength: 10},
 		{Minute: at(1), Settled: true, Exits: Count{Raw: 9, Correction: 1, Corrected: 10}},
 		{Minute: at(2), Settled: true},

@@ -151,6 +151,7 @@ func checkpointCollect(context unsafe.Pointer, estimate *C.checkpoint_Estimate) 
 		Exits:       toCount(estimate.exits),
 		QueueLength: int64(estimate.queue_length),
 		Blind:       seconds(estimate.blind_seconds),
+		LaneSilence: seconds(estimate.lane_silence_seconds),
 	})
 }
 

@@ -114,6 +114,9 @@ func describe(e checkpoint.Estimate) string {
 	if e.Blind > 0 {
 		warning = "  (blind for " + e.Blind.String() + ", so may be low)"
 	}
+	if e.LaneSilence > 0 {
+		warning += "  (lanes silent for " + e.LaneSilence.String() + ", so may be too long)"
+	}
 	return fmt.Sprintf("%s %-11s  in %3d%+-3d  out %3d%+-3d  queue %3d  %s%s",
 		e.Minute.Format("15:04"), status, e.Entries.Raw, e.Entries.Correction,
 		e.Exits.Raw, e.Exits.Correction, e.QueueLength, wait, warning)
