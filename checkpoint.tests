@@ -46,6 +46,13 @@ test "waits are provisional until the lanes fall idle, and then the error is gon
   expect queue.push_minute("lane", 3, 1) fails :too_late
 }
 
+test "nobody is added to a one-minute stretch in which nobody passed" {
+  var queue = Queue(Settings { ..usual_settings(), idle_minutes: 1 }, 60 * six)
+  news = queue.live_minute(0, 0)
+  expect outline(news) == [(six, true, :no_arrivals)]
+  expect news[0].entries.correction == 0 and news[0].exits.correction == 0
+}
+
 test "a minute waits for a missing report until the grace is over" {
   var queue = Queue(usual_settings(), 0)
   queue.push_minute("door", 0, 4)
