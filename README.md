@@ -171,7 +171,8 @@ checkpoint.stet, and their terms in rules.stet, core/ledger.stet and core/timing
   of a long closure. Idle time is `IdleMinutes` in which every counter sent a report of nobody for
   every second, and each minute had a lane that was open all through it. Both rest on reports alone,
   so silence counts toward neither.
-- It ends at the first such time, with nobody in the queue.
+- It ends at the first such time, with nobody in the queue, and adds as few people as it can. That's
+  proved of all the estimates that were ever settled.
 - Both do settle. After `Advance`, the unsettled minutes hold no idle time that ended at least
   `Grace` ago, and none comes before a closure that was long by then.
 - Everyone who joins during a closure stays in the queue all through it.

@@ -90,8 +90,11 @@ pub type Queue {
   claim lengths_follow(@settled) and waits_follow(@settled) and length_after(@settled) == 0
   claim lane_silences_follow(@settled)
 
-  // Minutes are only settled up to an empty queue, and only estimated once they're over.
-  claim @settled.is_empty() or @has_evidence_after(0)
+  // Minutes are only settled up to an empty queue, so no miscount is carried past one, and nobody
+  // is added who isn't needed.
+  claim are_stretches(@settled, @first_minute(), @timeline.ledger, @settings)
+
+  // Minutes are only estimated once they're over.
   claim @timeline.start + 60 * @provisional.size <= @clock
 
 // Begins with an empty queue, at the start of the minute that the Unix time `now` is in.
@@ -281,10 +284,12 @@ fn Queue.settle(edit self, ready: Size) -> List<Estimate> {
     // Each stretch leaves the queue empty, which is why the next can be estimated by itself.
     invariant lengths_follow(settled) and waits_follow(settled) and length_after(settled) == 0
     invariant lane_silences_follow(settled)
+    invariant are_stretches(@settled + settled, @first_minute(), @timeline.ledger, @settings)
 
     stretch = @estimates(settled.size, minutes, is_settled: true)
     proof waits_join(settled, stretch)
     proof lane_silences_join(settled, stretch)
+    proof stretches_join(@settled + settled, stretch, @first_minute(), @timeline.ledger, @settings)
     settled.append(stretch)
   }
 

@@ -121,6 +121,28 @@ spec fn adds_fewest(estimates: [Estimate]) -> Bool {
   }
 }
 
+// Whether these minutes, which begin at the Unix time `from`, divide into stretches. Each ends at
+// its first empty queue, with nobody left in it, and adds as few people as it can.
+spec fn are_stretches(
+  estimates: [Estimate],
+  from: Int,
+  accepted: Ledger,
+  settings: Settings,
+) -> Bool {
+  decreases estimates.size
+
+  estimates.is_empty() or any first in 0..estimates.size {
+    are_stretches(estimates[..first], from, accepted, settings)
+      and is_stretch(estimates[first..], from + 60 * first, accepted, settings)
+  }
+}
+
+spec fn is_stretch(estimates: [Estimate], from: Int, accepted: Ledger, settings: Settings) -> Bool {
+  accepted.is_stretch(from, estimates.size, settings.idle_minutes, settings.closed_minutes)
+    and length_after(estimates) == 0
+    and adds_fewest(estimates)
+}
+
 // Whether these are sound estimates of consecutive minutes, beginning at the Unix time `from`.
 spec fn is_run(estimates: [Estimate], from: Int, is_settled: Bool) -> Bool {
   every i, estimate in estimates {
@@ -150,14 +172,6 @@ spec fn Settings.can_work(self) -> Bool {
 
 spec fn Queue.accepts_time(self, now: Int) -> Bool {
   0 <= now <= min(@clock + @settings.max_gap_seconds, 253_402_300_799)
-}
-
-// The queue may only be taken to be empty after these minutes if the reports show that it was.
-spec fn Queue.has_evidence_after(self, minutes: Int) -> Bool {
-  time = @timeline.start + 60 * minutes
-  @timeline.ledger.ends_idle_run(time, @settings.idle_minutes) or any until: Int {
-    @timeline.ledger.is_long_closure(time, until, @settings.closed_minutes)
-  }
 }
 
 spec fn Queue.first_minute(self) -> Int { @timeline.start - 60 * @settled.size }

@@ -138,7 +138,7 @@ pub spec fn Ledger.is_long_closure(self, from: Int, until: Int, closed_minutes: 
 }
 
 // A later report can't undo a long closure, or make it begin earlier.
-pub proof fn keeps_long_closure(
+proof fn keeps_long_closure(
   before: Ledger,
   report: Report,
   from: Int,
@@ -172,6 +172,67 @@ pub spec fn Ledger.is_stretch(
       or any until: Int { @is_long_closure(end, until, closed_minutes) })
     and not @has_idle_run(from, minutes - 1, idle_minutes)
     and not @has_long_closure(from, minutes, closed_minutes)
+}
+
+// A report on later time can't change where a stretch ends.
+pub proof fn keeps_stretch(
+  before: Ledger,
+  report: Report,
+  from: Int,
+  minutes: Int,
+  idle_minutes: Int,
+  closed_minutes: Int,
+) {
+  end = from + 60 * minutes
+
+  require before.has_room_for(report, end),
+    before.is_stretch(from, minutes, idle_minutes, closed_minutes)
+
+  after = before.with_report(report)
+  claim after.is_stretch(from, minutes, idle_minutes, closed_minutes)
+
+  prove every until: Int {
+    if before.is_long_closure(end, until, closed_minutes) {
+      after.is_long_closure(end, until, closed_minutes)
+    }
+  } by {
+    keeps_long_closure(before, report, end, until, closed_minutes)
+  }
+
+  prove every time in from..end + 1 {
+    after.ends_idle_run(time, idle_minutes) == before.ends_idle_run(time, idle_minutes)
+  } by {
+    keeps_idle_run(before, report, time, idle_minutes)
+  }
+
+  prove every until in 1..minutes + 1 {
+    every begin in 1..until {
+      not after.is_long_closure(from + 60 * begin, from + 60 * until, closed_minutes)
+    }
+  } by {
+    makes_no_closure(before, report, from + 60 * begin, from + 60 * until, closed_minutes)
+  }
+}
+
+proof fn keeps_idle_run(before: Ledger, report: Report, time: Int, idle_minutes: Int) {
+  require time <= report.from
+  claim before.with_report(report).ends_idle_run(time, idle_minutes)
+    == before.ends_idle_run(time, idle_minutes)
+
+  prove every from in time - 60 * idle_minutes..time - 59 {
+    before.with_report(report).is_idle_minute(from) == before.is_idle_minute(from)
+  }
+}
+
+proof fn makes_no_closure(
+  before: Ledger,
+  report: Report,
+  from: Int,
+  until: Int,
+  closed_minutes: Int,
+) {
+  require from <= until <= report.from, not before.is_long_closure(from, until, closed_minutes)
+  claim not before.with_report(report).is_long_closure(from, until, closed_minutes)
 }
 
 // How many of a report's people had passed by some time at an even rate, to the nearest person. A

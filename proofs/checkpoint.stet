@@ -10,14 +10,59 @@ proof fn leaves_settled_minutes_alone(queue: Queue, report: Report) {
     keeps_earlier_totals(before, report, before.lanes, estimate.minute)
   }
 
-  (start, closed_minutes) = (queue.timeline.start, queue.settings.closed_minutes)
-  claim every until: Int {
-    if before.has_room_for(report, start) and before.is_long_closure(start, until, closed_minutes) {
-      before.with_report(report).is_long_closure(start, until, closed_minutes)
+  claim if before.has_room_for(report, queue.timeline.start) {
+    are_stretches(queue.settled, queue.first_minute(), before.with_report(report), queue.settings)
+  } by {
+    keeps_stretches(queue.settled, queue.first_minute(), before, queue.settings, report)
+  }
+}
+
+proof fn keeps_stretches(
+  estimates: [Estimate],
+  from: Int,
+  before: Ledger,
+  settings: Settings,
+  report: Report,
+) {
+  require are_stretches(estimates, from, before, settings)
+  require before.has_room_for(report, from + 60 * estimates.size)
+  decreases estimates.size
+
+  after = before.with_report(report)
+  claim are_stretches(estimates, from, after, settings)
+
+  prove every first in 0..estimates.size {
+    if are_stretches(estimates[..first], from, before, settings)
+        and is_stretch(estimates[first..], from + 60 * first, before, settings) {
+      are_stretches(estimates, from, after, settings)
     }
   } by {
-    ledger.keeps_long_closure(before, report, start, until, closed_minutes)
+    keeps_stretches(estimates[..first], from, before, settings, report)
+    ledger.keeps_stretch(
+      before,
+      report,
+      from + 60 * first,
+      estimates.size - first,
+      settings.idle_minutes,
+      settings.closed_minutes,
+    )
+    stretches_join(estimates[..first], estimates[first..], from, after, settings)
   }
+}
+
+proof fn stretches_join(
+  earlier: [Estimate],
+  stretch: [Estimate],
+  from: Int,
+  accepted: Ledger,
+  settings: Settings,
+) {
+  require are_stretches(earlier, from, accepted, settings)
+  require is_stretch(stretch, from + 60 * earlier.size, accepted, settings)
+  claim are_stretches(earlier + stretch, from, accepted, settings)
+
+  prove (earlier + stretch)[..earlier.size] == earlier
+    and (earlier + stretch)[earlier.size..] == stretch
 }
 
 // Later minutes can't change the waits of people who have all left.
