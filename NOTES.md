@@ -1,24 +1,10 @@
 # Notes
 
 ## Open questions about the spec
-The figures here are for a queue with 10 people a minute.
-
 - **Should a lane's lost report split a closure in two?** We say yes, since a closure is unbroken.
   So if someone joins at 02:00, a closed lane loses its report for 03:00 and nobody joins for the
   next hour, the queue is taken to be empty at 03:01, and they're settled as leaving at 03:00. The
   alternative is to let a closure run on through silence, without counting that time.
-- **May a queue begin with people in it?** We take it to be empty. After a restart with 200 people
-  waiting, a wait of 20 minutes reads as 0 s, and if the first minute is reported in full there's no
-  blind time. Once settled, those waits rise from 9 s to 20 minutes. The alternative is to flag
-  every estimate until the first idle time, or to let the caller give a starting length.
-- **May the library's clock be put right?** It never steps back. After one `Advance` that's an hour
-  ahead, someone who has just joined reads as "at least 58 minutes", and that wears off over the
-  hour. After a pause longer than `MaxGap`, every call at the real time is refused until the caller
-  advances in shorter steps. The small caller doesn't, so it warns of each line after such a pause.
-  The alternative is to drop provisional minutes that are ahead of `now`.
-- **Should a long report's people be placed by the other side's counts?** We divide them by time. If
-  10 people join in the last minute of a lane's five-minute report of 10, it seems that 8 left
-  before they came, and 8 entries and 8 exits are added though nobody was missed.
 
 ## Rules that must always hold
 1. The corrected queue length is never negative.

@@ -98,9 +98,11 @@ func watch(ctx context.Context, reports <-chan checkpoint.Report) error {
   minutes in which every lane was reported as closed throughout. It's long once it holds
   `ClosedMinutes` in a row (60 by default) in which every entrance reported nobody. The minutes
   before it settle then, and whoever joined during it stays queued. Make that setting longer than
-  any hold in which people stay queueing, or they'll be settled as having left before it.
-- **Begin while the queue is empty.** After a restart with people in it, waits read too low until
-  the next idle time, and `Blind` doesn't warn of that.
+  any hold in which people stay queueing, or they'll be settled as having left before it. Closed
+  lanes have to keep reporting too: a lost report ends one closure and begins another, and if that
+  one grows long, anyone who joined before it is taken to have left.
+- **Begin while the queue is empty,** or come through a restart as shown below. If you begin with
+  people in it, waits read too low until the stretch settles, and `Blind` doesn't warn of that.
 - **Keep `now` right.** The library's clock never steps back, so a time that's too far ahead makes
   `AtLeast` waits too long until the real time catches up. After a pause longer than `MaxGap`, call
   `Advance` in shorter steps.
@@ -130,6 +132,48 @@ func watch(ctx context.Context, reports <-chan checkpoint.Report) error {
   other times.
 - **Unsettled minutes are kept in memory.** With 24 counters, a month with no idle time takes about
   110 MB, and 30 ms for each `Advance`. Nothing is saved over a restart.
+
+## Come through a restart
+
+The queue was empty as the first unsettled minute began. So begin there, and push the reports since
+then again. You have to save two things:
+
+- **That minute,** which is the one after the last settled estimate, or the queue's first if there's
+  none. Save it once `Advance` has returned, and not in `OnEstimate`, since the queue needn't be
+  empty partway through a stretch.
+- **The accepted reports that end after it begins.** Drop older ones once the minute is saved.
+
+```go
+func resume(config checkpoint.Config, first time.Time, kept []checkpoint.Report, now time.Time) (*checkpoint.Queue, error) {
+	queue, err := checkpoint.New(config, first)
+	if err != nil {
+		return nil, err
+	}
+	maxGap := cmp.Or(config.MaxGap, 24*time.Hour)
+	for step := first.Add(maxGap); step.Before(now) && err == nil; step = step.Add(maxGap) {
+		err = queue.Advance(step)
+	}
+	for _, report := range kept {
+		if report.From.Before(first) { // It would be refused whole, so cut off the settled part.
+			settled := float64(report.People) * first.Sub(report.From).Seconds()
+			report.People -= int64(math.RoundToEven(settled / report.Until.Sub(report.From).Seconds()))
+			report.From = first
+		}
+		err = cmp.Or(err, queue.Push(report, now))
+	}
+	if err == nil {
+		err = queue.Advance(now)
+	}
+	if err != nil {
+		queue.Close()
+		return nil, err
+	}
+	return queue, nil
+}
+```
+
+Then go on with `Push` and `Advance` as before. The estimates from that minute on come again, and
+any reports that were lost while you were down count as silence.
 
 ## What's proved
 
@@ -197,7 +241,7 @@ round it. They're about calls that return, and they take the reports' word for w
 - Which reason a refusal gives, that a minute with missing reports waits out the whole grace, and
   that the callback itself is called. tests/model.tests runs the library beside a model that goes
   second by second.
-- All of the Go code, including its defaults and its use from many goroutines.
+- All of the Go code, including its defaults, its use from many goroutines, and the restart above.
 
 ## What's checked at run time
 
