@@ -279,23 +279,18 @@ fn Queue.settle(edit self, ready: Size) -> List<Estimate> {
     @settings.idle_minutes,
     @settings.closed_minutes,
   ) is some(minutes) {
-    invariant settled.size <= ready and is_run(settled, @timeline.start, is_settled: true)
-
     // Each stretch leaves the queue empty, which is why the next can be estimated by itself.
     invariant lengths_follow(settled) and waits_follow(settled) and length_after(settled) == 0
-    invariant lane_silences_follow(settled)
     invariant are_stretches(@settled + settled, @first_minute(), @timeline.ledger, @settings)
 
     stretch = @estimates(settled.size, minutes, is_settled: true)
     proof waits_join(settled, stretch)
     proof lane_silences_join(settled, stretch)
-    proof stretches_join(@settled + settled, stretch, @first_minute(), @timeline.ledger, @settings)
     settled.append(stretch)
   }
 
   // Dropping minutes moves all the later ones, so it's done once, and not for each stretch.
   proof waits_join(@settled, settled)
-  proof lane_silences_join(@settled, settled)
   @timeline.forget(settled.size)
   @provisional.remove_range(0, min(settled.size, @provisional.size))
   @settled = proof_only(@settled + settled)

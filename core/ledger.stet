@@ -137,18 +137,6 @@ pub spec fn Ledger.is_long_closure(self, from: Int, until: Int, closed_minutes: 
     and @all_reported_nobody(until - 60 * closed_minutes, until)
 }
 
-// A later report can't undo a long closure, or make it begin earlier.
-proof fn keeps_long_closure(
-  before: Ledger,
-  report: Report,
-  from: Int,
-  until: Int,
-  closed_minutes: Int,
-) {
-  require before.has_room_for(report, from), before.is_long_closure(from, until, closed_minutes)
-  claim before.with_report(report).is_long_closure(from, until, closed_minutes)
-}
-
 // Whether a long closure lies within some minutes, which begin at `from`, and has any before it.
 pub spec fn Ledger.has_long_closure(self, from: Int, minutes: Int, closed_minutes: Int) -> Bool {
   any end in 1..minutes + 1 {
@@ -191,14 +179,6 @@ pub proof fn keeps_stretch(
   after = before.with_report(report)
   claim after.is_stretch(from, minutes, idle_minutes, closed_minutes)
 
-  prove every until: Int {
-    if before.is_long_closure(end, until, closed_minutes) {
-      after.is_long_closure(end, until, closed_minutes)
-    }
-  } by {
-    keeps_long_closure(before, report, end, until, closed_minutes)
-  }
-
   prove every time in from..end + 1 {
     after.ends_idle_run(time, idle_minutes) == before.ends_idle_run(time, idle_minutes)
   } by {
@@ -218,10 +198,6 @@ proof fn keeps_idle_run(before: Ledger, report: Report, time: Int, idle_minutes:
   require time <= report.from
   claim before.with_report(report).ends_idle_run(time, idle_minutes)
     == before.ends_idle_run(time, idle_minutes)
-
-  prove every from in time - 60 * idle_minutes..time - 59 {
-    before.with_report(report).is_idle_minute(from) == before.is_idle_minute(from)
-  }
 }
 
 proof fn makes_no_closure(

@@ -180,8 +180,6 @@ pub proof fn silence_is_a_difference(left: [Int], silent: [Int], people: Int, en
   claim silence_until_gone(counts_of(left), counts_of(silent), people) == silent[end] - silent[0]
 
   if end > 0 {
-    prove counts_of(left)[1..] == counts_of(left[1..])
-    prove counts_of(silent)[1..] == counts_of(silent[1..])
     silence_is_a_difference(left[1..], silent[1..], people - (left[1] - left[0]), end - 1)
   }
 }

@@ -46,23 +46,7 @@ proof fn keeps_stretches(
       settings.idle_minutes,
       settings.closed_minutes,
     )
-    stretches_join(estimates[..first], estimates[first..], from, after, settings)
   }
-}
-
-proof fn stretches_join(
-  earlier: [Estimate],
-  stretch: [Estimate],
-  from: Int,
-  accepted: Ledger,
-  settings: Settings,
-) {
-  require are_stretches(earlier, from, accepted, settings)
-  require is_stretch(stretch, from + 60 * earlier.size, accepted, settings)
-  claim are_stretches(earlier + stretch, from, accepted, settings)
-
-  prove (earlier + stretch)[..earlier.size] == earlier
-    and (earlier + stretch)[earlier.size..] == stretch
 }
 
 // Later minutes can't change the waits of people who have all left.
@@ -190,7 +174,6 @@ proof fn heard_while_waiting(
   silence = timing.silence_until_gone(exits, gaps, people)
   claim silence > 0 or accepted.lanes_were_heard(since, until)
 
-  prove every estimate in estimates { estimate.exits.silent_seconds >= 0 }
   prove every lane in accepted.lanes {
     every time in since..until { silence > 0 or accepted.was_heard(lane, time) }
   } by {
