@@ -131,7 +131,7 @@ func watch(ctx context.Context, reports <-chan checkpoint.Report) error {
   a wait of nearly 7 minutes, with no flag. If it was quieter, it takes people who were missed at
   other times.
 - **Unsettled minutes are kept in memory.** With 24 counters, a month with no idle time takes about
-  110 MB, and 30 ms for each `Advance`. Nothing is saved over a restart.
+  110 MB, and 35 ms for each `Advance`. Nothing is saved over a restart.
 
 ## Come through a restart
 

@@ -14,10 +14,12 @@ fn reading_of(report: Report) -> Reading {
 pub type Counter {
   pub readonly name: Text,
   pub readonly is_lane: Bool,
-  // The Unix time at which both lists begin. They end with the latest report.
+  // The Unix time at which the lists begin. None goes past the latest report.
   pub readonly start: Size,
   readings: List<Reading> = [],
   pub readonly people_by_minute: List<Size> = [],
+  // This saves a second pass over the readings each time that a minute is estimated.
+  closed_seconds_by_minute: List<u8> = [],
 }
 
 pub spec fn Counter.reading_at(self, time: Int) -> Reading {
@@ -85,6 +87,12 @@ pub fn Counter.record(edit self, report: Report) fails Refusal {
   @readings.grow_to(until, :silent)
   for second in from..until { @readings[second] = reading_of(report) }
   add_people(edit @people_by_minute, @start, report)
+
+  // Being closed means nothing on an entrance.
+  if @is_lane and reading_of(report) is :closed {
+    @closed_seconds_by_minute.grow_to(until.ceil_div(60), 0)
+    for second in from..until { @closed_seconds_by_minute[second / 60] += 1 }
+  }
 }
 
 pub spec fn Counter.has_room_for(self, report: Report) -> Bool {
@@ -127,11 +135,8 @@ pub fn Counter.silent_seconds_in(self, minute: Size) -> Size {
   60 - @readings_in(from, from + 60).count(reading => reading is not :silent)
 }
 
-// Being closed means nothing on an entrance.
 pub fn Counter.closed_seconds_in(self, minute: Size) -> Size {
-  if not @is_lane { return 0 }
-  from = @start + 60 * minute
-  @readings_in(from, from + 60).count(reading => reading is :closed)
+  @closed_seconds_by_minute.get(minute) else 0
 }
 
 // Whether it reported all through the minute, and saw nobody.
@@ -181,6 +186,7 @@ pub fn Counter.forget(edit self, minutes: Size) {
 
   @readings.remove_range(0, min(60 * minutes, @readings.size))
   @people_by_minute.remove_range(0, min(minutes, @people_by_minute.size))
+  @closed_seconds_by_minute.remove_range(0, min(minutes, @closed_seconds_by_minute.size))
   @start += 60 * minutes
 }
 

@@ -20,6 +20,17 @@ test "a gap can be filled later, but only once" {
   expect lane.people_in(0) == 7 and lane.silent_seconds_in(0) == 0
 }
 
+test "closed time is counted by the minute, in whatever order it's reported" {
+  var lane = Counter("lane", true, 600)
+  for (from, until, people) in [(700, 790, 0), (630, 670, 0), (670, 700, 1)] {
+    lane.record(Report { ..saw(from, until, people), is_closed: true })
+  }
+
+  expect [0, 1, 2, 3, 4].map(minute => lane.closed_seconds_in(minute)) == [30, 30, 60, 10, 0]
+  lane.forget(2)
+  expect [0, 1, 2].map(minute => lane.closed_seconds_in(minute)) == [60, 10, 0]
+}
+
 test "impossible reports are refused" {
   var lane = Counter("lane", true, 60)
   expect lane.record(saw(each(-1, Int.min_value()), 70, 1)) fails :bad_time
