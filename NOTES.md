@@ -1,18 +1,18 @@
 # Notes
 
 ## Open questions about the spec
-- **Should a lane's lost report split a closure in two?** We say yes, since a closure is unbroken.
-  So if someone joins at 02:00, a closed lane loses its report for 03:00 and nobody joins for the
-  next hour, the queue is taken to be empty at 03:01, and they're settled as leaving at 03:00. The
-  alternative is to let a closure run on through silence, without counting that time.
+None.
 
 ## Rules that must always hold
-1. The corrected queue length is never negative.
-2. Raw counts plus the listed corrections equal the corrected counts exactly.
+1. The corrected queue length is never negative, with or without an allowance.
+2. Raw counts plus the listed corrections equal the corrected counts exactly. An allowance is part
+   of the correction, and never of the raw count.
 3. A counter that has stopped reporting is never taken as evidence that the queue is empty.
 4. Everyone in an accepted report is counted once, and a refused report changes nothing.
 5. Minutes are settled once each, in order, and a settled minute never changes.
-6. No miscount is carried past an empty queue, and counts that already add up are left alone.
+6. No miscount is carried past an empty queue, and counts that already add up are left alone. A
+   provisional estimate's allowance is the one exception to that, and to adding no exits and as few
+   people as it can.
 7. A wait is never negative. Unless it's unknown, it's the mean that the corrected counts give,
    first in, first out.
 8. A minute is only idle if one lane was open all through it, and enough idle time does settle.
@@ -26,24 +26,43 @@
 13. A long closure does settle the minutes before it, and takes nobody who joined during it out of
     the queue.
 14. No wait spans a lane's silence without saying so, settled or not.
+15. What's been learned never changes a settled estimate, or when it settles. A settled estimate has
+    no allowance.
+16. The sign never rests on a counter's silence without saying so.
 
 ## Other rules
 - One silent counter keeps every wait provisional until it's back, or its lane is reported as closed.
 - Minutes wait for idle time or a long closure, however long that takes.
 - Two counters that are silent for the same minute add two minutes of blind time or lane silence.
-- A correction adds as few people as will explain the counts. Misses on the two sides that cancel
-  out can't be seen.
+- Beyond any allowance, a correction adds as few people as will explain the counts. Misses on the
+  two sides that cancel out can't be seen.
 - Missed entries go before the raw queue length's lowest point, and missed exits after it. Each
   minute's share follows its count, and silent time weighs 50 times its side's average flow.
   Closed lanes count toward that average, though not toward the usual flow.
 - The people who would pass in silent time at the usual flow are rounded up to a whole person. Only
   silent time in the minutes that may take missed people counts toward that.
 - A missed exit that would fall while every lane is closed goes in the next minute when one isn't.
-- Extra exits correct the entries at once, in provisional estimates. Exits wait for an empty queue.
+- Extra exits correct the entries at once, in provisional estimates. Exits beyond the allowance wait
+  for an empty queue.
 - A report that spans minutes is divided among them by time. If it counted anyone, none of it is idle.
 - A report that overlaps an earlier one from its counter, or begins before the first unsettled
   minute, is refused whole. So is one of more than 1,000,000 people.
 - `Closed` means nothing on an entrance, or on a report that counted people.
 - A long closure's own minutes begin the next stretch, so they stay provisional until that settles.
+- A lane's lost report splits a closure in two.
 - The queue is taken to begin empty. Anyone who was already in it is later taken for a missed entry.
 - If the caller's clock steps back, the library's stays where it was.
+- Each stretch adds its raw counts to the two learned totals as it settles, and both are then halved
+  until neither is over 100,000. It teaches nothing if its counts differ by more than a tenth of the
+  larger, or a side was silent for more than one in 200 of its counters' seconds, which include its
+  idle and closed time. The totals can be read, and given as a setting, from 0 to 100,000.
+- While both totals are at least 5,000, the side with the smaller gets an allowance in provisional
+  minutes. Its running total is that side's raw count since the first unsettled minute, times the
+  totals' difference, divided by the smaller, rounded down.
+- An allowance counts as counted people in sharing out missed entries, and in the usual flow.
+- The sign is for the latest estimated minute, as of the last `Advance` that wasn't refused, even
+  one that didn't move the clock. It's closed if every lane was, unknown if a counter was silent in
+  that minute, 0 s if nobody's queueing, and otherwise the queue length over the pace, rounded up,
+  or unknown with no pace. It always gives each side's silent time in the provisional minutes.
+- The pace is the mean of the corrected exits in the latest ten provisional minutes in which no lane
+  was silent and the lanes weren't all closed.
