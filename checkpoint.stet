@@ -6,6 +6,7 @@ pub module
 part rules, proofs/checkpoint
 
 import ./core/correction { adds_up }
+import ./core/learning { Tally }
 import ./core/ledger { Ledger, keeps_earlier_totals }
 import ./core/report as reports { UnixTime }
 import ./core/timeline { Timeline }
@@ -15,6 +16,7 @@ import ./core/waits
 pub type Count = correction.Count
 pub type Refusal = reports.Refusal
 pub type Report = reports.Report
+pub type Totals = learning.Totals
 pub type Wait = waits.Wait
 
 pub data Settings {
@@ -31,6 +33,8 @@ pub data Settings {
   // How far `now` may be past the latest `advance`. Time can't be turned back, so without this one
   // wild reading of the clock would fill memory with minutes that haven't happened.
   max_gap_seconds: Int,
+  // What an earlier queue had learned, each from 0 to `max_total`.
+  learned: Totals = Totals {},
 }
 
 pub type BadSettings =
@@ -42,6 +46,7 @@ pub type BadSettings =
   | bad_grace
   | bad_max_gap
   | bad_start
+  | bad_totals
 
 // What's known of one minute. It replaces any earlier estimate of that minute.
 pub data Estimate {
@@ -72,6 +77,8 @@ pub type Queue {
   timeline: Timeline,
   // What the caller was last told about the first of those.
   provisional: List<Estimate> = [],
+  // The totals that were given, and what the settled stretches have taught since.
+  totals: Totals,
   // Every estimate that was ever settled.
   settled: ProofOnly<List<Estimate>> = proof_only([]),
 }
@@ -106,11 +113,13 @@ export fn Queue.new(settings: Settings, now: Int) -> Queue fails BadSettings {
       and result.timeline.start == now / 60 * 60
       and result.timeline.ledger.reports.is_empty()
       and result.latest().is_empty()
+      and result.learned() == settings.learned
   }
 
   if settings.defect() is some(defect) { fail defect }
   clock = UnixTime.of(now) else fail :bad_start
-  Queue { settings, clock, timeline: Timeline(settings.entrances, settings.lanes, now - now % 60) }
+  timeline = Timeline(settings.entrances, settings.lanes, now - now % 60)
+  Queue { settings, clock, timeline, totals: settings.learned }
 }
 
 fn Settings.defect(self) -> BadSettings? {
@@ -121,8 +130,13 @@ fn Settings.defect(self) -> BadSettings? {
   if @idle_minutes < 1 { return :bad_idle }
   if @closed_minutes < 1 { return :bad_closed }
   if @grace_seconds < 0 { return :bad_grace }
-  if @max_gap_seconds < 1 { :bad_max_gap } else { none }
+  if @max_gap_seconds < 1 { return :bad_max_gap }
+  if @learned.is_possible() { none } else { :bad_totals }
 }
+
+// Returns the totals so far. A queue that begins with them, at the first unsettled minute, gives
+// the same estimates as this one.
+export fn Queue.learned(self) -> Totals { @totals }
 
 // Takes in a report that arrived at the Unix time `now`. The next `advance` shows its effect.
 export fn Queue.push(edit self, report: Report, now: Int) fails Refusal {
@@ -252,7 +266,8 @@ fn Queue.is_ready(self, minute: Size) -> Bool {
   age >= @settings.grace_seconds or (age >= 0 and @timeline.is_fully_reported(minute))
 }
 
-// Settles each stretch that ends with an empty queue within the first `ready` minutes.
+// Settles each stretch that ends with an empty queue within the first `ready` minutes, and learns
+// from it.
 fn Queue.settle(edit self, ready: Size) -> List<Estimate> {
   proved require @timeline.start + 60 * ready <= @clock
   claim @timeline.start == old @timeline.start + 60 * result.size and result.size <= ready
@@ -286,6 +301,12 @@ fn Queue.settle(edit self, ready: Size) -> List<Estimate> {
     stretch = @estimates(settled.size, minutes, is_settled: true)
     proof waits_join(settled, stretch)
     proof lane_silences_join(settled, stretch)
+    learning.learn(
+      edit @totals,
+      Tally(stretch.map(estimate => estimate.entries), @settings.entrances.size),
+      Tally(stretch.map(estimate => estimate.exits), @settings.lanes.size),
+    )
+
     settled.append(stretch)
   }
 

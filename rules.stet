@@ -168,6 +168,8 @@ spec fn Settings.can_work(self) -> Bool {
     and @closed_minutes > 0
     and @grace_seconds >= 0
     and @max_gap_seconds > 0
+    and 0 <= @learned.entries <= 100_000
+    and 0 <= @learned.exits <= 100_000
 }
 
 spec fn Queue.accepts_time(self, now: Int) -> Bool {

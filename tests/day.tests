@@ -1,16 +1,17 @@
 // A day at a checkpoint, as a caller sees it. Reports are a minute long and come as they end, and
 // each minute is followed by an `advance`.
 
-import checkpoint { Estimate, Queue, Report, Settings }
+import checkpoint { Estimate, Queue, Report, Settings, Totals }
 
-// What becomes of one counter's report on one minute.
-pub type Sight = counts(Int) | closed | lost
+// What becomes of one counter's report on one minute. One that only `begins` it counts some people
+// in its first seconds.
+pub type Sight = counts(Int) | begins(Int, Int) | closed | lost
 
 pub type Day {
   queue: Queue,
   counters: List<Text>,
   // The Unix time, which is always a whole minute.
-  now: Int,
+  pub readonly now: Int,
   // The latest estimate of each minute so far.
   pub readonly latest: List<Estimate> = [],
 }
@@ -27,6 +28,10 @@ pub fn default_settings() -> Settings {
     grace_seconds: 60,
     max_gap_seconds: 24 * 3600,
   }
+}
+
+pub fn knowing(entries: Int, exits: Int) -> Settings {
+  Settings { ..default_settings(), learned: Totals { entries, exits } }
 }
 
 // Begins at 06:00.
@@ -54,17 +59,22 @@ pub fn Day.backfill(edit self, counter: Int, minutes_ago: Int, people: Int) {
   @advance()
 }
 
-fn Day.report(edit self, counter: Int, from: Int, sight: Sight) {
-  if sight is :lost { return }
-  people = if sight is :counts(count) { count } else { 0 }
+pub fn Day.report(edit self, counter: Int, from: Int, sight: Sight) {
+  (people, seconds) = match sight {
+    :counts(count) => (count, 60)
+    :begins(count, heard) => (count, heard)
+    :closed => (0, 60)
+    :lost => return
+  }
+
   is_closed = sight is :closed
   @queue.push(
-    Report { counter: @counters[counter], from, until: from + 60, people, is_closed },
+    Report { counter: @counters[counter], from, until: from + seconds, people, is_closed },
     @now,
   )
 }
 
-fn Day.advance(edit self) {
+pub fn Day.advance(edit self) {
   var news = List<Estimate>()
   @queue.advance(@now, estimate => news.push(estimate))
   for estimate in news {
@@ -77,6 +87,8 @@ fn Day.advance(edit self) {
 pub fn Day.at(self, hour: Int, minute: Int) -> Estimate { @latest[60 * (hour - 6) + minute] }
 
 pub fn Day.settled_minutes(self) -> Int { @latest.count(estimate => estimate.is_settled) }
+
+pub fn Day.totals(self) -> (Int, Int) { (@queue.learned().entries, @queue.learned().exits) }
 
 pub fn is_uncorrected(estimate: Estimate) -> Bool {
   estimate.entries.correction == 0 and estimate.exits.correction == 0

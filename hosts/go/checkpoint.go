@@ -30,10 +30,17 @@ type Config struct {
 	// It's in whole seconds, and the default is a day.
 	MaxGap time.Duration
 
-	// Gets each estimate that's new or has changed, one at a time. It may call Push and Close,
-	// but not Advance.
+	// What an earlier queue had learned, each from 0 to MaxTotal. The default is nothing.
+	Learned Totals
+
+	// Gets each estimate that's new or has changed, one at a time. It may call any method but
+	// Advance.
 	OnEstimate func(Estimate)
 }
+
+// Totals is what a queue has learned of how the two sides' counts usually differ. They're the raw
+// counts of settled stretches, and both are halved whenever one passes MaxTotal.
+type Totals struct{ Entries, Exits int64 }
 
 // Report is what one counter saw. A counter that sees nobody still has to report.
 type Report struct {
@@ -156,6 +163,16 @@ func (q *Queue) Advance(now time.Time) error {
 		q.onEstimate(estimate)
 	}
 	return nil
+}
+
+// Learned returns the totals as of the latest Advance. Give them to the next queue in
+// Config.Learned.
+func (q *Queue) Learned() (totals Totals, err error) {
+	err = q.withNative(func(native *nativeQueue) error {
+		totals, err = native.learned()
+		return err
+	})
+	return totals, err
 }
 
 // Close frees the queue. Minutes that are still provisional are never settled.

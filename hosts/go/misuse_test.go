@@ -49,6 +49,8 @@ func TestBadConfigs(t *testing.T) {
 		func(c *Config) { c.Grace = 30 },
 		func(c *Config) { c.MaxGap = -time.Second },
 		func(c *Config) { c.MaxGap = time.Hour + time.Millisecond },
+		func(c *Config) { c.Learned.Entries = -1 },
+		func(c *Config) { c.Learned.Exits = MaxTotal + 1 },
 		func(c *Config) { c.OnEstimate = nil },
 	} {
 		config := oneLane(ignore)
@@ -69,6 +71,8 @@ func TestCallbackMayPushAndClose(t *testing.T) {
 	must(t, queue.Advance(at(2)))
 	expectError(t, queue.Advance(at(3)), ErrClosed)
 	expectError(t, queue.Push(saw("door", 2, 1), at(3)), ErrClosed)
+	_, err := queue.Learned()
+	expectError(t, err, ErrClosed)
 }
 
 func TestPanicInCallbackLosesNoLaterEstimate(t *testing.T) {

@@ -27,6 +27,9 @@ var _ string
 // MaxPeople is the most that one report may count.
 const MaxPeople = C.checkpoint_max_people
 
+// MaxTotal is the most that a learned total may be.
+const MaxTotal = C.checkpoint_max_total
+
 var refusals = map[C.checkpoint_Refusal]error{
 	C.checkpoint_Refusal_bad_time:        ErrBadTime,
 	C.checkpoint_Refusal_bad_interval:    ErrBadInterval,
@@ -47,6 +50,7 @@ var badSettings = map[C.checkpoint_BadSettings]error{
 	C.checkpoint_BadSettings_bad_grace:     badConfig("Grace is negative"),
 	C.checkpoint_BadSettings_bad_max_gap:   badConfig("MaxGap is negative"),
 	C.checkpoint_BadSettings_bad_start:     ErrBadTime,
+	C.checkpoint_BadSettings_bad_totals:    badConfig(fmt.Sprint("a Learned total is outside 0 to ", MaxTotal)),
 }
 
 // errorFor keeps a failure that's missing from its table from passing for success.
@@ -82,6 +86,10 @@ func newNativeQueue(config Config, now time.Time) (*nativeQueue, error) {
 		closed_minutes:  C.int64_t(config.ClosedMinutes),
 		grace_seconds:   C.int64_t(config.Grace / time.Second),
 		max_gap_seconds: C.int64_t(config.MaxGap / time.Second),
+		learned: C.checkpoint_Totals{
+			entries: C.int64_t(config.Learned.Entries),
+			exits:   C.int64_t(config.Learned.Exits),
+		},
 	}
 
 	n := (*nativeQueue)(C.calloc(1, C.size_t(unsafe.Sizeof(nativeQueue{}))))
@@ -136,6 +144,14 @@ func (n *nativeQueue) advance(now time.Time) ([]Estimate, error) {
 			&n.heap, &n.handle, unix(now), collect, unsafe.Pointer(&context), result)
 	})
 	return news, err
+}
+
+func (n *nativeQueue) learned() (Totals, error) {
+	var totals C.checkpoint_Totals
+	err := try(func() C.checkpoint_TryStatus {
+		return C.checkpoint_try_Queue_learned(&n.heap, &n.handle, &totals)
+	})
+	return Totals{Entries: int64(totals.entries), Exits: int64(totals.exits)}, err
 }
 
 //export checkpointCollect

@@ -103,3 +103,17 @@ func TestFractionsOfASecondAreDropped(t *testing.T) {
 		t.Errorf("got %+v, want 60 entries and no silence in the first minute", got)
 	}
 }
+
+func TestLearnedTotalsGoInAndComeOut(t *testing.T) {
+	for given, want := range map[Totals]Totals{{}: {5100, 5000}, {MaxTotal, 97_001}: {52_550, 51_000}} {
+		config := oneLane(ignore)
+		config.Learned = given
+		queue := open(t, config)
+		pushMinutes(t, queue, "door", 5100, 0, 0, 0)
+		pushMinutes(t, queue, "lane", 5000, 0, 0, 0)
+		must(t, queue.Advance(at(4)))
+		if got, err := queue.Learned(); got != want || err != nil {
+			t.Errorf("from %v, got %v and the error %v, want %v", given, got, err, want)
+		}
+	}
+}

@@ -1,0 +1,80 @@
+// What the queue learns from the stretches that settle.
+
+import checkpoint { Queue, Settings, Totals }
+import ./day { Day, Sight, default_settings, knowing }
+
+// Returns what's known after one busy minute and three idle ones.
+fn after_stretch(known: (Int, Int), entered: Int, left: Int) -> (Int, Int) {
+  var day = Day(knowing(known.0, known.1))
+  day.live(1, [:counts(entered), :counts(left)])
+  day.live(2, [:counts(0), :counts(0)])
+  expect day.totals() == known
+
+  day.live(1, [:counts(0), :counts(0)])
+  expect day.settled_minutes() == 4
+  day.totals()
+}
+
+expect Day().totals() == (0, 0)
+expect after_stretch((0, 0), 5100, 5000) == (5100, 5000)
+
+test "the totals are halved until neither is over 100,000" {
+  expect after_stretch((99_000, 98_001), 1000, 1000) == (100_000, 99_001)
+  expect after_stretch((98_001, 99_001), 1000, 1000) == (49_500, 50_000)
+  expect after_stretch((0, 0), 1_000_000, 999_999) == (62_500, 62_499)
+}
+
+test "counts that differ by more than a tenth of the larger teach nothing" {
+  expect after_stretch((0, 0), 100, 90) == (100, 90) and after_stretch((0, 0), 100, 89) == (0, 0)
+  expect after_stretch((0, 0), 90, 100) == (90, 100) and after_stretch((0, 0), 89, 100) == (0, 0)
+}
+
+test "a stretch teaches up to the limits of its miscount and its silence" {
+  taught = (50_550, 49_445)
+  given = (99_000, 97_001)
+  (door, lane, totals) = each(
+    (Sight.counts(300), Sight.counts(270), taught),
+    (Sight.begins(300, 57), Sight.counts(270), taught),
+    (Sight.begins(300, 56), Sight.counts(270), given),
+    (Sight.counts(300), Sight.begins(270, 57), taught),
+    (Sight.counts(300), Sight.begins(270, 56), given),
+    (Sight.counts(300), Sight.counts(269), given),
+  )
+
+  var day = Day(knowing(99_000, 97_001))
+  day.live(1, [door, lane])
+  day.live(6, [:counts(300), :counts(270)])
+  day.live(3, [:counts(0), :counts(0)])
+  expect day.settled_minutes() == 10 and day.totals() == totals
+}
+
+test "a side's silence is measured against all of its own counters" {
+  (door, lane, totals) = each((57, 54, (70, 70)), (56, 54, (0, 0)), (57, 53, (0, 0)))
+  var day = Day(Settings { ..default_settings(), lanes: ["lane", "spare"] })
+  day.live(1, [:begins(10, door), :begins(10, lane), :closed])
+  day.live(6, [:counts(10), :counts(10), :closed])
+  day.live(3, [:counts(0), :counts(0), :closed])
+  expect day.settled_minutes() == 10 and day.totals() == totals
+}
+
+test "stretches that settle at once are each judged, and halved, by themselves" {
+  var day = Day(knowing(99_000, 99_000))
+  for entered in [2000, 500, 1000] {
+    day.live(1, [:counts(entered), :lost])
+    day.live(3, [:counts(0), :lost])
+  }
+
+  for minute, left in [1900, 0, 0, 0, 400, 0, 0, 0, 1000, 0, 0, 0] {
+    day.report(1, day.now - 60 * (12 - minute), :counts(left))
+  }
+
+  day.advance()
+  expect day.settled_minutes() == 12 and day.totals() == (51_500, 51_450)
+}
+
+test "a total outside 0 to 100,000 is refused" {
+  bad = each(-1, 100_001, Int.min_value(), Int.max_value())
+  expect Queue(knowing(bad, 0), 0) fails :bad_totals
+  expect Queue(knowing(0, bad), 0) fails :bad_totals
+  expect Queue(knowing(100_000, 0), 0).learned() == Totals { entries: 100_000, exits: 0 }
+}
