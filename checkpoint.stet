@@ -5,7 +5,7 @@ pub module
 
 part rules, proofs/checkpoint
 
-import ./core/correction { adds_up }
+import ./core/correction { added, adds_up }
 import ./core/learning { Tally }
 import ./core/ledger { Ledger, keeps_earlier_totals }
 import ./core/report as reports { UnixTime }
@@ -339,7 +339,9 @@ fn Queue.estimates(self, first: Size, minutes: Size, is_settled: Bool) -> List<E
     ledger.evidence_ends_open(@timeline.ledger, from + 60 * minutes, @settings.idle_minutes)
   }
 
-  corrected = correction.correct(@timeline.raw_minutes(first, minutes), ends_empty: is_settled)
+  var raw = @timeline.raw_minutes(first, minutes)
+  if not is_settled { learning.add_allowances(edit raw, @totals) }
+  corrected = correction.correct(raw, ends_empty: is_settled)
   matched = waits.match_totals(corrected)
   lane_silences = waits.lane_silences(corrected)
 

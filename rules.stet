@@ -10,9 +10,12 @@ spec fn Estimate.is_sound(self) -> Bool {
     and waits.is_possible(@wait)
     and (@wait is :unknown) == (not @is_settled and @entries.silent_seconds > 0)
     and if @is_settled {
-      @wait is not :at_least(_) and @blind_seconds == 0
+      @wait is not :at_least(_)
+        and @blind_seconds == 0
+        and @entries.allowance == 0
+        and @exits.allowance == 0
     } else {
-      @exits.correction == 0
+      added(@exits) == 0
     }
 }
 
@@ -111,12 +114,12 @@ spec fn waits_show_silence(estimates: [Estimate], accepted: Ledger) -> Bool {
   }
 }
 
-// Whether as few people are added as will explain a stretch's counts. They are if the queue is
-// empty at some point, with no exit added before it and no entry after.
+// Whether as few people are added, beyond any allowance, as will explain a stretch's counts. They
+// are if the queue is empty at some point, with no exit added before it and no entry after.
 spec fn adds_fewest(estimates: [Estimate]) -> Bool {
   any turn in 0..estimates.size + 1 {
     length_after(estimates[..turn]) == 0 and every i, estimate in estimates {
-      if i < turn { estimate.exits.correction == 0 } else { estimate.entries.correction == 0 }
+      if i < turn { added(estimate.exits) == 0 } else { added(estimate.entries) == 0 }
     }
   }
 }

@@ -1,7 +1,8 @@
 // Corrects the counts of a stretch of minutes that began with an empty queue.
 //
 // Counters miss people and don't invent them, so a correction only adds people, and adds as few as
-// will explain the counts.
+// will explain the counts. An allowance is taken as if it had been counted, but is listed in the
+// correction.
 
 // What all the entrances, or all the lanes, reported for one minute. The seconds are added up over
 // the counters.
@@ -11,7 +12,11 @@ pub data Seen {
   // The part of the heard time for which a lane was closed.
   closed_seconds: Size = 0,
   silent_seconds: Size = 0,
+  // The people that they would usually have missed.
+  allowance: Size = 0,
 }
+
+fn Seen.with_allowance(self) -> Int { @people + @allowance }
 
 pub data RawMinute {
   entries: Seen,
@@ -26,6 +31,8 @@ pub data Count {
   raw: Int,
   // The people that they're thought to have missed.
   correction: Int,
+  // The part of the correction that allows for the usual miscount. A settled minute has none.
+  allowance: Int = 0,
   corrected: Int,
   // The time that no report covers, added up over the counters.
   silent_seconds: Int,
@@ -39,8 +46,13 @@ pub data CorrectedMinute {
 }
 
 pub spec fn adds_up(count: Count) -> Bool {
-  count.raw >= 0 and count.correction >= 0 and count.raw + count.correction == count.corrected
+  count.raw >= 0
+    and 0 <= count.allowance <= count.correction
+    and count.raw + count.correction == count.corrected
 }
+
+// The people who were added to explain the counts, beyond the allowance.
+pub spec fn added(count: Count) -> Int { count.correction - count.allowance }
 
 pub spec fn is_sound(minute: CorrectedMinute) -> Bool {
   minute.queue_length >= 0 and adds_up(minute.entries) and adds_up(minute.exits)
@@ -58,7 +70,7 @@ pub spec fn lengths_follow(minutes: [CorrectedMinute]) -> Bool {
 // only after. Any fewer entries would make it negative there.
 pub spec fn turns_at(minutes: [CorrectedMinute], turn: Int) -> Bool {
   (minutes.get(turn - 1)?.queue_length else 0) == 0 and every i, minute in minutes {
-    if i < turn { minute.exits.correction == 0 } else { minute.entries.correction == 0 }
+    if i < turn { added(minute.exits) == 0 } else { added(minute.entries) == 0 }
   }
 }
 
@@ -78,15 +90,20 @@ pub fn correct(minutes: [RawMinute], ends_empty: Bool) -> List<CorrectedMinute> 
       and result[i].exits.silent_seconds == minute.exits.silent_seconds
   }
 
+  claim every i, minute in minutes {
+    result[i].entries.allowance == minute.entries.allowance
+      and result[i].exits.allowance == minute.exits.allowance
+  }
+
   // No error is left over for the next stretch.
   claim if ends_empty and result.last() is some(last) { last.queue_length == 0 }
 
   // Nobody is taken out of the queue without evidence.
-  claim ends_empty or every minute in result { minute.exits.correction == 0 }
+  claim ends_empty or every minute in result { added(minute.exits) == 0 }
 
   // Nobody is taken to have left through a closed lane.
   claim every i, minute in minutes {
-    if minute.is_closed { result[i].exits.correction == 0 }
+    if minute.is_closed { added(result[i].exits) == 0 }
   }
 
   // Nobody is invented, who would join and leave again without being needed.
@@ -95,9 +112,7 @@ pub fn correct(minutes: [RawMinute], ends_empty: Bool) -> List<CorrectedMinute> 
   // Counts that already add up are left alone.
   spec raw_lengths = raw_queue_lengths(minutes)
   claim if raw_lengths.all(length => length >= 0) and (not ends_empty or raw_lengths.last() == 0) {
-    every minute in result {
-      minute.entries.correction == 0 and minute.exits.correction == 0
-    }
+    every minute in result { added(minute.entries) == 0 and added(minute.exits) == 0 }
   }
 
   size = minutes.size
@@ -121,11 +136,12 @@ pub fn correct(minutes: [RawMinute], ends_empty: Bool) -> List<CorrectedMinute> 
   })
 }
 
-fn with_correction(seen: Seen, correction: Int) -> Count {
+fn with_correction(seen: Seen, missed: Int) -> Count {
   Count {
     raw: seen.people,
-    correction,
-    corrected: seen.people + correction,
+    correction: seen.allowance + missed,
+    allowance: seen.allowance,
+    corrected: seen.with_allowance() + missed,
     silent_seconds: seen.silent_seconds,
   }
 }
@@ -134,12 +150,12 @@ fn with_correction(seen: Seen, correction: Int) -> Count {
 fn raw_queue_lengths(minutes: [RawMinute]) -> List<Int> {
   claim result.size == minutes.size + 1 and result[0] == 0
   claim every i, minute in minutes {
-    result[i + 1] == result[i] + minute.entries.people - minute.exits.people
+    result[i + 1] == result[i] + minute.entries.with_allowance() - minute.exits.with_allowance()
   }
 
   var lengths: List<Int> = [0]
   for i, minute in minutes {
-    lengths.push(lengths[i] + minute.entries.people - minute.exits.people)
+    lengths.push(lengths[i] + minute.entries.with_allowance() - minute.exits.with_allowance())
   }
 
   lengths
@@ -212,7 +228,7 @@ fn share_out(people: Int, side: [Seen], minutes: Size) -> List<Int> {
   claim result.size == minutes + 1
   claim every total in result { 0 <= total <= people }
 
-  counts = side[..minutes].map(seen => Int(seen.people))
+  counts = side[..minutes].map(seen => seen.with_allowance())
   silences = side[..minutes].map(seen => Int(seen.silent_seconds))
   per_second = silent_second_weight(side[..minutes])
   weights = List.filled_by(minutes, i => counts[i] + per_second * silences[i])
@@ -267,7 +283,7 @@ const counted_per_miss = 50
 // silent counter misses everyone, who are taken to pass at the average rate of its side.
 fn silent_second_weight(side: [Seen]) -> Size {
   heard_seconds = side.sum(seen => Int(seen.heard_seconds))
-  people = side.sum(seen => Int(seen.people))
+  people = side.sum(seen => seen.with_allowance())
   if people == 0 or heard_seconds == 0 { return 1 }
   (counted_per_miss * people).ceil_div(heard_seconds)
 }
@@ -278,7 +294,7 @@ fn people_at_usual_flow(side: [Seen], seconds: Int) -> Size {
   busy = side.filter(seen => seen.people > 0)
   if busy.is_empty() { return 0 }
 
-  people = busy.sum(seen => Int(seen.people))
+  people = busy.sum(seen => seen.with_allowance())
   open_seconds = busy.sum(seen => seen.heard_seconds - seen.closed_seconds)
   people.mul_div(seconds, open_seconds, :ceiling) else panic("a counter was open to count them")
 }

@@ -10,13 +10,12 @@ pub type Sight = counts(Int) | begins(Int, Int) | closed | lost
 pub type Day {
   queue: Queue,
   counters: List<Text>,
-  // The Unix time, which is always a whole minute.
+  // Both are Unix times, and always whole minutes.
+  opening: Int,
   pub readonly now: Int,
   // The latest estimate of each minute so far.
   pub readonly latest: List<Estimate> = [],
 }
-
-const opening = 6 * 3600
 
 // The settings that Go defaults to.
 pub fn default_settings() -> Settings {
@@ -34,11 +33,13 @@ pub fn knowing(entries: Int, exits: Int) -> Settings {
   Settings { ..default_settings(), learned: Totals { entries, exits } }
 }
 
-// Begins at 06:00.
-pub fn Day.new(settings: Settings = default_settings()) -> Day {
+// Begins at 06:00, or some minutes after.
+pub fn Day.new(settings: Settings = default_settings(), minute: Int = 0) -> Day {
+  opening = 6 * 3600 + 60 * minute
   Day {
     queue: Queue(settings, opening),
     counters: settings.entrances + settings.lanes,
+    opening,
     now: opening,
   }
 }
@@ -78,13 +79,15 @@ pub fn Day.advance(edit self) {
   var news = List<Estimate>()
   @queue.advance(@now, estimate => news.push(estimate))
   for estimate in news {
-    minute = (estimate.minute - opening) / 60
+    minute = (estimate.minute - @opening) / 60
     if minute == @latest.size { @latest.push(estimate) } else { @latest[minute] = estimate }
   }
 }
 
 // The latest estimate of the minute that begins at some time of day.
-pub fn Day.at(self, hour: Int, minute: Int) -> Estimate { @latest[60 * (hour - 6) + minute] }
+pub fn Day.at(self, hour: Int, minute: Int) -> Estimate {
+  @latest[60 * hour + minute - @opening / 60]
+}
 
 pub fn Day.settled_minutes(self) -> Int { @latest.count(estimate => estimate.is_settled) }
 

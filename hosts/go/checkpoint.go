@@ -84,6 +84,7 @@ const (
 type Count struct {
 	Raw        int64         // The people that the counters reported.
 	Correction int64         // The people that they're thought to have missed.
+	Allowance  int64         // The part of Correction that allows for the usual miscount, until it's settled.
 	Corrected  int64         // Raw plus Correction.
 	Silent     time.Duration // The time that no report covers, added up over the counters.
 }

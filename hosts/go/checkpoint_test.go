@@ -95,3 +95,21 @@ func TestASilentEntranceIsShown(t *testing.T) {
 		t.Errorf("got  %+v\nwant %+v", got, want)
 	}
 }
+
+func TestAnAllowanceIsListedForEachSide(t *testing.T) {
+	for learned, want := range map[Totals][2]Count{
+		{10_000, 10_300}: {{Raw: 50, Correction: 53, Allowance: 1, Corrected: 103}, {Raw: 103, Corrected: 103}},
+		{10_300, 10_000}: {{Raw: 50, Correction: 56, Corrected: 106}, {Raw: 103, Correction: 3, Allowance: 3, Corrected: 106}},
+	} {
+		var got [2]Count
+		config := oneLane(func(e Estimate) { got = [2]Count{e.Entries, e.Exits} })
+		config.Learned = learned
+		queue := open(t, config)
+		pushMinutes(t, queue, "door", 50)
+		pushMinutes(t, queue, "lane", 103)
+		must(t, queue.Advance(at(1)))
+		if got != want {
+			t.Errorf("with %v, got %+v, want %+v", learned, got, want)
+		}
+	}
+}

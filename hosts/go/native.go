@@ -189,6 +189,7 @@ func toCount(count C.checkpoint_Count) Count {
 	return Count{
 		Raw:        int64(count.raw),
 		Correction: int64(count.correction),
+		Allowance:  int64(count.allowance),
 		Corrected:  int64(count.corrected),
 		Silent:     seconds(count.silent_seconds),
 	}
