@@ -1,7 +1,7 @@
 // Runs the library beside a slow model that goes second by second, to check the claims' own terms.
 // Reports here are of any length, and come from several counters on each side.
 
-import checkpoint { Estimate, Queue, Refusal, Report, Settings }
+import checkpoint { Estimate, Queue, Refusal, Report, Settings, Totals }
 
 const start = 600
 const grace = 30
@@ -10,6 +10,16 @@ type Name = east | west | left | right
 type Sight = open | closed | busy(u8)
 type Seconds = Int where 1 <= it <= 130
 type Minutes = Int where 1 <= it <= 2
+
+// What's known of one side at the start: about enough for an allowance, or to be halved.
+type Known = little(u8) | much(u8)
+
+fn Known.total(self) -> Int {
+  match self {
+    :little(more) => 4950 + Int(more)
+    :much(less) => 100_000 - 20 * Int(less)
+  }
+}
 
 type Step =
   // One counter reports on its next seconds, or its report is lost.
@@ -21,6 +31,8 @@ type Step =
   | rest(Seconds)
   // The same, with both lanes closed.
   | close(Seconds)
+  // The same, with people passing. Those at the first lane may differ from the rest.
+  | flow(Seconds, u8, u8)
   | wait(Seconds)
 
 type Steps = List<Step> where it.size <= 24
@@ -28,11 +40,14 @@ type Steps = List<Step> where it.size <= 24
 type Model {
   idle_minutes: Int,
   closed_minutes: Int,
+  given: Totals,
   now: Int = start,
   // What each counter's report says of each second.
   seconds: Map<(Text, Int), Report> = Map(),
   estimated: Int = 0,
   settled: Int = 0,
+  // The minutes at which a stretch has ended.
+  ends: Set<Int> = Set(),
 }
 
 fn Model.refusal(self, report: Report) -> Refusal? {
@@ -97,7 +112,9 @@ fn Model.advance(edit self) {
   for minute in copy @settled..@estimated {
     if @begins_long_closure(minute) { @settled = minute }
     run = if @is_idle(minute) { run + 1 } else { 0 }
+    @ends.add(@settled)
     if run == @idle_minutes { (run, @settled) = (0, minute + 1) }
+    @ends.add(@settled)
   }
 }
 
@@ -129,8 +146,45 @@ fn Model.lane_silence(self, latest: [Estimate], joined: Int) -> Int {
   seconds
 }
 
-fn Model.check(self, latest: [Estimate]) {
-  expect latest.size == @estimated
+// Learns from every stretch again, from the start.
+fn Model.totals(self, latest: [Estimate]) -> Totals {
+  var entries = @given.entries, exits = @given.exits, first = 0
+  for end in 1..=@settled {
+    if not @ends.has(end) { continue }
+    stretch = latest[first..end]
+    first = end
+
+    entered = stretch.sum(estimate => estimate.entries.raw)
+    left = stretch.sum(estimate => estimate.exits.raw)
+    silent = max(
+      stretch.sum(estimate => estimate.entries.silent_seconds),
+      stretch.sum(estimate => estimate.exits.silent_seconds),
+    )
+
+    if (entered - left).abs() > max(entered, left) / 10 { continue }
+    if silent > 120 * stretch.size / 200 { continue }
+    (entries, exits) = (entries + entered, exits + left)
+    while entries > 100_000 or exits > 100_000 { (entries, exits) = (entries / 2, exits / 2) }
+  }
+
+  Totals { entries, exits }
+}
+
+fn Model.check_allowances(self, counts: [checkpoint.Count], totals: Totals, own: Int) {
+  (smaller, larger) = (min(totals.entries, totals.exits), max(totals.entries, totals.exits))
+  expect counts[..@settled].all(count => count.allowance == 0)
+  for end in @settled..=counts.size {
+    so_far = counts[@settled..end]
+    due = so_far.sum(count => count.raw) * (larger - smaller) / smaller
+    expect so_far.sum(count => count.allowance) == if own == smaller >= 5000 { due } else { 0 }
+  }
+}
+
+fn Model.check(self, latest: [Estimate], totals: Totals) {
+  expect latest.size == @estimated and totals == @totals(latest)
+  @check_allowances(latest.map(estimate => estimate.entries), totals, totals.entries)
+  @check_allowances(latest.map(estimate => estimate.exits), totals, totals.exits)
+
   var run = 0, blind_seconds = 0
   for minute, estimate in latest {
     expect estimate.minute == start + 60 * minute and estimate.is_settled == (minute < @settled)
@@ -165,8 +219,10 @@ test "the library agrees with a model that goes second by second" (
   steps: Steps,
   idle_minutes: Minutes,
   closed_minutes: Minutes,
+  known: (Known, Known),
 ) {
-  var model = Model { idle_minutes, closed_minutes }
+  given = Totals { entries: known.0.total(), exits: known.1.total() }
+  var model = Model { idle_minutes, closed_minutes, given }
   settings = Settings {
     entrances: ["east", "west"],
     lanes: ["left", "right"],
@@ -176,7 +232,11 @@ test "the library agrees with a model that goes second by second" (
     max_gap_seconds: 3600,
   }
 
-  var queue = Queue.new(settings, start), latest = List<Estimate>(), next = [start; 4]
+  var queue = Queue(Settings { ..settings, learned: given }, start)
+  var latest = List<Estimate>(), next = [start; 4]
+
+  // This one begins with no totals, and has to settle just the same.
+  var novice = Queue(settings, start), novice_settled = List<Estimate>()
   for step in steps {
     var reports = List<Report>()
     match step {
@@ -194,6 +254,15 @@ test "the library agrees with a model that goes second by second" (
         for i, name in Name.all { reports.push(saw(name, next[i], until - next[i], sight)) }
         (next, model.now) = ([until; 4], max(model.now, until))
       }
+      :flow(seconds, people, at_first_lane) => {
+        until = (next.max() else start) + seconds
+        for i, name in Name.all {
+          sight = Sight.busy(if name is :left { at_first_lane } else { people })
+          reports.push(saw(name, next[i], until - next[i], sight))
+        }
+
+        (next, model.now) = ([until; 4], max(model.now, until))
+      }
       :wait(seconds) => model.now += seconds
     }
 
@@ -202,6 +271,7 @@ test "the library agrees with a model that goes second by second" (
       queue.push(report, model.now) catch reason { refusal = reason }
       expect refusal == model.refusal(report)
       if refusal is not none { continue }
+      novice.push(report, model.now)
       for time in report.from..report.until { model.seconds[(report.counter, time)] = report }
     }
 
@@ -211,6 +281,9 @@ test "the library agrees with a model that goes second by second" (
     })
 
     model.advance()
-    model.check(latest)
+    model.check(latest, queue.learned())
+
+    novice.advance(model.now, estimate => if estimate.is_settled { novice_settled.push(estimate) })
+    expect novice_settled == latest[..model.settled]
   }
 }
