@@ -3,7 +3,7 @@
 
 pub module
 
-part rules, proofs/checkpoint
+part sign, rules, proofs/checkpoint
 
 import ./core/correction { added, adds_up }
 import ./core/learning { Tally }
@@ -79,6 +79,7 @@ pub type Queue {
   provisional: List<Estimate> = [],
   // The totals that were given, and what the settled stretches have taught since.
   totals: Totals,
+  latest_sign: Sign = Sign {},
   // Every estimate that was ever settled.
   settled: ProofOnly<List<Estimate>> = proof_only([]),
 }
@@ -223,7 +224,7 @@ fn Queue.check_time(self, now: Int) fails Refusal {
   if now - @clock > @settings.max_gap_seconds { fail :clock_jump }
 }
 
-// Settles what it can, and returns what the caller hasn't been told.
+// Settles what it can, sets the sign, and returns what the caller hasn't been told.
 fn Queue.update(edit self) -> List<Estimate> {
   claim every estimate in result {
     estimate.is_sound() and estimate.agrees_with(@timeline.ledger)
@@ -250,6 +251,8 @@ fn Queue.update(edit self) -> List<Estimate> {
 
     if told.get(i) != estimate { news.push(estimate) }
   }
+
+  @latest_sign = @sign_after(news)
 
   proof waits_join(@settled, @provisional)
   proof lane_silences_join(@settled, @provisional)

@@ -114,7 +114,7 @@ fn Timeline.seen_in(self, minute: Size, by_lanes: Bool) -> Seen {
   seen
 }
 
-fn Timeline.is_closed(self, minute: Size) -> Bool {
+pub fn Timeline.is_closed(self, minute: Size) -> Bool {
   claim result == @ledger.all_lanes_were_closed(@start + 60 * minute, @start + 60 * minute + 60)
 
   @counters.all(counter => not counter.is_lane or counter.is_closed_in(minute))

@@ -1,7 +1,7 @@
 // A day at a checkpoint, as a caller sees it. Reports are a minute long and come as they end, and
 // each minute is followed by an `advance`.
 
-import checkpoint { Estimate, Queue, Report, Settings, Totals }
+import checkpoint { Estimate, Queue, Report, Settings, Sign, Totals }
 
 // What becomes of one counter's report on one minute. One that only `begins` it counts some people
 // in its first seconds.
@@ -92,6 +92,8 @@ pub fn Day.at(self, hour: Int, minute: Int) -> Estimate {
 pub fn Day.settled_minutes(self) -> Int { @latest.count(estimate => estimate.is_settled) }
 
 pub fn Day.totals(self) -> (Int, Int) { (@queue.learned().entries, @queue.learned().exits) }
+
+pub fn Day.sign(self) -> Sign { @queue.sign() }
 
 pub fn is_uncorrected(estimate: Estimate) -> Bool {
   estimate.entries.correction == 0 and estimate.exits.correction == 0

@@ -1,7 +1,7 @@
 // Runs the library beside a slow model that goes second by second, to check the claims' own terms.
 // Reports here are of any length, and come from several counters on each side.
 
-import checkpoint { Estimate, Queue, Refusal, Report, Settings, Totals }
+import checkpoint { Estimate, Queue, Refusal, Report, Settings, Sign, SignWait, Totals }
 
 const start = 600
 const grace = 30
@@ -180,6 +180,44 @@ fn Model.check_allowances(self, counts: [checkpoint.Count], totals: Totals, own:
   }
 }
 
+fn Model.silence(self, names: [Str], minute: Int) -> Int {
+  names.sum(name => 60 - @heard(name, minute).size)
+}
+
+fn Model.sign_wait(self, latest: [Estimate]) -> SignWait {
+  last = latest.size - 1
+  if @is_closed(last) { return :closed }
+  if not @is_complete(last) { return :unknown }
+  if latest[last].queue_length == 0 { return :seconds(0) }
+
+  var usable = List<Int>()
+  for minute in @settled..latest.size {
+    if @silence(["left", "right"], minute) == 0 and not @is_closed(minute) {
+      usable.push(latest[minute].exits.corrected)
+    }
+  }
+
+  recent = usable.last_items(10)
+  if recent.sum() == 0 { return :unknown }
+
+  // Waits until as many have left as are queueing.
+  var seconds = 0
+  while seconds * recent.sum() < latest[last].queue_length * 60 * recent.size { seconds += 1 }
+  :seconds(seconds)
+}
+
+fn Model.sign(self, latest: [Estimate]) -> Sign {
+  if latest.is_empty() { return Sign { minute: none, wait: :unknown } }
+
+  var sign = Sign { minute: start + 60 * (latest.size - 1), wait: @sign_wait(latest) }
+  for minute in @settled..latest.size {
+    sign.blind_seconds += @silence(["east", "west"], minute)
+    sign.lane_silence_seconds += @silence(["left", "right"], minute)
+  }
+
+  sign
+}
+
 fn Model.check(self, latest: [Estimate], totals: Totals) {
   expect latest.size == @estimated and totals == @totals(latest)
   @check_allowances(latest.map(estimate => estimate.entries), totals, totals.entries)
@@ -266,6 +304,7 @@ test "the library agrees with a model that goes second by second" (
       :wait(seconds) => model.now += seconds
     }
 
+    shown = queue.sign()
     for report in reports {
       var refusal: Refusal? = none
       queue.push(report, model.now) catch reason { refusal = reason }
@@ -275,6 +314,7 @@ test "the library agrees with a model that goes second by second" (
       for time in report.from..report.until { model.seconds[(report.counter, time)] = report }
     }
 
+    expect queue.sign() == shown
     queue.advance(model.now, estimate => {
       minute = (estimate.minute - start) / 60
       if minute == latest.size { latest.push(estimate) } else { latest[minute] = estimate }
@@ -282,6 +322,7 @@ test "the library agrees with a model that goes second by second" (
 
     model.advance()
     model.check(latest, queue.learned())
+    expect queue.sign() == model.sign(latest)
 
     novice.advance(model.now, estimate => if estimate.is_settled { novice_settled.push(estimate) })
     expect novice_settled == latest[..model.settled]
