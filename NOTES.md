@@ -64,5 +64,6 @@ None.
   one that didn't move the clock. It's closed if every lane was, unknown if a counter was silent in
   that minute, 0 s if nobody's queueing, and otherwise the queue length over the pace, rounded up,
   or unknown with no pace. It always gives each side's silent time in the provisional minutes.
+- In Go, a sign's wait stops at the longest `time.Duration`, which only wild counts can reach.
 - The pace is the mean of the corrected exits in the latest ten provisional minutes in which no lane
   was silent and the lanes weren't all closed.

@@ -89,6 +89,28 @@ type Count struct {
 	Silent     time.Duration // The time that no report covers, added up over the counters.
 }
 
+// Sign is the wait for someone who joins as the latest estimated minute ends.
+type Sign struct {
+	Minute time.Time // When that minute begins, in UTC. It's zero until a minute is estimated.
+	Kind   SignKind
+	Wait   time.Duration // It stops at the longest Duration, which is 292 years.
+
+	// The entrances' silent time in all the provisional minutes. Above zero, Wait may be too low.
+	Blind time.Duration
+
+	// The lanes' silent time in those minutes. Above zero, Wait may be too long.
+	LaneSilence time.Duration
+}
+
+// SignKind says what a sign should show.
+type SignKind int
+
+const (
+	SignUnknown SignKind = iota // There's no minute yet, a counter was silent in it, or there's no pace.
+	SignClosed                  // Every lane was closed throughout the minute.
+	SignWait                    // Wait is the queue's length over the lanes' recent pace.
+)
+
 // A call that returns one of these has changed nothing.
 var (
 	ErrConfig         = errors.New("checkpoint: bad config")
@@ -164,6 +186,15 @@ func (q *Queue) Advance(now time.Time) error {
 		q.onEstimate(estimate)
 	}
 	return nil
+}
+
+// Sign returns the sign as of the latest Advance, which in OnEstimate is the one that's calling.
+func (q *Queue) Sign() (sign Sign, err error) {
+	err = q.withNative(func(native *nativeQueue) error {
+		sign, err = native.sign()
+		return err
+	})
+	return sign, err
 }
 
 // Learned returns the totals as of the latest Advance. Give them to the next queue in

@@ -73,6 +73,8 @@ func TestCallbackMayPushAndClose(t *testing.T) {
 	expectError(t, queue.Push(saw("door", 2, 1), at(3)), ErrClosed)
 	_, err := queue.Learned()
 	expectError(t, err, ErrClosed)
+	_, err = queue.Sign()
+	expectError(t, err, ErrClosed)
 }
 
 func TestPanicInCallbackLosesNoLaterEstimate(t *testing.T) {
@@ -98,6 +100,10 @@ func TestRunningOutOfMemoryIsAnError(t *testing.T) {
 	queue.native.heap.limit = 100_000
 	expectError(t, queue.Advance(at(24*60)), ErrLost)
 	expectError(t, queue.Push(saw("door", 0, 1), at(1)), ErrLost)
+	_, err := queue.Sign()
+	expectError(t, err, ErrLost)
+	_, err = queue.Learned()
+	expectError(t, err, ErrLost)
 }
 
 func TestEachCounterOnItsOwnGoroutine(t *testing.T) {

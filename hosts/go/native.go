@@ -11,6 +11,7 @@ import "C"
 import (
 	_ "embed"
 	"fmt"
+	"math"
 	"runtime"
 	"runtime/cgo"
 	"slices"
@@ -146,6 +147,28 @@ func (n *nativeQueue) advance(now time.Time) ([]Estimate, error) {
 	return news, err
 }
 
+func (n *nativeQueue) sign() (Sign, error) {
+	var result C.checkpoint_Sign
+	err := try(func() C.checkpoint_TryStatus {
+		return C.checkpoint_try_Queue_sign(&n.heap, &n.handle, &result)
+	})
+	if err != nil {
+		return Sign{}, err
+	}
+
+	sign := Sign{Blind: seconds(result.blind_seconds), LaneSilence: seconds(result.lane_silence_seconds)}
+	if result.minute.is_some {
+		sign.Minute = time.Unix(int64(result.minute.value), 0).UTC()
+	}
+	switch result.wait.kind {
+	case C.checkpoint_SignWait_closed:
+		sign.Kind = SignClosed
+	case C.checkpoint_SignWait_seconds:
+		sign.Kind, sign.Wait = SignWait, seconds(*(*C.int64_t)(unsafe.Pointer(&result.wait.anon0)))
+	}
+	return sign, nil
+}
+
 func (n *nativeQueue) learned() (Totals, error) {
 	var totals C.checkpoint_Totals
 	err := try(func() C.checkpoint_TryStatus {
@@ -238,4 +261,11 @@ func lendTexts(pinner *runtime.Pinner, texts []string) C.checkpoint_TextList {
 
 func unix(t time.Time) C.int64_t { return C.int64_t(t.Unix()) }
 
-func seconds(n C.int64_t) time.Duration { return time.Duration(n) * time.Second }
+// seconds stops at the longest Duration, as Time.Sub does. Wild counts can make a sign's wait longer
+// than that, and it mustn't come out negative.
+func seconds(n C.int64_t) time.Duration {
+	if time.Duration(n) > math.MaxInt64/time.Second {
+		return math.MaxInt64
+	}
+	return time.Duration(n) * time.Second
+}
