@@ -67,3 +67,5 @@ None.
 - In Go, a sign's wait stops at the longest `time.Duration`, which only wild counts can reach.
 - The pace is the mean of the corrected exits in the latest ten provisional minutes in which no lane
   was silent and the lanes weren't all closed.
+- The small caller takes a new minute, or a new warning, as a change of the sign. It prints no sign
+  until a minute is estimated.

@@ -22,6 +22,12 @@ func main() {
 	idleMinutes := flag.Int("idle", 3, "the idle minutes that show an empty queue")
 	closedMinutes := flag.Int("closed", 60, "the closed minutes, with nobody joining, that show an empty queue")
 	settledOnly := flag.Bool("settled", false, "leave out provisional estimates")
+	showSign := flag.Bool("sign", false, "print the sign whenever it changes")
+	var learned checkpoint.Totals
+	flag.Func("totals", "the learned totals to begin with, as `entries,exits`", func(text string) (err error) {
+		learned, err = parseTotals(text)
+		return err
+	})
 	flag.Parse()
 
 	config := checkpoint.Config{
@@ -29,14 +35,24 @@ func main() {
 		Lanes:         strings.Split(*lanes, ","),
 		IdleMinutes:   *idleMinutes,
 		ClosedMinutes: *closedMinutes,
+		Learned:       learned,
 		OnEstimate: func(estimate checkpoint.Estimate) {
 			if estimate.Settled || !*settledOnly {
-				_, err := fmt.Println(describe(estimate))
-				exitOnError(err)
+				printLine(describe(estimate))
 			}
 		},
 	}
-	exitOnError(replay(config, os.Stdin, os.Stderr))
+	onSign := func(sign checkpoint.Sign) {
+		if *showSign {
+			printLine(describeSign(sign))
+		}
+	}
+	exitOnError(replay(config, onSign, os.Stdin, os.Stderr))
+}
+
+func printLine(line string) {
+	_, err := fmt.Println(line)
+	exitOnError(err)
 }
 
 func exitOnError(err error) {
@@ -47,12 +63,14 @@ func exitOnError(err error) {
 }
 
 // replay takes each report to have arrived as it ended, where a live service would pass time.Now().
-// It warns of a report that's refused, and stops at a line that it can't read.
-func replay(config checkpoint.Config, log io.Reader, warnings io.Writer) error {
+// It calls onSign whenever the sign changes, warns of a report that's refused, and stops at a line
+// that it can't read.
+func replay(config checkpoint.Config, onSign func(checkpoint.Sign), log io.Reader, warnings io.Writer) error {
 	reader := csv.NewReader(log)
 	reader.FieldsPerRecord = 5
 
 	var queue *checkpoint.Queue
+	var shown checkpoint.Sign
 	for {
 		fields, err := reader.Read()
 		if err == io.EOF {
@@ -79,7 +97,26 @@ func replay(config checkpoint.Config, log io.Reader, warnings io.Writer) error {
 		} else if err := queue.Advance(report.Until); err != nil {
 			return err
 		}
+
+		sign, err := queue.Sign()
+		if err != nil {
+			return err
+		}
+		if sign != shown {
+			shown = sign
+			onSign(sign)
+		}
 	}
+}
+
+func parseTotals(text string) (checkpoint.Totals, error) {
+	first, second, _ := strings.Cut(text, ",")
+	entries, entriesErr := strconv.ParseInt(first, 10, 64)
+	exits, exitsErr := strconv.ParseInt(second, 10, 64)
+	if entriesErr != nil || exitsErr != nil {
+		return checkpoint.Totals{}, errors.New("want two whole numbers, such as 5100,5000")
+	}
+	return checkpoint.Totals{Entries: entries, Exits: exits}, nil
 }
 
 func parseReport(fields []string) (checkpoint.Report, error) {
@@ -110,14 +147,30 @@ func describe(e checkpoint.Estimate) string {
 	case checkpoint.AtLeast:
 		wait = "at least " + e.Wait.String()
 	}
-	warning := ""
-	if e.Blind > 0 {
-		warning = "  (blind for " + e.Blind.String() + ", so may be low)"
-	}
-	if e.LaneSilence > 0 {
-		warning += "  (lanes silent for " + e.LaneSilence.String() + ", so may be too long)"
-	}
 	return fmt.Sprintf("%s %-11s  in %3d%+-3d  out %3d%+-3d  queue %3d  %s%s",
 		e.Minute.Format("15:04"), status, e.Entries.Raw, e.Entries.Correction,
-		e.Exits.Raw, e.Exits.Correction, e.QueueLength, wait, warning)
+		e.Exits.Raw, e.Exits.Correction, e.QueueLength, wait, describeSilence(e.Blind, e.LaneSilence))
+}
+
+func describeSign(sign checkpoint.Sign) string {
+	wait := "wait unknown"
+	switch sign.Kind {
+	case checkpoint.SignClosed:
+		wait = "closed"
+	case checkpoint.SignWait:
+		wait = "wait " + sign.Wait.String()
+	}
+	return fmt.Sprintf("%s sign         %s%s",
+		sign.Minute.Format("15:04"), wait, describeSilence(sign.Blind, sign.LaneSilence))
+}
+
+func describeSilence(blind, laneSilence time.Duration) string {
+	warning := ""
+	if blind > 0 {
+		warning = "  (blind for " + blind.String() + ", so may be low)"
+	}
+	if laneSilence > 0 {
+		warning += "  (lanes silent for " + laneSilence.String() + ", so may be too long)"
+	}
+	return warning
 }

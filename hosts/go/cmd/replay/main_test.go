@@ -24,6 +24,8 @@ const settledMorning = `06:00 settled      in  12+0   out   2+0   queue  10  wai
 06:08 settled      in   0+0   out   0+0   queue   0  no arrivals
 `
 
+func ignoreSign(checkpoint.Sign) {}
+
 func replaySettled(log string) (settled, warnings string, err error) {
 	config := checkpoint.Config{
 		Entrances: []string{"door"},
@@ -35,7 +37,7 @@ func replaySettled(log string) (settled, warnings string, err error) {
 		},
 	}
 	var warned strings.Builder
-	err = replay(config, strings.NewReader(log), &warned)
+	err = replay(config, ignoreSign, strings.NewReader(log), &warned)
 	return settled, warned.String(), err
 }
 
@@ -66,7 +68,7 @@ func TestASilentDoorIsShown(t *testing.T) {
 		OnEstimate: func(e checkpoint.Estimate) { latest[e.Minute.Minute()] = describe(e) },
 	}
 	var warnings strings.Builder
-	err := replay(config, strings.NewReader(silentDoor), &warnings)
+	err := replay(config, ignoreSign, strings.NewReader(silentDoor), &warnings)
 
 	const want = `06:00 provisional  in  30+0   out  10+0   queue  20  waited 1m0s
 06:01 provisional  in   0+3   out  10+0   queue  13  wait unknown  (blind for 1m0s, so may be low)
@@ -111,6 +113,14 @@ func TestMain(m *testing.M) {
 	m.Run()
 }
 
+func run(options, log string) (string, error) {
+	command := exec.Command(os.Args[0], strings.Fields(options)...)
+	command.Env = append(os.Environ(), "RUN_REPLAY=1")
+	command.Stdin = strings.NewReader(log)
+	output, err := command.CombinedOutput()
+	return string(output), err
+}
+
 func TestLostOutputIsAFailure(t *testing.T) {
 	for mode, want := range map[int]int{os.O_WRONLY: 0, os.O_RDONLY: 1} {
 		output, err := os.OpenFile(os.DevNull, mode, 0)
@@ -137,11 +147,49 @@ door,2027-01-08T06:01:00Z,2027-01-08T07:01:00Z,0,open
 lane,2027-01-08T06:01:00Z,2027-01-08T07:01:00Z,0,closed`
 	const settled = "06:00 settled      in  10+0   out   8+2   queue   0  waited 0s\n"
 	for option, want := range map[string]string{"": settled, "-closed 60": settled, "-closed 61": ""} {
-		command := exec.Command(os.Args[0], strings.Fields("-settled -lanes lane "+option)...)
-		command.Env = append(os.Environ(), "RUN_REPLAY=1")
-		command.Stdin = strings.NewReader(log)
-		if got, err := command.Output(); string(got) != want || err != nil {
+		if got, err := run("-settled -lanes lane "+option, log); got != want || err != nil {
 			t.Errorf("with %q, got the error %v and\n%s", option, err, got)
+		}
+	}
+}
+
+func TestTheSignIsPrintedWheneverItChanges(t *testing.T) {
+	const log = `door,2027-01-08T06:00:00Z,2027-01-08T06:01:00Z,20,open
+lane,2027-01-08T06:00:00Z,2027-01-08T06:01:00Z,10,open
+door,2027-01-08T06:01:00Z,2027-01-08T06:02:00Z,10,open
+door,2027-01-08T06:02:00Z,2027-01-08T06:03:00Z,10,open
+door,2027-01-08T06:03:00Z,2027-01-08T06:04:00Z,10,open
+lane,2027-01-08T06:03:00Z,2027-01-08T06:04:00Z,20,open
+lane,2027-01-08T06:01:00Z,2027-01-08T06:02:00Z,10,open
+lane,2027-01-08T06:04:00Z,2027-01-08T06:06:00Z,0,closed`
+	const want = `06:00 sign         wait 1m0s
+06:01 sign         wait unknown  (lanes silent for 1m0s, so may be too long)
+06:02 sign         wait unknown  (lanes silent for 2m0s, so may be too long)
+06:03 sign         wait 1m20s  (lanes silent for 2m0s, so may be too long)
+06:03 sign         wait 45s  (lanes silent for 1m0s, so may be too long)
+06:04 sign         closed  (blind for 1m0s, so may be low)  (lanes silent for 1m0s, so may be too long)
+`
+	if got, err := run("-settled -sign -lanes lane", log); got != want || err != nil {
+		t.Errorf("got the error %v and\n%s", err, got)
+	}
+}
+
+func TestTheTotalsAreAnOption(t *testing.T) {
+	const log = `door,2027-01-08T06:00:00Z,2027-01-08T06:02:00Z,100,open
+lane,2027-01-08T06:00:00Z,2027-01-08T06:02:00Z,80,open`
+	for totals, want := range map[string]string{"10000,10300": "35s", "4999,5300": "30s"} {
+		got, err := run("-settled -sign -lanes lane -totals "+totals, log)
+		if !strings.HasSuffix(got, "06:01 sign         wait "+want+"\n") || err != nil {
+			t.Errorf("with %s, got the error %v and\n%s", totals, err, got)
+		}
+	}
+
+	const outside, unreadable = "outside 0 to 100000", "want two whole numbers"
+	for totals, want := range map[string]string{
+		"-1,0": outside, "0,100001": outside, "5000": unreadable, "1,2,3": unreadable, "x,1": unreadable,
+	} {
+		if got, err := run("-lanes lane -totals "+totals, log); !strings.Contains(got, want) || err == nil {
+			t.Errorf("with %s, got the error %v and\n%s", totals, err, got)
 		}
 	}
 }
