@@ -136,15 +136,18 @@ func watch(ctx context.Context, reports <-chan checkpoint.Report) error {
 ## Come through a restart
 
 The queue was empty as the first unsettled minute began. So begin there, and push the reports since
-then again. You have to save two things:
+then again. You have to save three things:
 
 - **That minute,** which is the one after the last settled estimate, or the queue's first if there's
   none. Save it once `Advance` has returned, and not in `OnEstimate`, since the queue needn't be
   empty partway through a stretch.
-- **The accepted reports that end after it begins.** Drop older ones once the minute is saved.
+- **The totals,** from `queue.Learned()`. Save them with the minute, in one write and before the next
+  `Advance`, or a restart may learn from a stretch twice or not at all.
+- **The accepted reports that end after that minute begins.** Drop older ones once it's saved.
 
 ```go
-func resume(config checkpoint.Config, first time.Time, kept []checkpoint.Report, now time.Time) (*checkpoint.Queue, error) {
+func resume(config checkpoint.Config, first time.Time, learned checkpoint.Totals, kept []checkpoint.Report, now time.Time) (*checkpoint.Queue, error) {
+	config.Learned = learned
 	queue, err := checkpoint.New(config, first)
 	if err != nil {
 		return nil, err
@@ -173,7 +176,8 @@ func resume(config checkpoint.Config, first time.Time, kept []checkpoint.Report,
 ```
 
 Then go on with `Push` and `Advance` as before. The estimates from that minute on come again, and
-any reports that were lost while you were down count as silence.
+any reports that were lost while you were down count as silence. If every minute had settled, the
+sign is unknown until the next one is estimated.
 
 ## What's proved
 

@@ -10,7 +10,8 @@ import (
 )
 
 // resume is the function that README.md shows.
-func resume(config Config, first time.Time, kept []Report, now time.Time) (*Queue, error) {
+func resume(config Config, first time.Time, learned Totals, kept []Report, now time.Time) (*Queue, error) {
+	config.Learned = learned
 	queue, err := New(config, first)
 	if err != nil {
 		return nil, err
@@ -37,41 +38,73 @@ func resume(config Config, first time.Time, kept []Report, now time.Time) (*Queu
 	return queue, nil
 }
 
-// settleWithRestarts starts the service again after every so many reports.
-func settleWithRestarts(t *testing.T, config Config, reports []Report, every int) []Estimate {
-	var settled []Estimate
+// moment is what a caller can see after one report, while some minute is provisional.
+type moment struct {
+	latest  Estimate
+	sign    Sign
+	learned Totals
+}
+
+// runWithRestarts starts the service again after every so many reports.
+func runWithRestarts(t *testing.T, config Config, reports []Report, every int) (settled []Estimate, live []moment) {
+	var latest Estimate
 	config.OnEstimate = func(e Estimate) {
 		if e.Settled {
 			settled = append(settled, e)
 		}
+		if !e.Minute.Before(latest.Minute) {
+			latest = e
+		}
 	}
+	var learned Totals
 	var kept []Report
 	now := opening
 	for batch := range slices.Chunk(reports, every) {
 		first := at(len(settled))
 		kept = slices.DeleteFunc(kept, func(report Report) bool { return !report.Until.After(first) })
-		queue, err := resume(config, first, kept, now)
+		queue, err := resume(config, first, learned, kept, now)
 		must(t, err)
 		for _, report := range batch {
 			now = report.Until
 			must(t, queue.Push(report, now))
 			must(t, queue.Advance(now))
 			kept = append(kept, report)
+			learned, err = queue.Learned()
+			must(t, err)
+
+			sign, err := queue.Sign()
+			must(t, err)
+			if !latest.Settled {
+				live = append(live, moment{latest, sign, learned})
+			}
 		}
 		queue.Close()
 	}
-	return settled
+	return settled, live
 }
 
-func TestRestartsDoNotChangeWhatIsSettled(t *testing.T) {
+func TestRestartsDoNotChangeTheEstimatesOrTheSign(t *testing.T) {
 	random := rand.New(rand.NewPCG(1, 2))
 	reports := countDay(random, simulateDay(random), faults{0.01, 0.03, "2"})
 
+	// The lane's gap leaves too little to learn from, so a second day follows.
+	for _, report := range countDay(random, simulateDay(random), faults{0.01, 0.03, ""}) {
+		report.From, report.Until = report.From.AddDate(0, 0, 1), report.Until.AddDate(0, 0, 1)
+		reports = append(reports, report)
+	}
+
 	// A wave outlasts this MaxGap, so some restarts have to advance in steps.
 	config := Config{Entrances: dayCounters[:1], Lanes: dayCounters[1:], MaxGap: time.Hour}
-	want := settleWithRestarts(t, config, reports, len(reports))
-	if got := settleWithRestarts(t, config, reports, 499); len(want) < 23*60 || !slices.Equal(got, want) {
+	want, wantLive := runWithRestarts(t, config, reports, len(reports))
+	got, gotLive := runWithRestarts(t, config, reports, 499)
+	if len(want) < 47*60 || !slices.Equal(got, want) {
 		t.Errorf("the %d settled minutes aren't the same as the %d with no restart", len(got), len(want))
+	}
+	if !slices.Equal(gotLive, wantLive) {
+		t.Error("the provisional estimates, the signs or the totals aren't the same as with no restart")
+	}
+	if !slices.ContainsFunc(wantLive, func(m moment) bool { return m.latest.Exits.Allowance > 0 }) {
+		t.Error("no minute had an allowance, so this day doesn't test the totals")
 	}
 }
 
@@ -86,8 +119,8 @@ func TestARestartInALongClosureKeepsWhoeverJoined(t *testing.T) {
 		{Counter: "door", From: at(62), Until: at(66)},
 		{Counter: "lane", From: at(63), Until: at(66)},
 	}
-	want := settleWithRestarts(t, oneLane(nil), reports, len(reports))
-	got := settleWithRestarts(t, oneLane(nil), reports, 1)
+	want, _ := runWithRestarts(t, oneLane(nil), reports, len(reports))
+	got, _ := runWithRestarts(t, oneLane(nil), reports, 1)
 	if len(got) != 66 || got[1].Wait != 61*time.Minute || !slices.Equal(got, want) {
 		t.Errorf("got  %+v\nwant %+v", got, want)
 	}
