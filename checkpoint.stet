@@ -5,7 +5,7 @@ pub module
 
 part sign, rules, proofs/checkpoint
 
-import ./core/correction { added, adds_up }
+import ./core/correction { RawMinute, added, adds_up }
 import ./core/learning { Tally }
 import ./core/ledger { Ledger, keeps_earlier_totals }
 import ./core/report as reports { UnixTime }
@@ -102,6 +102,8 @@ pub type Queue {
   // is added who isn't needed.
   claim are_stretches(@settled, @first_minute(), @timeline.ledger, @settings)
 
+  claim 0 <= @totals.entries <= 100_000 and 0 <= @totals.exits <= 100_000
+
   // Minutes are only estimated once they're over.
   claim @timeline.start + 60 * @provisional.size <= @clock
 
@@ -115,6 +117,8 @@ export fn Queue.new(settings: Settings, now: Int) -> Queue fails BadSettings {
       and result.timeline.ledger.reports.is_empty()
       and result.latest().is_empty()
       and result.learned() == settings.learned
+      and result.sign()
+        == Sign { minute: none, wait: :unknown, blind_seconds: 0, lane_silence_seconds: 0 }
   }
 
   if settings.defect() is some(defect) { fail defect }
@@ -197,6 +201,17 @@ export fn Queue.advance(edit self, now: Int, on_estimate: fn(Estimate)) fails Re
     lane_silence_is_shown(@latest(), @timeline.ledger, @first_minute())
   }
 
+  // The totals and the sign are just what the estimates give.
+  claim if succeeds { @has_learned_since(old self) and @has_sign_after(old self) }
+
+  // The sign never rests on a counter's silence without saying so.
+  claim if succeeds {
+    @sign()
+      .shows_silence(@timeline.ledger, @timeline.start, @timeline.start + 60 * @provisional.size)
+  } by {
+    sign_shows_silence(@latest_sign, @provisional, @timeline.ledger, @timeline.start)
+  }
+
   // A closure takes nobody who joined during it out of the queue, however long it is.
   claim if succeeds { closures_keep_people(@latest(), @timeline.ledger) }
 
@@ -233,6 +248,7 @@ fn Queue.update(edit self) -> List<Estimate> {
   claim is_in_order(result, old @timeline.start, @timeline.start)
   claim result == @news_since(old self)
   claim @is_up_to_date() and @continues(old self) and @has_nothing_pending()
+  claim @has_learned_since(old self) and @has_sign_after(old self)
   claim @settings == old @settings
     and @clock == old @clock
     and @timeline.ledger == old @timeline.ledger
@@ -276,6 +292,10 @@ fn Queue.settle(edit self, ready: Size) -> List<Estimate> {
   claim @timeline.start == old @timeline.start + 60 * result.size and result.size <= ready
   claim is_run(result, old @timeline.start, is_settled: true)
   claim @settled == old @settled + result
+  claim all_teach(result, old @totals, @totals, old @timeline.start, @timeline.ledger, @settings)
+
+  // Only idle time can settle every minute that's ready, which the sign relies on.
+  claim if 0 < result.size == ready { @timeline.ledger.is_idle_minute(@timeline.start - 60) }
   claim @provisional == (old @provisional)[min(result.size, (old @provisional).size)..]
   claim every estimate in result { estimate.agrees_with(@timeline.ledger) }
   claim not @timeline.ledger.has_idle_run(
@@ -300,16 +320,26 @@ fn Queue.settle(edit self, ready: Size) -> List<Estimate> {
     // Each stretch leaves the queue empty, which is why the next can be estimated by itself.
     invariant lengths_follow(settled) and waits_follow(settled) and length_after(settled) == 0
     invariant are_stretches(@settled + settled, @first_minute(), @timeline.ledger, @settings)
+    invariant all_teach(settled, old @totals, @totals, @timeline.start, @timeline.ledger, @settings)
+    invariant if 0 < settled.size == ready {
+      @timeline.ledger.is_idle_minute(@timeline.start + 60 * ready - 60)
+    }
 
     stretch = @estimates(settled.size, minutes, is_settled: true)
     proof waits_join(settled, stretch)
     proof lane_silences_join(settled, stretch)
-    learning.learn(
-      edit @totals,
-      Tally(stretch.map(estimate => estimate.entries), @settings.entrances.size),
-      Tally(stretch.map(estimate => estimate.exits), @settings.lanes.size),
+    spec known = @totals
+    learn_from(edit @totals, stretch, @settings)
+    proof lessons_join(
+      settled,
+      stretch,
+      old @totals,
+      known,
+      @totals,
+      @timeline.start,
+      @timeline.ledger,
+      @settings,
     )
-
     settled.append(stretch)
   }
 
@@ -321,19 +351,30 @@ fn Queue.settle(edit self, ready: Size) -> List<Estimate> {
   settled
 }
 
+fn learn_from(edit totals: Totals, stretch: [Estimate], settings: Settings) {
+  proved require totals.is_possible(), every estimate in stretch { estimate.is_sound() }
+  claim totals.is_possible() and teaches(stretch, old totals, totals, settings)
+
+  entries = Tally(stretch.map(estimate => estimate.entries), settings.entrances.size)
+  exits = Tally(stretch.map(estimate => estimate.exits), settings.lanes.size)
+  prove entries.people == stretch.sum(estimate => estimate.entries.raw)
+  prove exits.people == stretch.sum(estimate => estimate.exits.raw)
+  prove entries.silent_seconds == stretch.sum(estimate => estimate.entries.silent_seconds)
+  prove exits.silent_seconds == stretch.sum(estimate => estimate.exits.silent_seconds)
+  learning.learn(edit totals, entries, exits)
+}
+
 // Estimates some minutes of the timeline, from a minute that begins with an empty queue.
 fn Queue.estimates(self, first: Size, minutes: Size, is_settled: Bool) -> List<Estimate> {
   spec from = @timeline.start + 60 * first
 
   // A settled stretch ends at its first empty queue, so that no miscount is carried past one.
-  proved require if is_settled {
-    @timeline.ledger.is_stretch(from, minutes, @settings.idle_minutes, @settings.closed_minutes)
-  }
+  proved require if is_settled { @has_stretch(first, minutes) }
 
   claim result.size == minutes and is_run(result, from, is_settled)
   claim every estimate in result { estimate.agrees_with(@timeline.ledger) }
   claim lengths_follow(result) and waits_follow(result) and adds_fewest(result)
-  claim is_settled or blind_times_follow(result)
+  claim is_settled or (blind_times_follow(result) and allowances_follow(result, @totals))
   claim lane_silences_follow(result)
   claim if is_settled and result.last() is some(last) { last.queue_length == 0 }
 
@@ -343,6 +384,7 @@ fn Queue.estimates(self, first: Size, minutes: Size, is_settled: Bool) -> List<E
   }
 
   var raw = @timeline.raw_minutes(first, minutes)
+  spec reported = raw
   if not is_settled { learning.add_allowances(edit raw, @totals) }
   corrected = correction.correct(raw, ends_empty: is_settled)
   matched = waits.match_totals(corrected)
@@ -351,7 +393,7 @@ fn Queue.estimates(self, first: Size, minutes: Size, is_settled: Bool) -> List<E
   // Until an empty queue shows how many were missed, the counts can't say who joined unseen.
   unseen = corrected.map(minute => if is_settled { 0 } else { minute.entries.silent_seconds })
   unseen_before = waits.running_totals(unseen)
-  List.filled_by(minutes, i => Estimate {
+  estimates = List.filled_by(minutes, i => Estimate {
     minute: @timeline.time_of(first + i),
     is_settled,
     wait: if unseen[i] > 0 { :unknown } else { matched[i] },
@@ -361,4 +403,18 @@ fn Queue.estimates(self, first: Size, minutes: Size, is_settled: Bool) -> List<E
     blind_seconds: unseen_before[i + 1],
     lane_silence_seconds: if unseen[i] > 0 { 0 } else { lane_silences[i] },
   })
+
+  prove if not is_settled { allowances_follow(estimates, @totals) } by {
+    allowances_all_add_up(estimates, reported, raw, @totals)
+  }
+
+  estimates
+}
+
+// What's been learned never changes the estimates that a stretch settles with.
+pub proof fn settling_ignores_totals(queue: Queue, other: Queue, first: Size, minutes: Size) {
+  require identical(queue.timeline, other.timeline)
+  require queue.has_stretch(first, minutes), other.has_stretch(first, minutes)
+  claim queue.estimates(first, minutes, is_settled: true)
+    == other.estimates(first, minutes, is_settled: true)
 }

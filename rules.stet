@@ -146,6 +146,56 @@ spec fn is_stretch(estimates: [Estimate], from: Int, accepted: Ledger, settings:
     and adds_fewest(estimates)
 }
 
+// Whether each side's allowance, through each minute, is what its raw count so far calls for.
+spec fn allowances_follow(estimates: [Estimate], totals: Totals) -> Bool {
+  every end in 0..estimates.size + 1 { has_allowances(estimates[..end], totals) }
+}
+
+spec fn has_allowances(estimates: [Estimate], totals: Totals) -> Bool {
+  entered = estimates.sum(estimate => estimate.entries.raw)
+  left = estimates.sum(estimate => estimate.exits.raw)
+  estimates.sum(estimate => estimate.entries.allowance)
+      == learning.allowance_due(entered, totals.entries, totals.exits)
+    and estimates.sum(estimate => estimate.exits.allowance)
+      == learning.allowance_due(left, totals.exits, totals.entries)
+}
+
+// Whether one stretch takes the totals from `before` to `after`.
+spec fn teaches(stretch: [Estimate], before: Totals, after: Totals, settings: Settings) -> Bool {
+  entered = stretch.sum(estimate => estimate.entries.raw)
+  left = stretch.sum(estimate => estimate.exits.raw)
+  blind = stretch.sum(estimate => estimate.entries.silent_seconds)
+  lane_silence = stretch.sum(estimate => estimate.exits.silent_seconds)
+  if 10 * min(entered, left) < 9 * max(entered, left)
+      or 200 * blind > 60 * stretch.size * settings.entrances.size
+      or 200 * lane_silence > 60 * stretch.size * settings.lanes.size {
+    after == before
+  } else {
+    learning.is_halved(after, before.entries + entered, before.exits + left)
+  }
+}
+
+// Whether the stretches in these minutes, which begin at the Unix time `from`, do so one by one.
+spec fn all_teach(
+  estimates: [Estimate],
+  before: Totals,
+  after: Totals,
+  from: Int,
+  accepted: Ledger,
+  settings: Settings,
+) -> Bool {
+  decreases estimates.size
+
+  if estimates.is_empty() { return after == before }
+  any first in 0..estimates.size {
+    any between: Totals {
+      all_teach(estimates[..first], before, between, from, accepted, settings)
+        and is_stretch(estimates[first..], from + 60 * first, accepted, settings)
+        and teaches(estimates[first..], between, after, settings)
+    }
+  }
+}
+
 // Whether these are sound estimates of consecutive minutes, beginning at the Unix time `from`.
 spec fn is_run(estimates: [Estimate], from: Int, is_settled: Bool) -> Bool {
   every i, estimate in estimates {
@@ -181,6 +231,11 @@ spec fn Queue.accepts_time(self, now: Int) -> Bool {
 
 spec fn Queue.first_minute(self) -> Int { @timeline.start - 60 * @settled.size }
 
+spec fn Queue.has_stretch(self, first: Int, minutes: Int) -> Bool {
+  from = @timeline.start + 60 * first
+  @timeline.ledger.is_stretch(from, minutes, @settings.idle_minutes, @settings.closed_minutes)
+}
+
 // The latest estimate of each minute since the queue began, which is what the caller holds.
 spec fn Queue.latest(self) -> [Estimate] { @settled + @provisional }
 
@@ -191,6 +246,7 @@ spec fn Queue.is_up_to_date(self) -> Bool {
     and lane_silences_follow(@latest())
     and adds_fewest(@provisional)
     and blind_times_follow(@provisional)
+    and allowances_follow(@provisional, @learned())
     and every estimate in @latest() { estimate.agrees_with(@timeline.ledger) }
 }
 
@@ -218,7 +274,78 @@ spec fn Queue.continues(self, earlier: Queue) -> Bool {
     and @latest().size >= earlier.latest().size
 }
 
+// Whether the totals have learned from each newly settled stretch, and from nothing else.
+spec fn Queue.has_learned_since(self, earlier: Queue) -> Bool {
+  earlier.settled.size <= @settled.size
+    and all_teach(
+      @settled[earlier.settled.size..],
+      earlier.learned(),
+      @learned(),
+      earlier.timeline.start,
+      @timeline.ledger,
+      @settings,
+    )
+}
+
 // The estimates that are new or have changed, oldest minute first.
 spec fn Queue.news_since(self, earlier: Queue) -> [Estimate] {
   @latest().filter(estimate => not earlier.latest().has(estimate))
+}
+
+// The corrected exits of each minute that shows how fast the lanes work.
+spec fn usable_exits(provisional: [Estimate], accepted: Ledger) -> [Int] {
+  exits_of(
+    provisional.filter(
+      estimate => estimate.exits.silent_seconds == 0
+        and not accepted.all_lanes_were_closed(estimate.minute, estimate.minute + 60)
+    )
+  )
+}
+
+// Whether this is the wait for someone who joins as the latest minute ends.
+spec fn is_wait_after(wait: SignWait, latest: Estimate, usable: [Int], accepted: Ledger) -> Bool {
+  if accepted.all_lanes_were_closed(latest.minute, latest.minute + 60) { return wait is :closed }
+  if not accepted.all_were_heard(latest.minute, latest.minute + 60) { return wait is :unknown }
+  if latest.queue_length == 0 { return wait is :seconds(0) }
+
+  recent = usable[max(usable.size - 10, 0)..]
+  if recent.sum() == 0 { return wait is :unknown }
+
+  // It's the first whole second by which that many people would have left.
+  wait is :seconds(seconds)
+    and (seconds - 1) * recent.sum()
+      < 60 * recent.size * latest.queue_length
+      <= seconds * recent.sum()
+}
+
+spec fn Sign.follows(self, latest: Estimate, provisional: [Estimate], accepted: Ledger) -> Bool {
+  @minute == latest.minute
+    and is_wait_after(@wait, latest, usable_exits(provisional, accepted), accepted)
+    and @blind_seconds == provisional.sum(estimate => estimate.entries.silent_seconds)
+    and @lane_silence_seconds == provisional.sum(estimate => estimate.exits.silent_seconds)
+}
+
+// Whether the provisional estimates take in every report so far.
+spec fn Queue.has_fresh_estimates(self) -> Bool {
+  every estimate in @provisional {
+    estimate.agrees_with(@timeline.ledger)
+      and estimate.entries.silent_seconds >= 0
+      and estimate.exits.silent_seconds >= 0
+  }
+}
+
+// Whether the sign follows from the estimates. If none is provisional or newly settled, there's
+// nothing that could have changed it.
+spec fn Queue.has_sign_after(self, earlier: Queue) -> Bool {
+  if @latest().size == earlier.settled.size { return @sign() == earlier.sign() }
+  @latest().last() is some(latest) and @sign().follows(latest, @provisional, @timeline.ledger)
+}
+
+// Whether it owns up to every second between two Unix times that some counter didn't report on.
+spec fn Sign.shows_silence(self, accepted: Ledger, since: Int, until: Int) -> Bool {
+  every time in since..until {
+    (@blind_seconds > 0 or every name in accepted.entrances { accepted.was_heard(name, time) })
+      and (@lane_silence_seconds > 0
+        or every name in accepted.lanes { accepted.was_heard(name, time) })
+  }
 }

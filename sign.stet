@@ -18,8 +18,18 @@ pub type SignWait = unknown | closed | seconds(Int)
 // Returns the sign as of the last `advance`.
 export fn Queue.sign(self) -> Sign { @latest_sign }
 
-// This has to follow each new estimate at once, since a later report may close a lane.
+// The sign is worked out along with the estimates, and kept, since a report that comes before the
+// next `advance` may show that a lane was closed.
 fn Queue.sign_after(self, news: [Estimate]) -> Sign {
+  proved require @has_fresh_estimates(), blind_times_follow(@provisional)
+  claim if @provisional.last() is some(latest) {
+    result.follows(latest, @provisional, @timeline.ledger)
+  } else if news.last() is some(idle) {
+    result == Sign { minute: idle.minute, wait: :seconds(0) }
+  } else {
+    result == @latest_sign
+  }
+
   if @provisional.is_empty() {
     // A closure's own minutes stay provisional, so the last one to settle was idle.
     idle = news.last() else return @latest_sign
@@ -36,7 +46,17 @@ fn Queue.sign_after(self, news: [Estimate]) -> Sign {
 }
 
 fn Queue.wait_after(self, minute: Size) -> SignWait {
+  proved require minute < @provisional.size, @has_fresh_estimates()
+  claim is_wait_after(
+    result,
+    @provisional[minute],
+    usable_exits(@provisional, @timeline.ledger),
+    @timeline.ledger,
+  )
+
   latest = @provisional[minute]
+  proof ledger.is_heard_unless_silent(@timeline.ledger, @timeline.ledger.entrances, latest.minute)
+  proof ledger.is_heard_unless_silent(@timeline.ledger, @timeline.ledger.lanes, latest.minute)
   if @timeline.is_closed(minute) { return :closed }
   if latest.entries.silent_seconds > 0 or latest.exits.silent_seconds > 0 { return :unknown }
   if latest.queue_length == 0 { return :seconds(0) }
@@ -53,11 +73,25 @@ const pace_minutes = 10
 
 // Leaves out the minutes that don't show how fast the lanes work.
 fn Queue.pace(self) -> Pace {
+  proved require @has_fresh_estimates()
+
+  spec usable = usable_exits(@provisional, @timeline.ledger)
+  claim result.minutes == min(usable.size, 10)
+  claim result.people == usable[max(usable.size - 10, 0)..].sum() and result.people >= 0
+
   var pace = Pace {}
   for minute, estimate in reverse @provisional {
+    spec later = usable_exits(@provisional[minute..], @timeline.ledger)
+
+    invariant pace.minutes == later.size < 10 and pace.people == later.sum()
+
     if estimate.exits.silent_seconds > 0 or @timeline.is_closed(minute) { continue }
     pace.people += estimate.exits.corrected
     pace.minutes += 1
+    proof usable_exits_split(@provisional, @timeline.ledger, minute)
+    spec recent = usable_exits(@provisional[minute..], @timeline.ledger)
+    prove pace.people == recent.sum() and pace.minutes == recent.size
+    prove usable[usable.size - recent.size..] == recent
     if pace.minutes == pace_minutes { break }
   }
 

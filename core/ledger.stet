@@ -280,3 +280,17 @@ pub proof fn counts_as_silent(accepted: Ledger, names: [Text], name: Text, from:
 
   prove range_list(from, from + 60)[time - from] == time
 }
+
+// So a side has no silent time just when all of its counters reported on every second.
+pub proof fn is_heard_unless_silent(accepted: Ledger, names: [Text], from: Int) {
+  silence = names.sum(name => accepted.silent_seconds_in(name, from))
+  claim silence <= 0 or not every name in names {
+    every time in from..from + 60 { accepted.was_heard(name, time) }
+  }
+
+  claim every name in names {
+    every time in from..from + 60 { silence > 0 or accepted.was_heard(name, time) }
+  } by {
+    counts_as_silent(accepted, names, name, from, time)
+  }
+}

@@ -77,6 +77,7 @@ pub fn Timeline.raw_minutes(self, first: Size, count: Size) -> List<RawMinute> {
       and raw.is_closed == @ledger.all_lanes_were_closed(from, from + 60)
   }
 
+  claim every raw in result { raw.entries.allowance == 0 and raw.exits.allowance == 0 }
   claim every i, raw in result { not raw.is_closed or raw.exits.people == 0 } by {
     closed_lanes_count_nobody(@ledger, @start + 60 * (first + i))
   }
@@ -91,6 +92,7 @@ pub fn Timeline.raw_minutes(self, first: Size, count: Size) -> List<RawMinute> {
 fn Timeline.seen_in(self, minute: Size, by_lanes: Bool) -> Seen {
   spec side = if by_lanes { @ledger.lanes } else { @ledger.entrances }
   claim @ledger.has_totals(side, @start + 60 * minute, result.people, result.silent_seconds)
+  claim result.allowance == 0
 
   var seen = Seen { people: 0, heard_seconds: 0 }
   for i, counter in @counters {
@@ -143,6 +145,8 @@ pub fn Timeline.find_empty_queue(
   claim if result is some(end) {
     end <= minutes and @ledger.is_stretch(from, end, idle_minutes, closed_minutes)
   }
+
+  claim if result == minutes { @ledger.is_idle_minute(from + 60 * minutes - 60) }
 
   // Nothing is overlooked.
   claim if result is none {

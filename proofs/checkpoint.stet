@@ -182,3 +182,114 @@ proof fn heard_while_waiting(
     ledger.counts_as_silent(accepted, accepted.lanes, lane, estimates[minute].minute, time)
   }
 }
+
+// A second that a counter didn't report on is in some minute's silent time, and so in the sign's.
+proof fn sign_shows_silence(sign: Sign, provisional: [Estimate], accepted: Ledger, since: Int) {
+  require is_run(provisional, since, is_settled: false)
+  require every estimate in provisional { estimate.agrees_with(accepted) }
+  require if provisional.last() is some(latest) { sign.follows(latest, provisional, accepted) }
+  claim sign.shows_silence(accepted, since, since + 60 * provisional.size)
+
+  prove every estimate in provisional {
+    estimate.entries.silent_seconds >= 0 and estimate.exits.silent_seconds >= 0
+  }
+
+  prove every time in since..since + 60 * provisional.size {
+    every name in accepted.entrances { sign.blind_seconds > 0 or accepted.was_heard(name, time) }
+  } by {
+    ledger.counts_as_silent(
+      accepted,
+      accepted.entrances,
+      name,
+      provisional[(time - since) / 60].minute,
+      time,
+    )
+  }
+
+  prove every time in since..since + 60 * provisional.size {
+    every name in accepted.lanes {
+      sign.lane_silence_seconds > 0 or accepted.was_heard(name, time)
+    }
+  } by {
+    ledger.counts_as_silent(
+      accepted,
+      accepted.lanes,
+      name,
+      provisional[(time - since) / 60].minute,
+      time,
+    )
+  }
+}
+
+proof fn lessons_join(
+  settled: [Estimate],
+  stretch: [Estimate],
+  before: Totals,
+  between: Totals,
+  after: Totals,
+  from: Int,
+  accepted: Ledger,
+  settings: Settings,
+) {
+  require all_teach(settled, before, between, from, accepted, settings)
+  require is_stretch(stretch, from + 60 * settled.size, accepted, settings)
+  require teaches(stretch, between, after, settings)
+  claim all_teach(settled + stretch, before, after, from, accepted, settings)
+
+  prove (settled + stretch)[..settled.size] == settled
+    and (settled + stretch)[settled.size..] == stretch
+}
+
+// Each minute's allowance is the rise in a running figure, so they add up to that figure.
+proof fn allowances_all_add_up(
+  estimates: [Estimate],
+  raw: [RawMinute],
+  allowed: [RawMinute],
+  totals: Totals,
+) {
+  require come_from(estimates, raw, allowed, totals)
+  claim every end in 0..estimates.size + 1 { has_allowances(estimates[..end], totals) } by {
+    allowances_add_up(estimates, raw, allowed, totals, end)
+  }
+}
+
+spec fn come_from(
+  estimates: [Estimate],
+  raw: [RawMinute],
+  allowed: [RawMinute],
+  totals: Totals,
+) -> Bool {
+  estimates.size == raw.size == allowed.size and every i, estimate in estimates {
+    learning.is_allowed_for(allowed[i], raw[i], raw[..i], totals)
+      and estimate.entries.raw == allowed[i].entries.people
+      and estimate.exits.raw == allowed[i].exits.people
+      and estimate.entries.allowance == allowed[i].entries.allowance
+      and estimate.exits.allowance == allowed[i].exits.allowance
+  }
+}
+
+proof fn allowances_add_up(
+  estimates: [Estimate],
+  raw: [RawMinute],
+  allowed: [RawMinute],
+  totals: Totals,
+  end: Int,
+) {
+  require 0 <= end <= estimates.size, come_from(estimates, raw, allowed, totals)
+  decreases end
+  claim estimates[..end].sum(estimate => estimate.entries.raw)
+    == raw[..end].sum(minute => minute.entries.people)
+  claim estimates[..end].sum(estimate => estimate.exits.raw)
+    == raw[..end].sum(minute => minute.exits.people)
+  claim has_allowances(estimates[..end], totals)
+
+  if end > 0 { allowances_add_up(estimates, raw, allowed, totals, end - 1) }
+}
+
+proof fn usable_exits_split(provisional: [Estimate], accepted: Ledger, at: Int) {
+  require 0 <= at <= provisional.size
+  claim usable_exits(provisional, accepted)
+    == usable_exits(provisional[..at], accepted) + usable_exits(provisional[at..], accepted)
+
+  prove provisional == provisional[..at] + provisional[at..]
+}
