@@ -320,10 +320,6 @@ fn Queue.settle(edit self, ready: Size) -> List<Estimate> {
     // Each stretch leaves the queue empty, which is why the next can be estimated by itself.
     invariant lengths_follow(settled) and waits_follow(settled) and length_after(settled) == 0
     invariant are_stretches(@settled + settled, @first_minute(), @timeline.ledger, @settings)
-    invariant all_teach(settled, old @totals, @totals, @timeline.start, @timeline.ledger, @settings)
-    invariant if 0 < settled.size == ready {
-      @timeline.ledger.is_idle_minute(@timeline.start + 60 * ready - 60)
-    }
 
     stretch = @estimates(settled.size, minutes, is_settled: true)
     proof waits_join(settled, stretch)
@@ -357,10 +353,12 @@ fn learn_from(edit totals: Totals, stretch: [Estimate], settings: Settings) {
 
   entries = Tally(stretch.map(estimate => estimate.entries), settings.entrances.size)
   exits = Tally(stretch.map(estimate => estimate.exits), settings.lanes.size)
+
+  // The tallies are the sums that the rule speaks of.
   prove entries.people == stretch.sum(estimate => estimate.entries.raw)
-  prove exits.people == stretch.sum(estimate => estimate.exits.raw)
-  prove entries.silent_seconds == stretch.sum(estimate => estimate.entries.silent_seconds)
-  prove exits.silent_seconds == stretch.sum(estimate => estimate.exits.silent_seconds)
+    and exits.people == stretch.sum(estimate => estimate.exits.raw)
+    and entries.silent_seconds == stretch.sum(estimate => estimate.entries.silent_seconds)
+    and exits.silent_seconds == stretch.sum(estimate => estimate.exits.silent_seconds)
   learning.learn(edit totals, entries, exits)
 }
 

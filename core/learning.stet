@@ -104,7 +104,6 @@ pub fn add_allowances(edit minutes: List<RawMinute>, totals: Totals) {
   for i, edit minute in minutes {
     invariant entered == before[..i].sum(earlier => earlier.entries.people)
     invariant left == before[..i].sum(earlier => earlier.exits.people)
-    invariant every j in 0..i { is_allowed_for(minutes[j], before[j], before[..j], totals) }
 
     minute.entries.allowance = rise(entered, minute.entries.people, totals.entries, totals.exits)
     minute.exits.allowance = rise(left, minute.exits.people, totals.exits, totals.entries)

@@ -235,9 +235,6 @@ proof fn lessons_join(
   require is_stretch(stretch, from + 60 * settled.size, accepted, settings)
   require teaches(stretch, between, after, settings)
   claim all_teach(settled + stretch, before, after, from, accepted, settings)
-
-  prove (settled + stretch)[..settled.size] == settled
-    and (settled + stretch)[settled.size..] == stretch
 }
 
 // Each minute's allowance is the rise in a running figure, so they add up to that figure.
@@ -290,6 +287,4 @@ proof fn usable_exits_split(provisional: [Estimate], accepted: Ledger, at: Int) 
   require 0 <= at <= provisional.size
   claim usable_exits(provisional, accepted)
     == usable_exits(provisional[..at], accepted) + usable_exits(provisional[at..], accepted)
-
-  prove provisional == provisional[..at] + provisional[at..]
 }
