@@ -10,6 +10,10 @@ the counters missed. Those are spread back over the **stretch** of minutes since
 empty, which are then **settled**. Until then a minute's estimate is **provisional**, and comes again
 whenever it changes.
 
+Settled stretches also teach it how the two sides' counts usually differ, and provisional estimates
+make an **allowance** for that. From those comes the **sign**, which is the wait for someone who
+joins now.
+
 ## Try it
 
 You need Go 1.25 and a C compiler.
@@ -37,7 +41,16 @@ In cmd/replay/lost_reports.csv, no counter reports on 06:01 or 06:02:
 
     06:00 settled      in  10+0   out   0+0   queue  10  waited 3m0s  (lanes silent for 4m0s, so may be too long)
 
-`-help` lists the options, and `go test ./...` runs the Go tests.
+`-sign` prints the sign whenever it changes, so
+`go run ./cmd/replay -sign -settled -lanes lane < cmd/replay/silent_door.csv` gives:
+
+    06:00 sign         wait 2m0s
+    06:01 sign         wait unknown  (blind for 1m0s, so may be low)
+    …
+    06:04 sign         wait 0s  (blind for 3m0s, so may be low)
+
+`-totals 10500,10000` begins with those totals of entries and exits already learned. `-help` lists
+the options, and `go test ./...` runs the Go tests.
 
 ## Use it
 
@@ -82,9 +95,27 @@ func watch(ctx context.Context, reports <-chan checkpoint.Report) error {
 			if err := queue.Advance(now); err != nil {
 				return err
 			}
+			sign, err := queue.Sign()
+			if err != nil {
+				return err
+			}
+			log.Println("the sign says:", signText(sign))
 		case <-ctx.Done():
 			return nil
 		}
+	}
+}
+
+func signText(sign checkpoint.Sign) string {
+	switch {
+	case sign.Kind == checkpoint.SignClosed:
+		return "Closed"
+	case sign.Kind == checkpoint.SignUnknown:
+		return "Wait unknown"
+	case sign.Blind > 0 || sign.LaneSilence > 0: // The figure may be too low, or too long.
+		return "Wait uncertain, perhaps " + sign.Wait.String()
+	default:
+		return "Wait about " + sign.Wait.String()
 	}
 }
 ```
@@ -109,8 +140,9 @@ func watch(ctx context.Context, reports <-chan checkpoint.Report) error {
 - **Reports may be late, in any order and of any length.** A backlog is accepted until its minutes
   are settled. A repeat is refused, so it's safe to send one again. Keep them to about a minute
   or less if you can: a longer one is divided evenly by time, which can look like a miscount.
-- **Provisional waits drift** until their stretch settles, and run long while a lane's counter is
-  silent. `Count.Silent` shows the minutes that lack reports.
+- **Provisional waits drift** until their stretch settles, by any miscount that the allowance doesn't
+  cover, and run long while a lane's counter is silent. `Count.Silent` shows the minutes that lack
+  reports.
 - **Look at `Blind` before you put a figure on a sign.** It's the entrances' silent time, added up
   from the first unsettled minute through the estimate's own. Above zero, the queue length and the
   wait may be too low, and a length of 0 doesn't mean empty. A provisional minute in which an
@@ -132,6 +164,56 @@ func watch(ctx context.Context, reports <-chan checkpoint.Report) error {
   other times.
 - **Unsettled minutes are kept in memory.** With 24 counters, a month with no idle time takes about
   110 MB, and 35 ms for each `Advance`. Nothing is saved over a restart.
+
+## The allowance
+
+As each stretch settles, its raw entries and exits are added to two totals, and both are then halved
+until neither is over 100,000. A stretch teaches nothing if its counts differ by more than a tenth of
+the larger, or if either side was silent for more than one in 200 of its counters' seconds.
+`Learned` reads the totals, and `Config.Learned` gives them.
+
+While both are at least 5,000, the side with the smaller total gets an allowance in provisional
+minutes. Through each minute it comes to that side's raw count since the first unsettled minute
+began, times the totals' difference, divided by the smaller, rounded down. Those people are taken as
+if they'd been counted. They're part of `Count.Correction`, and `Count.Allowance` gives them alone.
+
+**It's a guess that today's miscount is like the last ones,** and nothing flags it when it isn't.
+- If a counter is mended, moved or gets worse, or other lanes are in use, the allowance is wrong until
+  the totals catch up. They hold up to 100,000 people, so at 10,000 a day that takes weeks. Restart
+  with totals of zero after such a change.
+- Too much allowance for the lanes makes waits too low, and can show a queue as empty. Too much for
+  the entrances makes them too long.
+- Misses are partly chance, so some drift remains, and it grows with the length of the stretch.
+- Counters that differ by more than a tenth are never learned. Totals that you give aren't held to
+  that limit: 100,000 and 5,000 count each exit 20 times.
+
+## The sign
+
+`Sign` gives the wait for someone who joins as the latest estimated minute ends, as of the latest
+`Advance`. It changes nothing, and `OnEstimate` may call it. It's unknown until a minute is
+estimated, and after that it's the first of these that applies:
+
+1. Closed, if every lane was closed throughout that minute.
+2. Unknown, if any counter has silent time in it.
+3. 0 s, if its queue length is 0.
+4. Unknown, if there's no pace or it's zero.
+5. Its queue length divided by the pace, rounded up to a whole second.
+
+The pace is the mean of the corrected exits over the latest ten usable minutes, or as many as there
+are. Those are the provisional minutes in which no lane was silent, and the lanes weren't all closed
+throughout.
+
+**It's a guess that the lanes will keep their pace,** from a queue length that's only provisional.
+- It lags by up to ten minutes when lanes open or close, and after a closure it goes by the pace from
+  before, unless that has settled.
+- Lanes that were short of people look slow, so it reads long as a queue first forms. In morning.csv
+  it says 5 minutes as 06:00 ends, and the next minute's arrivals wait 1m39s.
+- **Look at its `Blind` and `LaneSilence`,** which are each side's silent time over all the
+  provisional minutes. An earlier gap at an entrance can leave it too low, even at 0 s, and one at a
+  lane too long. They last until the gap is filled or its stretch settles.
+- It trusts what has settled. Someone who's taken to have left before a long closure isn't in it,
+  even if that closure only began with a lost report.
+- While reports are missing, its `Minute` falls behind by up to `Grace`, with no warning yet.
 
 ## Come through a restart
 
@@ -182,7 +264,8 @@ sign is unknown until the next one is estimated.
 ## What's proved
 
 These are proved of the Stet library, for any reports in any order. The claims are in
-checkpoint.stet, and their terms in rules.stet, core/ledger.stet and core/timing.stet.
+checkpoint.stet, and their terms in rules.stet, core/ledger.stet, core/learning.stet and
+core/timing.stet.
 
 **Reports**
 - A report is accepted exactly when its counter is known, its times and count are possible, `now` is
@@ -195,8 +278,8 @@ checkpoint.stet, and their terms in rules.stet, core/ledger.stet and core/timing
 - The queue length is never negative. It's the one before, plus the corrected entries, less the
   corrected exits, all the way from the first minute.
 - The raw count plus the listed correction equals the corrected count. A correction only adds
-  people, and adds as few as will explain a stretch, so counts that already add up, minute by
-  minute, are left alone.
+  people. Beyond any allowance, it adds as few as will explain a stretch, so counts that already add
+  up, minute by minute, are left alone.
 - Nobody leaves in a minute for which every lane was reported as closed throughout.
 - A wait is never negative. Unless it's `Unknown`, it's within 0.502 seconds of the mean of timing
   each person, first in, first out, with each minute's corrected people evenly spaced, and it's
@@ -215,15 +298,28 @@ checkpoint.stet, and their terms in rules.stet, core/ledger.stet and core/timing
   end.
 
 **Settling**
-- A stretch is only settled, and exits are only added, up to the end of idle time or the beginning
-  of a long closure. Idle time is `IdleMinutes` in which every counter sent a report of nobody for
-  every second, and each minute had a lane that was open all through it. Both rest on reports alone,
-  so silence counts toward neither.
+- A stretch is only settled, and exits are only added beyond the allowance, up to the end of idle
+  time or the beginning of a long closure. Idle time is `IdleMinutes` in which every counter sent a
+  report of nobody for every second, and each minute had a lane that was open all through it. Both
+  rest on reports alone, so silence counts toward neither.
 - It ends at the first such time, with nobody in the queue, and adds as few people as it can. That's
   proved of all the estimates that were ever settled.
 - Both do settle. After `Advance`, the unsettled minutes hold no idle time that ended at least
   `Grace` ago, and none comes before a closure that was long by then.
 - Everyone who joins during a closure stays in the queue all through it.
+
+**Learning and the allowance**
+- The totals begin as they were given, are refused outside 0 to 100,000, and stay in that range.
+  Only a stretch that settles changes them, each in turn, and exactly as described above.
+- Each provisional allowance is exactly as described above, by the latest totals, and is part of the
+  correction. The other rules here hold with an allowance too.
+- A settled estimate has no allowance. A stretch settles with the same estimates whatever the totals
+  are, and the rules for when it settles don't depend on them.
+
+**The sign**
+- After each `Advance`, it's exactly as described above, and `Push` doesn't change it.
+- If its `Blind` is zero, every entrance reported on every second of the provisional minutes. The
+  same goes for `LaneSilence` and the lanes.
 
 **Callbacks**
 - `Advance` delivers every estimate that's new or has changed, once, oldest first, and no others.
@@ -241,6 +337,12 @@ round it. They're about calls that return, and they take the reports' word for w
   to 4%, settled waits are off by 15 to 30 seconds on average. If a counter is also silent for 20
   minutes, on the side that misses fewer, that rises to as much as a minute. They haven't been
   compared with a real airport's.
+- How good the allowance and the sign are. On such days, with three waves that each settle, and one
+  side missing 3% and the other 1%, live waits are off by one to two minutes on average with nothing
+  learned. After a day's learning, that's 10 to 55 seconds, and the sign is about as close. With
+  perfect counters, the sign is off by about 12 seconds. If the lanes' counters are mended overnight,
+  the allowance itself puts both off by about a minute.
+- That an allowance counts like counted people when missed entries are shared out.
 - That the time to settle a backlog grows only in step with its length.
 - Which reason a refusal gives, that a minute with missing reports waits out the whole grace, and
   that the callback itself is called. tests/model.tests runs the library beside a model that goes
