@@ -178,9 +178,9 @@ began, times the totals' difference, divided by the smaller, rounded down. Those
 if they'd been counted. They're part of `Count.Correction`, and `Count.Allowance` gives them alone.
 
 **It's a guess that today's miscount is like the last ones,** and nothing flags it when it isn't.
-- If a counter is mended, moved or gets worse, or other lanes are in use, the allowance is wrong until
-  the totals catch up. They hold up to 100,000 people, so at 10,000 a day that takes weeks. Restart
-  with totals of zero after such a change.
+- If a counter is mended, moved or gets worse, or other lanes are in use, the allowance is wrong
+  until the totals catch up. They hold up to 100,000 people, so at 10,000 a day that takes weeks.
+  Restart with totals of zero after such a change.
 - Too much allowance for the lanes makes waits too low, and can show a queue as empty. Too much for
   the entrances makes them too long.
 - Misses are partly chance, so some drift remains, and it grows with the length of the stretch.
@@ -341,7 +341,8 @@ round it. They're about calls that return, and they take the reports' word for w
   side missing 3% and the other 1%, live waits are off by one to two minutes on average with nothing
   learned. After a day's learning, that's 10 to 55 seconds, and the sign is about as close. With
   perfect counters, the sign is off by about 12 seconds. If the lanes' counters are mended overnight,
-  the allowance itself puts both off by about a minute.
+  the allowance itself puts both off by about a minute. The tests keep one day of each kind, and
+  these figures are from six.
 - That an allowance counts like counted people when missed entries are shared out.
 - That the time to settle a backlog grows only in step with its length.
 - Which reason a refusal gives, that a minute with missing reports waits out the whole grace, and
