@@ -1,7 +1,10 @@
 # Notes
 
 ## Open questions about the spec
-None.
+- What should a sighting do if someone was counted in during a closure, and no lane has opened since?
+  The queue could only be empty if they'd left through closed lanes, which rules 11 and 13 forbid.
+  For now those rules win: the sighting is accepted, and ends no stretch. If such people should be
+  taken to have walked away, the estimates need a way to list them.
 
 ## Rules that must always hold
 1. The corrected queue length is never negative, with or without an allowance.
@@ -21,18 +24,27 @@ None.
 10. No provisional estimate rests on an entrance's silence without saying so, by its blind time and,
     in the silent minute itself, by an unknown wait. A settled estimate has neither.
 11. Nobody leaves in a minute in which every lane was closed throughout.
-12. Nothing settles without idle time or a long closure, and a counter's silence never counts toward
-    either.
+12. Nothing settles without idle time, a long closure or a sighting, and a counter's silence never
+    counts toward any of them.
 13. A long closure does settle the minutes before it, and takes nobody who joined during it out of
     the queue.
 14. No wait spans a lane's silence without saying so, settled or not.
 15. What's been learned never changes a settled estimate, or when it settles. A settled estimate has
     no allowance.
 16. The sign never rests on a counter's silence without saying so.
+17. With no sighting, every answer is what the reports alone give.
+18. A refused sighting changes nothing, and no sighting changes a settled estimate.
 
 ## Other rules
-- One silent counter keeps every wait provisional until it's back, or its lane is reported as closed.
-- Minutes wait for idle time or a long closure, however long that takes.
+- One silent counter keeps every wait provisional until it's back, its lane is reported as closed, or
+  there's a sighting.
+- Minutes wait for idle time, a long closure or a sighting, however long that takes.
+- A sighting shows that the queue was empty as its minute began, whether or not the counters are
+  reporting. Its stretch settles at the first `Advance` by which all its minutes are due an estimate.
+- The earliest evidence ends a stretch, and idle minutes are counted afresh after it. A closure that's
+  known to be long comes before a sighting during it, but a sighting doesn't wait to find that out.
+- A sighting is refused for a bad `now`, then for being later than now, with no grace, and then for
+  being before the first unsettled minute. One within that minute, or a repeat, changes nothing.
 - Two counters that are silent for the same minute add two minutes of blind time or lane silence.
 - Beyond any allowance, a correction adds as few people as will explain the counts. Misses on the
   two sides that cancel out can't be seen.
@@ -41,7 +53,8 @@ None.
   Closed lanes count toward that average, though not toward the usual flow.
 - The people who would pass in silent time at the usual flow are rounded up to a whole person. Only
   silent time in the minutes that may take missed people counts toward that.
-- A missed exit that would fall while every lane is closed goes in the next minute when one isn't.
+- A missed exit that would fall while every lane is closed goes in the next minute when one isn't. If
+  a sighting ends a stretch during a closure, its missed exits all go before that closure.
 - Extra exits correct the entries at once, in provisional estimates. Exits beyond the allowance wait
   for an empty queue.
 - A report that spans minutes is divided among them by time. If it counted anyone, none of it is idle.
@@ -64,8 +77,11 @@ None.
   one that didn't move the clock. It's closed if every lane was, unknown if a counter was silent in
   that minute, 0 s if nobody's queueing, and otherwise the queue length over the pace, rounded up,
   or unknown with no pace. It always gives each side's silent time in the provisional minutes.
+  A minute that a sighting has settled still gives closed or unknown, and not 0 s, by those rules.
 - In Go, a sign's wait stops at the longest `time.Duration`, which only wild counts can reach.
 - The pace is the mean of the corrected exits in the latest ten provisional minutes in which no lane
   was silent and the lanes weren't all closed.
 - The small caller takes a new minute, or a new warning, as a change of the sign. It prints no sign
   until a minute is estimated.
+- If the small caller's first line is a sighting, the queue begins in its minute. A line of five
+  fields is a report, even from a counter named `empty`.
