@@ -1,4 +1,4 @@
-// What all the counters have reported since the queue was last known to be empty.
+// What the counters and the staff have reported since the queue was last known to be empty.
 
 import ./correction { RawMinute, Seen }
 import ./counter { Counter }
@@ -9,6 +9,8 @@ import ./report { Refusal, Report }
 pub type Timeline {
   pub readonly start: Size,
   pub readonly counters: List<Counter>,
+  // The Unix times at which later minutes began with an empty queue, by a sighting.
+  sighted: Set<Int> = Set(),
   pub readonly ledger: ProofOnly<Ledger>,
 }
   claim every counter in @counters { counter.start == @start }
@@ -62,6 +64,15 @@ pub fn Timeline.record(edit self, report: Report) fails Refusal {
   }
 
   @ledger = proof_only(@ledger.with_report(report))
+}
+
+// Notes that the queue was seen empty at a Unix time.
+pub fn Timeline.record_sighting(edit self, time: Int) fails Refusal {
+  if time < @start { fail :too_late }
+
+  minute = time - (time - @start) % 60
+  if minute == @start or @sighted.has(minute) { return }
+  @sighted.add(minute)
 }
 
 // Returns the Unix time at which a minute begins.
@@ -129,9 +140,9 @@ pub fn Timeline.is_fully_reported(self, minute: Size) -> Bool {
 }
 
 // Looks among some `minutes`, from `first` on, for what shows that the queue is empty: the end of
-// `idle_minutes` in a row that are idle, or the beginning of a long closure. Returns how many
-// minutes after `first` the earliest such time is. A closure that begins at `first` has nothing to
-// settle.
+// `idle_minutes` in a row that are idle, the beginning of a long closure, or a sighting. Returns
+// how many minutes after `first` the earliest such time is. A closure that begins at `first` has
+// nothing to settle.
 pub fn Timeline.find_empty_queue(
   self,
   first: Size,
@@ -156,6 +167,10 @@ pub fn Timeline.find_empty_queue(
 
   // How many minutes in a row have been idle, have been closed, and have been closed and still.
   var idle = 0, closed = 0, still = 0
+
+  // Whoever joins during a closure can't leave until a lane opens, whatever a sighting says.
+  var is_anyone_held = false
+  var sighting: Size? = none
   for minute in 0..minutes {
     spec now = from + 60 * minute
 
@@ -176,9 +191,19 @@ pub fn Timeline.find_empty_queue(
     idle = if is_still and @has_idle_lane(first + minute) { idle + 1 } else { 0 }
     closed = if @is_closed(first + minute) { closed + 1 } else { 0 }
     still = if is_still and closed > 0 { still + 1 } else { 0 }
+    is_anyone_held = closed > 0 and (is_anyone_held or @has_entries(first + minute))
+    if sighting is none and not is_anyone_held and @sighted.has(@time_of(first + minute + 1)) {
+      sighting = minute + 1
+    }
+
+    // A closure began before any sighting during it, so it's followed to see whether it's long.
+    if 0 < closed <= minute {
+      if still >= closed_minutes { return minute + 1 - closed }
+    } else if sighting is not none {
+      return sighting
+    }
 
     if idle == idle_minutes { return minute + 1 }
-    if still >= closed_minutes and closed <= minute { return minute + 1 - closed }
 
     // A longer run would take in the minute before this one, which isn't idle. This step also
     // keeps the proof quick.
@@ -187,7 +212,11 @@ pub fn Timeline.find_empty_queue(
     }
   }
 
-  none
+  sighting
+}
+
+fn Timeline.has_entries(self, minute: Size) -> Bool {
+  @counters.any(counter => not counter.is_lane and counter.people_in(minute) > 0)
 }
 
 // The entrances have to be still too, since lanes that take nobody while people arrive have
@@ -211,4 +240,5 @@ pub fn Timeline.forget(edit self, minutes: Size) {
 
   for edit counter in @counters { counter.forget(minutes) }
   @start += 60 * minutes
+  @sighted.retain(time => time > @start)
 }

@@ -16,6 +16,13 @@ fn empty_at(door: Str, left_lane: Str, right_lane: Str) -> Size? {
   drawn(door, left_lane, right_lane).find_empty_queue(0, door.size, 2, 3)
 }
 
+// The same, with a sighting in each of some minutes.
+fn seen_empty_at(minutes: [Int], door: Str, left_lane: Str, right_lane: Str) -> Size? {
+  var timeline = drawn(door, left_lane, right_lane)
+  for minute in minutes { timeline.record_sighting(60 * minute + each(0, 59)) }
+  timeline.find_empty_queue(0, door.size, 2, 3)
+}
+
 test "a side's counters are added up, and so is their silence" {
   expect drawn("7 ", "12", "3 ").raw_minutes(0, 2) == [
     RawMinute {
@@ -97,6 +104,35 @@ test "idle time and long closures are found in the order that they came" {
   expect empty_at("500000", "2xxxxx", "1xxx00") == 1
 }
 
+test "the queue was empty as the minute of a sighting began, whatever is silent" {
+  expect seen_empty_at([2], "555", "222", "111") == 2
+  expect seen_empty_at([3], "555", "222", "   ") == 3
+  expect seen_empty_at([3], "   ", "   ", "   ") == 3
+  expect seen_empty_at([0, 4], "555", "222", "111") is none
+}
+
+test "the earliest evidence is found, of any kind" {
+  expect seen_empty_at([3, 1], "555", "222", "111") == 1
+  expect seen_empty_at([2], "5000", "2000", "1000") == 2
+  expect seen_empty_at([4], "5000", "2000", "1000") == 3
+  expect seen_empty_at([1], "55000", "22xxx", "11xxx") == 1
+  expect seen_empty_at([2], "5000", "2xxx", "1xxx") == 1
+}
+
+test "a sighting during a closure that isn't long ends the stretch" {
+  expect seen_empty_at([2, 3], "500", "2xx", "1xx") == 2
+  expect seen_empty_at([2], "50000", "2xx00", "1xx00") == 2
+  expect seen_empty_at([2], "500000", "2x0xxx", "1xxxxx") == 2
+  expect seen_empty_at([2], "5 1", "2xx", "1xx") == 2
+  expect seen_empty_at([2], "0000", "xxxx", "xxxx") == 2
+}
+
+test "a sighting shows nothing while someone who joined during a closure has had no way out" {
+  expect seen_empty_at([2, 3], "510", "2xx", "1xx") is none
+  expect seen_empty_at([1], "1", "x", "x") is none
+  expect seen_empty_at([2, 3], "510", "2xx", each("1x0", "1x ")) == 3
+}
+
 // Reports nobody from one second of the second minute up to another.
 fn Timeline.stand_still(edit self, counter: Str, from: Int, until: Int, is_closed: Bool) {
   if from == until { return }
@@ -151,4 +187,12 @@ test "forgetting minutes keeps the later ones" {
   timeline.forget(2)
   expect timeline.raw_minutes(0, 3) == later and timeline.find_empty_queue(0, 3, 2, 3) == 3
   expect timeline.time_of(0) == 120
+}
+
+test "forgetting minutes keeps just the later sightings" {
+  var timeline = drawn("5555", "2222", "1111")
+  for time in [60, 120, 200] { timeline.record_sighting(time) }
+  timeline.forget(2)
+  expect timeline.sighted.keys() == [180] and timeline.find_empty_queue(0, 2, 2, 3) == 1
+  expect timeline.record_sighting(119) fails :too_late
 }
