@@ -165,6 +165,15 @@ export fn Queue.push(edit self, report: Report, now: Int) fails Refusal {
   @timeline.record(report)
 }
 
+// Takes in a sighting of an empty queue at the Unix time `time`, which arrived at `now`. It shows
+// that the queue was empty as that minute began. The first `advance` by which the minutes before
+// are all due an estimate settles them, and that can't be undone.
+export fn Queue.saw_empty(edit self, time: Int, now: Int) fails Refusal {
+  @check_time(now)
+  if time > now { fail :in_future }
+  @timeline.record_sighting(time)
+}
+
 // Moves on to the Unix time `now`, and calls back with each estimate that's new or has changed,
 // oldest minute first. A time that has already passed leaves the clock where it is.
 export fn Queue.advance(edit self, now: Int, on_estimate: fn(Estimate)) fails Refusal {

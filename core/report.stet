@@ -18,7 +18,7 @@ pub data Report {
   is_closed: Bool = false,
 }
 
-// Why a report or a time wasn't accepted.
+// Why a report, a sighting or a time wasn't accepted.
 pub type Refusal =
   | bad_time
   | bad_interval

@@ -75,13 +75,25 @@ pub fn Day.report(edit self, counter: Int, from: Int, sight: Sight) {
   )
 }
 
-pub fn Day.advance(edit self) {
+pub fn time_of_day(hour: Int, minute: Int, second: Int = 0) -> Int {
+  3600 * hour + 60 * minute + second
+}
+
+// Staff saw the queue empty at some time. Word of it arrives now, or some seconds later.
+pub fn Day.saw_empty(edit self, time: Int, later: Int = 0) { @queue.saw_empty(time, @now + later) }
+
+pub fn Day.advance(edit self) { _ = @news_after(0) }
+
+// Advances to some seconds past now, and returns what that delivers.
+pub fn Day.news_after(edit self, seconds: Int) -> List<Estimate> {
   var news = List<Estimate>()
-  @queue.advance(@now, estimate => news.push(estimate))
+  @queue.advance(@now + seconds, estimate => news.push(estimate))
   for estimate in news {
     minute = (estimate.minute - @opening) / 60
     if minute == @latest.size { @latest.push(estimate) } else { @latest[minute] = estimate }
   }
+
+  news
 }
 
 // The latest estimate of the minute that begins at some time of day.
