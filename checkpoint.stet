@@ -265,6 +265,9 @@ fn Queue.update(edit self) -> List<Estimate> {
   var ready = @provisional.size
   while @is_ready(ready) { ready += 1 }
 
+  // The sign needs this even if the latest minute settles, and the timeline forgets it.
+  ends_closed = ready > 0 and @timeline.is_closed(ready - 1)
+
   var news = @settle(ready)
   ready -= news.size
 
@@ -277,7 +280,9 @@ fn Queue.update(edit self) -> List<Estimate> {
     if told.get(i) != estimate { news.push(estimate) }
   }
 
-  @latest_sign = @sign_after(news)
+  if (@provisional.last() else news.last()) is some(latest) {
+    @latest_sign = @sign_after(latest, ends_closed)
+  }
 
   proof waits_join(@settled, @provisional)
   proof lane_silences_join(@settled, @provisional)
@@ -302,9 +307,6 @@ fn Queue.settle(edit self, ready: Size) -> List<Estimate> {
   claim is_run(result, old @timeline.start, is_settled: true)
   claim @settled == old @settled + result
   claim all_teach(result, old @totals, @totals, old @timeline.start, @timeline.ledger, @settings)
-
-  // Only idle time can settle every minute that's ready, which the sign relies on.
-  claim if 0 < result.size == ready { @timeline.ledger.is_idle_minute(@timeline.start - 60) }
   claim @provisional == (old @provisional)[min(result.size, (old @provisional).size)..]
   claim every estimate in result { estimate.agrees_with(@timeline.ledger) }
   claim not @timeline.ledger.has_idle_run(

@@ -20,44 +20,34 @@ export fn Queue.sign(self) -> Sign { @latest_sign }
 
 // The sign is worked out along with the estimates, and kept, since a report that comes before the
 // next `advance` may show that a lane was closed.
-fn Queue.sign_after(self, news: [Estimate]) -> Sign {
-  proved require @has_fresh_estimates(), blind_times_follow(@provisional)
-  claim if @provisional.last() is some(latest) {
-    result.follows(latest, @provisional, @timeline.ledger)
-  } else if news.last() is some(idle) {
-    result == Sign { minute: idle.minute, wait: :seconds(0) }
-  } else {
-    result == @latest_sign
-  }
+fn Queue.sign_after(self, latest: Estimate, is_closed: Bool) -> Sign {
+  proved require @has_fresh_estimates(), latest.agrees_with(@timeline.ledger)
+  proved require is_closed
+    == @timeline.ledger.all_lanes_were_closed(latest.minute, latest.minute + 60)
+  proved require latest.blind_seconds
+    == @provisional.sum(estimate => estimate.entries.silent_seconds)
+  claim result.follows(latest, @provisional, @timeline.ledger)
 
-  if @provisional.is_empty() {
-    // A closure's own minutes stay provisional, so the last one to settle was idle.
-    idle = news.last() else return @latest_sign
-    return Sign { minute: idle.minute, wait: :seconds(0) }
-  }
-
-  latest = @provisional[@provisional.size - 1]
   Sign {
     minute: latest.minute,
-    wait: @wait_after(@provisional.size - 1),
+    wait: if is_closed { :closed } else { @wait_after(latest) },
     blind_seconds: latest.blind_seconds,
     lane_silence_seconds: @provisional.sum(estimate => estimate.exits.silent_seconds),
   }
 }
 
-fn Queue.wait_after(self, minute: Size) -> SignWait {
-  proved require minute < @provisional.size, @has_fresh_estimates()
+fn Queue.wait_after(self, latest: Estimate) -> SignWait {
+  proved require @has_fresh_estimates(), latest.agrees_with(@timeline.ledger)
+  proved require not @timeline.ledger.all_lanes_were_closed(latest.minute, latest.minute + 60)
   claim is_wait_after(
     result,
-    @provisional[minute],
+    latest,
     usable_exits(@provisional, @timeline.ledger),
     @timeline.ledger,
   )
 
-  latest = @provisional[minute]
   proof ledger.is_heard_unless_silent(@timeline.ledger, @timeline.ledger.entrances, latest.minute)
   proof ledger.is_heard_unless_silent(@timeline.ledger, @timeline.ledger.lanes, latest.minute)
-  if @timeline.is_closed(minute) { return :closed }
   if latest.entries.silent_seconds > 0 or latest.exits.silent_seconds > 0 { return :unknown }
   if latest.queue_length == 0 { return :seconds(0) }
 

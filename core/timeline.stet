@@ -157,8 +157,6 @@ pub fn Timeline.find_empty_queue(
     end <= minutes and @ledger.is_stretch(from, end, idle_minutes, closed_minutes)
   }
 
-  claim if result == minutes { @ledger.is_idle_minute(from + 60 * minutes - 60) }
-
   // Nothing is overlooked.
   claim if result is none {
     not @ledger.has_idle_run(from, minutes, idle_minutes)

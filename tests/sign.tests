@@ -1,7 +1,7 @@
 // The wait that a sign shows to someone who joins now.
 
 import checkpoint { Settings, Sign, SignWait }
-import ./day { Day, default_settings, knowing }
+import ./day { Day, Sight, default_settings, knowing }
 
 // A sign for some minute past six, with the entrances' and then the lanes' silent time.
 fn showing(minute: Int, wait: SignWait, blind: Int = 0, lane_silence: Int = 0) -> Sign {
@@ -105,6 +105,21 @@ test "closed comes before a silent door, but waits for the next advance" {
 
   day.advance()
   expect day.sign() == showing(0, :closed, blind: 60)
+}
+
+test "a minute that a sighting settles isn't shown as no wait if it was closed or silent" {
+  (door, lane, wait) = each(
+    (Sight.counts(0), Sight.closed, SignWait.closed),
+    (Sight.counts(5), Sight.lost, SignWait.unknown),
+    (Sight.lost, Sight.counts(5), SignWait.unknown),
+  )
+
+  var day = Day()
+  day.live(1, [:counts(10), :counts(8)])
+  day.live(1, [door, lane])
+  day.saw_empty(day.now)
+  _ = day.news_after(60)
+  expect day.settled_minutes() == 2 and day.sign() == showing(1, wait)
 }
 
 test "one open lane is enough for a wait" {
