@@ -34,6 +34,8 @@ type Step =
   // The same, with people passing. Those at the first lane may differ from the rest.
   | flow(Seconds, u8, u8)
   | wait(Seconds)
+  // Staff saw the queue empty some seconds before the grace would end, which may be after now.
+  | saw_empty(u8)
 
 type Steps = List<Step> where it.size <= 24
 
@@ -44,6 +46,8 @@ type Model {
   now: Int = start,
   // What each counter's report says of each second.
   seconds: Map<(Text, Int), Report> = Map(),
+  // The minutes in which the queue was seen empty.
+  sighted: Set<Int> = Set(),
   estimated: Int = 0,
   settled: Int = 0,
   // The minutes at which a stretch has ended.
@@ -57,6 +61,13 @@ fn Model.refusal(self, report: Report) -> Refusal? {
     if @seconds.has((report.counter, time)) { return :overlap }
   }
 
+  none
+}
+
+fn Model.saw_empty(edit self, time: Int) -> Refusal? {
+  if time > @now { return :in_future }
+  if time < start + 60 * @settled { return :too_late }
+  @sighted.add((time - start) / 60)
   none
 }
 
@@ -101,20 +112,40 @@ fn Model.begins_long_closure(self, first: Int) -> Bool {
   false
 }
 
-fn Model.advance(edit self) {
+// Whether someone joined before this minute, and the lanes have been closed ever since.
+fn Model.holds_anyone(self, latest: [Estimate], end: Int) -> Bool {
+  for minute in reverse 0..end {
+    if not @is_closed(minute) { break }
+    if latest[minute].entries.raw > 0 { return true }
+  }
+
+  false
+}
+
+// Whether anything since the last stretch shows that the queue was empty as this minute began.
+fn Model.shows_empty(self, latest: [Estimate], end: Int) -> Bool {
+  var idle = 0
+  for minute in @settled..end {
+    idle = if @is_idle(minute) { idle + 1 } else { 0 }
+  }
+
+  idle == @idle_minutes
+    or @begins_long_closure(end)
+    or (@sighted.has(end) and not @holds_anyone(latest, end))
+}
+
+// It only reads the estimates' raw entries, which `check` looks at.
+fn Model.advance(edit self, latest: [Estimate]) {
   loop {
     age = @now - (start + 60 * @estimated + 60)
     if age < 0 or (age < grace and not @is_complete(@estimated)) { break }
     @estimated += 1
   }
 
-  var run = 0
-  for minute in copy @settled..@estimated {
-    if @begins_long_closure(minute) { @settled = minute }
-    run = if @is_idle(minute) { run + 1 } else { 0 }
-    @ends.add(@settled)
-    if run == @idle_minutes { (run, @settled) = (0, minute + 1) }
-    @ends.add(@settled)
+  for end in @settled + 1..=@estimated {
+    if not @shows_empty(latest, end) { continue }
+    @settled = end
+    @ends.add(end)
   }
 }
 
@@ -245,6 +276,9 @@ fn Model.check(self, latest: [Estimate], totals: Totals) {
 
     // Nor is anyone as a long closure begins.
     if @begins_long_closure(minute + 1) { expect estimate.queue_length == 0 }
+
+    // Nor where staff saw nobody, if there was a way out.
+    if @sighted.has(minute + 1) and not @is_closed(minute) { expect estimate.queue_length == 0 }
   }
 }
 
@@ -276,6 +310,7 @@ test "the library agrees with a model that goes second by second" (
   // This one begins with no totals, and has to settle just the same.
   var novice = Queue(settings, start), novice_settled = List<Estimate>()
   for step in steps {
+    shown = queue.sign()
     var reports = List<Report>()
     match step {
       :report(name, seconds, sight) => {
@@ -302,9 +337,15 @@ test "the library agrees with a model that goes second by second" (
         (next, model.now) = ([until; 4], max(model.now, until))
       }
       :wait(seconds) => model.now += seconds
+      :saw_empty(ago) => {
+        time = model.now + grace - ago
+        var refusal: Refusal? = none
+        queue.saw_empty(time, model.now) catch reason { refusal = reason }
+        expect refusal == model.saw_empty(time)
+        if refusal is none { novice.saw_empty(time, model.now) }
+      }
     }
 
-    shown = queue.sign()
     for report in reports {
       var refusal: Refusal? = none
       queue.push(report, model.now) catch reason { refusal = reason }
@@ -315,12 +356,16 @@ test "the library agrees with a model that goes second by second" (
     }
 
     expect queue.sign() == shown
+
+    // The next step may then find this sighting still waiting, along with what it brings itself.
+    if step is :saw_empty(ago) and ago % 2 == 1 { continue }
+
     queue.advance(model.now, estimate => {
       minute = (estimate.minute - start) / 60
       if minute == latest.size { latest.push(estimate) } else { latest[minute] = estimate }
     })
 
-    model.advance()
+    model.advance(latest)
     model.check(latest, queue.learned())
     expect queue.sign() == model.sign(latest)
 

@@ -1,7 +1,7 @@
 // What staff show by saying that the queue is empty.
 
 import checkpoint { Estimate, Settings, Sign }
-import ./day { Day, default_settings, is_uncorrected, knowing, time_of_day }
+import ./day { Day, Sight, default_settings, is_uncorrected, knowing, time_of_day }
 
 fn lengths(estimates: [Estimate]) -> List<Int> { estimates.map(estimate => estimate.queue_length) }
 
@@ -146,4 +146,36 @@ test "a sighting doesn't send anyone through closed lanes" {
   day.saw_empty(time_of_day(6, 4))
   day.advance()
   expect day.settled_minutes() == 4 and exits(day.latest) == [(8, 2), (0, 0), (0, 0), (2, 1)]
+}
+
+// What each side reports of a minute, and whether staff see the queue empty as it ends.
+type Side = nobody | people(u8) | closed | lost
+data Turn { door: Side, lane: Side, is_seen_empty: Bool }
+
+table sight_of(side: Side) -> Sight {
+  :nobody         => :counts(0)
+  :people(people) => :counts(people)
+  :closed         => :closed
+  :lost           => :lost
+}
+
+test "whenever staff press the button, nobody is lost or leaves by a closed lane" (turns: [Turn]) {
+  var day = Day(Settings { ..knowing(5500, 5000), closed_minutes: 2 })
+  for turn in turns {
+    day.live(1, [sight_of(turn.door), sight_of(turn.lane)])
+    if turn.is_seen_empty { day.saw_empty(day.now) }
+  }
+
+  _ = day.news_after(60)
+  var length = 0
+  for minute, turn in turns {
+    estimate = day.latest[minute]
+    length += estimate.entries.corrected - estimate.exits.corrected
+    expect estimate.queue_length == length >= 0
+    if turn.lane is :closed {
+      expect estimate.exits.corrected == 0
+    } else if turn.is_seen_empty {
+      expect estimate.is_settled and length == 0
+    }
+  }
 }
