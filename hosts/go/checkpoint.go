@@ -125,6 +125,20 @@ var (
 	ErrClosed         = errors.New("checkpoint: the queue is closed")
 )
 
+// A sighting is refused for the same reasons, to errors.Is, but in its own words.
+var (
+	errSightingTooLate  = reworded{ErrTooLate, "checkpoint: the sighting is in a settled minute, or before the first"}
+	errSightingInFuture = reworded{ErrInFuture, "checkpoint: the sighting is later than now"}
+)
+
+type reworded struct {
+	reason error
+	text   string
+}
+
+func (r reworded) Error() string { return r.text }
+func (r reworded) Unwrap() error { return r.reason }
+
 // ErrLost means that the library ran out of memory or met a bug. Close the queue and make another.
 var ErrLost = errors.New("checkpoint: the queue was lost")
 
@@ -161,6 +175,25 @@ func New(config Config, now time.Time) (*Queue, error) {
 // shows their effect.
 func (q *Queue) Push(report Report, now time.Time) error {
 	return q.withNative(func(native *nativeQueue) error { return native.push(report, now) })
+}
+
+// SawEmpty takes in a sighting of an empty queue at seen, which arrived at now. It shows that the
+// queue was empty as that minute began, and the first Advance by which the minutes before are all due
+// an estimate settles them. That can't be undone, and later reports on those minutes are refused.
+// It settles nothing if someone joined during a closure, and no lane has opened since.
+//
+// Sightings may come in any order, and fractions of a second are dropped. One that's later than now
+// gives ErrInFuture, and one before the first unsettled minute gives ErrTooLate. Test for those with
+// errors.Is.
+func (q *Queue) SawEmpty(seen, now time.Time) error {
+	err := q.withNative(func(native *nativeQueue) error { return native.sawEmpty(seen, now) })
+	switch err {
+	case ErrTooLate:
+		return errSightingTooLate
+	case ErrInFuture:
+		return errSightingInFuture
+	}
+	return err
 }
 
 // Advance moves on to now, and calls OnEstimate with what's new, oldest minute first. Call it every

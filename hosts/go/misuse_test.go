@@ -71,6 +71,7 @@ func TestCallbackMayPushAndClose(t *testing.T) {
 	must(t, queue.Advance(at(2)))
 	expectError(t, queue.Advance(at(3)), ErrClosed)
 	expectError(t, queue.Push(saw("door", 2, 1), at(3)), ErrClosed)
+	expectError(t, queue.SawEmpty(at(3), at(3)), ErrClosed)
 	_, err := queue.Learned()
 	expectError(t, err, ErrClosed)
 	_, err = queue.Sign()
@@ -100,6 +101,7 @@ func TestRunningOutOfMemoryIsAnError(t *testing.T) {
 	queue.native.heap.limit = 100_000
 	expectError(t, queue.Advance(at(24*60)), ErrLost)
 	expectError(t, queue.Push(saw("door", 0, 1), at(1)), ErrLost)
+	expectError(t, queue.SawEmpty(at(1), at(1)), ErrLost)
 	_, err := queue.Sign()
 	expectError(t, err, ErrLost)
 	_, err = queue.Learned()

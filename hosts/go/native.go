@@ -134,6 +134,12 @@ func (n *nativeQueue) push(report Report, now time.Time) error {
 	})
 }
 
+func (n *nativeQueue) sawEmpty(seen, now time.Time) error {
+	return tryRefusable(func(result *C.checkpoint_NothingOrRefusal) C.checkpoint_TryStatus {
+		return C.checkpoint_try_Queue_saw_empty(&n.heap, &n.handle, unix(seen), unix(now), result)
+	})
+}
+
 func (n *nativeQueue) advance(now time.Time) ([]Estimate, error) {
 	var news []Estimate
 	context := cgo.NewHandle(&news)
