@@ -1,5 +1,6 @@
 // Replay reads a log of reports from standard input, and prints each estimate that they lead to.
 // A line of the log is: counter,from,until,people,open|closed
+// or, for a sighting of an empty queue: empty,time
 package main
 
 import (
@@ -62,9 +63,9 @@ func exitOnError(err error) {
 	}
 }
 
-// replay takes each report to have arrived as it ended, where a live service would pass time.Now().
-// It calls onSign whenever the sign changes, warns of a report that's refused, and stops at a line
-// that it can't read.
+// replay takes each report to have arrived as it ended, and each sighting at its own time, where a
+// live service would pass time.Now(). It calls onSign whenever the sign changes, warns of a line
+// that's refused, and stops at one that it can't read.
 func replay(config checkpoint.Config, onSign func(checkpoint.Sign), log io.Reader, warnings io.Writer) error {
 	reader := csv.NewReader(log)
 	reader.FieldsPerRecord = 5
@@ -73,28 +74,31 @@ func replay(config checkpoint.Config, onSign func(checkpoint.Sign), log io.Reade
 	var shown checkpoint.Sign
 	for {
 		fields, err := reader.Read()
+		parse := parseReport
 		if err == io.EOF {
 			return nil
+		} else if errors.Is(err, csv.ErrFieldCount) && len(fields) == 2 && fields[0] == "empty" {
+			parse = parseSighting
 		} else if err != nil {
 			return err
 		}
 		line, _ := reader.FieldPos(0)
-		report, err := parseReport(fields)
+		event, err := parse(fields)
 		if err != nil {
 			return fmt.Errorf("line %d: %w", line, err)
 		}
 
 		if queue == nil {
-			if queue, err = checkpoint.New(config, report.From); err != nil {
+			if queue, err = checkpoint.New(config, event.began); err != nil {
 				return err
 			}
 			defer queue.Close()
 		}
-		if err := queue.Push(report, report.Until); errors.Is(err, checkpoint.ErrLost) {
+		if err := event.give(queue); errors.Is(err, checkpoint.ErrLost) {
 			return err
 		} else if err != nil {
 			fmt.Fprintf(warnings, "line %d: %v\n", line, err)
-		} else if err := queue.Advance(report.Until); err != nil {
+		} else if err := queue.Advance(event.arrived); err != nil {
 			return err
 		}
 
@@ -119,10 +123,22 @@ func parseTotals(text string) (checkpoint.Totals, error) {
 	return checkpoint.Totals{Entries: entries, Exits: exits}, nil
 }
 
-func parseReport(fields []string) (checkpoint.Report, error) {
+// An event is one line of the log.
+type event struct {
+	began, arrived time.Time
+	give           func(*checkpoint.Queue) error
+}
+
+func parseSighting(fields []string) (event, error) {
+	seen, err := time.Parse(time.RFC3339, fields[1])
+	give := func(queue *checkpoint.Queue) error { return queue.SawEmpty(seen, seen) }
+	return event{seen, seen, give}, err
+}
+
+func parseReport(fields []string) (event, error) {
 	state := fields[4]
 	if state != "open" && state != "closed" {
-		return checkpoint.Report{}, fmt.Errorf("%q is neither open nor closed", state)
+		return event{}, fmt.Errorf("%q is neither open nor closed", state)
 	}
 	from, fromErr := time.Parse(time.RFC3339, fields[1])
 	until, untilErr := time.Parse(time.RFC3339, fields[2])
@@ -130,7 +146,8 @@ func parseReport(fields []string) (checkpoint.Report, error) {
 	report := checkpoint.Report{
 		Counter: fields[0], From: from, Until: until, People: people, Closed: state == "closed",
 	}
-	return report, errors.Join(fromErr, untilErr, peopleErr)
+	give := func(queue *checkpoint.Queue) error { return queue.Push(report, until) }
+	return event{from, until, give}, errors.Join(fromErr, untilErr, peopleErr)
 }
 
 func describe(e checkpoint.Estimate) string {

@@ -104,6 +104,39 @@ func TestAnUnreadableLineIsNamed(t *testing.T) {
 	}
 }
 
+//go:embed sighting.csv
+var sighting string
+
+const settledBySighting = `06:00 settled      in  12+0   out   9+1   queue   2  waited 6s
+06:01 settled      in  10+0   out   9+1   queue   2  waited 12s
+06:02 settled      in   8+0   out   9+1   queue   0  waited 6s
+`
+
+func TestASightingIsALineOfTwoFields(t *testing.T) {
+	const early, late = "empty,2027-01-08T06:00:30Z\n", "empty,2027-01-08T06:01:00Z\n"
+	const warning = "checkpoint: the sighting is in a settled minute, or before the first\n"
+	for _, test := range []struct{ name, options, log, want string }{
+		{"the sample", "-lanes lane", sighting, settledBySighting},
+		{"two that are too late", "-lanes lane", sighting + late + late, settledBySighting + "line 8: " + warning + "line 9: " + warning},
+		{"one on the first line", "-lanes lane", early + sighting, settledBySighting},
+		{"a counter named empty", "-lanes empty", strings.ReplaceAll(sighting, "lane", "empty"), settledBySighting},
+	} {
+		if got, err := run("-settled "+test.options, test.log); got != test.want || err != nil {
+			t.Errorf("%s: got the error %v and\n%s", test.name, err, got)
+		}
+	}
+}
+
+func TestAnUnreadableSightingStopsTheRun(t *testing.T) {
+	const seen = "2027-01-08T06:03:00Z"
+	for _, line := range []string{"empty,soon", "empty,", "empty", "empty," + seen + ",0", "door," + seen} {
+		got, err := run("-settled -lanes lane", sighting+line+"\nempty,2027-01-08T06:01:00Z\n")
+		if err == nil || !strings.Contains(got, "line 8:") || strings.Contains(got, "line 9:") {
+			t.Errorf("with %q, got the error %v and\n%s", line, err, got)
+		}
+	}
+}
+
 // TestMain lets a test run this program as the command itself.
 func TestMain(m *testing.M) {
 	if os.Getenv("RUN_REPLAY") != "" {
