@@ -217,8 +217,8 @@ throughout.
 
 ## Come through a restart
 
-The queue was empty as the first unsettled minute began. So begin there, and push the reports since
-then again. You have to save three things:
+The queue was empty as the first unsettled minute began. So begin there, and give the reports and
+sightings since then again. You have to save four things:
 
 - **That minute,** which is the one after the last settled estimate, or the queue's first if there's
   none. Save it once `Advance` has returned, and not in `OnEstimate`, since the queue needn't be
@@ -226,9 +226,10 @@ then again. You have to save three things:
 - **The totals,** from `queue.Learned()`. Save them with the minute, in one write and before the next
   `Advance`, or a restart may learn from a stretch twice or not at all.
 - **The accepted reports that end after that minute begins.** Drop older ones once it's saved.
+- **The accepted sightings from after it begins,** since one may still be waiting for its minutes.
 
 ```go
-func resume(config checkpoint.Config, first time.Time, learned checkpoint.Totals, kept []checkpoint.Report, now time.Time) (*checkpoint.Queue, error) {
+func resume(config checkpoint.Config, first time.Time, learned checkpoint.Totals, kept []checkpoint.Report, sightings []time.Time, now time.Time) (*checkpoint.Queue, error) {
 	config.Learned = learned
 	queue, err := checkpoint.New(config, first)
 	if err != nil {
@@ -246,6 +247,11 @@ func resume(config checkpoint.Config, first time.Time, learned checkpoint.Totals
 		}
 		err = cmp.Or(err, queue.Push(report, now))
 	}
+	for _, seen := range sightings { // Any sooner, and they'd settle minutes without their reports.
+		if !seen.Before(first) {
+			err = cmp.Or(err, queue.SawEmpty(seen, now))
+		}
+	}
 	if err == nil {
 		err = queue.Advance(now)
 	}
@@ -257,9 +263,10 @@ func resume(config checkpoint.Config, first time.Time, learned checkpoint.Totals
 }
 ```
 
-Then go on with `Push` and `Advance` as before. The estimates from that minute on come again, and
-any reports that were lost while you were down count as silence. If every minute had settled, the
-sign is unknown until the next one is estimated.
+Then go on as before. The estimates from that minute on come again, and any reports that were lost
+while you were down count as silence. If every minute had settled, the sign is unknown until the next
+one is estimated. What's left of a report that was cut is divided afresh, which can move a person by
+a minute, and if nobody's left in it, it can count as idle or closed time.
 
 ## What's proved
 

@@ -10,7 +10,7 @@ import (
 )
 
 // resume is the function that README.md shows.
-func resume(config Config, first time.Time, learned Totals, kept []Report, now time.Time) (*Queue, error) {
+func resume(config Config, first time.Time, learned Totals, kept []Report, sightings []time.Time, now time.Time) (*Queue, error) {
 	config.Learned = learned
 	queue, err := New(config, first)
 	if err != nil {
@@ -27,6 +27,11 @@ func resume(config Config, first time.Time, learned Totals, kept []Report, now t
 			report.From = first
 		}
 		err = cmp.Or(err, queue.Push(report, now))
+	}
+	for _, seen := range sightings { // Any sooner, and they'd settle minutes without their reports.
+		if !seen.Before(first) {
+			err = cmp.Or(err, queue.SawEmpty(seen, now))
+		}
 	}
 	if err == nil {
 		err = queue.Advance(now)
@@ -45,8 +50,9 @@ type moment struct {
 	learned Totals
 }
 
-// runWithRestarts starts the service again after every so many reports.
-func runWithRestarts(t *testing.T, config Config, reports []Report, every int) (settled []Estimate, live []moment) {
+// runWithRestarts starts the service again after every so many reports. Each sighting arrives
+// with the first report that ends after it.
+func runWithRestarts(t *testing.T, config Config, reports []Report, every int, sightings ...time.Time) (settled []Estimate, live []moment) {
 	var latest Estimate
 	config.OnEstimate = func(e Estimate) {
 		if e.Settled {
@@ -58,15 +64,18 @@ func runWithRestarts(t *testing.T, config Config, reports []Report, every int) (
 	}
 	var learned Totals
 	var kept []Report
-	now := opening
+	now, given := opening, 0
 	for batch := range slices.Chunk(reports, every) {
 		first := at(len(settled))
 		kept = slices.DeleteFunc(kept, func(report Report) bool { return !report.Until.After(first) })
-		queue, err := resume(config, first, learned, kept, now)
+		queue, err := resume(config, first, learned, kept, sightings[:given], now)
 		must(t, err)
 		for _, report := range batch {
 			now = report.Until
 			must(t, queue.Push(report, now))
+			for ; given < len(sightings) && !sightings[given].After(now); given++ {
+				must(t, queue.SawEmpty(sightings[given], now))
+			}
 			must(t, queue.Advance(now))
 			kept = append(kept, report)
 			learned, err = queue.Learned()
@@ -105,6 +114,22 @@ func TestRestartsDoNotChangeTheEstimatesOrTheSign(t *testing.T) {
 	}
 	if !slices.ContainsFunc(wantLive, func(m moment) bool { return m.latest.Exits.Allowance > 0 }) {
 		t.Error("no minute had an allowance, so this day doesn't test the totals")
+	}
+}
+
+func TestARestartKeepsASightingThatHasNotSettledYet(t *testing.T) {
+	// The spare lane never reports, so each sighting waits out the grace. Some reports span its time.
+	var reports []Report
+	for from := opening; from.Before(at(12)); from = from.Add(25 * time.Second) {
+		until := from.Add(25 * time.Second)
+		reports = append(reports, Report{"door", from, until, 10, false}, Report{"lane", from, until, 7, false})
+	}
+	config := Config{Entrances: []string{"door"}, Lanes: []string{"lane", "spare"}, MaxGap: time.Minute}
+	sightings := []time.Time{at(3), at(4).Add(30 * time.Second), at(9)}
+	want, _ := runWithRestarts(t, config, reports, len(reports), sightings...)
+	got, _ := runWithRestarts(t, config, reports, 1, sightings...)
+	if len(got) != 9 || !slices.Equal(got, want) {
+		t.Errorf("got  %+v\nwant %+v", got, want)
 	}
 }
 
