@@ -32,14 +32,36 @@ func simulateDay(random *rand.Rand) []passenger {
 			if random.Float64() > 0.3*math.Sin(math.Pi*second/(5*3600)) {
 				continue
 			}
-			joined := waveStart + second
-			lane := slices.Index(freeAt, slices.Min(freeAt))
-			left := max(joined+30, freeAt[lane])
-			freeAt[lane] = left + 10 + 10*random.Float64()
-			passengers = append(passengers, passenger{joined, left, lane})
+			passengers = append(passengers, join(random, freeAt, waveStart+second))
 		}
 	}
 	return passengers
+}
+
+// simulateBusyDay has the same waves, and never fewer than three passengers a minute.
+func simulateBusyDay(random *rand.Rand) []passenger {
+	var passengers []passenger
+	freeAt := make([]float64, len(dayCounters)-1)
+	for second := 0.0; second < 60*(dayMinutes-1); second++ {
+		wave := 0.0
+		if second > 4*3600 && second < 21*3600 {
+			wave = 0.3 * math.Sin(math.Pi*math.Mod(second-4*3600, 6*3600)/(5*3600))
+		}
+		if random.Float64() <= max(wave, 0.05) {
+			passengers = append(passengers, join(random, freeAt, second))
+		}
+	}
+	return passengers
+}
+
+const walkSeconds = 30
+
+// join sends someone to the lane that's free first.
+func join(random *rand.Rand, freeAt []float64, joined float64) passenger {
+	lane := slices.Index(freeAt, slices.Min(freeAt))
+	left := max(joined+walkSeconds, freeAt[lane])
+	freeAt[lane] = left + 10 + 10*random.Float64()
+	return passenger{joined, left, lane}
 }
 
 type faults struct {

@@ -4,6 +4,7 @@ package checkpoint
 
 import (
 	"math/rand/v2"
+	"slices"
 	"testing"
 	"time"
 )
@@ -16,7 +17,7 @@ type liveDay struct {
 
 // live judges each minute by its first wait that isn't AtLeast, and each passenger's sign by what
 // it showed as they joined. A sign with no figure is taken for no wait.
-func live(t *testing.T, random *rand.Rand, faults faults, learned Totals) liveDay {
+func live(t *testing.T, random *rand.Rand, passengers []passenger, faults faults, learned Totals, sightings ...time.Time) liveDay {
 	first := make([]Estimate, dayMinutes)
 	config := Config{Entrances: dayCounters[:1], Lanes: dayCounters[1:], Learned: learned}
 	config.OnEstimate = func(e Estimate) {
@@ -26,7 +27,6 @@ func live(t *testing.T, random *rand.Rand, faults faults, learned Totals) liveDa
 	}
 	queue := open(t, config)
 
-	passengers := simulateDay(random)
 	var signError time.Duration
 	next := 0
 	for _, report := range countDay(random, passengers, faults) {
@@ -37,6 +37,9 @@ func live(t *testing.T, random *rand.Rand, faults faults, learned Totals) liveDa
 			signError += (sign.Wait - waited).Abs()
 		}
 		must(t, queue.Push(report, report.Until))
+		for ; len(sightings) > 0 && !sightings[0].After(report.Until); sightings = sightings[1:] {
+			must(t, queue.SawEmpty(sightings[0], report.Until))
+		}
 		must(t, queue.Advance(report.Until))
 	}
 
@@ -64,12 +67,38 @@ func TestLiveWaitsAreCloseToTheTruthOnceTheMiscountIsLearned(t *testing.T) {
 	} {
 		t.Run(test.name, func(t *testing.T) {
 			random := rand.New(rand.NewPCG(1, 2))
-			yesterday := live(t, random, test.yesterday, Totals{})
-			today := live(t, random, test.today, yesterday.learned)
+			yesterday := live(t, random, simulateDay(random), test.yesterday, Totals{})
+			today := live(t, random, simulateDay(random), test.today, yesterday.learned)
 			t.Logf("provisional waits are off by %v, and the sign by %v", today.provisionalError, today.signError)
 			if max(today.provisionalError, today.signError) > test.tolerance {
 				t.Errorf("want at most %v", test.tolerance)
 			}
 		})
+	}
+}
+
+// hourlySightings are the hours at which nobody is held up, though some may be walking through.
+func hourlySightings(passengers []passenger) (sightings []time.Time) {
+	for hour := 1; hour < 24; hour++ {
+		second := float64(3600 * hour)
+		if !slices.ContainsFunc(passengers, func(p passenger) bool { return p.joined+walkSeconds < second && second < p.left }) {
+			sightings = append(sightings, at(60*hour))
+		}
+	}
+	return sightings
+}
+
+func TestSightingsKeepTheSignCloseOnADayThatIsNeverIdle(t *testing.T) {
+	for _, faults := range []faults{{doorMisses: 0.01, laneMisses: 0.03}, {doorMisses: 0.03, laneMisses: 0.01}} {
+		random := rand.New(rand.NewPCG(1, 2))
+		var day liveDay
+		for range 2 {
+			passengers := simulateBusyDay(random)
+			day = live(t, random, passengers, faults, day.learned, hourlySightings(passengers)...)
+			t.Logf("with %+v, the sign is off by %v", faults, day.signError)
+		}
+		if day.signError > 45*time.Second {
+			t.Errorf("with %+v, the second day's sign is off by %v", faults, day.signError)
+		}
 	}
 }

@@ -108,6 +108,50 @@ func TestABacklogOfManyClosuresDoesNotStallTheQueue(t *testing.T) {
 	}
 }
 
+func TestABacklogOfManySightingsDoesNotStallTheQueue(t *testing.T) {
+	const minutes = 30 * dayMinutes
+	for name, test := range map[string]struct {
+		joined             int64
+		closed             bool
+		firstSeen, settled int
+	}{
+		"with the lanes open":                {MaxPeople, false, 1, minutes},
+		"in one closure":                     {0, true, 2, minutes},
+		"in a closure that holds its people": {MaxPeople, true, 2, 0},
+	} {
+		settled := 0
+		config, counters := largeCheckpoint(func(e Estimate) {
+			if e.Settled {
+				settled++
+			}
+		})
+		config.ClosedMinutes, config.MaxGap = minutes, 2*minutes*time.Minute
+		queue := open(t, config)
+		end := at(minutes)
+
+		// Nobody reports on the first minute, so that a closure has something before it.
+		for i, counter := range counters {
+			report := Report{Counter: counter, From: at(1), Until: end, Closed: test.closed}
+			if i < len(config.Entrances) {
+				report.People = test.joined
+			}
+			must(t, queue.Push(report, end))
+		}
+		usual := timeAdvance(t, queue, end)
+
+		settling := processorTime(t, func() {
+			for minute := minutes; minute >= test.firstSeen; minute-- {
+				must(t, queue.SawEmpty(at(minute), end))
+			}
+		})
+		settling += timeAdvance(t, queue, end)
+		t.Logf("%s: settling took %v, and estimating %v", name, settling, usual)
+		if settled != test.settled || settling > 10*usual {
+			t.Errorf("%s: settled %d minutes, want %d in at most ten times as long", name, settled, test.settled)
+		}
+	}
+}
+
 func timeAdvance(t *testing.T, queue *Queue, now time.Time) time.Duration {
 	return processorTime(t, func() { must(t, queue.Advance(now)) })
 }
