@@ -115,6 +115,7 @@ export fn Queue.new(settings: Settings, now: Int) -> Queue fails BadSettings {
       and result.clock == now
       and result.timeline.start == now / 60 * 60
       and result.timeline.ledger.reports.is_empty()
+      and result.timeline.ledger.sightings.is_empty()
       and result.latest().is_empty()
       and result.learned() == settings.learned
       and result.sign()
@@ -169,8 +170,22 @@ export fn Queue.push(edit self, report: Report, now: Int) fails Refusal {
 // that the queue was empty as that minute began. The first `advance` by which the minutes before
 // are all due an estimate settles them, and that can't be undone.
 export fn Queue.saw_empty(edit self, time: Int, now: Int) fails Refusal {
+  claim succeeds == ((old self).accepts_time(now) and old @timeline.start <= time <= now)
+
+  // No estimate changes, and nor do the sign, the totals and the clock.
+  claim identical(self, Queue { ..old self, timeline: @timeline })
+  claim @timeline.start == old @timeline.start
+
+  // Nothing at all changes if it's refused, within the first unsettled minute or a repeat.
+  claim if succeeds and (old @timeline.ledger).is_new_sighting(time, @timeline.start) {
+    @timeline.ledger == (old @timeline.ledger).with_sighting(time)
+  } else {
+    identical(self, old self)
+  }
+
   @check_time(now)
   if time > now { fail :in_future }
+  proof sighting_leaves_settled_minutes_alone(self, time)
   @timeline.record_sighting(time)
 }
 
@@ -224,12 +239,19 @@ export fn Queue.advance(edit self, now: Int, on_estimate: fn(Estimate)) fails Re
   // A closure takes nobody who joined during it out of the queue, however long it is.
   claim if succeeds { closures_keep_people(@latest(), @timeline.ledger) }
 
-  // Nothing is held back, so idle time and long closures have settled by the end of the grace.
+  // Nobody is shown as queueing when staff saw nobody, if there was a way out.
+  claim if succeeds { sightings_show_empty(@latest(), @timeline.ledger) } by {
+    stretches_end_at_sightings(@settled, @first_minute(), @timeline.ledger, @settings)
+    no_sighting_is_passed(@provisional, @timeline.start, @timeline.ledger)
+  }
+
+  // Nothing is held back, so all evidence has settled its stretch by the end of the grace.
   claim if succeeds { @has_nothing_pending() }
   claim if succeeds {
     overdue = (@clock - @settings.grace_seconds - @timeline.start) / 60
     not @timeline.ledger.has_idle_run(@timeline.start, overdue, @settings.idle_minutes)
       and not @timeline.ledger.has_long_closure(@timeline.start, overdue, @settings.closed_minutes)
+      and not @timeline.ledger.has_sighting(@timeline.start, overdue)
   }
 
   // No report is dropped, and none is made up for a silent counter.
@@ -321,6 +343,8 @@ fn Queue.settle(edit self, ready: Size) -> List<Estimate> {
     @settings.closed_minutes,
   )
 
+  claim not @timeline.ledger.has_sighting(@timeline.start, ready - result.size)
+
   var settled = List<Estimate>()
   while @timeline.find_empty_queue(
     settled.size,
@@ -387,13 +411,12 @@ fn Queue.estimates(self, first: Size, minutes: Size, is_settled: Bool) -> List<E
   claim lane_silences_follow(result)
   claim if is_settled and result.last() is some(last) { last.queue_length == 0 }
 
-  proof if is_settled
-      and @timeline.ledger.ends_idle_run(from + 60 * minutes, @settings.idle_minutes) {
-    ledger.evidence_ends_open(@timeline.ledger, from + 60 * minutes, @settings.idle_minutes)
-  }
-
   var raw = @timeline.raw_minutes(first, minutes)
   spec reported = raw
+  proof if is_settled {
+    stretch_can_end_empty(raw, from, @timeline.ledger, @settings)
+  }
+
   if not is_settled { learning.add_allowances(edit raw, @totals) }
   corrected = correction.correct(raw, ends_empty: is_settled)
   matched = waits.match_totals(corrected)

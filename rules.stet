@@ -63,6 +63,16 @@ spec fn closures_keep_people(estimates: [Estimate], accepted: Ledger) -> Bool {
   }
 }
 
+// Whether nobody's queueing at the end of a minute after which staff saw nobody, unless every lane
+// was closed throughout it.
+spec fn sightings_show_empty(estimates: [Estimate], accepted: Ledger) -> Bool {
+  every estimate in estimates {
+    not accepted.was_seen_empty(estimate.minute + 60)
+      or accepted.all_lanes_were_closed(estimate.minute, estimate.minute + 60)
+      or (estimate.is_settled and estimate.queue_length == 0)
+  }
+}
+
 // Whether each wait that's known is what the corrected counts give, first in, first out.
 spec fn waits_follow(estimates: [Estimate]) -> Bool {
   every i, estimate in estimates {
@@ -265,6 +275,7 @@ spec fn Queue.has_nothing_pending(self) -> Bool {
     and not @timeline.ledger.has_long_closure(
       @timeline.start, @provisional.size, @settings.closed_minutes,
     )
+    and not @timeline.ledger.has_sighting(@timeline.start, @provisional.size)
 }
 
 // Whether every minute that had an estimate still has one, and the settled ones haven't changed.

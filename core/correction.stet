@@ -74,10 +74,22 @@ pub spec fn turns_at(minutes: [CorrectedMinute], turn: Int) -> Bool {
   }
 }
 
+// Whether nobody joins or leaves, and no lane is silent, in any closure that the minutes end with.
+pub spec fn can_end_empty(minutes: [RawMinute]) -> Bool {
+  every i, minute in minutes {
+    (any later in i..minutes.size { not minutes[later].is_closed })
+      or (minute.entries.with_allowance() == 0 and weighs_nothing(minute.exits))
+  }
+}
+
+pub spec fn weighs_nothing(seen: Seen) -> Bool {
+  seen.with_allowance() == 0 and seen.silent_seconds == 0
+}
+
 // More exits than entries always show that the entrances missed people. More entries than exits may
 // just be a queue, so they're only put down to the lanes if the stretch `ends_empty`.
 pub fn correct(minutes: [RawMinute], ends_empty: Bool) -> List<CorrectedMinute> {
-  proved require if ends_empty { minutes.last()?.is_closed != true }
+  proved require if ends_empty { can_end_empty(minutes) }
   claim result.size == minutes.size
   claim every minute in result { is_sound(minute) }
   claim lengths_follow(result)
@@ -175,7 +187,11 @@ fn missed_entries(minutes: [RawMinute], lengths: [Int]) -> List<Int> {
 // time is played backward from there, the lanes are the way in, so the same method serves.
 fn missed_exits(minutes: [RawMinute], lengths: [Int]) -> List<Int> {
   require lengths.size == minutes.size + 1
-  proved require minutes.last()?.is_closed != true
+  proved require can_end_empty(minutes),
+    every i, minute in minutes {
+      lengths[i + 1] == lengths[i] + minute.entries.with_allowance() - minute.exits.with_allowance()
+    }
+
   claim result.size == lengths.size and result[minutes.size] == 0
   claim every i in 0..result.size {
     every j in i..result.size { result[i] >= result[j] }
@@ -189,6 +205,15 @@ fn missed_exits(minutes: [RawMinute], lengths: [Int]) -> List<Int> {
 
   shortfalls = lengths.reversed().map(length => lengths[minutes.size] - length)
   var missed = spread(minutes.reversed().map(minute => minute.exits), shortfalls).reversed()
+
+  // None are put in a closure that the stretch ends with.
+  spec closing = (minutes.find_last_where(minute => not minute.is_closed) else -1) + 1
+  prove every i in closing..minutes.size {
+    lengths[i] == lengths[i + 1] and weighs_nothing(minutes[i].exits)
+  }
+
+  prove every i in closing..minutes.size + 1 { lengths[i] == lengths[minutes.size] }
+  prove every i in closing..minutes.size + 1 { missed[i] == 0 }
 
   // Anyone who would have left while the lanes were closed waits until one opens.
   for i, minute in minutes {
@@ -206,6 +231,9 @@ fn spread(side: [Seen], shortfalls: [Int]) -> List<Int> {
   claim result.size == shortfalls.size and result[0] == 0 and result.is_sorted()
   claim every i, shortfall in shortfalls { result[i] >= shortfall }
   claim shortfalls.has(result[side.size])
+  claim every end in 0..side.size + 1 {
+    if every i in 0..end { weighs_nothing(side[i]) and shortfalls[i + 1] <= 0 } { result[end] == 0 }
+  }
 
   worst = shortfalls.find_max_by(shortfall => shortfall) else never
   due = share_out(shortfalls[worst], side, worst)
@@ -227,6 +255,9 @@ fn share_out(people: Int, side: [Seen], minutes: Size) -> List<Int> {
   require people >= 0, minutes <= side.size
   claim result.size == minutes + 1
   claim every total in result { 0 <= total <= people }
+  claim every end in 0..minutes + 1 {
+    if every i in 0..end { weighs_nothing(side[i]) } { result[end] == 0 }
+  }
 
   counts = side[..minutes].map(seen => seen.with_allowance())
   silences = side[..minutes].map(seen => Int(seen.silent_seconds))
@@ -254,6 +285,9 @@ fn running_shares(people: Int, weights: [Int]) -> List<Int> {
   require people >= 0
   claim result.size == weights.size + 1
   claim every total in result { 0 <= total <= people }
+  claim every end in 0..weights.size + 1 {
+    if every i in 0..end { weights[i] == 0 } { result[end] == 0 }
+  }
 
   whole_weight = weights.sum()
   var totals: List<Int> = [0], weight_so_far = 0
@@ -269,7 +303,7 @@ fn running_shares(people: Int, weights: [Int]) -> List<Int> {
 // are added only as the other side sees them.
 fn share(people: Int, weight: Int, whole_weight: Int) -> Int {
   require people >= 0, 0 <= weight <= whole_weight
-  claim 0 <= result <= people
+  claim 0 <= result <= people and (weight > 0 or result == 0)
 
   if whole_weight == 0 { return 0 }
   people.mul_div(weight, whole_weight, :half_even) else never

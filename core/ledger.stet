@@ -1,15 +1,37 @@
-// The rules, stated of the accepted reports alone. Only claims use this module. It shares no code
-// with the counters, so that a slip in their bookkeeping can't change what a claim means.
+// The rules, stated of the accepted reports and sightings alone. Only claims use this module. It
+// shares no code with the counters, so that a slip in their bookkeeping can't change what a claim
+// means.
 
 import ./report { Report }
 
 // The counters' names, and every report that was ever accepted. All times here are Unix times.
-pub spec data Ledger { entrances: List<Text>, lanes: List<Text>, reports: List<Report> }
+pub spec data Ledger {
+  entrances: List<Text>,
+  lanes: List<Text>,
+  reports: List<Report>,
+  // The time of each accepted sighting, but for those that change nothing.
+  sightings: List<Int> = [],
+}
 
 pub spec fn Ledger.names(self) -> [Text] { @entrances + @lanes }
 
 pub spec fn Ledger.with_report(self, report: Report) -> Ledger {
   Ledger { ..self, reports: @reports + [report] }
+}
+
+pub spec fn Ledger.with_sighting(self, time: Int) -> Ledger {
+  Ledger { ..self, sightings: @sightings + [time] }
+}
+
+// Whether the queue was seen empty in the minute that begins at `from`.
+pub spec fn Ledger.was_seen_empty(self, from: Int) -> Bool {
+  any time in @sightings { from <= time < from + 60 }
+}
+
+// Whether a sighting is past the first unsettled minute, and isn't a repeat.
+pub spec fn Ledger.is_new_sighting(self, time: Int, settled_until: Int) -> Bool {
+  minute = (time - settled_until) / 60
+  minute >= 1 and not @was_seen_empty(settled_until + 60 * minute)
 }
 
 pub spec fn covers(report: Report, name: Str, time: Int) -> Bool {
@@ -96,7 +118,7 @@ pub proof fn spoils_evidence(accepted: Ledger, time: Int, idle_minutes: Int, bac
 }
 
 // A lane was open in the last minute of that evidence.
-pub proof fn evidence_ends_open(accepted: Ledger, time: Int, idle_minutes: Int) {
+proof fn evidence_ends_open(accepted: Ledger, time: Int, idle_minutes: Int) {
   require idle_minutes >= 1, accepted.ends_idle_run(time, idle_minutes)
   claim not accepted.all_lanes_were_closed(time - 60, time)
 
@@ -127,7 +149,7 @@ pub spec fn Ledger.has_idle_run(self, from: Int, minutes: Int, idle_minutes: Int
   any end in idle_minutes..minutes + 1 { @ends_idle_run(from + 60 * end, idle_minutes) }
 }
 
-// The other kind: a closure begins at `from`, and is still unbroken at `until`, when nobody has
+// The second kind: a closure begins at `from`, and is still unbroken at `until`, when nobody has
 // joined for `closed_minutes` of it.
 pub spec fn Ledger.is_long_closure(self, from: Int, until: Int, closed_minutes: Int) -> Bool {
   from <= until - 60 * closed_minutes
@@ -146,6 +168,29 @@ pub spec fn Ledger.has_long_closure(self, from: Int, minutes: Int, closed_minute
   }
 }
 
+pub spec fn Ledger.had_entries(self, from: Int) -> Bool {
+  any name in @entrances { @people_in(name, from) > 0 }
+}
+
+// Whether someone was counted in during some minutes, which begin at `from`, and every lane was
+// closed from that minute to their end.
+pub spec fn Ledger.holds_anyone(self, from: Int, minutes: Int) -> Bool {
+  any joined in 0..minutes {
+    @had_entries(from + 60 * joined)
+      and @all_lanes_were_closed(from + 60 * joined, from + 60 * minutes)
+  }
+}
+
+// The third kind: the queue was seen empty in the minute after them, and everyone had a way out.
+pub spec fn Ledger.ends_at_sighting(self, from: Int, minutes: Int) -> Bool {
+  @was_seen_empty(from + 60 * minutes) and not @holds_anyone(from, minutes)
+}
+
+// Whether such a sighting comes after any of some minutes, which begin at `from`.
+pub spec fn Ledger.has_sighting(self, from: Int, minutes: Int) -> Bool {
+  any end in 1..minutes + 1 { @ends_at_sighting(from, end) }
+}
+
 // Whether some minutes, which begin at `from`, end at the first evidence of an empty queue.
 pub spec fn Ledger.is_stretch(
   self,
@@ -157,9 +202,26 @@ pub spec fn Ledger.is_stretch(
   end = from + 60 * minutes
   minutes >= 1
     and ((minutes >= idle_minutes and @ends_idle_run(end, idle_minutes))
+      or @ends_at_sighting(from, minutes)
       or any until: Int { @is_long_closure(end, until, closed_minutes) })
+    and not @has_sighting(from, minutes - 1)
     and not @has_idle_run(from, minutes - 1, idle_minutes)
     and not @has_long_closure(from, minutes, closed_minutes)
+}
+
+// Whatever ends a stretch, everyone who joined in it had a way out.
+pub proof fn stretch_holds_nobody(
+  accepted: Ledger,
+  from: Int,
+  minutes: Int,
+  idle_minutes: Int,
+  closed_minutes: Int,
+) {
+  require idle_minutes >= 1, accepted.is_stretch(from, minutes, idle_minutes, closed_minutes)
+  claim not accepted.holds_anyone(from, minutes)
+
+  end = from + 60 * minutes
+  if accepted.ends_idle_run(end, idle_minutes) { evidence_ends_open(accepted, end, idle_minutes) }
 }
 
 // A report on later time can't change where a stretch ends.
@@ -192,6 +254,46 @@ pub proof fn keeps_stretch(
   } by {
     makes_no_closure(before, report, from + 60 * begin, from + 60 * until, closed_minutes)
   }
+
+  prove every until in 1..minutes + 1 {
+    after.ends_at_sighting(from, until) == before.ends_at_sighting(from, until)
+  } by {
+    keeps_anyone_held(before, report, from, until)
+  }
+}
+
+proof fn keeps_anyone_held(before: Ledger, report: Report, from: Int, minutes: Int) {
+  end = from + 60 * minutes
+
+  require end <= report.from
+
+  after = before.with_report(report)
+  claim after.holds_anyone(from, minutes) == before.holds_anyone(from, minutes)
+
+  prove every joined in 0..minutes {
+    every name in before.entrances {
+      after.people_in(name, from + 60 * joined) == before.people_in(name, from + 60 * joined)
+    }
+  }
+
+  prove every joined in 0..minutes {
+    after.all_lanes_were_closed(from + 60 * joined, end)
+      == before.all_lanes_were_closed(from + 60 * joined, end)
+  }
+}
+
+// Nor can a later sighting.
+pub proof fn sighting_keeps_stretch(
+  before: Ledger,
+  time: Int,
+  from: Int,
+  minutes: Int,
+  idle_minutes: Int,
+  closed_minutes: Int,
+) {
+  require from + 60 * minutes <= time,
+    before.is_stretch(from, minutes, idle_minutes, closed_minutes)
+  claim before.with_sighting(time).is_stretch(from, minutes, idle_minutes, closed_minutes)
 }
 
 proof fn keeps_idle_run(before: Ledger, report: Report, time: Int, idle_minutes: Int) {

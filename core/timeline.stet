@@ -40,6 +40,13 @@ pub type Timeline {
     }
   }
 
+  // And the sightings are just the accepted ones.
+  claim every time: Int {
+    if time > @start and (time - @start) % 60 == 0 {
+      @sighted.has(time) == @ledger.was_seen_empty(time)
+    }
+  }
+
 pub fn Timeline.new(entrances: [Text], lanes: [Text], start: Size) -> Timeline {
   proved require (entrances + lanes).all_distinct(name => name)
   claim result.start == start and result.ledger == Ledger { entrances, lanes, reports: [] }
@@ -68,11 +75,19 @@ pub fn Timeline.record(edit self, report: Report) fails Refusal {
 
 // Notes that the queue was seen empty at a Unix time.
 pub fn Timeline.record_sighting(edit self, time: Int) fails Refusal {
+  claim @start == old @start and succeeds == (time >= @start)
+  claim if (old @ledger).is_new_sighting(time, @start) {
+    @ledger == (old @ledger).with_sighting(time)
+  } else {
+    identical(self, old self)
+  }
+
   if time < @start { fail :too_late }
 
   minute = time - (time - @start) % 60
   if minute == @start or @sighted.has(minute) { return }
   @sighted.add(minute)
+  @ledger = proof_only(@ledger.with_sighting(time))
 }
 
 // Returns the Unix time at which a minute begins.
@@ -157,10 +172,19 @@ pub fn Timeline.find_empty_queue(
     end <= minutes and @ledger.is_stretch(from, end, idle_minutes, closed_minutes)
   }
 
-  // Nothing is overlooked.
+  // Nothing is overlooked, even a closure that only grows long after a sighting during it.
+  claim if result is some(end) {
+    every until in 1..minutes + 1 {
+      every begin in 1..end {
+        not @ledger.is_long_closure(from + 60 * begin, from + 60 * until, closed_minutes)
+      }
+    }
+  }
+
   claim if result is none {
     not @ledger.has_idle_run(from, minutes, idle_minutes)
       and not @ledger.has_long_closure(from, minutes, closed_minutes)
+      and not @ledger.has_sighting(from, minutes)
   }
 
   // How many minutes in a row have been idle, have been closed, and have been closed and still.
@@ -184,6 +208,13 @@ pub fn Timeline.find_empty_queue(
       or not @ledger.all_reported_nobody(now - 60 * still - 60, now - 60 * still)
     invariant not @ledger.has_idle_run(from, minute, idle_minutes)
     invariant not @ledger.has_long_closure(from, minute, closed_minutes)
+    invariant is_anyone_held == @ledger.holds_anyone(from, minute)
+    invariant if sighting is some(end) {
+      0 < minute - closed < end <= minute
+        and @ledger.is_stretch(from, end, idle_minutes, closed_minutes)
+    } else {
+      not @ledger.has_sighting(from, minute)
+    }
 
     is_still = @is_still(first + minute)
     idle = if is_still and @has_idle_lane(first + minute) { idle + 1 } else { 0 }
@@ -214,6 +245,8 @@ pub fn Timeline.find_empty_queue(
 }
 
 fn Timeline.has_entries(self, minute: Size) -> Bool {
+  claim result == @ledger.had_entries(@start + 60 * minute)
+
   @counters.any(counter => not counter.is_lane and counter.people_in(minute) > 0)
 }
 

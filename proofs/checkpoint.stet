@@ -49,6 +49,124 @@ proof fn keeps_stretches(
   }
 }
 
+// Nor can a sighting that's in time.
+proof fn sighting_leaves_settled_minutes_alone(queue: Queue, time: Int) {
+  before = queue.timeline.ledger
+  claim every estimate in queue.settled { estimate.agrees_with(before.with_sighting(time)) }
+  claim if time >= queue.timeline.start {
+    are_stretches(queue.settled, queue.first_minute(), before.with_sighting(time), queue.settings)
+  } by {
+    sighting_keeps_stretches(queue.settled, queue.first_minute(), before, queue.settings, time)
+  }
+}
+
+proof fn sighting_keeps_stretches(
+  estimates: [Estimate],
+  from: Int,
+  before: Ledger,
+  settings: Settings,
+  time: Int,
+) {
+  require are_stretches(estimates, from, before, settings), from + 60 * estimates.size <= time
+  decreases estimates.size
+
+  after = before.with_sighting(time)
+  claim are_stretches(estimates, from, after, settings)
+
+  prove every first in 0..estimates.size {
+    if are_stretches(estimates[..first], from, before, settings)
+        and is_stretch(estimates[first..], from + 60 * first, before, settings) {
+      are_stretches(estimates, from, after, settings)
+    }
+  } by {
+    sighting_keeps_stretches(estimates[..first], from, before, settings, time)
+    ledger.sighting_keeps_stretch(
+      before,
+      time,
+      from + 60 * first,
+      estimates.size - first,
+      settings.idle_minutes,
+      settings.closed_minutes,
+    )
+  }
+}
+
+// If a sighting ends a stretch during a closure, nobody has to leave in that closure.
+proof fn stretch_can_end_empty(raw: [RawMinute], from: Int, accepted: Ledger, settings: Settings) {
+  require settings.idle_minutes >= 1
+  require accepted.is_stretch(from, raw.size, settings.idle_minutes, settings.closed_minutes)
+  require every i, minute in raw {
+    time = from + 60 * i
+    (entries, exits) = (minute.entries, minute.exits)
+    accepted.has_totals(accepted.entrances, time, entries.people, entries.silent_seconds)
+      and accepted.has_totals(accepted.lanes, time, exits.people, exits.silent_seconds)
+      and minute.is_closed == accepted.all_lanes_were_closed(time, time + 60)
+      and (not minute.is_closed or exits.people == 0)
+      and entries.allowance == 0
+      and exits.allowance == 0
+  }
+
+  claim correction.can_end_empty(raw)
+
+  ledger.stretch_holds_nobody(
+    accepted, from, raw.size, settings.idle_minutes, settings.closed_minutes,
+  )
+
+  prove every i, minute in raw { not minute.is_closed or minute.exits.silent_seconds == 0 } by {
+    ledger.is_heard_unless_silent(accepted, accepted.lanes, from + 60 * i)
+  }
+
+  prove every i, minute in raw {
+    if every later in i..raw.size { raw[later].is_closed } { minute.entries.people == 0 }
+  } by {
+    prove every lane in accepted.lanes {
+      every time in from + 60 * i..from + 60 * raw.size {
+        raw[(time - from) / 60].is_closed
+          and accepted.saw_nobody(lane, time)
+          and not accepted.stood_open(lane, time)
+      }
+    }
+
+    prove accepted.all_lanes_were_closed(from + 60 * i, from + 60 * raw.size)
+    prove not accepted.had_entries(from + 60 * i)
+  }
+}
+
+// A sighting after a minute with a way out is never inside a stretch, so it's at the end of one.
+proof fn stretches_end_at_sightings(
+  estimates: [Estimate],
+  from: Int,
+  accepted: Ledger,
+  settings: Settings,
+) {
+  require are_stretches(estimates, from, accepted, settings)
+  require is_run(estimates, from, is_settled: true)
+  decreases estimates.size
+  claim sightings_show_empty(estimates, accepted)
+
+  prove every first in 0..estimates.size {
+    if are_stretches(estimates[..first], from, accepted, settings)
+        and is_stretch(estimates[first..], from + 60 * first, accepted, settings) {
+      sightings_show_empty(estimates, accepted)
+    }
+  } by {
+    stretches_end_at_sightings(estimates[..first], from, accepted, settings)
+    no_sighting_is_passed(estimates[first..estimates.size - 1], from + 60 * first, accepted)
+  }
+}
+
+proof fn no_sighting_is_passed(estimates: [Estimate], from: Int, accepted: Ledger) {
+  require not accepted.has_sighting(from, estimates.size)
+  require every i, estimate in estimates { estimate.minute == from + 60 * i }
+  claim sightings_show_empty(estimates, accepted)
+
+  prove every i, estimate in estimates {
+    not accepted.ends_at_sighting(from, i + 1)
+      and (not accepted.holds_anyone(from, i + 1)
+        or accepted.all_lanes_were_closed(estimate.minute, estimate.minute + 60))
+  }
+}
+
 // Later minutes can't change the waits of people who have all left.
 proof fn waits_join(settled: [Estimate], later: [Estimate]) {
   require waits_follow(settled), waits_follow(later), length_after(settled) == 0
