@@ -269,17 +269,6 @@ proof fn keeps_anyone_held(before: Ledger, report: Report, from: Int, minutes: I
 
   after = before.with_report(report)
   claim after.holds_anyone(from, minutes) == before.holds_anyone(from, minutes)
-
-  prove every joined in 0..minutes {
-    every name in before.entrances {
-      after.people_in(name, from + 60 * joined) == before.people_in(name, from + 60 * joined)
-    }
-  }
-
-  prove every joined in 0..minutes {
-    after.all_lanes_were_closed(from + 60 * joined, end)
-      == before.all_lanes_were_closed(from + 60 * joined, end)
-  }
 }
 
 // Nor can a later sighting.

@@ -126,9 +126,6 @@ proof fn stretch_can_end_empty(raw: [RawMinute], from: Int, accepted: Ledger, se
           and not accepted.stood_open(lane, time)
       }
     }
-
-    prove accepted.all_lanes_were_closed(from + 60 * i, from + 60 * raw.size)
-    prove not accepted.had_entries(from + 60 * i)
   }
 }
 
@@ -151,7 +148,6 @@ proof fn stretches_end_at_sightings(
     }
   } by {
     stretches_end_at_sightings(estimates[..first], from, accepted, settings)
-    no_sighting_is_passed(estimates[first..estimates.size - 1], from + 60 * first, accepted)
   }
 }
 
@@ -159,12 +155,6 @@ proof fn no_sighting_is_passed(estimates: [Estimate], from: Int, accepted: Ledge
   require not accepted.has_sighting(from, estimates.size)
   require every i, estimate in estimates { estimate.minute == from + 60 * i }
   claim sightings_show_empty(estimates, accepted)
-
-  prove every i, estimate in estimates {
-    not accepted.ends_at_sighting(from, i + 1)
-      and (not accepted.holds_anyone(from, i + 1)
-        or accepted.all_lanes_were_closed(estimate.minute, estimate.minute + 60))
-  }
 }
 
 // Later minutes can't change the waits of people who have all left.
