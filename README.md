@@ -5,10 +5,10 @@ waiting times for an airport's security queue. You push reports in, and get an e
 minute by callback. The clock, the network and the signs stay with you.
 
 It matches the running totals of entries and exits, first in, first out. When the lanes fall idle,
-or close for the night, the queue must be empty, so any difference between the totals is people that
-the counters missed. Those are spread back over the **stretch** of minutes since the queue was last
-empty, which are then **settled**. Until then a minute's estimate is **provisional**, and comes again
-whenever it changes.
+or close for the night, or staff report a **sighting** of nobody queueing, the queue must be empty.
+Any difference between the totals is then people that the counters missed. Those are spread back over
+the **stretch** of minutes since the queue was last empty, which are then **settled**. Until then a
+minute's estimate is **provisional**, and comes again whenever it changes.
 
 Settled stretches also teach it how the two sides' counts usually differ, and provisional estimates
 make an **allowance** for that. From those comes the **sign**, which is the wait for someone who
@@ -41,6 +41,13 @@ In cmd/replay/lost_reports.csv, no counter reports on 06:01 or 06:02:
 
     06:00 settled      in  10+0   out   0+0   queue  10  waited 3m0s  (lanes silent for 4m0s, so may be too long)
 
+A line such as `empty,2027-01-08T06:03:00Z` is a sighting. One ends cmd/replay/sighting.csv, which is
+never idle, and `go run ./cmd/replay -settled -lanes lane < cmd/replay/sighting.csv` gives:
+
+    06:00 settled      in  12+0   out   9+1   queue   2  waited 6s
+    06:01 settled      in  10+0   out   9+1   queue   2  waited 12s
+    06:02 settled      in   8+0   out   9+1   queue   0  waited 6s
+
 `-sign` prints the sign whenever it changes, so
 `go run ./cmd/replay -sign -settled -lanes lane < cmd/replay/silent_door.csv` gives:
 
@@ -58,7 +65,7 @@ In your module, run `go mod edit -require checkpoint@v0.0.0 -replace checkpoint=
 where PATH is this folder, and import `"checkpoint"`. hosts/go/checkpoint.go describes each name.
 
 ```go
-func watch(ctx context.Context, reports <-chan checkpoint.Report) error {
+func watch(ctx context.Context, reports <-chan checkpoint.Report, sightings <-chan time.Time) error {
 	queue, err := checkpoint.New(checkpoint.Config{
 		Entrances: []string{"door"},
 		Lanes:     []string{"lane1", "lane2"},
@@ -90,6 +97,10 @@ func watch(ctx context.Context, reports <-chan checkpoint.Report) error {
 		case report := <-reports:
 			if err := queue.Push(report, time.Now()); err != nil {
 				log.Println(report.Counter, err)
+			}
+		case seen := <-sightings: // Staff pressed the button. It can't be undone.
+			if err := queue.SawEmpty(seen, time.Now()); err != nil {
+				log.Println("the sighting at", seen, err)
 			}
 		case now := <-ticks:
 			if err := queue.Advance(now); err != nil {
@@ -165,6 +176,33 @@ func signText(sign checkpoint.Sign) string {
 - **Unsettled minutes are kept in memory.** With 24 counters, a month with no idle time takes about
   110 MB, and 35 ms for each `Advance`. Nothing is saved over a restart.
 
+## Sightings
+
+A checkpoint that's never idle, or has a broken counter, settles nothing by itself.
+`SawEmpty(seen, now)` says that staff saw nobody queueing, and is taken to show that the queue was
+empty as `seen`'s minute began, whether or not the counters are reporting. The stretch that it ends
+is corrected, settled and learned from like any other, at the first `Advance` by which all its minutes
+are fully reported or `Grace` old. Sightings may come late and in any order. The earliest evidence of
+any kind ends a stretch, and idle minutes are counted afresh after it.
+
+One that's later than `now` is refused with `ErrInFuture`, and one before the first unsettled minute
+with `ErrTooLate`, which `errors.Is` finds. `now` is checked as for a report. One within the first
+unsettled minute, or a repeat, is accepted and changes nothing.
+
+- **A mistaken sighting can't be undone.** Whoever was queueing is settled as having left, so those
+  waits stay too low. Later ones, and the sign, read too low with no warning until the next stretch
+  settles, and those people are taken for missed entries.
+- **A backlog for the minutes that it settles is refused,** with `ErrTooLate`. So is the whole of a
+  report that begins in them and ends later, so keep reports no longer than `Grace`. If a counter is
+  only late, let it catch up, and give the sighting afterward.
+- **It doesn't mend a broken counter.** That counter's people are a guess, its stretches teach
+  nothing, and the sign is unknown while it's silent. A settled estimate has no `Blind`, so only
+  `Entries.Silent` shows that an entrance was missing.
+- **It can't empty a closed queue that someone has joined.** If anyone was counted in during a
+  closure, and the closure runs up to the sighting's minute, it's accepted but settles nothing, since
+  nobody leaves through closed lanes. Press again once a lane has opened, in a later minute. Any other
+  sighting during a closure does settle, and the missed exits go before the lanes closed.
+
 ## The allowance
 
 As each stretch settles, its raw entries and exits are added to two totals, and both are then halved
@@ -212,7 +250,7 @@ throughout.
   provisional minutes. An earlier gap at an entrance can leave it too low, even at 0 s, and one at a
   lane too long. They last until the gap is filled or its stretch settles.
 - It trusts what has settled. Someone who's taken to have left before a long closure isn't in it,
-  even if that closure only began with a lost report.
+  even if that closure only began with a lost report. Nor is anyone whom a sighting overlooked.
 - While reports are missing, its `Minute` falls behind by up to `Grace`, with no warning yet.
 
 ## Come through a restart
@@ -270,7 +308,7 @@ a minute, and if nobody's left in it, it can count as idle or closed time.
 
 ## What's proved
 
-These are proved of the Stet library, for any reports in any order. The claims are in
+These are proved of the Stet library, for any reports and sightings in any order. The claims are in
 checkpoint.stet, and their terms in rules.stet, core/ledger.stet, core/learning.stet and
 core/timing.stet.
 
@@ -280,6 +318,14 @@ core/timing.stet.
   on one second. A refused call changes nothing.
 - An estimate's raw counts and silent time are those of the accepted reports, on the right side and
   in the right minute. A report is divided among minutes by time, and its shares add up to it.
+
+**Sightings**
+- A sighting is accepted exactly when `now` is possible and within `MaxGap`, and its time is neither
+  later than `now` nor before the first unsettled minute. One that's refused, within that minute or a
+  repeat changes nothing.
+- The call itself changes no estimate, and leaves the sign, the totals and the clock alone.
+- After `Advance`, the minute before an accepted sighting, if it has an estimate, is settled with
+  nobody in the queue, unless every lane was closed throughout it.
 
 **Counts and waits**
 - The queue length is never negative. It's the one before, plus the corrected entries, less the
@@ -306,13 +352,16 @@ core/timing.stet.
 
 **Settling**
 - A stretch is only settled, and exits are only added beyond the allowance, up to the end of idle
-  time or the beginning of a long closure. Idle time is `IdleMinutes` in which every counter sent a
-  report of nobody for every second, and each minute had a lane that was open all through it. Both
-  rest on reports alone, so silence counts toward neither.
+  time, the beginning of a long closure, or the beginning of a sighting's minute. Idle time is
+  `IdleMinutes` in which every counter sent a report of nobody for every second, and each minute had
+  a lane that was open all through it. The first two rest on reports alone, so silence counts toward
+  neither. A sighting counts unless someone joined in a closure that runs up to it.
 - It ends at the first such time, with nobody in the queue, and adds as few people as it can. That's
-  proved of all the estimates that were ever settled.
-- Both do settle. After `Advance`, the unsettled minutes hold no idle time that ended at least
-  `Grace` ago, and none comes before a closure that was long by then.
+  proved of all the estimates that were ever settled. A closure that only grows long after a sighting
+  during it is left out of that.
+- All three do settle. After `Advance`, the unsettled minutes hold no idle time that ended at least
+  `Grace` ago, and none comes before a closure that was long by then, or a sighting that old that
+  counts.
 - Everyone who joins during a closure stays in the queue all through it.
 
 **Learning and the allowance**
@@ -335,7 +384,8 @@ core/timing.stet.
   estimated once it and all those before it are either fully reported or `Grace` old.
 
 The proofs stop at the one line that calls the callback, `deliver`, and don't see a call that goes
-round it. They're about calls that return, and they take the reports' word for what's closed.
+round it. They're about calls that return, and they take the reports' word for what's closed,
+and the staff's for what's empty.
 
 ## What's only tested
 
@@ -350,6 +400,12 @@ round it. They're about calls that return, and they take the reports' word for w
   perfect counters, the sign is off by about 12 seconds. If the lanes' counters are mended overnight,
   the allowance itself puts both off by about a minute. The tests keep one day of each kind, and
   these figures are from six.
+- How much sightings help. On days of 12,000 passengers that are never idle, with the lanes missing 3%
+  and the door 1%, the sign is off by about 15 minutes on the first day without them. With one at each
+  hour when nobody's held up, that's under 2 minutes, and 20 to 40 seconds on the second day. With
+  perfect counters they add about 3 seconds, since those who are walking through are taken for
+  miscounts. The tests keep two pairs of days with sightings, and these figures are from six of each
+  kind.
 - That an allowance counts like counted people when missed entries are shared out.
 - That the time to settle a backlog grows only in step with its length.
 - Which reason a refusal gives, that a minute with missing reports waits out the whole grace, and
