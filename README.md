@@ -308,9 +308,13 @@ a minute, and if nobody's left in it, it can count as idle or closed time.
 
 ## What's proved
 
-These are proved of the Stet library, for any reports and sightings in any order. The claims are in
-checkpoint.stet, and their terms in rules.stet, core/ledger.stet, core/learning.stet and
-core/timing.stet.
+These are proved of the Stet library, for any reports and sightings in any order. They're given by
+their Go names, but the Go code itself is only tested. They hold for calls that return, and they take
+the reports' word for what's closed, and the staff's for what's empty. They don't say that a wait is
+close to the true one, since which minutes get the missed people is only tested.
+
+The claims are in checkpoint.stet, and their terms in rules.stet, core/ledger.stet,
+core/learning.stet and core/timing.stet.
 
 **Reports**
 - A report is accepted exactly when its counter is known, its times and count are possible, `now` is
@@ -324,8 +328,8 @@ core/timing.stet.
   later than `now` nor before the first unsettled minute. One that's refused, within that minute or a
   repeat changes nothing.
 - The call itself changes no estimate, and leaves the sign, the totals and the clock alone.
-- After `Advance`, the minute before an accepted sighting, if it has an estimate, is settled with
-  nobody in the queue, unless every lane was closed throughout it.
+- Once `Advance` has estimated the minute before an accepted sighting, that minute is settled with
+  nobody in the queue. If every lane was closed throughout it, see Settling below.
 
 **Counts and waits**
 - The queue length is never negative. It's the one before, plus the corrected entries, less the
@@ -334,35 +338,37 @@ core/timing.stet.
   people. Beyond any allowance, it adds as few as will explain a stretch, so counts that already add
   up, minute by minute, are left alone.
 - Nobody leaves in a minute for which every lane was reported as closed throughout.
-- A wait is never negative. Unless it's `Unknown`, it's within 0.502 seconds of the mean of timing
-  each person, first in, first out, with each minute's corrected people evenly spaced, and it's
-  `AtLeast` exactly when some of them haven't left, and so never once it's settled.
+- A wait is never negative. Unless it's `Unknown`, it's the mean for that minute's arrivals, to within
+  0.502 seconds. They're timed first in, first out, with each minute's corrected people evenly spaced.
+- A known wait is `AtLeast` exactly when some of those arrivals haven't left, so never once it's
+  settled. They're timed up to the end of the latest estimated minute.
 
 **Silent entrances**
 - A wait is `Unknown` exactly when its minute is provisional and an entrance has silent time in it.
 - A provisional estimate's blind time is the entrances' silent time, from the first unsettled minute
-  through its own. So if it's zero, every entrance reported on every second of those minutes. A
-  settled estimate has none.
+  through its own. So if it's zero, every entrance reported on every second of those minutes.
+- A settled estimate never has blind time, even if an entrance was silent all through it.
 
 **Silent lanes**
 - An estimate's lane silence is exactly as described above, whether it's settled or not.
-- So if it's zero and the wait isn't `Unknown`, every lane reported on every second from the start
-  of the minute until its last arrival left, by the corrected counts, or until the latest minute's
-  end.
+- So if a `Mean` or `AtLeast` wait has none, every lane reported on every second from the start of
+  its minute until the last of its arrivals left, by the corrected counts. If some haven't left, that
+  runs to the end of the latest estimated minute.
 
 **Settling**
-- A stretch is only settled, and exits are only added beyond the allowance, up to the end of idle
-  time, the beginning of a long closure, or the beginning of a sighting's minute. Idle time is
-  `IdleMinutes` in which every counter sent a report of nobody for every second, and each minute had
-  a lane that was open all through it. The first two rest on reports alone, so silence counts toward
-  neither. A sighting counts unless someone joined in a closure that runs up to it.
-- It ends at the first such time, with nobody in the queue, and adds as few people as it can. That's
-  proved of all the estimates that were ever settled. A closure that only grows long after a sighting
-  during it is left out of that.
-- All three do settle. After `Advance`, the unsettled minutes hold no idle time that ended at least
-  `Grace` ago, and none comes before a closure that was long by then, or a sighting that old that
-  counts.
-- Everyone who joins during a closure stays in the queue all through it.
+- Minutes only settle, and exits are only added beyond the allowance, on one of three kinds of
+  evidence. Silence never counts toward the first two, and a sighting needs no reports.
+  - The end of idle time. That's `IdleMinutes` in a row in which every counter reported nobody for
+    every second, each with a lane that was open all through it.
+  - The beginning of a long closure.
+  - The beginning of a sighting's minute, unless someone was counted in during a closure that runs up
+    to it.
+- A stretch ends at the earliest evidence, with nobody in the queue. Which comes first is only
+  tested where there's a sighting during a closure that later grows long.
+- Evidence does settle the minutes before it, at the latest by the first `Advance` that's `Grace` after
+  the idle time ended, the closure became long, or the sighting's minute began.
+- Everyone who's counted in during a closure stays in the queue until that closure ends. One lost
+  report from a lane, or one person whom a lane counts, is enough to end it.
 
 **Learning and the allowance**
 - The totals begin as they were given, are refused outside 0 to 100,000, and stay in that range.
@@ -375,17 +381,17 @@ core/timing.stet.
 **The sign**
 - After each `Advance`, it's exactly as described above, and `Push` doesn't change it.
 - If its `Blind` is zero, every entrance reported on every second of the provisional minutes. The
-  same goes for `LaneSilence` and the lanes.
+  same goes for `LaneSilence` and the lanes. Neither covers silent minutes that have settled.
 
 **Callbacks**
 - `Advance` delivers every estimate that's new or has changed, once, oldest first, and no others.
   A settled estimate never changes.
 - No minute is estimated before it's over, by the latest time that `Advance` was given. It's
-  estimated once it and all those before it are either fully reported or `Grace` old.
+  estimated at the latest once it and all those before it are either fully reported or `Grace` old.
+  That it waits that long for missing reports, even after a sighting, is only tested.
 
-The proofs stop at the one line that calls the callback, `deliver`, and don't see a call that goes
-round it. They're about calls that return, and they take the reports' word for what's closed,
-and the staff's for what's empty.
+Delivery is proved as far as `deliver`, the one-line function that calls the callback. That it does
+so, and that nothing else does, is only tested.
 
 ## What's only tested
 
@@ -412,6 +418,7 @@ and the staff's for what's empty.
   that the callback itself is called. tests/model.tests runs the library beside a model that goes
   second by second.
 - All of the Go code, including its defaults, its use from many goroutines, and the restart above.
+  The restart is only tested with times in whole seconds.
 
 ## What's checked at run time
 
