@@ -76,3 +76,81 @@ Each follows the ticket, README.md or NOTES.md, but could hurt a user.
 7. **The small caller can't pass a gap of more than a day in its log,** such as a weekend. Every later
    line is refused as a jump of the clock, with a warning. The exit code is 0, and no option sets
    `MaxGap`.
+
+## 2027-01-08, a second review, at f51feaa
+
+The code is the same as above, and cases are set up in the same way. I didn't repeat that review's.
+
+### What I tried
+- The library inside a Go process, from another module: 64 queues at once under the profiler, 5,000
+  open together, 70,000 made and closed, threads that end, and two years of reports with refusals.
+  The 64 gave the same waits as they did alone, and memory stayed under 30 MB.
+- 20,000 random hours, given live and then as one shuffled backlog, with the lanes in another order
+  and other learned totals. All but eight settled alike. Those each had a sighting during a closure
+  that later grew long, as NOTES.md allows, and a wait moved by 28 s at most.
+- README.md's restart twice in a row, after up to a month unsettled, and with a counter renamed.
+- Days built from a known answer, with gaps on both sides, 20 lanes, junk counts, reports that
+  straddle minutes, a backlog in reverse and a clock that jumps ahead.
+- The small caller with odd options, time zones, lines out of order, a full disk and its own output.
+
+### Bugs
+All three are small, and the first four cases for the owner would hurt a user more.
+1. **Two of README.md's restarts within one report lose a person,** even with whole seconds.
+   - Input: the door reports 10 people from 06:00 until 06:04, and the lane 8. At 06:04, give
+     sightings for 06:01, 06:03 and 06:04, with an `Advance` after each. After each of the first two,
+     call `resume` with the two accepted reports.
+   - Right: the settled raw entries add up to 10 (NOTES.md, rule 4). With no restart they're 2, 3, 3
+     and 2. README.md only warns that a cut "can move a person by a minute".
+   - Got: 2, 3, 2 and 2, which is 9, with no error.
+2. **README.md's restart takes minutes if `MaxGap` is short and much is unsettled.**
+   - Input: `resume` with `MaxGap` at a minute, which suits an `Advance` every five seconds, and the
+     reports of 30 days that are never idle. Four entrances count 5 a minute, and 20 lanes count 1.
+   - Right: about a second. With the default `MaxGap` it takes 0.7 s.
+   - Got: 128 s. A week takes 7 s, and two weeks 24 s.
+3. **At a quiet checkpoint, silent time weighs far more than NOTES.md says.**
+   - Input: there are 19 more lanes, all reported as closed. The door counts 42 in 06:00, and 2 a
+     minute from 06:01 through 07:40. "lane" counts 2 a minute from 06:00 through 07:50, but its report
+     on 06:50 is lost. Three idle minutes follow, so there are 22 missed exits to place.
+   - Right: 06:50 gets the usual flow, which is 2. "Silent time weighs 50 times its side's average
+     flow", closed lanes included. That's under 5 against 220 counted, so half a person by weight.
+   - Got: 06:50 settles with exits of 0+5.
+
+### For the owner to decide
+I wouldn't call these bugs, but each could hurt a user.
+1. **A lane's outage can be learned as its usual miscount, and then the sign hides a queue.** With
+   19 more lanes that are closed, 10 a minute pass for 16 hours, and the open lane is silent for 90
+   minutes. Closed time dilutes that to under one second in 200, so the totals become 9,600 and 8,700,
+   though the counters are perfect. Then a queue of 200 forms, and stands while 10 a minute pass.
+   After 200 minutes of that, the sign says 0 s with no flag. Without the outage it says 20 minutes.
+2. **Two gaps that are hours apart cancel out, and spoil every wait between them.** 10 a minute pass
+   with no queue. The lane is silent from 06:10 until 06:30, and the door from 10:00 until 10:20.
+   Neither gap gets anyone, so 06:30, 08:00 and 09:40 all settle at 20 minutes, with no flag and no
+   silent time of their own. With the door's gap first, a true wait of 25 minutes settles as 5.
+3. **A backlog that comes newest first is lost.** The door counts 20 a minute for half an hour, the
+   lane counts 10 for an hour, and three idle minutes follow. Give it all at 07:03, with an `Advance`
+   after each minute's reports. Oldest first, 06:29 waits 29m30s. Newest first, the idle minutes settle
+   the hour with no arrivals, and the other 120 reports are refused. README.md only says to let a
+   counter catch up before a *sighting*.
+4. **One unused lane that stays open erases a hold.** Add a lane "crew" that counts nobody. For ten
+   minutes the door counts 20 and "lane" 10. Then "lane" is closed for 20 minutes, and nobody joins.
+   With 100 people queueing, the sign says 0 s, and 06:09 settles at 0 s with no flag. If "crew" is
+   closed too, 06:09 settles at 29m30s.
+5. **One junk count rewrites its whole stretch.** After four hours of 10 a minute with no queue, the
+   lane reports 65,535, as a 16-bit counter might. That's under the limit of a million, so 08:00
+   settles with a wait of two hours and a queue of 32,898. Only the size of the correction shows it.
+6. **The day's last passenger can wait all night.** The door's reports run from half past one minute
+   to half past the next. Both counters count one person at about 06:02:40, and the lane is closed
+   from 06:03 for seven hours. The entry is put in 06:03, and settles at 7 hours with no flag.
+7. **One `Advance` that's an hour ahead does more than README.md says,** which is that `AtLeast`
+   waits run long. The sign is also unknown until the real time catches up. And there's no grace, so
+   a sighting settles the minute before it at once, and a report that's two seconds late is refused.
+   In the small caller, one line dated 18:00 in morning.csv makes every later sign unknown.
+8. **The small caller refuses good lines that begin before its first line's minute.** Move line 4 of
+   morning.csv to the top. The three reports on 06:00 get warnings, 06:01 settles at 47 s in place of
+   1m39s with no flag, and the exit code is 0. A log in order of arrival can do the same, if the door
+   reports every minute and the lane every five.
+9. **README.md's restart fails if a counter was renamed in the settings,** with `ErrUnknownCounter`
+   from its kept reports. And after 25 unsettled hours, it first delivers 1,439 minutes as blind,
+   though their reports were kept, and only then puts them right.
+10. **A service that uses `go mod vendor` doesn't build,** for lack of lib/checkpoint.h. README.md's
+    own steps work.
