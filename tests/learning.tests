@@ -1,7 +1,7 @@
 // What the queue learns from the stretches that settle.
 
-import checkpoint { Queue, Settings, Totals }
-import ./day { Day, Sight, default_settings, knowing }
+import checkpoint { Queue, Settings, Sign, Totals }
+import ./day { Day, Sight, default_settings, knowing, time_of_day }
 
 // Returns what's known after one busy minute and three idle ones.
 fn after_stretch(known: (Int, Int), entered: Int, left: Int) -> (Int, Int) {
@@ -55,6 +55,45 @@ test "a side's silence is measured against all of its own counters" {
   day.live(6, [:counts(10), :counts(10), :closed])
   day.live(3, [:counts(0), :counts(0), :closed])
   expect day.settled_minutes() == 10 and day.totals() == totals
+}
+
+// A day with some more lanes, which are always closed.
+fn with_spares(spares: Size) -> Day {
+  Day(Settings { ..default_settings(), lanes: List.filled_by(1 + spares, i => "lane {i}") })
+}
+
+fn sights(door: Sight, lane: Sight, spares: Size = 19) -> List<Sight> {
+  [door, lane] + List.filled(spares, Sight.closed)
+}
+
+test "an outage beside closed lanes isn't learned, so the sign shows the next queue" {
+  var day = with_spares(19)
+  day.live(300, sights(:counts(10), :counts(10)))
+  day.live(90, sights(:counts(10), :lost))
+  day.live(570, sights(:counts(10), :counts(10)))
+  day.live(3, sights(:counts(0), :counts(0)))
+  expect day.at(22, 2).is_settled and day.totals() == (0, 0)
+
+  day.live(1, sights(:counts(210), :counts(10)))
+  day.live(200, sights(:counts(10), :counts(10)))
+  expect day.at(25, 23).queue_length == 200
+  expect day.sign() == Sign { minute: time_of_day(25, 23), wait: :seconds(1200) }
+}
+
+test "one lost report takes 200 busy minutes to outweigh, however many lanes are closed" {
+  (minutes, door, lane, totals) = each(
+    (201, Sight.counts(10), Sight.lost, (2010, 2000)),
+    (201, Sight.lost, Sight.counts(10), (2000, 2010)),
+    (200, Sight.counts(10), Sight.lost, (0, 0)),
+    (200, Sight.lost, Sight.counts(10), (0, 0)),
+  )
+
+  var day = with_spares(19)
+  day.live(60, sights(:counts(10), :counts(10)))
+  day.live(1, sights(door, lane))
+  day.live(minutes - 61, sights(:counts(10), :counts(10)))
+  day.live(3, sights(:counts(0), :counts(0)))
+  expect day.settled_minutes() == minutes + 3 and day.totals() == totals
 }
 
 test "stretches that settle at once are each judged, and halved, by themselves" {
