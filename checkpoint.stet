@@ -360,7 +360,7 @@ fn Queue.settle(edit self, ready: Size) -> List<Estimate> {
     proof waits_join(settled, stretch)
     proof lane_silences_join(settled, stretch)
     spec known = @totals
-    learn_from(edit @totals, stretch, @settings)
+    learn_from(edit @totals, stretch, @settings, @timeline)
     proof lessons_join(
       settled,
       stretch,
@@ -382,9 +382,9 @@ fn Queue.settle(edit self, ready: Size) -> List<Estimate> {
   settled
 }
 
-fn learn_from(edit totals: Totals, stretch: [Estimate], settings: Settings) {
+fn learn_from(edit totals: Totals, stretch: [Estimate], settings: Settings, timeline: Timeline) {
   proved require totals.is_possible(), every estimate in stretch { estimate.is_sound() }
-  claim totals.is_possible() and teaches(stretch, old totals, totals, settings)
+  claim totals.is_possible() and teaches(stretch, old totals, totals, timeline.ledger)
 
   entries = Tally(stretch.map(estimate => estimate.entries), settings.entrances.size)
   exits = Tally(stretch.map(estimate => estimate.exits), settings.lanes.size)

@@ -170,15 +170,26 @@ spec fn has_allowances(estimates: [Estimate], totals: Totals) -> Bool {
       == learning.allowance_due(left, totals.exits, totals.entries)
 }
 
+// The seconds of a minute that each side's usual flow is taken over.
+spec fn Estimate.entry_flow_seconds(self, accepted: Ledger) -> Int {
+  if @entries.raw == 0 { return 0 }
+  60 * accepted.entrances.size - @entries.silent_seconds
+}
+
+spec fn Estimate.exit_flow_seconds(self, accepted: Ledger) -> Int {
+  if @exits.raw == 0 { return 0 }
+  60 * accepted.lanes.size - @exits.silent_seconds - accepted.closed_lane_seconds(@minute)
+}
+
 // Whether one stretch takes the totals from `before` to `after`.
-spec fn teaches(stretch: [Estimate], before: Totals, after: Totals, settings: Settings) -> Bool {
+spec fn teaches(stretch: [Estimate], before: Totals, after: Totals, accepted: Ledger) -> Bool {
   entered = stretch.sum(estimate => estimate.entries.raw)
   left = stretch.sum(estimate => estimate.exits.raw)
   blind = stretch.sum(estimate => estimate.entries.silent_seconds)
   lane_silence = stretch.sum(estimate => estimate.exits.silent_seconds)
   if 10 * min(entered, left) < 9 * max(entered, left)
-      or 200 * blind > 60 * stretch.size * settings.entrances.size
-      or 200 * lane_silence > 60 * stretch.size * settings.lanes.size {
+      or 200 * blind > stretch.sum(estimate => estimate.entry_flow_seconds(accepted))
+      or 200 * lane_silence > stretch.sum(estimate => estimate.exit_flow_seconds(accepted)) {
     after == before
   } else {
     learning.is_halved(after, before.entries + entered, before.exits + left)
@@ -201,7 +212,7 @@ spec fn all_teach(
     any between: Totals {
       all_teach(estimates[..first], before, between, from, accepted, settings)
         and is_stretch(estimates[first..], from + 60 * first, accepted, settings)
-        and teaches(estimates[first..], between, after, settings)
+        and teaches(estimates[first..], between, after, accepted)
     }
   }
 }

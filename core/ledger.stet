@@ -339,6 +339,15 @@ pub spec fn Ledger.silent_seconds_in(self, name: Str, from: Int) -> Int {
   range_list(from, from + 60).count(time => not @was_heard(name, time))
 }
 
+// The seconds of that minute for which a lane was reported as closed, added up over the lanes.
+pub spec fn Ledger.closed_lane_seconds(self, from: Int) -> Int {
+  @lanes.sum(lane => @closed_seconds_in(lane, from))
+}
+
+pub spec fn Ledger.closed_seconds_in(self, lane: Str, from: Int) -> Int {
+  range_list(from, from + 60).count(time => @saw_nobody(lane, time) and not @stood_open(lane, time))
+}
+
 // Whether these are the totals of some counters, for the minute that begins at `from`.
 pub spec fn Ledger.has_totals(
   self,

@@ -341,7 +341,7 @@ proof fn lessons_join(
 ) {
   require all_teach(settled, before, between, from, accepted, settings)
   require is_stretch(stretch, from + 60 * settled.size, accepted, settings)
-  require teaches(stretch, between, after, settings)
+  require teaches(stretch, between, after, accepted)
   claim all_teach(settled + stretch, before, after, from, accepted, settings)
 }
 

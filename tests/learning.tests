@@ -96,6 +96,40 @@ test "one lost report takes 200 busy minutes to outweigh, however many lanes are
   expect day.settled_minutes() == minutes + 3 and day.totals() == totals
 }
 
+// Counters that miss nobody, but for the reports that one of them loses.
+data Outage {
+  spares: UpToTwenty,
+  // Minutes in which the door reports nobody and the lanes are closed.
+  hold: u8,
+  busy: u8,
+  lost: UpToFive,
+  is_at_lane: Bool,
+}
+
+type UpToFive = Int where 0 <= it <= 5
+type UpToTwenty = Int where 0 <= it <= 20
+
+test "in steady traffic, a gap never moves the totals apart by more than one in 200" (
+  outage: Outage,
+) {
+  spares = outage.spares
+  (door, lane) = if outage.is_at_lane {
+    (Sight.counts(10), Sight.lost)
+  } else {
+    (:lost, :counts(10))
+  }
+
+  var day = with_spares(spares)
+  day.live(outage.hold, sights(:counts(0), :closed, spares))
+  day.live(outage.busy, sights(:counts(10), :counts(10), spares))
+  day.live(outage.lost, sights(door, lane, spares))
+  day.live(3, sights(:counts(0), :counts(0), spares))
+
+  (entries, exits) = day.totals()
+  expect 200 * (entries - exits).abs() <= min(entries, exits)
+  if outage.lost == 0 { expect entries == 10 * Int(outage.busy) }
+}
+
 test "stretches that settle at once are each judged, and halved, by themselves" {
   var day = Day(knowing(99_000, 99_000))
   for entered in [2000, 500, 1000] {

@@ -177,23 +177,34 @@ fn Model.lane_silence(self, latest: [Estimate], joined: Int) -> Int {
   seconds
 }
 
+// Whether a side was silent for too much of some minutes to learn from them.
+fn Model.is_too_silent(self, names: [Str], counts: [checkpoint.Count], first: Int) -> Bool {
+  var silent = 0, flowing = 0
+  for i, count in counts {
+    silent += @silence(names, first + i)
+    if count.raw == 0 { continue }
+    for name in names {
+      is_lane = name is "left" | "right"
+      flowing += @heard(name, first + i).count(report => not (is_lane and report.is_closed))
+    }
+  }
+
+  silent > flowing / 200
+}
+
 // Learns from every stretch again, from the start.
 fn Model.totals(self, latest: [Estimate]) -> Totals {
   var entries = @given.entries, exits = @given.exits, first = 0
   for end in 1..=@settled {
     if not @ends.has(end) { continue }
     stretch = latest[first..end]
+    has_gap = @is_too_silent(["east", "west"], stretch.map(estimate => estimate.entries), first)
+      or @is_too_silent(["left", "right"], stretch.map(estimate => estimate.exits), first)
     first = end
 
     entered = stretch.sum(estimate => estimate.entries.raw)
     left = stretch.sum(estimate => estimate.exits.raw)
-    silent = max(
-      stretch.sum(estimate => estimate.entries.silent_seconds),
-      stretch.sum(estimate => estimate.exits.silent_seconds),
-    )
-
-    if (entered - left).abs() > max(entered, left) / 10 { continue }
-    if silent > 120 * stretch.size / 200 { continue }
+    if has_gap or (entered - left).abs() > max(entered, left) / 10 { continue }
     (entries, exits) = (entries + entered, exits + left)
     while entries > 100_000 or exits > 100_000 { (entries, exits) = (entries / 2, exits / 2) }
   }
