@@ -67,8 +67,8 @@
 - If the caller's clock steps back, the library's stays where it was.
 - Each stretch adds its raw counts to the two learned totals as it settles, and both are then halved
   until neither is over 100,000. It teaches nothing if its counts differ by more than a tenth of the
-  larger, or a side was silent for more than one in 200 of its counters' seconds, which include its
-  idle and closed time. The totals can be read, and given as a setting, from 0 to 100,000.
+  larger, or all of a side's silent time is more than one in 200 of the seconds that its usual flow
+  is taken over. The totals can be read, and given as a setting, from 0 to 100,000.
 - While both totals are at least 5,000, the side with the smaller gets an allowance in provisional
   minutes. Its running total is that side's raw count since the first unsettled minute, times the
   totals' difference, divided by the smaller, rounded down.

@@ -207,8 +207,10 @@ unsettled minute, or a repeat, is accepted and changes nothing.
 
 As each stretch settles, its raw entries and exits are added to two totals, and both are then halved
 until neither is over 100,000. A stretch teaches nothing if its counts differ by more than a tenth of
-the larger, or if either side was silent for more than one in 200 of its counters' seconds.
-`Learned` reads the totals, and `Config.Learned` gives them.
+the larger, or if a side's silent time is more than one in 200 of the seconds that its usual flow is
+taken over. Those are the seconds that its counters reported and weren't closed, in the minutes in
+which it counted anyone. All its silent time counts, even a closed lane's or at night. `Learned`
+reads the totals, and `Config.Learned` gives them.
 
 While both are at least 5,000, the side with the smaller total gets an allowance in provisional
 minutes. Through each minute it comes to that side's raw count since the first unsettled minute

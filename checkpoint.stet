@@ -360,7 +360,7 @@ fn Queue.settle(edit self, ready: Size) -> List<Estimate> {
     proof waits_join(settled, stretch)
     proof lane_silences_join(settled, stretch)
     spec known = @totals
-    learn_from(edit @totals, stretch, @settings, @timeline)
+    learn_from(edit @totals, stretch, @timeline, settled.size)
     proof lessons_join(
       settled,
       stretch,
@@ -382,18 +382,25 @@ fn Queue.settle(edit self, ready: Size) -> List<Estimate> {
   settled
 }
 
-fn learn_from(edit totals: Totals, stretch: [Estimate], settings: Settings, timeline: Timeline) {
-  proved require totals.is_possible(), every estimate in stretch { estimate.is_sound() }
+// Learns from a stretch that begins at the timeline's minute `first`.
+fn learn_from(edit totals: Totals, stretch: [Estimate], timeline: Timeline, first: Size) {
+  proved require totals.is_possible(),
+    is_run(stretch, timeline.start + 60 * first, is_settled: true)
+  proved require every estimate in stretch { estimate.agrees_with(timeline.ledger) }
   claim totals.is_possible() and teaches(stretch, old totals, totals, timeline.ledger)
 
-  entries = Tally(stretch.map(estimate => estimate.entries), settings.entrances.size)
-  exits = Tally(stretch.map(estimate => estimate.exits), settings.lanes.size)
+  raw = timeline.raw_minutes(first, stretch.size)
+  entries = Tally(raw.map(minute => minute.entries))
+  exits = Tally(raw.map(minute => minute.exits))
 
   // The tallies are the sums that the rule speaks of.
   prove entries.people == stretch.sum(estimate => estimate.entries.raw)
     and exits.people == stretch.sum(estimate => estimate.exits.raw)
     and entries.silent_seconds == stretch.sum(estimate => estimate.entries.silent_seconds)
     and exits.silent_seconds == stretch.sum(estimate => estimate.exits.silent_seconds)
+    and entries.flow_seconds
+      == stretch.sum(estimate => estimate.entry_flow_seconds(timeline.ledger))
+    and exits.flow_seconds == stretch.sum(estimate => estimate.exit_flow_seconds(timeline.ledger))
   learning.learn(edit totals, entries, exits)
 }
 

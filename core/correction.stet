@@ -18,6 +18,12 @@ pub data Seen {
 
 fn Seen.with_allowance(self) -> Int { @people + @allowance }
 
+// The seconds that the side's usual flow is taken over. Closed lanes, and minutes in which it
+// counted nobody, are left out.
+pub fn Seen.flow_seconds(self) -> Int {
+  if @people > 0 { @heard_seconds - @closed_seconds } else { 0 }
+}
+
 pub data RawMinute {
   entries: Seen,
   exits: Seen,
@@ -322,13 +328,12 @@ fn silent_second_weight(side: [Seen]) -> Size {
   (counted_per_miss * people).ceil_div(heard_seconds)
 }
 
-// Returns how many people would pass one counter in some seconds, rounded up. Closed lanes, and
-// minutes in which the side counted nobody, are left out of its flow.
+// Returns how many people would pass one counter in some seconds, rounded up.
 fn people_at_usual_flow(side: [Seen], seconds: Int) -> Size {
   busy = side.filter(seen => seen.people > 0)
   if busy.is_empty() { return 0 }
 
   people = busy.sum(seen => seen.with_allowance())
-  open_seconds = busy.sum(seen => seen.heard_seconds - seen.closed_seconds)
+  open_seconds = busy.sum(seen => seen.flow_seconds())
   people.mul_div(seconds, open_seconds, :ceiling) else panic("a counter was open to count them")
 }

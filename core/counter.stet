@@ -21,6 +21,16 @@ pub type Counter {
   // This saves a second pass over the readings each time that a minute is estimated.
   closed_seconds_by_minute: List<u8> = [],
 }
+  claim every minute: Size {
+    (@closed_seconds_by_minute.get(minute) else 0)
+      == if @is_lane { closed_seconds(@readings, @start, @start + 60 * minute, 60) } else { 0 }
+  }
+
+// Counts the closed ones among some seconds from the Unix time `from`.
+spec fn closed_seconds(readings: [Reading], start: Int, from: Int, seconds: Int) -> Int {
+  range_list(from, from + seconds)
+    .count(time => (readings.get(time - start) else :silent) is :closed)
+}
 
 pub spec fn Counter.reading_at(self, time: Int) -> Reading {
   @readings.get(time - @start) else :silent
@@ -91,7 +101,21 @@ pub fn Counter.record(edit self, report: Report) fails Refusal {
   // Being closed means nothing on an entrance.
   if @is_lane and reading_of(report) is :closed {
     @closed_seconds_by_minute.grow_to(until.ceil_div(60), 0)
-    for second in from..until { @closed_seconds_by_minute[second / 60] += 1 }
+    for second in from..until {
+      invariant every minute: Size {
+        (@closed_seconds_by_minute.get(minute) else 0)
+          == ((old @closed_seconds_by_minute).get(minute) else 0)
+            + overlap(from, second, 60 * minute, 60)
+      }
+
+      @closed_seconds_by_minute[second / 60] += 1
+    }
+  }
+
+  prove every minute: Size {
+    adds_closed_time(old @readings, @readings, @start, report, @start + 60 * minute, 60)
+  } by {
+    closed_time_adds_up(old @readings, @readings, @start, report, @start + 60 * minute, 60)
   }
 }
 
@@ -136,6 +160,14 @@ pub fn Counter.silent_seconds_in(self, minute: Size) -> Size {
 }
 
 pub fn Counter.closed_seconds_in(self, minute: Size) -> Size {
+  claim result
+    == if @is_lane {
+      range_list(@start + 60 * minute, @start + 60 * minute + 60)
+        .count(time => @reading_at(time) is :closed)
+    } else {
+      0
+    }
+
   @closed_seconds_by_minute.get(minute) else 0
 }
 
@@ -195,4 +227,48 @@ fn Counter.readings_in(self, from: Int, until: Int) -> [Reading] {
   require @start <= from <= until
 
   @readings[min(from - @start, @readings.size)..min(until - @start, @readings.size)]
+}
+
+// How many of some seconds from `first` on are between `from` and `until`.
+spec fn overlap(from: Int, until: Int, first: Int, seconds: Int) -> Int {
+  max(min(until, first + seconds) - max(from, first), 0)
+}
+
+spec fn adds_closed_time(
+  before: [Reading],
+  after: [Reading],
+  start: Int,
+  report: Report,
+  from: Int,
+  seconds: Int,
+) -> Bool {
+  is_closed = report.people <= 0 and report.is_closed
+  closed_seconds(after, start, from, seconds) - closed_seconds(before, start, from, seconds)
+    == if is_closed { overlap(report.from, report.until, from, seconds) } else { 0 }
+}
+
+// A report only replaces silence, so it can't take any closed time away.
+proof fn closed_time_adds_up(
+  before: [Reading],
+  after: [Reading],
+  start: Int,
+  report: Report,
+  from: Int,
+  seconds: Size,
+) {
+  require every time in from..from + seconds {
+    (was, now) = (before.get(time - start) else :silent, after.get(time - start) else :silent)
+    if report.from <= time < report.until {
+      was is :silent and now == reading_of(report)
+    } else {
+      now == was
+    }
+  }
+
+  decreases seconds
+  claim adds_closed_time(before, after, start, report, from, seconds)
+
+  if seconds > 0 {
+    closed_time_adds_up(before, after, start, report, from, seconds - 1)
+  }
 }

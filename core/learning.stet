@@ -1,7 +1,7 @@
 // Learns how the two sides' counts usually differ, from the stretches that have settled, and
 // allows for that in the minutes that haven't.
 
-import ./correction { Count, RawMinute, Seen }
+import ./correction { RawMinute, Seen }
 
 // The raw counts of the stretches that taught something, with older ones counting for less.
 pub data Totals { entries: Int = 0, exits: Int = 0 }
@@ -12,13 +12,13 @@ pub fn Totals.is_possible(self) -> Bool { 0 <= @entries <= max_total and 0 <= @e
 
 // What all the entrances, or all the lanes, reported in one stretch. The seconds are added up over
 // the counters.
-pub data Tally { people: Int, seconds: Int, silent_seconds: Int }
+pub data Tally { people: Int, flow_seconds: Int, silent_seconds: Int }
 
-pub fn Tally.new(minutes: [Count], counters: Size) -> Tally {
+pub fn Tally.new(side: [Seen]) -> Tally {
   Tally {
-    people: minutes.sum(count => count.raw),
-    seconds: 60 * minutes.size * counters,
-    silent_seconds: minutes.sum(count => count.silent_seconds),
+    people: side.sum(seen => Int(seen.people)),
+    flow_seconds: side.sum(seen => seen.flow_seconds()),
+    silent_seconds: side.sum(seen => Int(seen.silent_seconds)),
   }
 }
 
@@ -59,8 +59,8 @@ pub fn learn(edit totals: Totals, entries: Tally, exits: Tally) {
 // A wide difference is a fault, and one after a gap is partly the people who passed in the gap.
 fn shows_usual_miscount(entries: Tally, exits: Tally) -> Bool {
   10 * (entries.people - exits.people).abs() <= max(entries.people, exits.people)
-    and 200 * entries.silent_seconds <= entries.seconds
-    and 200 * exits.silent_seconds <= exits.seconds
+    and 200 * entries.silent_seconds <= entries.flow_seconds
+    and 200 * exits.silent_seconds <= exits.flow_seconds
 }
 
 // Smaller totals say too little about the usual miscount.

@@ -103,6 +103,13 @@ pub fn Timeline.raw_minutes(self, first: Size, count: Size) -> List<RawMinute> {
       and raw.is_closed == @ledger.all_lanes_were_closed(from, from + 60)
   }
 
+  claim every i, raw in result {
+    raw.entries.heard_seconds + raw.entries.silent_seconds == 60 * @ledger.entrances.size
+      and raw.exits.heard_seconds + raw.exits.silent_seconds == 60 * @ledger.lanes.size
+      and raw.entries.closed_seconds == 0
+      and raw.exits.closed_seconds == @ledger.closed_lane_seconds(@start + 60 * (first + i))
+  }
+
   claim every raw in result { raw.entries.allowance == 0 and raw.exits.allowance == 0 }
   claim every i, raw in result { not raw.is_closed or raw.exits.people == 0 } by {
     closed_lanes_count_nobody(@ledger, @start + 60 * (first + i))
@@ -118,7 +125,9 @@ pub fn Timeline.raw_minutes(self, first: Size, count: Size) -> List<RawMinute> {
 fn Timeline.seen_in(self, minute: Size, by_lanes: Bool) -> Seen {
   spec side = if by_lanes { @ledger.lanes } else { @ledger.entrances }
   claim @ledger.has_totals(side, @start + 60 * minute, result.people, result.silent_seconds)
-  claim result.allowance == 0
+  claim result.allowance == 0 and result.heard_seconds + result.silent_seconds == 60 * side.size
+  claim result.closed_seconds
+    == if by_lanes { @ledger.closed_lane_seconds(@start + 60 * minute) } else { 0 }
 
   var seen = Seen { people: 0, heard_seconds: 0 }
   for i, counter in @counters {
@@ -130,6 +139,13 @@ fn Timeline.seen_in(self, minute: Size, by_lanes: Bool) -> Seen {
       seen.people,
       seen.silent_seconds,
     )
+    invariant seen.heard_seconds + seen.silent_seconds == 60 * done
+    invariant seen.closed_seconds
+      == if by_lanes {
+        side[..done].sum(lane => @ledger.closed_seconds_in(lane, @start + 60 * minute))
+      } else {
+        0
+      }
 
     if counter.is_lane != by_lanes { continue }
     silent_seconds = counter.silent_seconds_in(minute)

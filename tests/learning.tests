@@ -34,10 +34,10 @@ test "a stretch teaches up to the limits of its miscount and its silence" {
   given = (99_000, 97_001)
   (door, lane, totals) = each(
     (Sight.counts(300), Sight.counts(270), taught),
-    (Sight.begins(300, 57), Sight.counts(270), taught),
-    (Sight.begins(300, 56), Sight.counts(270), given),
-    (Sight.counts(300), Sight.begins(270, 57), taught),
-    (Sight.counts(300), Sight.begins(270, 56), given),
+    (Sight.begins(300, 58), Sight.counts(270), taught),
+    (Sight.begins(300, 57), Sight.counts(270), given),
+    (Sight.counts(300), Sight.begins(270, 58), taught),
+    (Sight.counts(300), Sight.begins(270, 57), given),
     (Sight.counts(300), Sight.counts(269), given),
   )
 
@@ -48,13 +48,29 @@ test "a stretch teaches up to the limits of its miscount and its silence" {
   expect day.settled_minutes() == 10 and day.totals() == totals
 }
 
-test "a side's silence is measured against all of its own counters" {
-  (door, lane, totals) = each((57, 54, (70, 70)), (56, 54, (0, 0)), (57, 53, (0, 0)))
+test "a side's silence is measured against all of its own counters that aren't closed" {
+  (door, lane, spare, totals) = each(
+    (58, 57, Sight.counts(0), (70, 70)),
+    (57, 57, Sight.counts(0), (0, 0)),
+    (58, 56, Sight.counts(0), (0, 0)),
+    (58, 58, Sight.closed, (70, 70)),
+    (58, 57, Sight.closed, (0, 0)),
+  )
+
   var day = Day(Settings { ..default_settings(), lanes: ["lane", "spare"] })
   day.live(1, [:begins(10, door), :begins(10, lane), :closed])
-  day.live(6, [:counts(10), :counts(10), :closed])
+  day.live(6, [:counts(10), :counts(10), spare])
   day.live(3, [:counts(0), :counts(0), :closed])
   expect day.settled_minutes() == 10 and day.totals() == totals
+}
+
+test "silence counts even in a minute in which its side counted nobody" {
+  (heard, totals) = each((58, (70, 70)), (57, (0, 0)))
+  var day = Day()
+  day.live(7, [:counts(10), :counts(10)])
+  day.live(1, each([Sight.begins(0, heard), :counts(0)], [Sight.counts(0), :begins(0, heard)]))
+  day.live(3, [:counts(0), :counts(0)])
+  expect day.settled_minutes() == 11 and day.totals() == totals
 }
 
 // A day with some more lanes, which are always closed.
