@@ -2,10 +2,12 @@ package main
 
 import (
 	_ "embed"
+	"fmt"
 	"os"
 	"os/exec"
 	"strings"
 	"testing"
+	"time"
 
 	"checkpoint"
 )
@@ -92,6 +94,47 @@ func TestAWaitThatSpansLostReportsIsShown(t *testing.T) {
 `
 	if !strings.HasPrefix(got, want) || warnings != "" || err != nil {
 		t.Errorf("got the error %v, the warnings %q, and\n%s", err, warnings, got)
+	}
+}
+
+// minuteLine is the line of a report on the minute that begins some minutes after 06:00.
+func minuteLine(counter string, minute, people int) string {
+	from := time.Date(2027, 1, 8, 6, minute, 0, 0, time.UTC)
+	return fmt.Sprintf("%s,%s,%s,%d,open\n", counter, from.Format(time.RFC3339), from.Add(time.Minute).Format(time.RFC3339), people)
+}
+
+func TestTheWaitsBetweenTwoGapsComeWithAWarning(t *testing.T) {
+	log := ""
+	for minute := range 306 {
+		people := 10
+		if minute >= 300 {
+			people = 0
+		}
+		if minute < 240 || minute >= 260 {
+			log += minuteLine("door", minute, people)
+		}
+		if minute < 10 || minute >= 30 {
+			log += minuteLine("lane", minute, people)
+		}
+	}
+	const warning = "  (stretch silent for 20m0s at the entrances and 20m0s at the lanes, so may be wrong)\n"
+	got, err := run("-settled -lanes lane", log)
+	if strings.Count(got, warning) != 303 || err != nil ||
+		!strings.Contains(got, "08:00 settled      in  10+0   out  10+0   queue 200  waited 20m0s"+warning) ||
+		!strings.HasSuffix(got, "11:05 settled      in   0+0   out   0+0   queue   0  no arrivals\n") {
+		t.Errorf("got the error %v and\n%s", err, got)
+	}
+}
+
+func TestADeadDoorsSettledWaitsComeWithAWarning(t *testing.T) {
+	log := minuteLine("lane", 0, 8) + minuteLine("lane", 1, 20) + minuteLine("lane", 2, 8) +
+		"empty,2027-01-08T06:03:00Z\n" + minuteLine("lane", 3, 0)
+	const warning = "  (stretch silent for 3m0s at the entrances and 0s at the lanes, so may be wrong)\n"
+	const want = "06:00 settled      in   0+12  out   8+0   queue   4  waited 12s" + warning +
+		"06:01 settled      in   0+16  out  20+0   queue   0  waited 6s" + warning +
+		"06:02 settled      in   0+8   out   8+0   queue   0  waited 0s" + warning
+	if got, err := run("-settled -lanes lane", log); got != want || err != nil {
+		t.Errorf("got the error %v and\n%s", err, got)
 	}
 }
 
