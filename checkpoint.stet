@@ -66,7 +66,13 @@ pub data Estimate {
   // leaves, or through the latest if some haven't. Above zero, the wait may be too long. It's zero
   // where the wait has no figure.
   lane_silence_seconds: Int,
+  // It's zero while the estimate is provisional.
+  stretch_silence: StretchSilence,
 }
+
+// Each side's silent time over the whole stretch that a minute settled in, added up over its
+// counters. If either is above zero, the wait may be wrong in either direction.
+pub data StretchSilence { entrance_seconds: Int = 0, lane_seconds: Int = 0 }
 
 // One security queue.
 pub type Queue {
@@ -99,7 +105,7 @@ pub type Queue {
   claim lane_silences_follow(@settled)
 
   // Minutes are only settled up to an empty queue, so no miscount is carried past one, and nobody
-  // is added who isn't needed.
+  // is added who isn't needed. Each says how long each side was silent in its stretch.
   claim are_stretches(@settled, @first_minute(), @timeline.ledger, @settings)
 
   claim 0 <= @totals.entries <= 100_000 and 0 <= @totals.exits <= 100_000
@@ -417,6 +423,14 @@ fn Queue.estimates(self, first: Size, minutes: Size, is_settled: Bool) -> List<E
   claim is_settled or (blind_times_follow(result) and allowances_follow(result, @totals))
   claim lane_silences_follow(result)
   claim if is_settled and result.last() is some(last) { last.queue_length == 0 }
+  claim if is_settled { stretch_silences_follow(result) }
+
+  // No minute settles without a warning if any counter missed any second of its stretch.
+  claim if is_settled {
+    every estimate in result {
+      estimate.stretch_silence.shows_silence(@timeline.ledger, from, from + 60 * minutes)
+    }
+  }
 
   var raw = @timeline.raw_minutes(first, minutes)
   spec reported = raw
@@ -441,6 +455,7 @@ fn Queue.estimates(self, first: Size, minutes: Size, is_settled: Bool) -> List<E
     queue_length: corrected[i].queue_length,
     blind_seconds: unseen_before[i + 1],
     lane_silence_seconds: if unseen[i] > 0 { 0 } else { lane_silences[i] },
+    stretch_silence: StretchSilence {},
   })
 
   prove if not is_settled { allowances_follow(estimates, @totals) } by {

@@ -16,6 +16,8 @@ spec fn Estimate.is_sound(self) -> Bool {
         and @exits.allowance == 0
     } else {
       added(@exits) == 0
+        and @stretch_silence.entrance_seconds == 0
+        and @stretch_silence.lane_seconds == 0
     }
 }
 
@@ -134,8 +136,25 @@ spec fn adds_fewest(estimates: [Estimate]) -> Bool {
   }
 }
 
+// Whether each minute of a stretch has each side's silent time over all of them.
+spec fn stretch_silences_follow(stretch: [Estimate]) -> Bool {
+  every estimate in stretch {
+    estimate.stretch_silence.entrance_seconds == stretch.sum(other => other.entries.silent_seconds)
+      and estimate.stretch_silence.lane_seconds == stretch.sum(other => other.exits.silent_seconds)
+  }
+}
+
+// Whether it owns up to every second between two Unix times that some counter didn't report on.
+spec fn StretchSilence.shows_silence(self, accepted: Ledger, since: Int, until: Int) -> Bool {
+  every time in since..until {
+    (@entrance_seconds > 0 or every name in accepted.entrances { accepted.was_heard(name, time) })
+      and (@lane_seconds > 0 or every name in accepted.lanes { accepted.was_heard(name, time) })
+  }
+}
+
 // Whether these minutes, which begin at the Unix time `from`, divide into stretches. Each ends at
-// its first empty queue, with nobody left in it, and adds as few people as it can.
+// its first empty queue, with nobody left in it, adds as few people as it can, and shows its
+// silence.
 spec fn are_stretches(
   estimates: [Estimate],
   from: Int,
@@ -154,6 +173,7 @@ spec fn is_stretch(estimates: [Estimate], from: Int, accepted: Ledger, settings:
   accepted.is_stretch(from, estimates.size, settings.idle_minutes, settings.closed_minutes)
     and length_after(estimates) == 0
     and adds_fewest(estimates)
+    and stretch_silences_follow(estimates)
 }
 
 // Whether each side's allowance, through each minute, is what its raw count so far calls for.

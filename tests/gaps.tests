@@ -1,7 +1,7 @@
 // What happens around reports that never come.
 
-import checkpoint { Estimate, Settings, Wait }
-import ./day { Day, Sight, default_settings, is_uncorrected }
+import checkpoint { Estimate, Settings, StretchSilence, Wait }
+import ./day { Day, Sight, default_settings, is_uncorrected, time_of_day }
 
 test "a gap at the door gives no wait to the ten hours before it" {
   var day = Day()
@@ -73,6 +73,39 @@ test "an unknown wait has no lane silence until it's settled" {
 
   day.live(3, [:counts(0), :counts(0)])
   expect sign(day.at(6, 0)) == (:mean(60), 60)
+}
+
+fn all_show(estimates: [Estimate], entrance_seconds: Int, lane_seconds: Int) -> Bool {
+  estimates.all(
+    estimate => estimate.stretch_silence == StretchSilence { entrance_seconds, lane_seconds }
+  )
+}
+
+test "every minute of a stretch shows its gaps once it's settled, and no other minute does" {
+  var day = Day()
+  day.live(10, [:counts(10), :counts(10)])
+  day.live(20, [:counts(10), :lost])
+  day.live(210, [:counts(10), :counts(10)])
+  day.live(20, [:lost, :counts(10)])
+  day.live(40, [:counts(10), :counts(10)])
+  day.live(2, [:counts(0), :counts(0)])
+  expect day.settled_minutes() == 0 and all_show(day.latest, 0, 0)
+
+  day.live(1, [:counts(0), :counts(0)])
+  expect day.settled_minutes() == 303 and all_show(day.latest, 1200, 1200)
+  expect sign(day.at(8, 0)) == (:mean(1200), 0) and day.at(8, 0).blind_seconds == 0
+
+  day.live(3, [:counts(0), :counts(0)])
+  expect day.settled_minutes() == 306 and all_show(day.latest[303..], 0, 0)
+}
+
+test "a dead door shows in the minutes that a sighting settles" {
+  var day = Day()
+  for left in [8, 20, 8] { day.live(1, [:lost, :counts(left)]) }
+  day.saw_empty(time_of_day(6, 3))
+  day.live(1, [:lost, :counts(0)])
+  expect day.settled_minutes() == 3 and all_show(day.latest, 180, 0)
+  expect day.latest.map(estimate => estimate.wait) == [:mean(12), :mean(6), :mean(0)]
 }
 
 // Steady traffic, in which some of one side's counters lose their reports for a while.

@@ -1,7 +1,9 @@
 // Runs the library beside a slow model that goes second by second, to check the claims' own terms.
 // Reports here are of any length, and come from several counters on each side.
 
-import checkpoint { Estimate, Queue, Refusal, Report, Settings, Sign, SignWait, Totals }
+import checkpoint {
+  Estimate, Queue, Refusal, Report, Settings, Sign, SignWait, StretchSilence, Totals,
+}
 
 const start = 600
 const grace = 30
@@ -226,6 +228,18 @@ fn Model.silence(self, names: [Str], minute: Int) -> Int {
   names.sum(name => 60 - @heard(name, minute).size)
 }
 
+// Adds up the silence of every settled minute that no stretch's end divides from this one.
+fn Model.stretch_silence(self, minute: Int) -> StretchSilence {
+  var silence = StretchSilence {}
+  for other in 0..@settled {
+    if @ends.any(end => min(minute, other) < end <= max(minute, other)) { continue }
+    silence.entrance_seconds += @silence(["east", "west"], other)
+    silence.lane_seconds += @silence(["left", "right"], other)
+  }
+
+  silence
+}
+
 fn Model.sign_wait(self, latest: [Estimate]) -> SignWait {
   last = latest.size - 1
   if @is_closed(last) { return :closed }
@@ -278,6 +292,7 @@ fn Model.check(self, latest: [Estimate], totals: Totals) {
     expect (estimate.wait is :unknown) == (minute >= @settled and unheard > 0)
 
     expect estimate.lane_silence_seconds == @lane_silence(latest, minute)
+    expect estimate.stretch_silence == @stretch_silence(minute)
 
     if @is_closed(minute) { expect estimate.exits.corrected == 0 }
 
