@@ -34,6 +34,7 @@
 16. The sign never rests on a counter's silence without saying so.
 17. With no sighting, every answer is what the reports alone give.
 18. A refused sighting changes nothing, and no sighting changes a settled estimate.
+19. No minute settles without saying how long each side was silent in its stretch.
 
 ## Other rules
 - One silent counter keeps every wait provisional until it's back, its lane is reported as closed, or
@@ -45,7 +46,8 @@
   known to be long comes before a sighting during it, but a sighting doesn't wait to find that out.
 - A sighting is refused for a bad `now`, then for being later than now, with no grace, and then for
   being before the first unsettled minute. One within that minute, or a repeat, changes nothing.
-- Two counters that are silent for the same minute add two minutes of blind time or lane silence.
+- Two counters that are silent for the same minute add two minutes of blind time, lane silence or
+  stretch silence.
 - Beyond any allowance, a correction adds as few people as will explain the counts. Misses on the
   two sides that cancel out can't be seen.
 - Missed entries go before the raw queue length's lowest point, and missed exits after it. Each
@@ -83,5 +85,6 @@
   was silent and the lanes weren't all closed.
 - The small caller takes a new minute, or a new warning, as a change of the sign. It prints no sign
   until a minute is estimated.
+- The small caller warns of stretch silence last on the line, even for a minute with no arrivals.
 - If the small caller's first line is a sighting, the queue begins in its minute. A line of five
   fields is a report, even from a counter named `empty`.

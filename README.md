@@ -39,7 +39,7 @@ for three minutes, and `go run ./cmd/replay -lanes lane < cmd/replay/silent_door
 
 In cmd/replay/lost_reports.csv, no counter reports on 06:01 or 06:02:
 
-    06:00 settled      in  10+0   out   0+0   queue  10  waited 3m0s  (lanes silent for 4m0s, so may be too long)
+    06:00 settled      in  10+0   out   0+0   queue  10  waited 3m0s  (lanes silent for 4m0s, so may be too long)  (stretch silent for 2m0s at the entrances and 4m0s at the lanes, so may be wrong)
 
 A line such as `empty,2027-01-08T06:03:00Z` is a sighting. One ends cmd/replay/sighting.csv, which is
 never idle, and `go run ./cmd/replay -settled -lanes lane < cmd/replay/sighting.csv` gives:
@@ -75,6 +75,10 @@ func watch(ctx context.Context, reports <-chan checkpoint.Report, sightings <-ch
 			}
 			if e.LaneSilence > 0 {
 				log.Println(e.Minute, "may read too long: the lanes were silent for", e.LaneSilence)
+			}
+			if s := e.StretchSilence; s.Entrances > 0 || s.Lanes > 0 {
+				log.Println(e.Minute, "may be wrong either way: its stretch was silent for",
+					s.Entrances, "at the entrances and", s.Lanes, "at the lanes")
 			}
 			switch e.WaitKind {
 			case checkpoint.Mean:
@@ -165,14 +169,19 @@ func signText(sign checkpoint.Sign) string {
   through the latest estimated minute if some haven't left. Above zero, the wait may be too long: if
   both sides lose the same 20 minutes, a wait of 5 minutes settles as 25. It's zero where there are
   no arrivals or the wait is `Unknown`.
+- **Look at `StretchSilence` before you trust a settled wait.** It's the entrances' silent time over
+  the whole stretch that the minute settled in, and the lanes', each added up over the counters. If
+  either is above zero, the wait may be wrong in either direction, even hours from the gap. With no
+  queue, if the lane loses 20 minutes and the door loses 20 later on, the minutes between settle at
+  20 minutes. With the door's gap first, they settle too low. Both are zero while it's provisional.
 - **The people in a gap are a guess.** Of the people that a side missed, its silent time gets at
   least as many as would pass in it at the usual flow, as far as there are any to place. That flow
   is the people counted per second that a counter reported and wasn't closed, over the stretch's
   minutes in which that side counted anyone. The guess is only as good as the gap was usual. If it
   was busier, the extra people may go in minutes that were reported in full: after ten hours of 10
   a minute with no queue, 20 minutes of 15 that the door doesn't report give the minute before them
-  a wait of nearly 7 minutes, with no flag. If it was quieter, it takes people who were missed at
-  other times.
+  a wait of nearly 7 minutes, with no flag until it settles. If it was quieter, it takes people who
+  were missed at other times.
 - **Unsettled minutes are kept in memory.** With 24 counters, a month with no idle time takes about
   110 MB, and 35 ms for each `Advance`. Nothing is saved over a restart.
 
@@ -196,8 +205,8 @@ unsettled minute, or a repeat, is accepted and changes nothing.
   report that begins in them and ends later, so keep reports no longer than `Grace`. If a counter is
   only late, let it catch up, and give the sighting afterward.
 - **It doesn't mend a broken counter.** That counter's people are a guess, its stretches teach
-  nothing, and the sign is unknown while it's silent. A settled estimate has no `Blind`, so only
-  `Entries.Silent` shows that an entrance was missing.
+  nothing, and the sign is unknown while it's silent. A settled estimate has no `Blind`, so look at
+  its `StretchSilence`.
 - **It can't empty a closed queue that someone has joined.** If anyone was counted in during a
   closure, and the closure runs up to the sighting's minute, it's accepted but settles nothing, since
   nobody leaves through closed lanes. Press again once a lane has opened, in a later minute. Any other
@@ -356,6 +365,11 @@ core/learning.stet and core/timing.stet.
 - So if a `Mean` or `AtLeast` wait has none, every lane reported on every second from the start of
   its minute until the last of its arrivals left, by the corrected counts. If some haven't left, that
   runs to the end of the latest estimated minute.
+
+**Stretch silence**
+- Every settled estimate has each side's silent time over its whole stretch, and a provisional one
+  has none. So if a side's is zero once it's settled, all that side's counters reported on every
+  second of the stretch.
 
 **Settling**
 - Minutes only settle, and exits are only added beyond the allowance, on one of three kinds of

@@ -5,7 +5,7 @@ pub module
 
 part sign, rules, proofs/checkpoint
 
-import ./core/correction { RawMinute, added, adds_up }
+import ./core/correction { CorrectedMinute, RawMinute, added, adds_up }
 import ./core/learning { Tally }
 import ./core/ledger { Ledger, keeps_earlier_totals }
 import ./core/report as reports { UnixTime }
@@ -239,7 +239,7 @@ export fn Queue.advance(edit self, now: Int, on_estimate: fn(Estimate)) fails Re
     @sign()
       .shows_silence(@timeline.ledger, @timeline.start, @timeline.start + 60 * @provisional.size)
   } by {
-    sign_shows_silence(@latest_sign, @provisional, @timeline.ledger, @timeline.start)
+    sums_show_silence(@provisional, @timeline.ledger, @timeline.start)
   }
 
   // A closure takes nobody who joined during it out of the queue, however long it is.
@@ -430,6 +430,8 @@ fn Queue.estimates(self, first: Size, minutes: Size, is_settled: Bool) -> List<E
     every estimate in result {
       estimate.stretch_silence.shows_silence(@timeline.ledger, from, from + 60 * minutes)
     }
+  } by {
+    sums_show_silence(result, @timeline.ledger, from)
   }
 
   var raw = @timeline.raw_minutes(first, minutes)
@@ -446,6 +448,7 @@ fn Queue.estimates(self, first: Size, minutes: Size, is_settled: Bool) -> List<E
   // Until an empty queue shows how many were missed, the counts can't say who joined unseen.
   unseen = corrected.map(minute => if is_settled { 0 } else { minute.entries.silent_seconds })
   unseen_before = waits.running_totals(unseen)
+  stretch_silence = if is_settled { silence_in(corrected) } else { StretchSilence {} }
   estimates = List.filled_by(minutes, i => Estimate {
     minute: @timeline.time_of(first + i),
     is_settled,
@@ -455,7 +458,7 @@ fn Queue.estimates(self, first: Size, minutes: Size, is_settled: Bool) -> List<E
     queue_length: corrected[i].queue_length,
     blind_seconds: unseen_before[i + 1],
     lane_silence_seconds: if unseen[i] > 0 { 0 } else { lane_silences[i] },
-    stretch_silence: StretchSilence {},
+    stretch_silence,
   })
 
   prove if not is_settled { allowances_follow(estimates, @totals) } by {
@@ -463,6 +466,13 @@ fn Queue.estimates(self, first: Size, minutes: Size, is_settled: Bool) -> List<E
   }
 
   estimates
+}
+
+fn silence_in(stretch: [CorrectedMinute]) -> StretchSilence {
+  StretchSilence {
+    entrance_seconds: stretch.sum(minute => minute.entries.silent_seconds),
+    lane_seconds: stretch.sum(minute => minute.exits.silent_seconds),
+  }
 }
 
 // What's been learned never changes the estimates that a stretch settles with.

@@ -144,12 +144,8 @@ spec fn stretch_silences_follow(stretch: [Estimate]) -> Bool {
   }
 }
 
-// Whether it owns up to every second between two Unix times that some counter didn't report on.
 spec fn StretchSilence.shows_silence(self, accepted: Ledger, since: Int, until: Int) -> Bool {
-  every time in since..until {
-    (@entrance_seconds > 0 or every name in accepted.entrances { accepted.was_heard(name, time) })
-      and (@lane_seconds > 0 or every name in accepted.lanes { accepted.was_heard(name, time) })
-  }
+  owns_up(@entrance_seconds, @lane_seconds, accepted, since, until)
 }
 
 // Whether these minutes, which begin at the Unix time `from`, divide into stretches. Each ends at
@@ -383,11 +379,21 @@ spec fn Queue.has_sign_after(self, earlier: Queue) -> Bool {
   @latest().last() is some(latest) and @sign().follows(latest, @provisional, @timeline.ledger)
 }
 
-// Whether it owns up to every second between two Unix times that some counter didn't report on.
 spec fn Sign.shows_silence(self, accepted: Ledger, since: Int, until: Int) -> Bool {
+  owns_up(@blind_seconds, @lane_silence_seconds, accepted, since, until)
+}
+
+// Whether a side's figure is above zero if any of its counters missed a second between two Unix
+// times.
+spec fn owns_up(
+  at_entrances: Int,
+  at_lanes: Int,
+  accepted: Ledger,
+  since: Int,
+  until: Int,
+) -> Bool {
   every time in since..until {
-    (@blind_seconds > 0 or every name in accepted.entrances { accepted.was_heard(name, time) })
-      and (@lane_silence_seconds > 0
-        or every name in accepted.lanes { accepted.was_heard(name, time) })
+    (at_entrances > 0 or every name in accepted.entrances { accepted.was_heard(name, time) })
+      and (at_lanes > 0 or every name in accepted.lanes { accepted.was_heard(name, time) })
   }
 }

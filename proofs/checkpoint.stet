@@ -291,39 +291,41 @@ proof fn heard_while_waiting(
   }
 }
 
-// A second that a counter didn't report on is in some minute's silent time, and so in the sign's.
-proof fn sign_shows_silence(sign: Sign, provisional: [Estimate], accepted: Ledger, since: Int) {
-  require is_run(provisional, since, is_settled: false)
-  require every estimate in provisional { estimate.agrees_with(accepted) }
-  require if provisional.last() is some(latest) { sign.follows(latest, provisional, accepted) }
-  claim sign.shows_silence(accepted, since, since + 60 * provisional.size)
+// A second that a counter didn't report on is in some minute's silent time, and so in its side's
+// sum.
+proof fn sums_show_silence(estimates: [Estimate], accepted: Ledger, since: Int) {
+  require every i, estimate in estimates {
+    estimate.minute == since + 60 * i and estimate.agrees_with(accepted)
+  }
 
-  prove every estimate in provisional {
+  at_entrances = estimates.sum(estimate => estimate.entries.silent_seconds)
+  at_lanes = estimates.sum(estimate => estimate.exits.silent_seconds)
+  claim owns_up(at_entrances, at_lanes, accepted, since, since + 60 * estimates.size)
+
+  prove every estimate in estimates {
     estimate.entries.silent_seconds >= 0 and estimate.exits.silent_seconds >= 0
   }
 
-  prove every time in since..since + 60 * provisional.size {
-    every name in accepted.entrances { sign.blind_seconds > 0 or accepted.was_heard(name, time) }
+  prove every time in since..since + 60 * estimates.size {
+    every name in accepted.entrances { at_entrances > 0 or accepted.was_heard(name, time) }
   } by {
     ledger.counts_as_silent(
       accepted,
       accepted.entrances,
       name,
-      provisional[(time - since) / 60].minute,
+      estimates[(time - since) / 60].minute,
       time,
     )
   }
 
-  prove every time in since..since + 60 * provisional.size {
-    every name in accepted.lanes {
-      sign.lane_silence_seconds > 0 or accepted.was_heard(name, time)
-    }
+  prove every time in since..since + 60 * estimates.size {
+    every name in accepted.lanes { at_lanes > 0 or accepted.was_heard(name, time) }
   } by {
     ledger.counts_as_silent(
       accepted,
       accepted.lanes,
       name,
-      provisional[(time - since) / 60].minute,
+      estimates[(time - since) / 60].minute,
       time,
     )
   }

@@ -68,7 +68,14 @@ type Estimate struct {
 	// arrivals leaves, or through the latest estimated minute if some haven't left. Above zero, Wait
 	// may be too long, even once it's settled. It's zero if WaitKind is NoArrivals or Unknown.
 	LaneSilence time.Duration
+
+	// It's zero while the estimate is provisional.
+	StretchSilence StretchSilence
 }
+
+// StretchSilence is each side's silent time over the whole stretch that a minute settled in, added
+// up over its counters. If either is above zero, the minute's Wait may be wrong in either direction.
+type StretchSilence struct{ Entrances, Lanes time.Duration }
 
 // WaitKind says how to read an estimate's Wait.
 type WaitKind int

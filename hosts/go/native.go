@@ -197,6 +197,10 @@ func checkpointCollect(context unsafe.Pointer, estimate *C.checkpoint_Estimate) 
 		QueueLength: int64(estimate.queue_length),
 		Blind:       seconds(estimate.blind_seconds),
 		LaneSilence: seconds(estimate.lane_silence_seconds),
+		StretchSilence: StretchSilence{
+			Entrances: seconds(estimate.stretch_silence.entrance_seconds),
+			Lanes:     seconds(estimate.stretch_silence.lane_seconds),
+		},
 	})
 }
 

@@ -164,9 +164,14 @@ func describe(e checkpoint.Estimate) string {
 	case checkpoint.AtLeast:
 		wait = "at least " + e.Wait.String()
 	}
+	warning := describeSilence(e.Blind, e.LaneSilence)
+	if silence := e.StretchSilence; silence.Entrances > 0 || silence.Lanes > 0 {
+		warning += fmt.Sprintf("  (stretch silent for %v at the entrances and %v at the lanes, so may be wrong)",
+			silence.Entrances, silence.Lanes)
+	}
 	return fmt.Sprintf("%s %-11s  in %3d%+-3d  out %3d%+-3d  queue %3d  %s%s",
 		e.Minute.Format("15:04"), status, e.Entries.Raw, e.Entries.Correction,
-		e.Exits.Raw, e.Exits.Correction, e.QueueLength, wait, describeSilence(e.Blind, e.LaneSilence))
+		e.Exits.Raw, e.Exits.Correction, e.QueueLength, wait, warning)
 }
 
 func describeSign(sign checkpoint.Sign) string {

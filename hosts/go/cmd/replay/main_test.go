@@ -87,11 +87,11 @@ var lostReports string
 
 func TestAWaitThatSpansLostReportsIsShown(t *testing.T) {
 	got, warnings, err := replaySettled(lostReports)
-	const want = `06:00 settled      in  10+0   out   0+0   queue  10  waited 3m0s  (lanes silent for 4m0s, so may be too long)
-06:01 settled      in   0+0   out   0+0   queue  10  no arrivals
-06:02 settled      in   0+0   out   0+0   queue  10  no arrivals
-06:03 settled      in  10+0   out  10+0   queue  10  waited 1m0s
-`
+	const warning = "  (stretch silent for 2m0s at the entrances and 4m0s at the lanes, so may be wrong)\n"
+	const want = "06:00 settled      in  10+0   out   0+0   queue  10  waited 3m0s  (lanes silent for 4m0s, so may be too long)" + warning +
+		"06:01 settled      in   0+0   out   0+0   queue  10  no arrivals" + warning +
+		"06:02 settled      in   0+0   out   0+0   queue  10  no arrivals" + warning +
+		"06:03 settled      in  10+0   out  10+0   queue  10  waited 1m0s" + warning
 	if !strings.HasPrefix(got, want) || warnings != "" || err != nil {
 		t.Errorf("got the error %v, the warnings %q, and\n%s", err, warnings, got)
 	}
@@ -134,6 +134,14 @@ func TestADeadDoorsSettledWaitsComeWithAWarning(t *testing.T) {
 		"06:01 settled      in   0+16  out  20+0   queue   0  waited 6s" + warning +
 		"06:02 settled      in   0+8   out   8+0   queue   0  waited 0s" + warning
 	if got, err := run("-settled -lanes lane", log); got != want || err != nil {
+		t.Errorf("got the error %v and\n%s", err, got)
+	}
+}
+
+func TestSilenceAtTheLanesAloneComesWithAWarning(t *testing.T) {
+	log := minuteLine("door", 0, 0) + "empty,2027-01-08T06:01:00Z\n" + minuteLine("door", 1, 0)
+	const want = "no arrivals  (stretch silent for 0s at the entrances and 2m0s at the lanes, so may be wrong)\n"
+	if got, err := run("-settled", log); !strings.HasSuffix(got, want) || err != nil {
 		t.Errorf("got the error %v and\n%s", err, got)
 	}
 }
