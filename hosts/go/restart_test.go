@@ -150,3 +150,135 @@ func TestARestartInALongClosureKeepsWhoeverJoined(t *testing.T) {
 		t.Errorf("got  %+v\nwant %+v", got, want)
 	}
 }
+
+// A service saves what README.md says to, so that it can be restarted.
+type service struct {
+	t         *testing.T
+	config    Config
+	queue     *Queue
+	kept      []Report
+	sightings []time.Time
+
+	latest  []Estimate // The latest estimate of each minute.
+	settled int
+}
+
+func startService(t *testing.T, config Config) *service {
+	s := &service{t: t, config: config}
+	s.config.OnEstimate = func(e Estimate) {
+		minute := int(e.Minute.Sub(opening) / time.Minute)
+		if minute < s.settled {
+			t.Errorf("a settled minute came again: %+v", e)
+		}
+		if minute == len(s.latest) {
+			s.latest = append(s.latest, e)
+		}
+		s.latest[minute] = e
+		if e.Settled {
+			s.settled++
+		}
+	}
+	s.queue = open(t, s.config)
+	return s
+}
+
+func (s *service) push(report Report, now time.Time) error {
+	err := s.queue.Push(report, now)
+	if err == nil {
+		s.kept = append(s.kept, report)
+	}
+	return err
+}
+
+func (s *service) sawEmpty(seen, now time.Time) error {
+	err := s.queue.SawEmpty(seen, now)
+	if err == nil {
+		s.sightings = append(s.sightings, seen)
+	}
+	return err
+}
+
+func (s *service) restart(now time.Time) {
+	s.t.Helper()
+	first := at(s.settled)
+	learned, err := s.queue.Learned()
+	must(s.t, err)
+	s.kept = slices.DeleteFunc(s.kept, func(report Report) bool { return !report.Until.After(first) })
+	s.sightings = slices.DeleteFunc(s.sightings, func(seen time.Time) bool { return !seen.After(first) })
+	s.queue.Close()
+
+	s.latest = s.latest[:s.settled]
+	s.queue, err = resume(s.config, first, learned, s.kept, s.sightings, now)
+	must(s.t, err)
+	s.t.Cleanup(s.queue.Close)
+}
+
+func (s *service) expectRawEntries(settled int, want ...int64) {
+	s.t.Helper()
+	var got []int64
+	for _, e := range s.latest {
+		got = append(got, e.Entries.Raw)
+	}
+	if s.settled != settled || !slices.Equal(got, want) {
+		s.t.Fatalf("got %v with %d settled, want %v with %d", got, s.settled, want, settled)
+	}
+}
+
+func TestARestartAfterReportsThatEndJustPastTheMinute(t *testing.T) {
+	const fraction = 200 * time.Millisecond
+	s := startService(t, oneLane(nil))
+	for minute, people := range [][2]int64{{10, 10}, {0, 0}, {0, 0}, {0, 0}, {12, 2}} {
+		from, until := at(minute).Add(fraction), at(minute+1).Add(fraction)
+		must(t, s.push(Report{"door", from, until, people[0], false}, until))
+		must(t, s.push(Report{"lane", from, until, people[1], false}, until))
+		must(t, s.queue.Advance(until))
+	}
+
+	s.restart(at(6))
+	s.expectRawEntries(4, 10, 0, 0, 0, 12)
+	if got := s.latest[4].Exits.Raw; got != 2 {
+		t.Errorf("got %d raw exits, want 2", got)
+	}
+}
+
+func TestARestartCutsAReportByWholeSeconds(t *testing.T) {
+	past := func(second time.Duration) time.Time { return opening.Add(second*time.Second + 900*time.Millisecond) }
+	s := startService(t, oneLane(nil))
+	now := at(2).Add(6 * time.Second)
+	must(t, s.push(Report{"door", past(0), past(55), 0, false}, now))
+	must(t, s.push(Report{"door", past(55), past(65), 6, false}, now))
+	must(t, s.push(Report{"door", past(65), past(125), 0, false}, now))
+	must(t, s.push(Report{"lane", past(0), past(125), 0, false}, now))
+	must(t, s.sawEmpty(at(1), now))
+	must(t, s.queue.Advance(now))
+	s.expectRawEntries(1, 3, 3)
+
+	s.restart(now)
+	s.expectRawEntries(1, 3, 3)
+}
+
+func TestTwoRestartsWithinOneReportLoseNobody(t *testing.T) {
+	s := startService(t, oneLane(nil))
+	must(t, s.push(Report{"door", at(0), at(4), 10, false}, at(4)))
+	must(t, s.push(Report{"lane", at(0), at(4), 8, false}, at(4)))
+	for _, minute := range []int{1, 3, 4} {
+		must(t, s.sawEmpty(at(minute), at(4)))
+		must(t, s.queue.Advance(at(4)))
+		s.restart(at(4))
+	}
+	s.expectRawEntries(4, 2, 3, 2, 3)
+}
+
+func TestARestartAfterTheClockHasSteppedBack(t *testing.T) {
+	s := startService(t, oneLane(nil))
+	for minute := range 3 {
+		must(t, s.push(saw("door", minute, 10), at(3)))
+		must(t, s.push(saw("lane", minute, 9), at(3)))
+	}
+	must(t, s.sawEmpty(at(3), at(3)))
+
+	s.restart(at(1))
+	s.expectRawEntries(0, 10)
+	must(t, s.queue.Advance(at(3)))
+	s.expectRawEntries(3, 10, 10, 10)
+}
