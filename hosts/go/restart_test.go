@@ -2,9 +2,13 @@ package checkpoint
 
 import (
 	"cmp"
+	"fmt"
 	"math"
 	"math/rand/v2"
+	"os"
+	"regexp"
 	"slices"
+	"strings"
 	"testing"
 	"time"
 )
@@ -41,6 +45,18 @@ func resume(config Config, first time.Time, learned Totals, kept []Report, sight
 		return nil, err
 	}
 	return queue, nil
+}
+
+func TestTheReadmeShowsTheRestartThatIsTested(t *testing.T) {
+	resumeIn := func(file string) string {
+		text, err := os.ReadFile(file)
+		must(t, err)
+		function := regexp.MustCompile(`(?ms)^func resume\(.*?^}`).Find(text)
+		return strings.ReplaceAll(string(function), "checkpoint.", "")
+	}
+	if shown := resumeIn("../../README.md"); shown == "" || shown != resumeIn("restart_test.go") {
+		t.Errorf("README.md shows\n%s", shown)
+	}
 }
 
 // moment is what a caller can see after one report, while some minute is provisional.
@@ -281,4 +297,62 @@ func TestARestartAfterTheClockHasSteppedBack(t *testing.T) {
 	s.expectRawEntries(0, 10)
 	must(t, s.queue.Advance(at(3)))
 	s.expectRawEntries(3, 10, 10, 10)
+}
+
+// Reports of any length are lost, refused and accepted, at any fraction of a second, between
+// sightings and restarts. With an odd seed, the clock is behind at each restart.
+func TestEveryoneIsCountedOnceThroughAnyRestarts(t *testing.T) {
+	for seed := range uint64(300) {
+		t.Run(fmt.Sprint(seed), func(t *testing.T) {
+			random := rand.New(rand.NewPCG(seed, 3))
+			upTo := func(limit time.Duration) time.Duration { return time.Duration(random.Int64N(int64(limit))) }
+			config := oneLane(nil)
+			config.Grace = time.Duration(random.IntN(3)) * time.Minute
+			config.MaxGap = time.Duration(2*random.IntN(3)) * time.Minute
+			config.ClosedMinutes = random.IntN(3)
+			s := startService(t, config)
+
+			// The people and the seconds of each side's accepted reports.
+			var want, got [2]struct{ people, seconds int64 }
+			now, next := opening, [2]time.Time{opening, opening}
+			for range 100 {
+				now = now.Add(upTo(30 * time.Second))
+				side := random.IntN(2)
+				until := next[side].Add(upTo(time.Duration(1+random.IntN(6)) * time.Minute))
+				if until.Before(now.Add(2 * time.Minute)) {
+					people := random.Int64N([]int64{1, 3, 30, MaxPeople}[random.IntN(4)])
+					report := Report{[]string{"door", "lane"}[side], next[side], until, people, random.IntN(3) == 0}
+					if random.IntN(10) > 0 && s.push(report, now) == nil {
+						want[side].people += people
+						want[side].seconds += until.Unix() - next[side].Unix()
+					}
+					next[side] = until
+				}
+				if random.IntN(6) == 0 {
+					_ = s.sawEmpty(now.Add(-upTo(3*time.Minute)), now)
+				}
+				must(t, s.queue.Advance(now))
+				if random.IntN(4) == 0 {
+					s.restart(now.Add(-time.Duration(seed%2) * upTo(10*time.Minute)))
+					for step := -10; step <= 0; step++ {
+						must(t, s.queue.Advance(now.Add(time.Duration(step)*time.Minute)))
+					}
+				}
+			}
+
+			for range 10 {
+				now = now.Add(time.Minute)
+				must(t, s.queue.Advance(now))
+			}
+			for _, e := range s.latest {
+				for side, count := range []Count{e.Entries, e.Exits} {
+					got[side].people += count.Raw
+					got[side].seconds += int64((time.Minute - count.Silent) / time.Second)
+				}
+			}
+			if got != want {
+				t.Errorf("got %+v, want %+v", got, want)
+			}
+		})
+	}
 }
