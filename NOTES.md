@@ -11,7 +11,8 @@
 2. Raw counts plus the listed corrections equal the corrected counts exactly. An allowance is part
    of the correction, and never of the raw count.
 3. A counter that has stopped reporting is never taken as evidence that the queue is empty.
-4. Everyone in an accepted report is counted once, and a refused report changes nothing.
+4. Everyone in an accepted report is counted once, through any number of restarts, and a refused
+   report changes nothing.
 5. Minutes are settled once each, in order, and a settled minute never changes.
 6. No miscount is carried past an empty queue, and counts that already add up are left alone. A
    provisional estimate's allowance is the one exception to that, and to adding no exits and as few

@@ -275,6 +275,8 @@ sightings since then again. You have to save four things:
 - **The totals,** from `queue.Learned()`. Save them with the minute, in one write and before the next
   `Advance`, or a restart may learn from a stretch twice or not at all.
 - **The accepted reports that end after that minute begins.** Drop older ones once it's saved.
+  `resume` cuts any that begins earlier, in `kept` itself. **Save the cut report in place of the whole
+  one,** before you next save the minute, or a second restart may lose someone or count them twice.
 - **The accepted sightings from after it begins,** since one may still be waiting for its minutes.
 
 ```go
@@ -284,21 +286,30 @@ func resume(config checkpoint.Config, first time.Time, learned checkpoint.Totals
 	if err != nil {
 		return nil, err
 	}
+	times := append([]time.Time{now}, sightings...)
+	for _, report := range kept {
+		times = append(times, report.Until.Add(-cmp.Or(config.Grace, time.Minute)))
+	}
+	arrived := slices.MaxFunc(times, time.Time.Compare) // It's now, unless the clock has stepped back.
 	maxGap := cmp.Or(config.MaxGap, 24*time.Hour)
-	for step := first.Add(maxGap); step.Before(now) && err == nil; step = step.Add(maxGap) {
+	for step := first.Add(maxGap); step.Before(arrived) && err == nil; step = step.Add(maxGap) {
 		err = queue.Advance(step)
 	}
-	for _, report := range kept {
-		if report.From.Before(first) { // It would be refused whole, so cut off the settled part.
-			settled := float64(report.People) * first.Sub(report.From).Seconds()
-			report.People -= int64(math.RoundToEven(settled / report.Until.Sub(report.From).Seconds()))
-			report.From = first
+	for i, report := range kept {
+		from, cut, until := report.From.Unix(), first.Unix(), report.Until.Unix() // As the queue sees them.
+		if until <= cut {
+			continue
 		}
-		err = cmp.Or(err, queue.Push(report, now))
+		if from < cut { // It would be refused whole, so cut off the settled part.
+			report.People -= int64(math.RoundToEven(float64(report.People*(cut-from)) / float64(until-from)))
+			report.From = first
+			kept[i] = report // The rest is divided afresh, so the next restart has to cut this.
+		}
+		err = cmp.Or(err, queue.Push(report, arrived))
 	}
 	for _, seen := range sightings { // Any sooner, and they'd settle minutes without their reports.
 		if !seen.Before(first) {
-			err = cmp.Or(err, queue.SawEmpty(seen, now))
+			err = cmp.Or(err, queue.SawEmpty(seen, arrived))
 		}
 	}
 	if err == nil {
@@ -314,8 +325,9 @@ func resume(config checkpoint.Config, first time.Time, learned checkpoint.Totals
 
 Then go on as before. The estimates from that minute on come again, and any reports that were lost
 while you were down count as silence. If every minute had settled, the sign is unknown until the next
-one is estimated. What's left of a report that was cut is divided afresh, which can move a person by
-a minute, and if nobody's left in it, it can count as idle or closed time.
+one is estimated. Everyone in an accepted report is counted once, through any number of restarts. But
+what's left of a report that was cut is divided afresh, which can move a person by a minute, or by more
+if it has fewer people than minutes. If nobody's left in it, it can count as idle or closed time.
 
 ## What's proved
 
@@ -434,7 +446,6 @@ so, and that nothing else does, is only tested.
   that the callback itself is called. tests/model.tests runs the library beside a model that goes
   second by second.
 - All of the Go code, including its defaults, its use from many goroutines, and the restart above.
-  The restart is only tested with times in whole seconds.
 
 ## What's checked at run time
 

@@ -20,21 +20,30 @@ func resume(config Config, first time.Time, learned Totals, kept []Report, sight
 	if err != nil {
 		return nil, err
 	}
+	times := append([]time.Time{now}, sightings...)
+	for _, report := range kept {
+		times = append(times, report.Until.Add(-cmp.Or(config.Grace, time.Minute)))
+	}
+	arrived := slices.MaxFunc(times, time.Time.Compare) // It's now, unless the clock has stepped back.
 	maxGap := cmp.Or(config.MaxGap, 24*time.Hour)
-	for step := first.Add(maxGap); step.Before(now) && err == nil; step = step.Add(maxGap) {
+	for step := first.Add(maxGap); step.Before(arrived) && err == nil; step = step.Add(maxGap) {
 		err = queue.Advance(step)
 	}
-	for _, report := range kept {
-		if report.From.Before(first) { // It would be refused whole, so cut off the settled part.
-			settled := float64(report.People) * first.Sub(report.From).Seconds()
-			report.People -= int64(math.RoundToEven(settled / report.Until.Sub(report.From).Seconds()))
-			report.From = first
+	for i, report := range kept {
+		from, cut, until := report.From.Unix(), first.Unix(), report.Until.Unix() // As the queue sees them.
+		if until <= cut {
+			continue
 		}
-		err = cmp.Or(err, queue.Push(report, now))
+		if from < cut { // It would be refused whole, so cut off the settled part.
+			report.People -= int64(math.RoundToEven(float64(report.People*(cut-from)) / float64(until-from)))
+			report.From = first
+			kept[i] = report // The rest is divided afresh, so the next restart has to cut this.
+		}
+		err = cmp.Or(err, queue.Push(report, arrived))
 	}
 	for _, seen := range sightings { // Any sooner, and they'd settle minutes without their reports.
 		if !seen.Before(first) {
-			err = cmp.Or(err, queue.SawEmpty(seen, now))
+			err = cmp.Or(err, queue.SawEmpty(seen, arrived))
 		}
 	}
 	if err == nil {
