@@ -148,6 +148,53 @@ test "a sighting doesn't send anyone through closed lanes" {
   expect day.settled_minutes() == 4 and exits(day.latest) == [(8, 2), (0, 0), (0, 0), (2, 1)]
 }
 
+// Eight people join in 06:00, and the lane is closed from 06:01. Staff see nobody at 06:21:55.
+fn seen_after_hold() -> Day {
+  var day = Day()
+  day.live(1, [:counts(8), :counts(0)])
+  day.live(20, [:counts(0), :closed])
+  day.saw_empty(time_of_day(6, 21, 55), later: 55)
+  expect day.news_after(55).is_empty()
+  day
+}
+
+test "a sighting just after a hold doesn't erase its wait" {
+  var day = seen_after_hold()
+  day.live(1, [:counts(0), :counts(8)])
+  day.live(2, [:counts(0), :counts(0)])
+  expect day.settled_minutes() == 0
+
+  day.live(1, [:counts(0), :counts(0)])
+  expect day.settled_minutes() == 25 and day.latest.all(is_uncorrected)
+  expect day.at(6, 0).wait == :mean(21 * 60)
+}
+
+test "a sighting after a closed minute settles once the lanes have counted nobody in its own" {
+  var day = seen_after_hold()
+  day.live(1, [:counts(0), each(:closed, :counts(0))])
+  expect day.settled_minutes() == 21 and exits(day.latest[..1]) == [(0, 8)]
+}
+
+test "it waits for a late report on its own minute, but only until the grace is over" {
+  var day = seen_after_hold()
+  day.live(1, [:counts(0), :lost])
+  expect day.news_after(59).is_empty()
+
+  is_in_time = each(true, false)
+  if is_in_time { day.report(1, time_of_day(6, 21), :counts(8)) }
+  _ = day.news_after(60)
+  expect day.settled_minutes() == if is_in_time { 0 } else { 21 }
+}
+
+test "staff can press again in a later minute" {
+  var day = seen_after_hold()
+  day.live(1, [:counts(0), :counts(7)])
+  day.saw_empty(time_of_day(6, 22))
+  day.advance()
+  expect day.settled_minutes() == 22 and exits(day.latest[21..]) == [(7, 1)]
+  expect day.at(6, 0).wait == :mean(21 * 60)
+}
+
 // What each side reports of a minute, and whether staff see the queue empty as it ends.
 type Side = nobody | people(u8) | closed | lost
 data Turn { door: Side, lane: Side, is_seen_empty: Bool }
