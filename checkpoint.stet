@@ -251,13 +251,16 @@ export fn Queue.advance(edit self, now: Int, on_estimate: fn(Estimate)) fails Re
     no_sighting_is_passed(@provisional, @timeline.start, @timeline.ledger)
   }
 
+  // No hold is settled as empty until the minute after it is estimated, and has no exits.
+  claim if succeeds { @keeps_holds_since(old self) }
+
   // Nothing is held back, so all evidence has settled its stretch by the end of the grace.
   claim if succeeds { @has_nothing_pending() }
   claim if succeeds {
     overdue = (@clock - @settings.grace_seconds - @timeline.start) / 60
     not @timeline.ledger.has_idle_run(@timeline.start, overdue, @settings.idle_minutes)
       and not @timeline.ledger.has_long_closure(@timeline.start, overdue, @settings.closed_minutes)
-      and not @timeline.ledger.has_sighting(@timeline.start, overdue)
+      and not @timeline.ledger.has_due_sighting(@timeline.start, overdue)
   }
 
   // No report is dropped, and none is made up for a silent counter.
@@ -285,7 +288,7 @@ fn Queue.update(edit self) -> List<Estimate> {
   claim is_in_order(result, old @timeline.start, @timeline.start)
   claim result == @news_since(old self)
   claim @is_up_to_date() and @continues(old self) and @has_nothing_pending()
-  claim @has_learned_since(old self) and @has_sign_after(old self)
+  claim @has_learned_since(old self) and @has_sign_after(old self) and @keeps_holds_since(old self)
   claim @settings == old @settings
     and @clock == old @clock
     and @timeline.ledger == old @timeline.ledger
@@ -349,7 +352,8 @@ fn Queue.settle(edit self, ready: Size) -> List<Estimate> {
     @settings.closed_minutes,
   )
 
-  claim not @timeline.ledger.has_sighting(@timeline.start, ready - result.size)
+  claim not @timeline.ledger.has_due_sighting(@timeline.start, ready - result.size)
+  claim result.is_empty() or @timeline.ledger.may_settle_until(@timeline.start, result.size < ready)
 
   var settled = List<Estimate>()
   while @timeline.find_empty_queue(

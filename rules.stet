@@ -172,6 +172,19 @@ spec fn is_stretch(estimates: [Estimate], from: Int, accepted: Ledger, settings:
     and stretch_silences_follow(estimates)
 }
 
+// When a stretch settles, the lanes aren't known to have ended a closure by taking anyone just
+// after it. Those people would be settled as having left before the closure, and then counted
+// again.
+spec fn is_new_stretch(
+  estimates: [Estimate],
+  from: Int,
+  accepted: Ledger,
+  settings: Settings,
+) -> Bool {
+  is_stretch(estimates, from, accepted, settings)
+    and not accepted.reopens_at(from + 60 * estimates.size)
+}
+
 // Whether each side's allowance, through each minute, is what its raw count so far calls for.
 spec fn allowances_follow(estimates: [Estimate], totals: Totals) -> Bool {
   every end in 0..estimates.size + 1 { has_allowances(estimates[..end], totals) }
@@ -227,7 +240,7 @@ spec fn all_teach(
   any first in 0..estimates.size {
     any between: Totals {
       all_teach(estimates[..first], before, between, from, accepted, settings)
-        and is_stretch(estimates[first..], from + 60 * first, accepted, settings)
+        and is_new_stretch(estimates[first..], from + 60 * first, accepted, settings)
         and teaches(estimates[first..], between, after, accepted)
     }
   }
@@ -302,7 +315,7 @@ spec fn Queue.has_nothing_pending(self) -> Bool {
     and not @timeline.ledger.has_long_closure(
       @timeline.start, @provisional.size, @settings.closed_minutes,
     )
-    and not @timeline.ledger.has_sighting(@timeline.start, @provisional.size)
+    and not @timeline.ledger.has_due_sighting(@timeline.start, @provisional.size)
 }
 
 // Whether every minute that had an estimate still has one, and the settled ones haven't changed.
@@ -323,6 +336,11 @@ spec fn Queue.has_learned_since(self, earlier: Queue) -> Bool {
       @timeline.ledger,
       @settings,
     )
+}
+
+spec fn Queue.keeps_holds_since(self, earlier: Queue) -> Bool {
+  @timeline.start == earlier.timeline.start
+    or @timeline.ledger.may_settle_until(@timeline.start, @provisional.size > 0)
 }
 
 // The estimates that are new or have changed, oldest minute first.

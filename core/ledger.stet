@@ -181,9 +181,30 @@ pub spec fn Ledger.holds_anyone(self, from: Int, minutes: Int) -> Bool {
   }
 }
 
+pub spec fn Ledger.had_exits(self, from: Int) -> Bool {
+  any lane in @lanes { @people_in(lane, from) > 0 }
+}
+
+// Whether the lanes counted anyone in the minute that begins at `from`, after one in which they
+// were all closed.
+pub spec fn Ledger.reopens_at(self, from: Int) -> Bool {
+  @all_lanes_were_closed(from - 60, from) and @had_exits(from)
+}
+
+// A closed minute may only end a stretch if the next is due an estimate, and has no exits.
+pub spec fn Ledger.may_settle_until(self, end: Int, is_next_due: Bool) -> Bool {
+  not @all_lanes_were_closed(end - 60, end) or (is_next_due and not @had_exits(end))
+}
+
 // The third kind: the queue was seen empty in the minute after them, and everyone had a way out.
-pub spec fn Ledger.ends_at_sighting(self, from: Int, minutes: Int) -> Bool {
+pub spec fn Ledger.may_end_at_sighting(self, from: Int, minutes: Int) -> Bool {
   @was_seen_empty(from + 60 * minutes) and not @holds_anyone(from, minutes)
+}
+
+// If the lanes reopened in that minute, the people whom they took may have been queueing as it
+// began.
+pub spec fn Ledger.ends_at_sighting(self, from: Int, minutes: Int) -> Bool {
+  @may_end_at_sighting(from, minutes) and not @reopens_at(from + 60 * minutes)
 }
 
 // Whether such a sighting comes after any of some minutes, which begin at `from`.
@@ -191,7 +212,15 @@ pub spec fn Ledger.has_sighting(self, from: Int, minutes: Int) -> Bool {
   any end in 1..minutes + 1 { @ends_at_sighting(from, end) }
 }
 
-// Whether some minutes, which begin at `from`, end at the first evidence of an empty queue.
+// The same, but for one after the last of them, if that's closed. It waits for its own minute.
+pub spec fn Ledger.has_due_sighting(self, from: Int, minutes: Int) -> Bool {
+  end = from + 60 * minutes
+  @has_sighting(from, if @all_lanes_were_closed(end - 60, end) { minutes - 1 } else { minutes })
+}
+
+// Whether some minutes, which begin at `from`, end at the first evidence of an empty queue. A late
+// report may show that the lanes reopened after they've settled, so `is_new_stretch` rules that
+// out.
 pub spec fn Ledger.is_stretch(
   self,
   from: Int,
@@ -202,7 +231,7 @@ pub spec fn Ledger.is_stretch(
   end = from + 60 * minutes
   minutes >= 1
     and ((minutes >= idle_minutes and @ends_idle_run(end, idle_minutes))
-      or @ends_at_sighting(from, minutes)
+      or @may_end_at_sighting(from, minutes)
       or any until: Int { @is_long_closure(end, until, closed_minutes) })
     and not @has_sighting(from, minutes - 1)
     and not @has_idle_run(from, minutes - 1, idle_minutes)
@@ -256,9 +285,13 @@ pub proof fn keeps_stretch(
   }
 
   prove every until in 1..minutes + 1 {
-    after.ends_at_sighting(from, until) == before.ends_at_sighting(from, until)
+    after.may_end_at_sighting(from, until) == before.may_end_at_sighting(from, until)
   } by {
     keeps_anyone_held(before, report, from, until)
+  }
+
+  prove every until in 1..minutes {
+    after.reopens_at(from + 60 * until) == before.reopens_at(from + 60 * until)
   }
 }
 

@@ -185,7 +185,9 @@ pub fn Timeline.find_empty_queue(
 
   spec from = @start + 60 * first
   claim if result is some(end) {
-    end <= minutes and @ledger.is_stretch(from, end, idle_minutes, closed_minutes)
+    end <= minutes
+      and @ledger.is_stretch(from, end, idle_minutes, closed_minutes)
+      and @ledger.may_settle_until(from + 60 * end, end < minutes)
   }
 
   // Nothing is overlooked, even a closure that only grows long after a sighting during it.
@@ -200,7 +202,7 @@ pub fn Timeline.find_empty_queue(
   claim if result is none {
     not @ledger.has_idle_run(from, minutes, idle_minutes)
       and not @ledger.has_long_closure(from, minutes, closed_minutes)
-      and not @ledger.has_sighting(from, minutes)
+      and not @ledger.has_due_sighting(from, minutes)
   }
 
   // How many minutes in a row have been idle, have been closed, and have been closed and still.

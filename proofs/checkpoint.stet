@@ -152,7 +152,7 @@ proof fn stretches_end_at_sightings(
 }
 
 proof fn no_sighting_is_passed(estimates: [Estimate], from: Int, accepted: Ledger) {
-  require not accepted.has_sighting(from, estimates.size)
+  require not accepted.has_due_sighting(from, estimates.size)
   require every i, estimate in estimates { estimate.minute == from + 60 * i }
   claim sightings_show_empty(estimates, accepted)
 }
@@ -342,7 +342,7 @@ proof fn lessons_join(
   settings: Settings,
 ) {
   require all_teach(settled, before, between, from, accepted, settings)
-  require is_stretch(stretch, from + 60 * settled.size, accepted, settings)
+  require is_new_stretch(stretch, from + 60 * settled.size, accepted, settings)
   require teaches(stretch, between, after, accepted)
   claim all_teach(settled + stretch, before, after, from, accepted, settings)
 }

@@ -124,6 +124,11 @@ fn Model.holds_anyone(self, latest: [Estimate], end: Int) -> Bool {
   false
 }
 
+// Whether this minute follows a closed one, and has exits or isn't yet due an estimate.
+fn Model.may_reopen(self, latest: [Estimate], minute: Int) -> Bool {
+  @is_closed(minute - 1) and (minute >= @estimated or latest[minute].exits.raw > 0)
+}
+
 // Whether anything since the last stretch shows that the queue was empty as this minute began.
 fn Model.shows_empty(self, latest: [Estimate], end: Int) -> Bool {
   var idle = 0
@@ -133,10 +138,10 @@ fn Model.shows_empty(self, latest: [Estimate], end: Int) -> Bool {
 
   idle == @idle_minutes
     or @begins_long_closure(end)
-    or (@sighted.has(end) and not @holds_anyone(latest, end))
+    or (@sighted.has(end) and not @holds_anyone(latest, end) and not @may_reopen(latest, end))
 }
 
-// It only reads the estimates' raw entries, which `check` looks at.
+// It only reads the estimates' raw counts, which `check` looks at.
 fn Model.advance(edit self, latest: [Estimate]) {
   loop {
     age = @now - (start + 60 * @estimated + 60)

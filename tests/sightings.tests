@@ -195,6 +195,39 @@ test "staff can press again in a later minute" {
   expect day.at(6, 0).wait == :mean(21 * 60)
 }
 
+// Counters that miss nobody. Some people wait through a hold, and all leave in the minute after it.
+data Hold {
+  waiting: u8,
+  minutes: UnderAnHour,
+  latecomers: u8,
+  // The second of that minute at which staff see nobody, and how late the lane reports on it.
+  seen_at: UnderAMinute,
+  delay: UnderAMinute,
+}
+
+type UnderAnHour = Int where 1 <= it < 60
+type UnderAMinute = Int where 0 <= it < 60
+
+fn live_through(hold: Hold, is_seen: Bool) -> List<Estimate> {
+  var day = Day()
+  day.live(1, [:counts(Int(hold.waiting) + 1), :counts(0)])
+  day.live(hold.minutes, [:counts(0), :closed])
+  if is_seen { day.saw_empty(day.now + hold.seen_at, later: hold.seen_at) }
+  _ = day.news_after(hold.seen_at)
+
+  day.live(1, [:counts(hold.latecomers), :lost])
+  _ = day.news_after(hold.delay)
+  day.report(1, day.now - 60, :counts(Int(hold.waiting) + 1 + hold.latecomers))
+  day.live(3, [:counts(0), :counts(0)])
+  day.latest
+}
+
+test "a true sighting as a hold ends changes nobody's wait" (hold: Hold) {
+  seen = live_through(hold, is_seen: true)
+  expect seen == live_through(hold, is_seen: false)
+  expect seen.all(estimate => estimate.is_settled and is_uncorrected(estimate))
+}
+
 // What each side reports of a minute, and whether staff see the queue empty as it ends.
 type Side = nobody | people(u8) | closed | lost
 data Turn { door: Side, lane: Side, is_seen_empty: Bool }
