@@ -1,10 +1,7 @@
 # Notes
 
 ## Open questions about the spec
-- What should a sighting do if someone was counted in during a closure, and no lane has opened since?
-  The queue could only be empty if they'd left through closed lanes, which rules 11 and 13 forbid.
-  For now those rules win: the sighting is accepted, and ends no stretch. If such people should be
-  taken to have walked away, the estimates need a way to list them.
+None.
 
 ## Rules that must always hold
 1. The corrected queue length is never negative, with or without an allowance.
@@ -43,8 +40,11 @@
 - Minutes wait for idle time, a long closure or a sighting, however long that takes.
 - A sighting shows that the queue was empty as its minute began, whether or not the counters are
   reporting. Its stretch settles at the first `Advance` by which all its minutes are due an estimate.
+- If every lane was closed throughout the minute before a sighting's, it waits until its own minute
+  is due too. It's accepted, but ends no stretch, if the lanes have a raw count in that minute by
+  then, or if someone was counted in during that closure.
 - The earliest evidence ends a stretch, and idle minutes are counted afresh after it. A closure that's
-  known to be long comes before a sighting during it, but a sighting doesn't wait to find that out.
+  known to be long comes before a sighting during it, but a sighting doesn't wait longer for that.
 - A sighting is refused for a bad `now`, then for being later than now, with no grace, and then for
   being before the first unsettled minute. One within that minute, or a repeat, changes nothing.
 - Two counters that are silent for the same minute add two minutes of blind time, lane silence or
@@ -80,7 +80,7 @@
   one that didn't move the clock. It's closed if every lane was, unknown if a counter was silent in
   that minute, 0 s if nobody's queueing, and otherwise the queue length over the pace, rounded up,
   or unknown with no pace. It always gives each side's silent time in the provisional minutes.
-  A minute that a sighting has settled still gives closed or unknown, and not 0 s, by those rules.
+  A minute that a sighting has settled still gives unknown, and not 0 s, by those rules.
 - In Go, a sign's wait stops at the longest `time.Duration`, which only wild counts can reach.
 - The pace is the mean of the corrected exits in the latest ten provisional minutes in which no lane
   was silent and the lanes weren't all closed.

@@ -191,8 +191,9 @@ A checkpoint that's never idle, or has a broken counter, settles nothing by itse
 `SawEmpty(seen, now)` says that staff saw nobody queueing, and is taken to show that the queue was
 empty as `seen`'s minute began, whether or not the counters are reporting. The stretch that it ends
 is corrected, settled and learned from like any other, at the first `Advance` by which all its minutes
-are fully reported or `Grace` old. Sightings may come late and in any order. The earliest evidence of
-any kind ends a stretch, and idle minutes are counted afresh after it.
+are fully reported or `Grace` old. After a closure it waits longer, as below. Sightings may come late
+and in any order. The earliest evidence of any kind ends a stretch, and idle minutes are counted
+afresh after it.
 
 One that's later than `now` is refused with `ErrInFuture`, and one before the first unsettled minute
 with `ErrTooLate`, which `errors.Is` finds. `now` is checked as for a report. One within the first
@@ -209,8 +210,12 @@ unsettled minute, or a repeat, is accepted and changes nothing.
   its `StretchSilence`.
 - **It can't empty a closed queue that someone has joined.** If anyone was counted in during a
   closure, and the closure runs up to the sighting's minute, it's accepted but settles nothing, since
-  nobody leaves through closed lanes. Press again once a lane has opened, in a later minute. Any other
-  sighting during a closure does settle, and the missed exits go before the lanes closed.
+  nobody leaves through closed lanes. Press again once a lane has opened, in a later minute.
+- **It settles nothing in the minute in which the lanes reopen and take people,** since they may have
+  been queueing as it began. It's accepted all the same, so press again in a later minute. To find
+  that out, a sighting waits until its own minute is fully reported or `Grace` old, if every lane was
+  closed throughout the minute before. If the lanes have counted nobody in it by then, even because
+  their reports are late, it does settle, and the missed exits go before the lanes closed.
 
 ## The allowance
 
@@ -390,11 +395,12 @@ core/learning.stet and core/timing.stet.
     every second, each with a lane that was open all through it.
   - The beginning of a long closure.
   - The beginning of a sighting's minute, unless someone was counted in during a closure that runs up
-    to it.
+    to it. After a closed minute, its own also has to be estimated, with no exits counted in it by then.
 - A stretch ends at the earliest evidence, with nobody in the queue. Which comes first is only
   tested where there's a sighting during a closure that later grows long.
 - Evidence does settle the minutes before it, at the latest by the first `Advance` that's `Grace` after
-  the idle time ended, the closure became long, or the sighting's minute began.
+  the idle time ended, the closure became long, or the sighting's minute began. For a sighting after a
+  closed minute, it's `Grace` after its own minute ended.
 - Everyone who's counted in during a closure stays in the queue until that closure ends. One lost
   report from a lane, or one person whom a lane counts, is enough to end it.
 

@@ -174,7 +174,9 @@ export fn Queue.push(edit self, report: Report, now: Int) fails Refusal {
 
 // Takes in a sighting of an empty queue at the Unix time `time`, which arrived at `now`. It shows
 // that the queue was empty as that minute began. The first `advance` by which the minutes before
-// are all due an estimate settles them, and that can't be undone.
+// are all due an estimate settles them, and that can't be undone. After a minute in which every
+// lane was closed, it also waits for its own minute, and settles nothing if the lanes count anyone
+// then.
 export fn Queue.saw_empty(edit self, time: Int, now: Int) fails Refusal {
   claim succeeds == ((old self).accepts_time(now) and old @timeline.start <= time <= now)
 
@@ -296,9 +298,6 @@ fn Queue.update(edit self) -> List<Estimate> {
   var ready = @provisional.size
   while @is_ready(ready) { ready += 1 }
 
-  // The sign needs this even if the latest minute settles, and the timeline forgets it.
-  ends_closed = ready > 0 and @timeline.is_closed(ready - 1)
-
   var news = @settle(ready)
   ready -= news.size
 
@@ -312,7 +311,8 @@ fn Queue.update(edit self) -> List<Estimate> {
   }
 
   if (@provisional.last() else news.last()) is some(latest) {
-    @latest_sign = @sign_after(latest, ends_closed)
+    // A closed minute doesn't settle while it's the latest.
+    @latest_sign = @sign_after(latest, is_closed: ready > 0 and @timeline.is_closed(ready - 1))
   }
 
   proof waits_join(@settled, @provisional)

@@ -173,7 +173,7 @@ pub fn Timeline.is_fully_reported(self, minute: Size) -> Bool {
 // Looks among some `minutes`, from `first` on, for what shows that the queue is empty: the end of
 // `idle_minutes` in a row that are idle, the beginning of a long closure, or a sighting. Returns
 // how many minutes after `first` the earliest such time is. A closure that begins at `first` has
-// nothing to settle.
+// nothing to settle. A sighting after a closed minute only counts if its own is among them.
 pub fn Timeline.find_empty_queue(
   self,
   first: Size,
@@ -230,8 +230,11 @@ pub fn Timeline.find_empty_queue(
     invariant if sighting is some(end) {
       0 < minute - closed < end <= minute
         and @ledger.is_stretch(from, end, idle_minutes, closed_minutes)
-    } else {
+        and @ledger.may_settle_until(from + 60 * end, end < minutes)
+    } else if minute < minutes {
       not @ledger.has_sighting(from, minute)
+    } else {
+      not @ledger.has_due_sighting(from, minute)
     }
 
     is_still = @is_still(first + minute)
@@ -240,7 +243,10 @@ pub fn Timeline.find_empty_queue(
     still = if is_still and closed > 0 { still + 1 } else { 0 }
     is_anyone_held = closed > 0 and (is_anyone_held or @has_entries(first + minute))
     if sighting is none and not is_anyone_held and @sighted.has(@time_of(first + minute + 1)) {
-      sighting = minute + 1
+      // After a closed minute, the queue may have emptied only in the sighting's own.
+      if closed == 0 or (minute + 1 < minutes and not @has_exits(first + minute + 1)) {
+        sighting = minute + 1
+      }
     }
 
     // A closure began before any sighting during it, so it's followed to see whether it's long.
@@ -266,6 +272,12 @@ fn Timeline.has_entries(self, minute: Size) -> Bool {
   claim result == @ledger.had_entries(@start + 60 * minute)
 
   @counters.any(counter => not counter.is_lane and counter.people_in(minute) > 0)
+}
+
+fn Timeline.has_exits(self, minute: Size) -> Bool {
+  claim result == @ledger.had_exits(@start + 60 * minute)
+
+  @counters.any(counter => counter.is_lane and counter.people_in(minute) > 0)
 }
 
 // The entrances have to be still too, since lanes that take nobody while people arrive have

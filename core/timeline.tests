@@ -133,6 +133,15 @@ test "a sighting shows nothing while someone who joined during a closure has had
   expect seen_empty_at([2, 3], "510", "2xx", each("1x0", "1x ")) == 3
 }
 
+test "a sighting after a closed minute waits for its own, and any lane's count in that undoes it" {
+  expect seen_empty_at([2], "50", "2x", "1x") is none
+  expect seen_empty_at([2], "500", "2xx", each("1x0", "1x ")) == 2
+  expect seen_empty_at([2], "500", "2x1", "1xx") is none
+  expect seen_empty_at([2], "500", "2x ", "1x1") is none
+  expect seen_empty_at([2, 3], "500", "2x1", "1xx") == 3
+  expect seen_empty_at([2], "500", "2x1", each("101", "1 1")) == 2
+}
+
 // Reports nobody from one second of the second minute up to another.
 fn Timeline.stand_still(edit self, counter: Str, from: Int, until: Int, is_closed: Bool) {
   if from == until { return }

@@ -124,9 +124,10 @@ test "a sighting that's ahead of the clock waits for its minutes" {
 test "with a sighting during a closure, the missed exits go before the lanes closed" {
   var day = Day()
   day.live(2, [:counts(10), :counts(8)])
-  day.live(5, [each(:counts(0), :lost), :closed])
+  (door, grace) = each((Sight.counts(0), 0), (Sight.lost, 60))
+  day.live(5, [door, :closed])
   day.saw_empty(time_of_day(6, 6))
-  day.advance()
+  _ = day.news_after(grace)
   expect day.settled_minutes() == 6 and day.latest[2..].all(is_uncorrected)
   expect exits(day.latest[..2]) == [(8, 2), (8, 2)] and lengths(day.latest).all(n => n == 0)
 }

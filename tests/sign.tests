@@ -107,11 +107,11 @@ test "closed comes before a silent door, but waits for the next advance" {
   expect day.sign() == showing(0, :closed, blind: 60)
 }
 
-test "a minute that a sighting settles isn't shown as no wait if it was closed or silent" {
-  (door, lane, wait) = each(
-    (Sight.counts(0), Sight.closed, SignWait.closed),
-    (Sight.counts(5), Sight.lost, SignWait.unknown),
-    (Sight.lost, Sight.counts(5), SignWait.unknown),
+test "the minute before a sighting isn't shown as no wait if it was closed or silent" {
+  (door, lane, settled, wait) = each(
+    (Sight.counts(0), Sight.closed, 0, SignWait.closed),
+    (Sight.counts(5), Sight.lost, 2, SignWait.unknown),
+    (Sight.lost, Sight.counts(5), 2, SignWait.unknown),
   )
 
   var day = Day()
@@ -119,7 +119,7 @@ test "a minute that a sighting settles isn't shown as no wait if it was closed o
   day.live(1, [door, lane])
   day.saw_empty(day.now)
   _ = day.news_after(60)
-  expect day.settled_minutes() == 2 and day.sign() == showing(1, wait)
+  expect day.settled_minutes() == settled and day.sign() == showing(1, wait)
 }
 
 test "one open lane is enough for a wait" {

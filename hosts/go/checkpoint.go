@@ -187,7 +187,9 @@ func (q *Queue) Push(report Report, now time.Time) error {
 // SawEmpty takes in a sighting of an empty queue at seen, which arrived at now. It shows that the
 // queue was empty as that minute began, and the first Advance by which the minutes before are all due
 // an estimate settles them. That can't be undone, and later reports on those minutes are refused.
-// It settles nothing if someone joined during a closure, and no lane has opened since.
+// It settles nothing if someone joined during a closure, and no lane has opened since. If every lane
+// was closed throughout the minute before, it also waits until its own minute is due, and settles
+// nothing if the lanes have counted anyone in that. In both cases, give another in a later minute.
 //
 // Sightings may come in any order, and fractions of a second are dropped. One that's later than now
 // gives ErrInFuture, and one before the first unsettled minute gives ErrTooLate. Test for those with

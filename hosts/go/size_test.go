@@ -116,7 +116,7 @@ func TestABacklogOfManySightingsDoesNotStallTheQueue(t *testing.T) {
 		firstSeen, settled int
 	}{
 		"with the lanes open":                {MaxPeople, false, 1, minutes},
-		"in one closure":                     {0, true, 2, minutes},
+		"in one closure":                     {0, true, 2, minutes - 1}, // The last waits for its own minute.
 		"in a closure that holds its people": {MaxPeople, true, 2, 0},
 	} {
 		settled := 0
