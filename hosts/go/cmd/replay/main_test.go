@@ -5,6 +5,8 @@ import (
 	"fmt"
 	"os"
 	"os/exec"
+	"regexp"
+	"slices"
 	"strings"
 	"testing"
 	"time"
@@ -143,6 +145,34 @@ func TestSilenceAtTheLanesAloneComesWithAWarning(t *testing.T) {
 	const want = "no arrivals  (stretch silent for 0s at the entrances and 2m0s at the lanes, so may be wrong)\n"
 	if got, err := run("-settled", log); !strings.HasSuffix(got, want) || err != nil {
 		t.Errorf("got the error %v and\n%s", err, got)
+	}
+}
+
+// sixMinutes is a log in which the first three minutes wait 24 s, 23 s and 8 s.
+func sixMinutes() (log string) {
+	for minute, people := range [][2]int{{10, 5}, {10, 13}, {10, 15}, {0, 0}, {0, 0}, {0, 0}} {
+		log += minuteLine("door", minute, people[0]) + minuteLine("lane", minute, people[1])
+	}
+	return log
+}
+
+func TestARefusedFirstLineChangesNothing(t *testing.T) {
+	settled, err := run("-settled -lanes lane", sixMinutes())
+	waits := regexp.MustCompile("waited .*").FindAllString(settled, -1)
+	if strings.Count(settled, "\n") != 6 || !slices.Equal(waits, []string{"waited 24s", "waited 23s", "waited 8s"}) || err != nil {
+		t.Fatalf("got the error %v and\n%s", err, settled)
+	}
+
+	usual, _ := run("-sign -lanes lane", sixMinutes())
+	for line, refusal := range map[string]error{
+		"gate9,2027-01-08T05:50:00Z,2027-01-08T05:51:00Z,4,open\n": checkpoint.ErrUnknownCounter,
+		"door,2027-01-08T07:00:00Z,2027-01-08T07:01:00Z,-1,open\n": checkpoint.ErrBadCount,
+		"door,1969-12-31T23:59:00Z,1970-01-01T00:00:00Z,4,open\n":  checkpoint.ErrBadTime,
+	} {
+		got, err := run("-sign -lanes lane", line+sixMinutes())
+		if got != "line 1: "+refusal.Error()+"\n"+usual || err != nil {
+			t.Errorf("after %sgot the error %v and\n%s", line, err, got)
+		}
 	}
 }
 
