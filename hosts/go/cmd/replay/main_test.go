@@ -3,6 +3,7 @@ package main
 import (
 	_ "embed"
 	"fmt"
+	"math/rand/v2"
 	"os"
 	"os/exec"
 	"regexp"
@@ -99,10 +100,13 @@ func TestAWaitThatSpansLostReportsIsShown(t *testing.T) {
 	}
 }
 
+func pastSix(minutes int) string {
+	return time.Date(2027, 1, 8, 6, minutes, 0, 0, time.UTC).Format(time.RFC3339)
+}
+
 // minuteLine is the line of a report on the minute that begins some minutes after 06:00.
 func minuteLine(counter string, minute, people int) string {
-	from := time.Date(2027, 1, 8, 6, minute, 0, 0, time.UTC)
-	return fmt.Sprintf("%s,%s,%s,%d,open\n", counter, from.Format(time.RFC3339), from.Add(time.Minute).Format(time.RFC3339), people)
+	return fmt.Sprintf("%s,%s,%s,%d,open\n", counter, pastSix(minute), pastSix(minute+1), people)
 }
 
 func TestTheWaitsBetweenTwoGapsComeWithAWarning(t *testing.T) {
@@ -173,6 +177,53 @@ func TestARefusedFirstLineChangesNothing(t *testing.T) {
 		if got != "line 1: "+refusal.Error()+"\n"+usual || err != nil {
 			t.Errorf("after %sgot the error %v and\n%s", line, err, got)
 		}
+	}
+}
+
+// replayLines returns every estimate and sign, and the lines that got no warning.
+func replayLines(t *testing.T, lines []string) (printed, accepted []string) {
+	config := checkpoint.Config{
+		Entrances:  []string{"door"},
+		Lanes:      []string{"lane"},
+		OnEstimate: func(e checkpoint.Estimate) { printed = append(printed, describe(e)) },
+	}
+	onSign := func(sign checkpoint.Sign) { printed = append(printed, describeSign(sign)) }
+	var warnings strings.Builder
+	if err := replay(config, onSign, strings.NewReader(strings.Join(lines, "")), &warnings); err != nil {
+		t.Fatal(err)
+	}
+	for i, line := range lines {
+		if !strings.Contains(warnings.String(), fmt.Sprintf("line %d:", i+1)) {
+			accepted = append(accepted, line)
+		}
+	}
+	return printed, accepted
+}
+
+func TestALogGivesTheSameAnswersWithoutItsRefusedLines(t *testing.T) {
+	for seed := range uint64(200) {
+		t.Run(fmt.Sprint(seed), func(t *testing.T) {
+			random := rand.New(rand.NewPCG(seed, 5))
+			lines := slices.Collect(strings.Lines(sixMinutes()))
+			for range 1 + random.IntN(6) {
+				minute := []int{random.IntN(7), random.IntN(120) - 60, -60 * 24 * 365 * 60}[random.IntN(3)]
+				stray := []string{
+					minuteLine("gate9", minute, 4),
+					minuteLine("door", minute, -1),
+					minuteLine("lane", minute, 4),
+					"door," + pastSix(minute) + "," + pastSix(minute-1) + ",4,open\n",
+					"door," + pastSix(minute) + "," + pastSix(minute+48*60) + ",4,open\n",
+					"empty," + pastSix(minute) + "\n",
+				}[random.IntN(6)]
+				lines = slices.Insert(lines, random.IntN(2)*random.IntN(len(lines)+1), stray)
+			}
+
+			got, accepted := replayLines(t, lines)
+			want, acceptedAgain := replayLines(t, accepted)
+			if len(accepted) == 0 || !slices.Equal(acceptedAgain, accepted) || !slices.Equal(got, want) {
+				t.Errorf("with %q\ngot  %q\nwant %q", lines, got, want)
+			}
+		})
 	}
 }
 
