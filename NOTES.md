@@ -87,5 +87,6 @@ None.
 - The small caller takes a new minute, or a new warning, as a change of the sign. It prints no sign
   until a minute is estimated.
 - The small caller warns of stretch silence last on the line, even for a minute with no arrivals.
-- If the small caller's first line is a sighting, the queue begins in its minute. A line of five
-  fields is a report, even from a counter named `empty`.
+- The small caller's queue begins in the minute of the first line that's accepted, even a sighting. A
+  refused line gives its warning and changes nothing else. A line of five fields is a report, even
+  from a counter named `empty`.

@@ -88,20 +88,21 @@ func replay(config checkpoint.Config, onSign func(checkpoint.Sign), log io.Reade
 			return fmt.Errorf("line %d: %w", line, err)
 		}
 
-		if queue == nil {
-			if queue, err = checkpoint.New(config, event.began); err != nil {
-				return err
-			}
+		if queue != nil {
+			err = event.give(queue)
+		} else if queue, err = begin(config, event); err == nil {
 			defer queue.Close()
 		}
-		if err := event.give(queue); errors.Is(err, checkpoint.ErrLost) {
+		if errors.Is(err, checkpoint.ErrLost) || errors.Is(err, checkpoint.ErrConfig) {
 			return err
 		} else if err != nil {
 			fmt.Fprintf(warnings, "line %d: %v\n", line, err)
-		} else if err := queue.Advance(event.arrived); err != nil {
-			return err
+			continue
 		}
 
+		if err := queue.Advance(event.arrived); err != nil {
+			return err
+		}
 		sign, err := queue.Sign()
 		if err != nil {
 			return err
@@ -111,6 +112,19 @@ func replay(config checkpoint.Config, onSign func(checkpoint.Sign), log io.Reade
 			onSign(sign)
 		}
 	}
+}
+
+// begin returns a queue that begins in the event's minute, or none if the event is refused.
+func begin(config checkpoint.Config, first event) (*checkpoint.Queue, error) {
+	queue, err := checkpoint.New(config, first.began)
+	if err != nil {
+		return nil, err
+	}
+	if err := first.give(queue); err != nil {
+		queue.Close()
+		return nil, err
+	}
+	return queue, nil
 }
 
 func parseTotals(text string) (checkpoint.Totals, error) {
