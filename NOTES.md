@@ -1,7 +1,11 @@
 # Notes
 
 ## Open questions about the spec
-None.
+- Should a sighting also end no stretch if a hold ended within the minute before it, or while a lane
+  is silent in its own? For now it does end one, as the rule is worded, and that still erases the
+  hold's wait. If the lane reopens at 06:20:55, takes its eight people in 06:21, and staff see nobody
+  at 06:21:55, they settle at 0 s with no warning. So they do if the lane reopens at 06:21, and its
+  report on that minute is later than the grace.
 
 ## Rules that must always hold
 1. The corrected queue length is never negative, with or without an allowance.

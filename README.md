@@ -216,6 +216,9 @@ unsettled minute, or a repeat, is accepted and changes nothing.
   that out, a sighting waits until its own minute is fully reported or `Grace` old, if every lane was
   closed throughout the minute before. If the lanes have counted nobody in it by then, even because
   their reports are late, it does settle, and the missed exits go before the lanes closed.
+- **A true sighting can still erase a hold's wait,** with no warning, if the reports are that late, or
+  if a lane reopened in the last seconds of the minute before. So after a hold, it's safest to wait
+  until the lanes have been open for two minutes.
 
 ## The allowance
 
