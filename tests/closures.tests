@@ -1,6 +1,7 @@
 // What a closure of every lane shows about the queue.
 
-import ./day { Day, is_uncorrected }
+import checkpoint { Settings }
+import ./day { Day, Sight, default_settings, is_uncorrected, time_of_day }
 
 // The lane misses two people at 06:00 and two at 06:01, and then closes.
 fn at_closing_time() -> Day {
@@ -56,4 +57,30 @@ test "a closure isn't long until an hour after the door's silence" {
 
   day.live(1, [:counts(0), :closed])
   expect_settled_up_to_closure(day)
+}
+
+test "an unused lane that's reported open makes a hold look idle" {
+  (crew, wait) = each((Sight.closed, 29 * 60 + 30), (Sight.counts(0), 0))
+  var day = Day(Settings { ..default_settings(), lanes: ["lane", "crew"] })
+  day.live(10, [:counts(20), :counts(10), crew])
+  day.live(20, [:counts(0), :closed, crew])
+  day.live(10, [:counts(0), :counts(10), crew])
+  day.live(3, [:counts(0), :counts(0), crew])
+  expect day.now == time_of_day(6, 43)
+  expect day.at(6, 9).is_settled and day.at(6, 9).wait == :mean(wait)
+}
+
+test "one count on a closed lane erases the wait of those who are queueing in the closure" {
+  (lane, wait) = each((Sight.closed, 77 * 60), (Sight.counts(1), 6 * 60))
+  var day = Day()
+  day.live(1, [:counts(0), :counts(0)])
+  day.live(3, [:counts(0), :closed])
+  day.live(1, [:counts(20), :closed])
+  day.live(5, [:counts(0), :closed])
+  day.live(1, [:counts(0), lane])
+  day.live(70, [:counts(0), :closed])
+  day.live(1, [:counts(0), :counts(20)])
+  day.live(3, [:counts(0), :counts(0)])
+  expect day.now == time_of_day(7, 25)
+  expect day.at(6, 4).is_settled and day.at(6, 4).wait == :mean(wait)
 }

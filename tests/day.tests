@@ -60,7 +60,7 @@ pub fn Day.backfill(edit self, counter: Int, minutes_ago: Int, people: Int) {
   @advance()
 }
 
-pub fn Day.report(edit self, counter: Int, from: Int, sight: Sight) {
+pub fn Day.report(edit self, counter: Int, from: Int, sight: Sight, later: Int = 0) {
   (people, seconds) = match sight {
     :counts(count) => (count, 60)
     :begins(count, heard) => (count, heard)
@@ -71,7 +71,7 @@ pub fn Day.report(edit self, counter: Int, from: Int, sight: Sight) {
   is_closed = sight is :closed
   @queue.push(
     Report { counter: @counters[counter], from, until: from + seconds, people, is_closed },
-    @now,
+    @now + later,
   )
 }
 

@@ -38,6 +38,19 @@ test "a lane's gap gives no wait to the ten hours after it" {
   }
 }
 
+test "at a quiet checkpoint, a gap weighs enough to get more than the usual flow" {
+  spares = List.filled(19, Sight.closed)
+  var day = Day(Settings { ..default_settings(), lanes: List.filled_by(20, i => "lane {i}") })
+  day.live(1, [Sight.counts(42), :counts(2)] + spares)
+  day.live(49, [Sight.counts(2), :counts(2)] + spares)
+  day.live(1, [Sight.counts(2), :lost] + spares)
+  day.live(50, [Sight.counts(2), :counts(2)] + spares)
+  day.live(10, [Sight.counts(0), :counts(2)] + spares)
+  day.live(3, [Sight.counts(0), :counts(0)] + spares)
+  expect day.now == time_of_day(7, 54) and day.at(6, 50).is_settled
+  expect day.at(6, 50).exits.raw == 0 and day.at(6, 50).exits.correction == 5
+}
+
 fn sign(estimate: Estimate) -> (Wait, Int) { (estimate.wait, estimate.lane_silence_seconds) }
 
 test "the waits that span a gap on both sides say so" {

@@ -1,6 +1,6 @@
 // What staff show by saying that the queue is empty.
 
-import checkpoint { Estimate, Settings, Sign }
+import checkpoint { Estimate, Settings, Sign, StretchSilence }
 import ./day { Day, Sight, default_settings, is_uncorrected, knowing, time_of_day }
 
 fn lengths(estimates: [Estimate]) -> List<Int> { estimates.map(estimate => estimate.queue_length) }
@@ -108,6 +108,25 @@ test "sightings may come in any order, and idle minutes are counted afresh after
 
   day.live(1, [:counts(0), :counts(0)])
   expect day.settled_minutes() == 6
+}
+
+test "stretches that settle at one advance are each corrected, and show their own silence" {
+  var day = Day()
+  for (counter, minutes) in [(0, [0, 1, 2]), (1, [0, 2, 3])] {
+    for minute in minutes {
+      day.report(counter, time_of_day(6, minute), :counts(10), later: 300)
+    }
+  }
+
+  for minute in [2, 4] { day.saw_empty(time_of_day(6, minute), later: 300) }
+  news = day.news_after(300)
+  expect news.size == 4 and news.all(estimate => estimate.is_settled and estimate.wait == :mean(0))
+  expect exits(news) == [(10, 0), (0, 10), (10, 0), (10, 0)]
+  expect news[3].entries.raw == 0 and news[3].entries.correction == 10
+  for minute, estimate in news {
+    (entrance_seconds, lane_seconds) = if minute < 2 { (0, 60) } else { (60, 0) }
+    expect estimate.stretch_silence == StretchSilence { entrance_seconds, lane_seconds }
+  }
 }
 
 test "a sighting that's ahead of the clock waits for its minutes" {

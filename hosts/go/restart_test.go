@@ -223,6 +223,20 @@ func (s *service) sawEmpty(seen, now time.Time) error {
 	return err
 }
 
+// live has the door and the lane report alike on each of the next minutes, and advances after each.
+func (s *service) live(minutes int, door, lane Report) {
+	s.t.Helper()
+	door.Counter, lane.Counter = "door", "lane"
+	for range minutes {
+		from, until := at(len(s.latest)), at(len(s.latest)+1)
+		for _, report := range []Report{door, lane} {
+			report.From, report.Until = from, until
+			must(s.t, s.push(report, until))
+		}
+		must(s.t, s.queue.Advance(until))
+	}
+}
+
 func (s *service) restart(now time.Time) {
 	s.t.Helper()
 	first := at(s.settled)
@@ -306,6 +320,37 @@ func TestARestartAfterTheClockHasSteppedBack(t *testing.T) {
 	s.expectRawEntries(0, 10)
 	must(t, s.queue.Advance(at(3)))
 	s.expectRawEntries(3, 10, 10, 10)
+}
+
+// restartedAfterHold has eight people join in the first minute, and the lane close for the next 20.
+// Staff see nobody 55 seconds after that, and then the service restarts.
+func restartedAfterHold(t *testing.T) *service {
+	s := startService(t, oneLane(nil))
+	s.live(1, Report{People: 8}, Report{})
+	s.live(20, Report{}, Report{Closed: true})
+	seen := at(21).Add(55 * time.Second)
+	must(t, s.sawEmpty(seen, seen))
+	must(t, s.queue.Advance(seen))
+	s.restart(seen)
+	return s
+}
+
+func TestASightingAfterAHoldWaitsForItsOwnMinuteThroughARestart(t *testing.T) {
+	s := restartedAfterHold(t)
+	s.live(1, Report{}, Report{People: 8})
+	if s.settled != 0 {
+		t.Errorf("%d minutes settled, though the lane took people", s.settled)
+	}
+	s.live(3, Report{}, Report{})
+	if got := s.latest[0]; !got.Settled || got.WaitKind != Mean || got.Wait != 21*time.Minute {
+		t.Errorf("got %+v, want a settled wait of 21 minutes", got)
+	}
+
+	s = restartedAfterHold(t)
+	s.live(1, Report{}, Report{})
+	if got := s.latest[0].Exits; s.settled != 21 || got != (Count{Correction: 8, Corrected: 8}) {
+		t.Errorf("got the exits %+v with %d settled, want 0+8 with 21", got, s.settled)
+	}
 }
 
 // Reports of any length are lost, refused and accepted, at any fraction of a second, between

@@ -358,3 +358,30 @@ lane,2027-01-08T06:00:00Z,2027-01-08T06:02:00Z,80,open`
 		}
 	}
 }
+
+const twoEntrances = `east,2027-01-08T06:00:00Z,2027-01-08T06:01:00Z,6,open
+west,2027-01-08T06:00:00Z,2027-01-08T06:01:00Z,4,open
+lane,2027-01-08T06:00:00Z,2027-01-08T06:01:00Z,5,open
+east,2027-01-08T06:01:00Z,2027-01-08T06:02:00Z,0,open
+west,2027-01-08T06:01:00Z,2027-01-08T06:02:00Z,0,open
+lane,2027-01-08T06:01:00Z,2027-01-08T06:02:00Z,0,open`
+
+const twoEntrancesPrinted = `06:00 provisional  in  10+0   out   5+0   queue   5  at least 15s
+06:00 settled      in  10+0   out   5+5   queue   0  waited 0s
+06:01 settled      in   0+0   out   0+0   queue   0  no arrivals
+`
+
+func TestTheEntrancesAndTheIdleTimeAreOptions(t *testing.T) {
+	for option, want := range map[string]string{"-idle 1": twoEntrancesPrinted, "-settled": ""} {
+		if got, err := run("-entrances east,west -lanes lane "+option, twoEntrances); got != want || err != nil {
+			t.Errorf("with %q, got the error %v and\n%s", option, err, got)
+		}
+	}
+}
+
+func TestMinutesArePrintedInUTC(t *testing.T) {
+	log := strings.NewReplacer("T06:", "T07:", "Z", "+01:00").Replace(twoEntrances)
+	if got, err := run("-entrances east,west -lanes lane -idle 1", log); got != twoEntrancesPrinted || err != nil {
+		t.Errorf("got the error %v and\n%s", err, got)
+	}
+}
