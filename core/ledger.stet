@@ -2,6 +2,8 @@
 // shares no code with the counters, so that a slip in their bookkeeping can't change what a claim
 // means.
 
+part proofs/ledger
+
 import ./report { Report }
 
 // The counters' names, and every report that was ever accepted. All times here are Unix times.
@@ -112,38 +114,6 @@ pub spec fn Ledger.ends_idle_run(self, time: Int, idle_minutes: Int) -> Bool {
   every from in time - 60 * idle_minutes..time by 60 { @is_idle_minute(from) }
 }
 
-pub proof fn spoils_evidence(accepted: Ledger, time: Int, idle_minutes: Int, back: Int) {
-  require 1 <= back <= idle_minutes, not accepted.is_idle_minute(time - 60 * back)
-  claim not accepted.ends_idle_run(time, idle_minutes)
-}
-
-// A lane was open in the last minute of that evidence.
-proof fn evidence_ends_open(accepted: Ledger, time: Int, idle_minutes: Int) {
-  require idle_minutes >= 1, accepted.ends_idle_run(time, idle_minutes)
-  claim not accepted.all_lanes_were_closed(time - 60, time)
-
-  prove accepted.is_idle_minute(time - 60)
-}
-
-// With every lane closed, no lane counts anyone.
-pub proof fn closed_lanes_count_nobody(accepted: Ledger, from: Int) {
-  require accepted.has_no_repeats(), every report in accepted.reports { report.from < report.until }
-  claim if accepted.all_lanes_were_closed(from, from + 60) {
-    accepted.lanes.sum(lane => accepted.people_in(lane, from)) == 0
-  }
-
-  if accepted.all_lanes_were_closed(from, from + 60) {
-    prove every lane in accepted.lanes {
-      every report in accepted.reports { report.counter != lane or share_of(report, from) == 0 }
-    } by {
-      prove report.counter != lane
-        or report.people == 0
-        or not covers(report, lane, max(report.from, from))
-        or report.from >= from + 60
-    }
-  }
-}
-
 // Whether that evidence lies anywhere within some minutes, which begin at `from`.
 pub spec fn Ledger.has_idle_run(self, from: Int, minutes: Int, idle_minutes: Int) -> Bool {
   any end in idle_minutes..minutes + 1 { @ends_idle_run(from + 60 * end, idle_minutes) }
@@ -238,103 +208,6 @@ pub spec fn Ledger.is_stretch(
     and not @has_long_closure(from, minutes, closed_minutes)
 }
 
-// Whatever ends a stretch, everyone who joined in it had a way out.
-pub proof fn stretch_holds_nobody(
-  accepted: Ledger,
-  from: Int,
-  minutes: Int,
-  idle_minutes: Int,
-  closed_minutes: Int,
-) {
-  require idle_minutes >= 1, accepted.is_stretch(from, minutes, idle_minutes, closed_minutes)
-  claim not accepted.holds_anyone(from, minutes)
-
-  end = from + 60 * minutes
-  if accepted.ends_idle_run(end, idle_minutes) { evidence_ends_open(accepted, end, idle_minutes) }
-}
-
-// A report on later time can't change where a stretch ends.
-pub proof fn keeps_stretch(
-  before: Ledger,
-  report: Report,
-  from: Int,
-  minutes: Int,
-  idle_minutes: Int,
-  closed_minutes: Int,
-) {
-  end = from + 60 * minutes
-
-  require before.has_room_for(report, end),
-    before.is_stretch(from, minutes, idle_minutes, closed_minutes)
-
-  after = before.with_report(report)
-  claim after.is_stretch(from, minutes, idle_minutes, closed_minutes)
-
-  prove every time in from..end + 1 {
-    after.ends_idle_run(time, idle_minutes) == before.ends_idle_run(time, idle_minutes)
-  } by {
-    keeps_idle_run(before, report, time, idle_minutes)
-  }
-
-  prove every until in 1..minutes + 1 {
-    every begin in 1..until {
-      not after.is_long_closure(from + 60 * begin, from + 60 * until, closed_minutes)
-    }
-  } by {
-    makes_no_closure(before, report, from + 60 * begin, from + 60 * until, closed_minutes)
-  }
-
-  prove every until in 1..minutes + 1 {
-    after.may_end_at_sighting(from, until) == before.may_end_at_sighting(from, until)
-  } by {
-    keeps_anyone_held(before, report, from, until)
-  }
-
-  prove every until in 1..minutes {
-    after.reopens_at(from + 60 * until) == before.reopens_at(from + 60 * until)
-  }
-}
-
-proof fn keeps_anyone_held(before: Ledger, report: Report, from: Int, minutes: Int) {
-  end = from + 60 * minutes
-
-  require end <= report.from
-
-  after = before.with_report(report)
-  claim after.holds_anyone(from, minutes) == before.holds_anyone(from, minutes)
-}
-
-// Nor can a later sighting.
-pub proof fn sighting_keeps_stretch(
-  before: Ledger,
-  time: Int,
-  from: Int,
-  minutes: Int,
-  idle_minutes: Int,
-  closed_minutes: Int,
-) {
-  require from + 60 * minutes <= time,
-    before.is_stretch(from, minutes, idle_minutes, closed_minutes)
-  claim before.with_sighting(time).is_stretch(from, minutes, idle_minutes, closed_minutes)
-}
-
-proof fn keeps_idle_run(before: Ledger, report: Report, time: Int, idle_minutes: Int) {
-  require time <= report.from
-  claim before.with_report(report).ends_idle_run(time, idle_minutes)
-    == before.ends_idle_run(time, idle_minutes)
-}
-
-proof fn makes_no_closure(
-  before: Ledger,
-  report: Report,
-  from: Int,
-  until: Int,
-  closed_minutes: Int,
-) {
-  require from <= until <= report.from, not before.is_long_closure(from, until, closed_minutes)
-  claim not before.with_report(report).is_long_closure(from, until, closed_minutes)
-}
-
 // How many of a report's people had passed by some time at an even rate, to the nearest person. A
 // tie goes to the even number.
 pub spec fn passed_by(report: Report, time: Int) -> Int {
@@ -349,17 +222,6 @@ pub spec fn passed_by(report: Report, time: Int) -> Int {
 // How many of a report's people belong to the minute that begins at `from`.
 pub spec fn share_of(report: Report, from: Int) -> Int {
   passed_by(report, from + 60) - passed_by(report, from)
-}
-
-// Everyone in a report belongs to exactly one of the minutes that it touches.
-pub proof fn shares_add_up(report: Report, from: Int, minutes: Size) {
-  require from <= report.from < report.until <= from + 60 * minutes
-  claim range_list(0, minutes).sum(minute => share_of(report, from + 60 * minute)) == report.people
-
-  prove every done in 0..minutes + 1 {
-    range_list(0, done).sum(minute => share_of(report, from + 60 * minute))
-      == passed_by(report, from + 60 * done)
-  }
 }
 
 // The people that one counter reported for the minute that begins at `from`.
@@ -391,39 +253,4 @@ pub spec fn Ledger.has_totals(
 ) -> Bool {
   people == names.sum(name => @people_in(name, from))
     and silent_seconds == names.sum(name => @silent_seconds_in(name, from))
-}
-
-// A report doesn't change the totals of a minute that was over before it began.
-pub proof fn keeps_earlier_totals(before: Ledger, report: Report, names: [Text], from: Int) {
-  require from + 60 <= report.from
-  claim names.sum(name => before.with_report(report).people_in(name, from))
-    == names.sum(name => before.people_in(name, from))
-  claim names.sum(name => before.with_report(report).silent_seconds_in(name, from))
-    == names.sum(name => before.silent_seconds_in(name, from))
-
-  after = before.with_report(report)
-  prove every name in names { after.people_in(name, from) == before.people_in(name, from) }
-}
-
-// One second that a counter didn't report on gives its side some silent time in that minute.
-pub proof fn counts_as_silent(accepted: Ledger, names: [Text], name: Text, from: Int, time: Int) {
-  require names.has(name), from <= time < from + 60
-  claim accepted.was_heard(name, time)
-    or names.sum(other => accepted.silent_seconds_in(other, from)) > 0
-
-  prove range_list(from, from + 60)[time - from] == time
-}
-
-// So a side has no silent time just when all of its counters reported on every second.
-pub proof fn is_heard_unless_silent(accepted: Ledger, names: [Text], from: Int) {
-  silence = names.sum(name => accepted.silent_seconds_in(name, from))
-  claim silence <= 0 or not every name in names {
-    every time in from..from + 60 { accepted.was_heard(name, time) }
-  }
-
-  claim every name in names {
-    every time in from..from + 60 { silence > 0 or accepted.was_heard(name, time) }
-  } by {
-    counts_as_silent(accepted, names, name, from, time)
-  }
 }
