@@ -254,15 +254,13 @@ export fn Queue.advance(edit self, now: Int, on_estimate: fn(Estimate)) fails Re
   }
 
   // No hold is settled as empty until the minute after it is estimated, and has no exits.
-  claim if succeeds { @keeps_holds_since(old self) }
+  claim if succeeds { @has_ruled_out_reopening_since(old self) }
 
   // Nothing is held back, so all evidence has settled its stretch by the end of the grace.
   claim if succeeds { @has_nothing_pending() }
   claim if succeeds {
     overdue = (@clock - @settings.grace_seconds - @timeline.start) / 60
-    not @timeline.ledger.has_idle_run(@timeline.start, overdue, @settings.idle_minutes)
-      and not @timeline.ledger.has_long_closure(@timeline.start, overdue, @settings.closed_minutes)
-      and not @timeline.ledger.has_due_sighting(@timeline.start, overdue)
+    not @has_evidence_to_settle(overdue)
   }
 
   // No report is dropped, and none is made up for a silent counter.
@@ -290,7 +288,9 @@ fn Queue.update(edit self) -> List<Estimate> {
   claim is_in_order(result, old @timeline.start, @timeline.start)
   claim result == @news_since(old self)
   claim @is_up_to_date() and @continues(old self) and @has_nothing_pending()
-  claim @has_learned_since(old self) and @has_sign_after(old self) and @keeps_holds_since(old self)
+  claim @has_learned_since(old self)
+    and @has_sign_after(old self)
+    and @has_ruled_out_reopening_since(old self)
   claim @settings == old @settings
     and @clock == old @clock
     and @timeline.ledger == old @timeline.ledger
@@ -340,20 +340,9 @@ fn Queue.settle(edit self, ready: Size) -> List<Estimate> {
   claim all_teach(result, old @totals, @totals, old @timeline.start, @timeline.ledger, @settings)
   claim @provisional == (old @provisional)[min(result.size, (old @provisional).size)..]
   claim every estimate in result { estimate.agrees_with(@timeline.ledger) }
-  claim not @timeline.ledger.has_idle_run(
-    @timeline.start,
-    ready - result.size,
-    @settings.idle_minutes,
-  )
-
-  claim not @timeline.ledger.has_long_closure(
-    @timeline.start,
-    ready - result.size,
-    @settings.closed_minutes,
-  )
-
-  claim not @timeline.ledger.has_due_sighting(@timeline.start, ready - result.size)
-  claim result.is_empty() or @timeline.ledger.may_settle_until(@timeline.start, result.size < ready)
+  claim not @has_evidence_to_settle(ready - result.size)
+  claim result.is_empty()
+    or @timeline.ledger.rules_out_reopening(@timeline.start, result.size < ready)
 
   var settled = List<Estimate>()
   while @timeline.find_empty_queue(
@@ -419,7 +408,7 @@ fn Queue.estimates(self, first: Size, minutes: Size, is_settled: Bool) -> List<E
   spec from = @timeline.start + 60 * first
 
   // A settled stretch ends at its first empty queue, so that no miscount is carried past one.
-  proved require if is_settled { @has_stretch(first, minutes) }
+  proved require if is_settled { @can_settle(first, minutes) }
 
   claim result.size == minutes and is_run(result, from, is_settled)
   claim every estimate in result { estimate.agrees_with(@timeline.ledger) }
@@ -482,7 +471,7 @@ fn silence_in(stretch: [CorrectedMinute]) -> StretchSilence {
 // What's been learned never changes the estimates that a stretch settles with.
 pub proof fn settling_ignores_totals(queue: Queue, other: Queue, first: Size, minutes: Size) {
   require identical(queue.timeline, other.timeline)
-  require queue.has_stretch(first, minutes), other.has_stretch(first, minutes)
+  require queue.can_settle(first, minutes), other.can_settle(first, minutes)
   claim queue.estimates(first, minutes, is_settled: true)
     == other.estimates(first, minutes, is_settled: true)
 }

@@ -165,8 +165,11 @@ spec fn are_stretches(
   }
 }
 
+// Whether these estimates are one such stretch.
 spec fn is_stretch(estimates: [Estimate], from: Int, accepted: Ledger, settings: Settings) -> Bool {
-  accepted.is_stretch(from, estimates.size, settings.idle_minutes, settings.closed_minutes)
+  accepted.ends_at_first_evidence(
+    from, estimates.size, settings.idle_minutes, settings.closed_minutes,
+  )
     and length_after(estimates) == 0
     and adds_fewest(estimates)
     and stretch_silences_follow(estimates)
@@ -175,14 +178,14 @@ spec fn is_stretch(estimates: [Estimate], from: Int, accepted: Ledger, settings:
 // When a stretch settles, the lanes aren't known to have ended a closure by taking anyone just
 // after it. Those people would be settled as having left before the closure, and then counted
 // again.
-spec fn is_new_stretch(
+spec fn is_stretch_without_reopening(
   estimates: [Estimate],
   from: Int,
   accepted: Ledger,
   settings: Settings,
 ) -> Bool {
   is_stretch(estimates, from, accepted, settings)
-    and not accepted.reopens_at(from + 60 * estimates.size)
+    and accepted.rules_out_reopening(from + 60 * estimates.size, is_due: true)
 }
 
 // Whether each side's allowance, through each minute, is what its raw count so far calls for.
@@ -240,7 +243,7 @@ spec fn all_teach(
   any first in 0..estimates.size {
     any between: Totals {
       all_teach(estimates[..first], before, between, from, accepted, settings)
-        and is_new_stretch(estimates[first..], from + 60 * first, accepted, settings)
+        and is_stretch_without_reopening(estimates[first..], from + 60 * first, accepted, settings)
         and teaches(estimates[first..], between, after, accepted)
     }
   }
@@ -281,9 +284,19 @@ spec fn Queue.accepts_time(self, now: Int) -> Bool {
 
 spec fn Queue.first_minute(self) -> Int { @timeline.start - 60 * @settled.size }
 
-spec fn Queue.has_stretch(self, first: Int, minutes: Int) -> Bool {
+// Whether there's evidence to settle any of the first unsettled minutes, if just they are due.
+spec fn Queue.has_evidence_to_settle(self, minutes: Int) -> Bool {
+  @timeline.ledger.has_evidence(
+    @timeline.start, minutes, @settings.idle_minutes, @settings.closed_minutes,
+  )
+}
+
+// Whether some of the timeline's minutes, from `first` on, may settle together.
+spec fn Queue.can_settle(self, first: Int, minutes: Int) -> Bool {
   from = @timeline.start + 60 * first
-  @timeline.ledger.is_stretch(from, minutes, @settings.idle_minutes, @settings.closed_minutes)
+  @timeline.ledger.ends_at_first_evidence(
+    from, minutes, @settings.idle_minutes, @settings.closed_minutes,
+  )
 }
 
 // The latest estimate of each minute since the queue began, which is what the caller holds.
@@ -309,13 +322,7 @@ spec fn Queue.is_due(self, from: Int) -> Bool {
 // Whether the first minute with no estimate isn't due yet, and nothing is left to be settled.
 spec fn Queue.has_nothing_pending(self) -> Bool {
   not @is_due(@timeline.start + 60 * @provisional.size)
-    and not @timeline.ledger.has_idle_run(
-      @timeline.start, @provisional.size, @settings.idle_minutes,
-    )
-    and not @timeline.ledger.has_long_closure(
-      @timeline.start, @provisional.size, @settings.closed_minutes,
-    )
-    and not @timeline.ledger.has_due_sighting(@timeline.start, @provisional.size)
+    and not @has_evidence_to_settle(@provisional.size)
 }
 
 // Whether every minute that had an estimate still has one, and the settled ones haven't changed.
@@ -338,9 +345,10 @@ spec fn Queue.has_learned_since(self, earlier: Queue) -> Bool {
     )
 }
 
-spec fn Queue.keeps_holds_since(self, earlier: Queue) -> Bool {
+// Whether the lanes are known not to reopen just after any newly settled minutes.
+spec fn Queue.has_ruled_out_reopening_since(self, earlier: Queue) -> Bool {
   @timeline.start == earlier.timeline.start
-    or @timeline.ledger.may_settle_until(@timeline.start, @provisional.size > 0)
+    or @timeline.ledger.rules_out_reopening(@timeline.start, @provisional.size > 0)
 }
 
 // The estimates that are new or have changed, oldest minute first.

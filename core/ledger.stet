@@ -2,7 +2,7 @@
 // shares no code with the counters, so that a slip in their bookkeeping can't change what a claim
 // means.
 
-part proofs/ledger
+part evidence, proofs/ledger
 
 import ./report { Report }
 
@@ -105,109 +105,6 @@ pub spec fn Ledger.all_lanes_were_closed(self, from: Int, until: Int) -> Bool {
   }
 }
 
-pub spec fn Ledger.is_idle_minute(self, from: Int) -> Bool {
-  @all_reported_nobody(from, from + 60) and @had_open_lane(from, from + 60)
-}
-
-// One kind of evidence that the queue is empty at some time: the minutes before it were all idle.
-pub spec fn Ledger.ends_idle_run(self, time: Int, idle_minutes: Int) -> Bool {
-  every from in time - 60 * idle_minutes..time by 60 { @is_idle_minute(from) }
-}
-
-// Whether that evidence lies anywhere within some minutes, which begin at `from`.
-pub spec fn Ledger.has_idle_run(self, from: Int, minutes: Int, idle_minutes: Int) -> Bool {
-  any end in idle_minutes..minutes + 1 { @ends_idle_run(from + 60 * end, idle_minutes) }
-}
-
-// The second kind: a closure begins at `from`, and is still unbroken at `until`, when nobody has
-// joined for `closed_minutes` of it.
-pub spec fn Ledger.is_long_closure(self, from: Int, until: Int, closed_minutes: Int) -> Bool {
-  from <= until - 60 * closed_minutes
-    and (until - from) % 60 == 0
-    and not @all_lanes_were_closed(from - 60, from)
-    and @all_lanes_were_closed(from, until)
-    and @all_reported_nobody(until - 60 * closed_minutes, until)
-}
-
-// Whether a long closure lies within some minutes, which begin at `from`, and has any before it.
-pub spec fn Ledger.has_long_closure(self, from: Int, minutes: Int, closed_minutes: Int) -> Bool {
-  any end in 1..minutes + 1 {
-    any begin in 1..end {
-      @is_long_closure(from + 60 * begin, from + 60 * end, closed_minutes)
-    }
-  }
-}
-
-pub spec fn Ledger.had_entries(self, from: Int) -> Bool {
-  any name in @entrances { @people_in(name, from) > 0 }
-}
-
-// Whether someone was counted in during some minutes, which begin at `from`, and every lane was
-// closed from that minute to their end.
-pub spec fn Ledger.holds_anyone(self, from: Int, minutes: Int) -> Bool {
-  any joined in 0..minutes {
-    @had_entries(from + 60 * joined)
-      and @all_lanes_were_closed(from + 60 * joined, from + 60 * minutes)
-  }
-}
-
-pub spec fn Ledger.had_exits(self, from: Int) -> Bool {
-  any lane in @lanes { @people_in(lane, from) > 0 }
-}
-
-// Whether the lanes counted anyone in the minute that begins at `from`, after one in which they
-// were all closed.
-pub spec fn Ledger.reopens_at(self, from: Int) -> Bool {
-  @all_lanes_were_closed(from - 60, from) and @had_exits(from)
-}
-
-// A closed minute may only end a stretch if the next is due an estimate, and has no exits.
-pub spec fn Ledger.may_settle_until(self, end: Int, is_next_due: Bool) -> Bool {
-  not @all_lanes_were_closed(end - 60, end) or (is_next_due and not @had_exits(end))
-}
-
-// The third kind: the queue was seen empty in the minute after them, and everyone had a way out.
-pub spec fn Ledger.may_end_at_sighting(self, from: Int, minutes: Int) -> Bool {
-  @was_seen_empty(from + 60 * minutes) and not @holds_anyone(from, minutes)
-}
-
-// If the lanes reopened in that minute, the people whom they took may have been queueing as it
-// began.
-pub spec fn Ledger.ends_at_sighting(self, from: Int, minutes: Int) -> Bool {
-  @may_end_at_sighting(from, minutes) and not @reopens_at(from + 60 * minutes)
-}
-
-// Whether such a sighting comes after any of some minutes, which begin at `from`.
-pub spec fn Ledger.has_sighting(self, from: Int, minutes: Int) -> Bool {
-  any end in 1..minutes + 1 { @ends_at_sighting(from, end) }
-}
-
-// The same, but for one after the last of them, if that's closed. It waits for its own minute.
-pub spec fn Ledger.has_due_sighting(self, from: Int, minutes: Int) -> Bool {
-  end = from + 60 * minutes
-  @has_sighting(from, if @all_lanes_were_closed(end - 60, end) { minutes - 1 } else { minutes })
-}
-
-// Whether some minutes, which begin at `from`, end at the first evidence of an empty queue. A late
-// report may show that the lanes reopened after they've settled, so `is_new_stretch` rules that
-// out.
-pub spec fn Ledger.is_stretch(
-  self,
-  from: Int,
-  minutes: Int,
-  idle_minutes: Int,
-  closed_minutes: Int,
-) -> Bool {
-  end = from + 60 * minutes
-  minutes >= 1
-    and ((minutes >= idle_minutes and @ends_idle_run(end, idle_minutes))
-      or @may_end_at_sighting(from, minutes)
-      or any until: Int { @is_long_closure(end, until, closed_minutes) })
-    and not @has_sighting(from, minutes - 1)
-    and not @has_idle_run(from, minutes - 1, idle_minutes)
-    and not @has_long_closure(from, minutes, closed_minutes)
-}
-
 // How many of a report's people had passed by some time at an even rate, to the nearest person. A
 // tie goes to the even number.
 pub spec fn passed_by(report: Report, time: Int) -> Int {
@@ -241,6 +138,14 @@ pub spec fn Ledger.closed_lane_seconds(self, from: Int) -> Int {
 
 pub spec fn Ledger.closed_seconds_in(self, lane: Str, from: Int) -> Int {
   range_list(from, from + 60).count(time => @saw_nobody(lane, time) and not @stood_open(lane, time))
+}
+
+pub spec fn Ledger.had_entries(self, from: Int) -> Bool {
+  any name in @entrances { @people_in(name, from) > 0 }
+}
+
+pub spec fn Ledger.had_exits(self, from: Int) -> Bool {
+  any lane in @lanes { @people_in(lane, from) > 0 }
 }
 
 // Whether these are the totals of some counters, for the minute that begins at `from`.

@@ -186,8 +186,8 @@ pub fn Timeline.find_empty_queue(
   spec from = @start + 60 * first
   claim if result is some(end) {
     end <= minutes
-      and @ledger.is_stretch(from, end, idle_minutes, closed_minutes)
-      and @ledger.may_settle_until(from + 60 * end, end < minutes)
+      and @ledger.ends_at_first_evidence(from, end, idle_minutes, closed_minutes)
+      and @ledger.rules_out_reopening(from + 60 * end, end < minutes)
   }
 
   // Nothing is overlooked, even a closure that only grows long after a sighting during it.
@@ -200,9 +200,7 @@ pub fn Timeline.find_empty_queue(
   }
 
   claim if result is none {
-    not @ledger.has_idle_run(from, minutes, idle_minutes)
-      and not @ledger.has_long_closure(from, minutes, closed_minutes)
-      and not @ledger.has_due_sighting(from, minutes)
+    not @ledger.has_evidence(from, minutes, idle_minutes, closed_minutes)
   }
 
   // How many minutes in a row have been idle, have been closed, and have been closed and still.
@@ -229,12 +227,10 @@ pub fn Timeline.find_empty_queue(
     invariant is_anyone_held == @ledger.holds_anyone(from, minute)
     invariant if sighting is some(end) {
       0 < minute - closed < end <= minute
-        and @ledger.is_stretch(from, end, idle_minutes, closed_minutes)
-        and @ledger.may_settle_until(from + 60 * end, end < minutes)
-    } else if minute < minutes {
-      not @ledger.has_sighting(from, minute)
+        and @ledger.ends_at_first_evidence(from, end, idle_minutes, closed_minutes)
+        and @ledger.rules_out_reopening(from + 60 * end, end < minutes)
     } else {
-      not @ledger.has_due_sighting(from, minute)
+      not @ledger.has_usable_sighting(from, minute, due: minutes)
     }
 
     is_still = @is_still(first + minute)

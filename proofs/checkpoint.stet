@@ -94,7 +94,9 @@ proof fn sighting_keeps_stretches(
 // If a sighting ends a stretch during a closure, nobody has to leave in that closure.
 proof fn stretch_can_end_empty(raw: [RawMinute], from: Int, accepted: Ledger, settings: Settings) {
   require settings.idle_minutes >= 1
-  require accepted.is_stretch(from, raw.size, settings.idle_minutes, settings.closed_minutes)
+  require accepted.ends_at_first_evidence(
+    from, raw.size, settings.idle_minutes, settings.closed_minutes,
+  )
   require every i, minute in raw {
     time = from + 60 * i
     (entries, exits) = (minute.entries, minute.exits)
@@ -152,7 +154,7 @@ proof fn stretches_end_at_sightings(
 }
 
 proof fn no_sighting_is_passed(estimates: [Estimate], from: Int, accepted: Ledger) {
-  require not accepted.has_due_sighting(from, estimates.size)
+  require not accepted.has_usable_sighting(from, estimates.size, due: estimates.size)
   require every i, estimate in estimates { estimate.minute == from + 60 * i }
   claim sightings_show_empty(estimates, accepted)
 }
@@ -342,7 +344,7 @@ proof fn lessons_join(
   settings: Settings,
 ) {
   require all_teach(settled, before, between, from, accepted, settings)
-  require is_new_stretch(stretch, from + 60 * settled.size, accepted, settings)
+  require is_stretch_without_reopening(stretch, from + 60 * settled.size, accepted, settings)
   require teaches(stretch, between, after, accepted)
   claim all_teach(settled + stretch, before, after, from, accepted, settings)
 }

@@ -95,7 +95,8 @@ pub proof fn stretch_holds_nobody(
   idle_minutes: Int,
   closed_minutes: Int,
 ) {
-  require idle_minutes >= 1, accepted.is_stretch(from, minutes, idle_minutes, closed_minutes)
+  require idle_minutes >= 1,
+    accepted.ends_at_first_evidence(from, minutes, idle_minutes, closed_minutes)
   claim not accepted.holds_anyone(from, minutes)
 
   end = from + 60 * minutes
@@ -116,10 +117,10 @@ pub proof fn keeps_stretch(
   end = from + 60 * minutes
 
   require before.has_room_for(report, end),
-    before.is_stretch(from, minutes, idle_minutes, closed_minutes)
+    before.ends_at_first_evidence(from, minutes, idle_minutes, closed_minutes)
 
   after = before.with_report(report)
-  claim after.is_stretch(from, minutes, idle_minutes, closed_minutes)
+  claim after.ends_at_first_evidence(from, minutes, idle_minutes, closed_minutes)
 
   prove every time in from..end + 1 {
     after.ends_idle_run(time, idle_minutes) == before.ends_idle_run(time, idle_minutes)
@@ -136,13 +137,15 @@ pub proof fn keeps_stretch(
   }
 
   prove every until in 1..minutes + 1 {
-    after.may_end_at_sighting(from, until) == before.may_end_at_sighting(from, until)
+    after.was_seen_empty_with_way_out(from, until)
+      == before.was_seen_empty_with_way_out(from, until)
   } by {
     keeps_anyone_held(before, report, from, until)
   }
 
   prove every until in 1..minutes {
-    after.reopens_at(from + 60 * until) == before.reopens_at(from + 60 * until)
+    after.rules_out_reopening(from + 60 * until, is_due: true)
+      == before.rules_out_reopening(from + 60 * until, is_due: true)
   }
 }
 
@@ -156,8 +159,9 @@ pub proof fn sighting_keeps_stretch(
   closed_minutes: Int,
 ) {
   require from + 60 * minutes <= time,
-    before.is_stretch(from, minutes, idle_minutes, closed_minutes)
-  claim before.with_sighting(time).is_stretch(from, minutes, idle_minutes, closed_minutes)
+    before.ends_at_first_evidence(from, minutes, idle_minutes, closed_minutes)
+  claim before.with_sighting(time)
+    .ends_at_first_evidence(from, minutes, idle_minutes, closed_minutes)
 }
 
 proof fn keeps_anyone_held(before: Ledger, report: Report, from: Int, minutes: Int) {
