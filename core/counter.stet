@@ -193,15 +193,13 @@ pub fn Counter.is_idle_lane_in(self, minute: Size) -> Bool {
   @is_lane and @readings_in(from, from + 60).count(reading => reading is :quiet) == 60
 }
 
-// Whether it took nobody, and said that it was closed, all through the minute.
+// Whether it's a lane that took nobody, and said that it was closed, all through the minute.
 pub fn Counter.is_closed_in(self, minute: Size) -> Bool {
-  claim result == every time in @start + 60 * minute..@start + 60 * minute + 60 {
-    @reading_at(time) is :closed
-  }
+  spec from = @start + 60 * minute
+  claim result == (@is_lane and every time in from..from + 60 { @reading_at(time) is :closed })
 
-  from = @start + 60 * minute
-  readings = @readings_in(from, from + 60)
-  readings.size == 60 and readings.all(reading => reading is :closed)
+  prove every time in from..from + 60 { range_list(from, from + 60)[time - from] == time }
+  @closed_seconds_in(minute) == 60
 }
 
 // Drops the first minutes, after which reports about them are too late.

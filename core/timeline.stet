@@ -170,10 +170,9 @@ pub fn Timeline.is_fully_reported(self, minute: Size) -> Bool {
   @counters.all(counter => counter.silent_seconds_in(minute) == 0)
 }
 
-// Looks among some `minutes`, from `first` on, for what shows that the queue is empty: the end of
-// `idle_minutes` in a row that are idle, the beginning of a long closure, or a sighting. Returns
-// how many minutes after `first` the earliest such time is. A closure that begins at `first` has
-// nothing to settle. A sighting after a closed minute only counts if its own is among them.
+// Returns how many minutes after `first` the queue is first shown to be empty, by the end of an
+// idle run, the beginning of a long closure or a sighting. It only reads the `minutes` from `first`
+// on, which are due an estimate. A closure that begins at `first` has nothing to settle.
 pub fn Timeline.find_empty_queue(
   self,
   first: Size,
@@ -203,65 +202,107 @@ pub fn Timeline.find_empty_queue(
     not @ledger.has_evidence(from, minutes, idle_minutes, closed_minutes)
   }
 
-  // How many minutes in a row have been idle, have been closed, and have been closed and still.
-  var idle = 0, closed = 0, still = 0
+  // How many minutes in a row have been idle.
+  var idle = 0
 
   // Whoever joins during a closure can't leave until a lane opens, whatever a sighting says.
   var is_anyone_held = false
-  var sighting: Size? = none
-  for minute in 0..minutes {
-    spec now = from + 60 * minute
-
-    invariant every earlier in minute - idle..minute { @ledger.is_idle_minute(from + 60 * earlier) }
+  due_until = first + minutes
+  for done in 0..minutes {
+    invariant every earlier in done - idle..done { @ledger.is_idle_minute(from + 60 * earlier) }
     invariant idle < idle_minutes
-      and (idle == minute or not @ledger.is_idle_minute(from + 60 * (minute - idle - 1)))
-    invariant 0 <= still <= closed <= minute and (still < closed_minutes or closed == minute)
-    invariant @ledger.all_lanes_were_closed(now - 60 * closed, now)
-    invariant closed == minute
-      or not @ledger.all_lanes_were_closed(now - 60 * closed - 60, now - 60 * closed)
-    invariant @ledger.all_reported_nobody(now - 60 * still, now)
-    invariant still == closed
-      or not @ledger.all_reported_nobody(now - 60 * still - 60, now - 60 * still)
-    invariant not @ledger.has_idle_run(from, minute, idle_minutes)
-    invariant not @ledger.has_long_closure(from, minute, closed_minutes)
-    invariant is_anyone_held == @ledger.holds_anyone(from, minute)
-    invariant if sighting is some(end) {
-      0 < minute - closed < end <= minute
-        and @ledger.ends_at_first_evidence(from, end, idle_minutes, closed_minutes)
-        and @ledger.rules_out_reopening(from + 60 * end, end < minutes)
-    } else {
-      not @ledger.has_usable_sighting(from, minute, due: minutes)
-    }
+      and (idle == done or not @ledger.is_idle_minute(from + 60 * (done - idle - 1)))
+    invariant is_anyone_held == @ledger.holds_anyone(from, done)
 
-    is_still = @is_still(first + minute)
-    idle = if is_still and @has_idle_lane(first + minute) { idle + 1 } else { 0 }
-    closed = if @is_closed(first + minute) { closed + 1 } else { 0 }
-    still = if is_still and closed > 0 { still + 1 } else { 0 }
-    is_anyone_held = closed > 0 and (is_anyone_held or @has_entries(first + minute))
-    if sighting is none and not is_anyone_held and @sighted.has(@time_of(first + minute + 1)) {
-      // After a closed minute, the queue may have emptied only in the sighting's own.
-      if closed == 0 or (minute + 1 < minutes and not @has_exits(first + minute + 1)) {
-        sighting = minute + 1
+    // There's no evidence so far.
+    invariant not @ledger.has_idle_run(from, done, idle_minutes)
+    invariant not @ledger.has_usable_sighting(from, done, due: minutes)
+    invariant every until in 1..minutes + 1 {
+      every begin in 1..done + 1 {
+        not @ledger.is_long_closure(from + 60 * begin, from + 60 * until, closed_minutes)
       }
     }
 
-    // A closure began before any sighting during it, so it's followed to see whether it's long.
-    if 0 < closed <= minute {
-      if still >= closed_minutes { return minute + 1 - closed }
-    } else if sighting is not none {
-      return sighting
+    (minute, next) = (first + done, first + done + 1)
+    idle = if @is_idle(minute) { idle + 1 } else { 0 }
+    is_anyone_held = @is_closed(minute) and (is_anyone_held or @has_entries(minute))
+    if idle == idle_minutes
+        or @begins_long_closure(next, due_until, closed_minutes)
+        or (not is_anyone_held
+          and @was_seen_empty(next)
+          and @rules_out_reopening(next, due_until)) {
+      return done + 1
     }
-
-    if idle == idle_minutes { return minute + 1 }
 
     // A longer run would take in the minute before this one, which isn't idle. This step also
     // keeps the proof quick.
-    proof if idle_minutes <= minute + 1 {
-      spoils_evidence(@ledger, from + 60 * (minute + 1), idle_minutes, idle + 1)
+    proof if idle_minutes <= done + 1 {
+      spoils_evidence(@ledger, from + 60 * (done + 1), idle_minutes, idle + 1)
     }
   }
 
-  sighting
+  none
+}
+
+// The entrances have to be still too, since lanes that take nobody while people arrive have
+// stopped, and aren't idle.
+fn Timeline.is_idle(self, minute: Size) -> Bool {
+  claim result == @ledger.is_idle_minute(@start + 60 * minute)
+
+  // This only saves reading each second of a closed minute.
+  if @is_closed(minute) { return false }
+  @is_still(minute) and @counters.any(counter => counter.is_idle_lane_in(minute))
+}
+
+// Whether a closure begins with the minute `begin`, and the minutes before `due_until` show it to
+// be long. It only looks ahead from a closure's beginning, so a backlog's closures are each read
+// once.
+fn Timeline.begins_long_closure(self, begin: Size, due_until: Size, closed_minutes: Int) -> Bool {
+  require 1 <= begin <= due_until, closed_minutes >= 1
+
+  spec from = @start + 60 * begin
+  claim result == any until in begin + 1..due_until + 1 {
+    @ledger.is_long_closure(from, @start + 60 * until, closed_minutes)
+  }
+
+  if @is_closed(begin - 1) { return false }
+
+  // How many minutes in a row nobody has joined in.
+  var still = 0
+  for minute in begin..due_until {
+    spec now = @start + 60 * minute
+
+    invariant 0 <= still <= minute - begin and still < closed_minutes
+    invariant @ledger.all_lanes_were_closed(from, now)
+    invariant @ledger.all_reported_nobody(now - 60 * still, now)
+    invariant still == minute - begin
+      or not @ledger.all_reported_nobody(now - 60 * still - 60, now - 60 * still)
+    invariant every until in begin + 1..minute + 1 {
+      not @ledger.is_long_closure(from, @start + 60 * until, closed_minutes)
+    }
+
+    if not @is_closed(minute) { return false }
+    still = if @is_still(minute) { still + 1 } else { 0 }
+    if still == closed_minutes { return true }
+  }
+
+  false
+}
+
+fn Timeline.was_seen_empty(self, minute: Size) -> Bool {
+  require minute >= 1
+  claim result == @ledger.was_seen_empty(@start + 60 * minute)
+
+  @sighted.has(@time_of(minute))
+}
+
+// After a closed minute, the queue may have emptied only in the sighting's own. So that has to be
+// due an estimate, with nobody leaving in it.
+fn Timeline.rules_out_reopening(self, minute: Size, due_until: Size) -> Bool {
+  require minute >= 1
+  claim result == @ledger.rules_out_reopening(@start + 60 * minute, is_due: minute < due_until)
+
+  not @is_closed(minute - 1) or (minute < due_until and not @has_exits(minute))
 }
 
 fn Timeline.has_entries(self, minute: Size) -> Bool {
@@ -276,18 +317,10 @@ fn Timeline.has_exits(self, minute: Size) -> Bool {
   @counters.any(counter => counter.is_lane and counter.people_in(minute) > 0)
 }
 
-// The entrances have to be still too, since lanes that take nobody while people arrive have
-// stopped, and aren't idle.
 fn Timeline.is_still(self, minute: Size) -> Bool {
   claim result == @ledger.all_reported_nobody(@start + 60 * minute, @start + 60 * minute + 60)
 
   @counters.all(counter => counter.is_still_in(minute))
-}
-
-fn Timeline.has_idle_lane(self, minute: Size) -> Bool {
-  claim result == @ledger.had_open_lane(@start + 60 * minute, @start + 60 * minute + 60)
-
-  @counters.any(counter => counter.is_idle_lane_in(minute))
 }
 
 // Drops the first minutes, once they're settled.
