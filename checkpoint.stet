@@ -3,7 +3,7 @@
 
 pub module
 
-part sign, rules, proofs/checkpoint
+part estimates, sign, rules, proofs/checkpoint
 
 import ./core/correction { CorrectedMinute, RawMinute, added, adds_up }
 import ./core/learning { Tally }
@@ -302,7 +302,7 @@ fn Queue.update(edit self) -> List<Estimate> {
   ready -= news.size
 
   spec newly_settled = news
-  told = replace(edit @provisional, @estimates(0, ready, is_settled: false))
+  told = replace(edit @provisional, @provisional_estimates(ready))
   for i, estimate in @provisional {
     invariant news
       == newly_settled + @provisional[..i].filter(other => not (old self).latest().has(other))
@@ -355,14 +355,14 @@ fn Queue.settle(edit self, ready: Size) -> List<Estimate> {
     invariant lengths_follow(settled) and waits_follow(settled) and length_after(settled) == 0
     invariant are_stretches(@settled + settled, @first_minute(), @timeline.ledger, @settings)
 
-    stretch = @estimates(settled.size, minutes, is_settled: true)
-    proof waits_join(settled, stretch)
-    proof lane_silences_join(settled, stretch)
+    stretch = @settled_stretch(settled.size, minutes)
     spec known = @totals
-    learn_from(edit @totals, stretch, @timeline, settled.size)
+    learning.learn(edit @totals, stretch.entries, stretch.exits)
+    proof waits_join(settled, stretch.estimates)
+    proof lane_silences_join(settled, stretch.estimates)
     proof lessons_join(
       settled,
-      stretch,
+      stretch.estimates,
       old @totals,
       known,
       @totals,
@@ -370,7 +370,7 @@ fn Queue.settle(edit self, ready: Size) -> List<Estimate> {
       @timeline.ledger,
       @settings,
     )
-    settled.append(stretch)
+    settled.append(stretch.estimates)
   }
 
   // Dropping minutes moves all the later ones, so it's done once, and not for each stretch.
@@ -379,99 +379,4 @@ fn Queue.settle(edit self, ready: Size) -> List<Estimate> {
   @provisional.remove_range(0, min(settled.size, @provisional.size))
   @settled = proof_only(@settled + settled)
   settled
-}
-
-// Learns from a stretch that begins at the timeline's minute `first`.
-fn learn_from(edit totals: Totals, stretch: [Estimate], timeline: Timeline, first: Size) {
-  proved require totals.is_possible(),
-    is_run(stretch, timeline.start + 60 * first, is_settled: true)
-  proved require every estimate in stretch { estimate.agrees_with(timeline.ledger) }
-  claim totals.is_possible() and teaches(stretch, old totals, totals, timeline.ledger)
-
-  raw = timeline.raw_minutes(first, stretch.size)
-  entries = Tally(raw.map(minute => minute.entries))
-  exits = Tally(raw.map(minute => minute.exits))
-
-  // The tallies are the sums that the rule speaks of.
-  prove entries.people == stretch.sum(estimate => estimate.entries.raw)
-    and exits.people == stretch.sum(estimate => estimate.exits.raw)
-    and entries.silent_seconds == stretch.sum(estimate => estimate.entries.silent_seconds)
-    and exits.silent_seconds == stretch.sum(estimate => estimate.exits.silent_seconds)
-    and entries.flow_seconds
-      == stretch.sum(estimate => estimate.entry_flow_seconds(timeline.ledger))
-    and exits.flow_seconds == stretch.sum(estimate => estimate.exit_flow_seconds(timeline.ledger))
-  learning.learn(edit totals, entries, exits)
-}
-
-// Estimates some minutes of the timeline, from a minute that begins with an empty queue.
-fn Queue.estimates(self, first: Size, minutes: Size, is_settled: Bool) -> List<Estimate> {
-  spec from = @timeline.start + 60 * first
-
-  // A settled stretch ends at its first empty queue, so that no miscount is carried past one.
-  proved require if is_settled { @can_settle(first, minutes) }
-
-  claim result.size == minutes and is_run(result, from, is_settled)
-  claim every estimate in result { estimate.agrees_with(@timeline.ledger) }
-  claim lengths_follow(result) and waits_follow(result) and adds_fewest(result)
-  claim is_settled or (blind_times_follow(result) and allowances_follow(result, @totals))
-  claim lane_silences_follow(result)
-  claim if is_settled and result.last() is some(last) { last.queue_length == 0 }
-  claim if is_settled { stretch_silences_follow(result) }
-
-  // No minute settles without a warning if any counter missed any second of its stretch.
-  claim if is_settled {
-    every estimate in result {
-      estimate.stretch_silence.shows_silence(@timeline.ledger, from, from + 60 * minutes)
-    }
-  } by {
-    sums_show_silence(result, @timeline.ledger, from)
-  }
-
-  var raw = @timeline.raw_minutes(first, minutes)
-  spec reported = raw
-  proof if is_settled {
-    stretch_can_end_empty(raw, from, @timeline.ledger, @settings)
-  }
-
-  if not is_settled { learning.add_allowances(edit raw, @totals) }
-  corrected = correction.correct(raw, ends_empty: is_settled)
-  matched = waits.match_totals(corrected)
-  lane_silences = waits.lane_silences(corrected)
-
-  // Until an empty queue shows how many were missed, the counts can't say who joined unseen.
-  unseen = corrected.map(minute => if is_settled { 0 } else { minute.entries.silent_seconds })
-  unseen_before = waits.running_totals(unseen)
-  stretch_silence = if is_settled { silence_in(corrected) } else { StretchSilence {} }
-  estimates = List.filled_by(minutes, i => Estimate {
-    minute: @timeline.time_of(first + i),
-    is_settled,
-    wait: if unseen[i] > 0 { :unknown } else { matched[i] },
-    entries: corrected[i].entries,
-    exits: corrected[i].exits,
-    queue_length: corrected[i].queue_length,
-    blind_seconds: unseen_before[i + 1],
-    lane_silence_seconds: if unseen[i] > 0 { 0 } else { lane_silences[i] },
-    stretch_silence,
-  })
-
-  prove if not is_settled { allowances_follow(estimates, @totals) } by {
-    allowances_all_add_up(estimates, reported, raw, @totals)
-  }
-
-  estimates
-}
-
-fn silence_in(stretch: [CorrectedMinute]) -> StretchSilence {
-  StretchSilence {
-    entrance_seconds: stretch.sum(minute => minute.entries.silent_seconds),
-    lane_seconds: stretch.sum(minute => minute.exits.silent_seconds),
-  }
-}
-
-// What's been learned never changes the estimates that a stretch settles with.
-pub proof fn settling_ignores_totals(queue: Queue, other: Queue, first: Size, minutes: Size) {
-  require identical(queue.timeline, other.timeline)
-  require queue.can_settle(first, minutes), other.can_settle(first, minutes)
-  claim queue.estimates(first, minutes, is_settled: true)
-    == other.estimates(first, minutes, is_settled: true)
 }

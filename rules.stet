@@ -1,4 +1,4 @@
-// The terms that the claims in checkpoint.stet use. None of this is built.
+// The terms that the claims in checkpoint.stet and its parts use. None of this is built.
 
 part of checkpoint
 
@@ -211,6 +211,16 @@ spec fn Estimate.entry_flow_seconds(self, accepted: Ledger) -> Int {
 spec fn Estimate.exit_flow_seconds(self, accepted: Ledger) -> Int {
   if @exits.raw == 0 { return 0 }
   60 * accepted.lanes.size - @exits.silent_seconds - accepted.closed_lane_seconds(@minute)
+}
+
+// Whether its tallies are the sums that `teaches` speaks of.
+spec fn SettledStretch.has_right_tallies(self, accepted: Ledger) -> Bool {
+  @entries.people == @estimates.sum(estimate => estimate.entries.raw)
+    and @exits.people == @estimates.sum(estimate => estimate.exits.raw)
+    and @entries.silent_seconds == @estimates.sum(estimate => estimate.entries.silent_seconds)
+    and @exits.silent_seconds == @estimates.sum(estimate => estimate.exits.silent_seconds)
+    and @entries.flow_seconds == @estimates.sum(estimate => estimate.entry_flow_seconds(accepted))
+    and @exits.flow_seconds == @estimates.sum(estimate => estimate.exit_flow_seconds(accepted))
 }
 
 // Whether one stretch takes the totals from `before` to `after`.

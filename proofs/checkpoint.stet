@@ -400,3 +400,33 @@ proof fn usable_exits_split(provisional: [Estimate], accepted: Ledger, at: Int) 
   claim usable_exits(provisional, accepted)
     == usable_exits(provisional[..at], accepted) + usable_exits(provisional[at..], accepted)
 }
+
+// core/waits.stet makes its claims about corrected minutes, and the estimates have the same exits.
+proof fn later_exits_match(estimates: [Estimate], corrected: [CorrectedMinute]) {
+  require estimates.size == corrected.size
+  require every i, estimate in estimates { estimate.exits == corrected[i].exits }
+  claim every i in 0..estimates.size {
+    exits_of(estimates[i..]) == corrected[i..].map(later => later.exits.corrected)
+      and lane_gaps_of(estimates[i..]) == corrected[i..].map(later => later.exits.silent_seconds)
+  }
+}
+
+// The tallies are added up from the raw minutes, and come to the same as the estimates do.
+proof fn tallies_match(estimates: [Estimate], raw: [RawMinute], accepted: Ledger) {
+  require estimates.size == raw.size
+  require every i, estimate in estimates {
+    (entries, exits) = (raw[i].entries, raw[i].exits)
+    estimate.entries.raw == entries.people
+      and estimate.exits.raw == exits.people
+      and estimate.entries.silent_seconds == entries.silent_seconds
+      and estimate.exits.silent_seconds == exits.silent_seconds
+      and estimate.entry_flow_seconds(accepted) == entries.flow_seconds()
+      and estimate.exit_flow_seconds(accepted) == exits.flow_seconds()
+  }
+
+  claim SettledStretch {
+    estimates,
+    entries: Tally(raw.map(minute => minute.entries)),
+    exits: Tally(raw.map(minute => minute.exits)),
+  }.has_right_tallies(accepted)
+}
