@@ -166,7 +166,7 @@ fn queue_after_gap() -> Queue {
 }
 
 // Each estimate's minute past six, wait and blind time.
-fn signs(news: [Estimate]) -> List<(Int, Wait, Int)> {
+fn blind_waits(news: [Estimate]) -> List<(Int, Wait, Int)> {
   news.map(estimate => (estimate.minute / 60 - six, estimate.wait, estimate.blind_seconds))
 }
 
@@ -174,23 +174,23 @@ test "no wait is given for a minute in which the door was silent" {
   var queue = queue_with_silent_door()
   news = queue.news_at(60 * (six + 5))
   expect news.map(estimate => estimate.queue_length) == [20, 13, 7, 0]
-  expect signs(news)
+  expect blind_waits(news)
     == [(0, :mean(60), 0), (1, :unknown, 60), (2, :unknown, 120), (3, :unknown, 180)]
 
   // A later minute that's reported in full has its wait, but is still blind.
   for counter in ["door", "lane"] { queue.push_minute(counter, six + 4, 10) }
   later = queue.news_at(60 * (six + 5))
-  expect signs(later) == [(4, :mean(0), 180)] and later[0].queue_length == 0
+  expect blind_waits(later) == [(4, :mean(0), 180)] and later[0].queue_length == 0
 }
 
 test "a backlog lifts unknown waits and blind time, as far as it fills the gap" {
   var queue = queue_after_gap()
   queue.push_minutes("door", six + 1, [12])
-  expect signs(queue.news_at(60 * (six + 5)))
+  expect blind_waits(queue.news_at(60 * (six + 5)))
     == [(1, :mean(126), 0), (2, :unknown, 60), (3, :unknown, 120), (4, :at_least(11), 120)]
 
   queue.push_minutes("door", six + 2, [12, 12])
-  expect signs(queue.news_at(60 * (six + 5)))
+  expect blind_waits(queue.news_at(60 * (six + 5)))
     == [(2, :at_least(134), 0), (3, :at_least(90), 0), (4, :at_least(30), 0)]
   expect queue.provisional.map(estimate => estimate.queue_length) == [20, 22, 24, 26, 26]
   expect queue.provisional.all(estimate => estimate.blind_seconds == 0)
@@ -202,30 +202,31 @@ test "settling ends the blind time of a gap that's never filled" {
   news = queue.news_at(60 * (six + 9))
   expect news.size == 9 and news.all(estimate => estimate.blind_seconds == 0)
   expect news[..8].all(estimate => estimate.is_settled) and not news[8].is_settled
-  expect signs(news[1..4]) == [(1, :mean(99), 0), (2, :mean(60), 0), (3, :mean(21), 0)]
+  expect blind_waits(news[1..4]) == [(1, :mean(99), 0), (2, :mean(60), 0), (3, :mean(21), 0)]
 }
 
 test "a provisional minute comes again when the gap before it is settled" {
   var queue = queue_after_gap()
   queue.push_minutes("door", six + 5, [0, 0, 0, 4])
   queue.push_minutes("lane", six + 6, [0, 0, 4])
-  expect signs(queue.news_at(60 * (six + 9))).last() == (8, :mean(0), 180)
+  expect blind_waits(queue.news_at(60 * (six + 9))).last() == (8, :mean(0), 180)
 
   queue.push_minutes("lane", six + 5, [0])
-  expect signs(queue.news_at(60 * (six + 9))).last() == (8, :mean(0), 0)
+  expect blind_waits(queue.news_at(60 * (six + 9))).last() == (8, :mean(0), 0)
 }
 
 test "a silent lane causes no unknown wait and no blind time" {
   var queue = morning_queue()
   queue.push_minutes("door", six, [10, 10])
   queue.push_minutes("lane", six, [5])
-  expect signs(queue.news_at(60 * (six + 3))) == [(0, :at_least(45), 0), (1, :at_least(30), 0)]
+  expect blind_waits(queue.news_at(60 * (six + 3)))
+    == [(0, :at_least(45), 0), (1, :at_least(30), 0)]
 }
 
 test "a silent door isn't taken to mean that nobody arrived" {
   var queue = morning_queue()
   queue.push_minutes("lane", six, [0])
-  expect signs(queue.news_at(60 * (six + 2))) == [(0, :unknown, 60)]
+  expect blind_waits(queue.news_at(60 * (six + 2))) == [(0, :unknown, 60)]
 }
 
 test "a few silent seconds at one of two entrances are enough" {
@@ -234,10 +235,10 @@ test "a few silent seconds at one of two entrances are enough" {
   (from, now) = (60 * six, 60 * (six + 2))
   queue.push(Report { counter: "side", from, until: from + 50, people: 0 }, now)
   queue.push_minutes("side", six + 1, [0])
-  expect signs(queue.news_at(now)) == [(0, :unknown, 10), (1, :mean(0), 10)]
+  expect blind_waits(queue.news_at(now)) == [(0, :unknown, 10), (1, :mean(0), 10)]
 
   queue.push(Report { counter: "side", from: from + 50, until: from + 60, people: 0 }, now)
-  expect signs(queue.news_at(now)) == [(0, :mean(0), 0), (1, :mean(0), 0)]
+  expect blind_waits(queue.news_at(now)) == [(0, :mean(0), 0), (1, :mean(0), 0)]
 }
 
 test "a minute before the gap has no blind time, even if it gets a share of the correction" {
@@ -246,7 +247,7 @@ test "a minute before the gap has no blind time, even if it gets a share of the 
   queue.push_minutes("lane", six, [60, 120])
   news = queue.news_at(60 * (six + 3))
   expect news.map(estimate => estimate.entries.correction) == [2, 118]
-  expect signs(news) == [(0, :mean(1), 0), (1, :unknown, 60)]
+  expect blind_waits(news) == [(0, :mean(1), 0), (1, :unknown, 60)]
 }
 
 // What really happens in ten seconds: some people join, and the lane is open or it isn't.

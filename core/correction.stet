@@ -6,7 +6,7 @@
 
 // What all the entrances, or all the lanes, reported for one minute. The seconds are added up over
 // the counters.
-pub data Seen {
+pub data RawCount {
   people: Size,
   heard_seconds: Size,
   // The part of the heard time for which a lane was closed.
@@ -16,17 +16,17 @@ pub data Seen {
   allowance: Size = 0,
 }
 
-fn Seen.with_allowance(self) -> Int { @people + @allowance }
+fn RawCount.with_allowance(self) -> Int { @people + @allowance }
 
 // The seconds that the side's usual flow is taken over. Closed lanes, and minutes in which it
 // counted nobody, are left out.
-pub fn Seen.flow_seconds(self) -> Int {
+pub fn RawCount.flow_seconds(self) -> Int {
   if @people > 0 { @heard_seconds - @closed_seconds } else { 0 }
 }
 
 pub data RawMinute {
-  entries: Seen,
-  exits: Seen,
+  entries: RawCount,
+  exits: RawCount,
   // Every lane was closed all through it, so nobody can have left.
   is_closed: Bool = false,
 }
@@ -88,8 +88,8 @@ pub spec fn can_end_empty(minutes: [RawMinute]) -> Bool {
   }
 }
 
-pub spec fn weighs_nothing(seen: Seen) -> Bool {
-  seen.with_allowance() == 0 and seen.silent_seconds == 0
+pub spec fn weighs_nothing(count: RawCount) -> Bool {
+  count.with_allowance() == 0 and count.silent_seconds == 0
 }
 
 // More exits than entries always show that the entrances missed people. More entries than exits may
@@ -154,13 +154,13 @@ pub fn correct(minutes: [RawMinute], ends_empty: Bool) -> List<CorrectedMinute> 
   })
 }
 
-fn with_correction(seen: Seen, missed: Int) -> Count {
+fn with_correction(raw: RawCount, missed: Int) -> Count {
   Count {
-    raw: seen.people,
-    correction: seen.allowance + missed,
-    allowance: seen.allowance,
-    corrected: seen.with_allowance() + missed,
-    silent_seconds: seen.silent_seconds,
+    raw: raw.people,
+    correction: raw.allowance + missed,
+    allowance: raw.allowance,
+    corrected: raw.with_allowance() + missed,
+    silent_seconds: raw.silent_seconds,
   }
 }
 
@@ -232,7 +232,7 @@ fn missed_exits(minutes: [RawMinute], lengths: [Int]) -> List<Int> {
 // Returns a running total of the people that one side missed, given that it missed at least
 // `shortfalls[i]` in the first i minutes. The worst shortfall is shared among the minutes that led
 // up to it, and people are moved earlier where a lesser one needs them.
-fn spread(side: [Seen], shortfalls: [Int]) -> List<Int> {
+fn spread(side: [RawCount], shortfalls: [Int]) -> List<Int> {
   require shortfalls.size == side.size + 1, shortfalls[0] == 0
   claim result.size == shortfalls.size and result[0] == 0 and result.is_sorted()
   claim every i, shortfall in shortfalls { result[i] >= shortfall }
@@ -257,7 +257,13 @@ fn spread(side: [Seen], shortfalls: [Int]) -> List<Int> {
 // Shares some people among the first `minutes` of a stretch, and returns the running total. They go
 // by weight, unless silent time would get fewer than pass in it at the usual flow. Then it gets
 // that many, or all that there are, and the rest go by count.
-fn share_out(people: Int, side: [Seen], minutes: Size) -> List<Int> {
+//
+// It takes two flows, because neither would do alone. The weights rest on the average flow, and
+// only give proportions. They let a gap that was busier than usual have most of what was missed,
+// but a long stretch's counts can outweigh a gap, and closed lanes and lulls dilute that average.
+// The usual flow leaves those out, and gives a number of people. That's only a floor, or a busy
+// gap's other people would all go in minutes that were reported in full.
+fn share_out(people: Int, side: [RawCount], minutes: Size) -> List<Int> {
   require people >= 0, minutes <= side.size
   claim result.size == minutes + 1
   claim every total in result { 0 <= total <= people }
@@ -265,8 +271,8 @@ fn share_out(people: Int, side: [Seen], minutes: Size) -> List<Int> {
     if every i in 0..end { weighs_nothing(side[i]) } { result[end] == 0 }
   }
 
-  counts = side[..minutes].map(seen => seen.with_allowance())
-  silences = side[..minutes].map(seen => Int(seen.silent_seconds))
+  counts = side[..minutes].map(count => count.with_allowance())
+  silences = side[..minutes].map(count => Int(count.silent_seconds))
   per_second = silent_second_weight(side[..minutes])
   weights = List.filled_by(minutes, i => counts[i] + per_second * silences[i])
   by_weight = running_shares(people, weights)
@@ -305,8 +311,8 @@ fn running_shares(people: Int, weights: [Int]) -> List<Int> {
   totals
 }
 
-// A side that saw nobody and was never silent has no weight. It gets no shares, and so its people
-// are added only as the other side sees them.
+// A side that counted nobody and was never silent has no weight. It gets no shares, and so its
+// people are added only as the other side counts them.
 fn share(people: Int, weight: Int, whole_weight: Int) -> Int {
   require people >= 0, 0 <= weight <= whole_weight
   claim 0 <= result <= people and (weight > 0 or result == 0)
@@ -320,20 +326,25 @@ fn share(people: Int, weight: Int, whole_weight: Int) -> Int {
 const counted_per_miss = 50
 
 // A weight says how likely a missed person is to belong somewhere, and a counted person's is 1. A
-// silent counter misses everyone, who are taken to pass at the average rate of its side.
-fn silent_second_weight(side: [Seen]) -> Size {
-  heard_seconds = side.sum(seen => Int(seen.heard_seconds))
-  people = side.sum(seen => seen.with_allowance())
+// silent counter misses everyone, so a silent second weighs `counted_per_miss` times the people
+// that its side counted per reported second, closed lanes included.
+//
+// That's rounded up to a whole number for each second, so a silent minute weighs at least 60. At a
+// quiet checkpoint, that's far more than its flow would give. With one lane taking 2 a minute
+// beside 19 closed ones, it would otherwise weigh 5.
+fn silent_second_weight(side: [RawCount]) -> Size {
+  heard_seconds = side.sum(count => Int(count.heard_seconds))
+  people = side.sum(count => count.with_allowance())
   if people == 0 or heard_seconds == 0 { return 1 }
   (counted_per_miss * people).ceil_div(heard_seconds)
 }
 
 // Returns how many people would pass one counter in some seconds, rounded up.
-fn people_at_usual_flow(side: [Seen], seconds: Int) -> Size {
-  busy = side.filter(seen => seen.people > 0)
+fn people_at_usual_flow(side: [RawCount], seconds: Int) -> Size {
+  busy = side.filter(count => count.people > 0)
   if busy.is_empty() { return 0 }
 
-  people = busy.sum(seen => seen.with_allowance())
-  open_seconds = busy.sum(seen => seen.flow_seconds())
+  people = busy.sum(count => count.with_allowance())
+  open_seconds = busy.sum(count => count.flow_seconds())
   people.mul_div(seconds, open_seconds, :ceiling) else panic("a counter was open to count them")
 }

@@ -1,7 +1,7 @@
 fn counted(pairs: [(u8, u8)]) -> List<RawMinute> {
   pairs.map(((entered, left)) => RawMinute {
-    entries: Seen { people: entered, heard_seconds: 60 },
-    exits: Seen { people: left, heard_seconds: 60 },
+    entries: RawCount { people: entered, heard_seconds: 60 },
+    exits: RawCount { people: left, heard_seconds: 60 },
   })
 }
 
@@ -36,20 +36,20 @@ test "an exit isn't added before there's someone to leave" {
   expect corrections(minutes, true) == [(0, 1), (0, 9)]
 }
 
-test "a side that saw nobody gets its people when the other side saw them" {
+test "a side that counted nobody gets its people when the other side counted them" {
   expect corrections(counted([(0, 0), (2, 0), (0, 0)]), true) == [(0, 0), (0, 2), (0, 0)]
   expect corrections(counted([(0, 0), (0, 2), (0, 0)]), true) == [(0, 0), (2, 0), (0, 0)]
 }
 
 test "the error goes first where a counter was silent" {
   var minutes = counted([(40, 10), (0, 0), (0, 10)])
-  minutes[1].exits = Seen { people: 0, heard_seconds: 0, silent_seconds: 60 }
+  minutes[1].exits = RawCount { people: 0, heard_seconds: 0, silent_seconds: 60 }
   expect corrections(minutes, true) == [(0, 0), (0, 20), (0, 0)]
 }
 
 test "a busier counter's silence hides more people" {
   var minutes = counted([(200, 200), (0, 0), (200, 200), (0, 200)])
-  minutes[1].entries = Seen { people: 0, heard_seconds: 0, silent_seconds: 60 }
+  minutes[1].entries = RawCount { people: 0, heard_seconds: 0, silent_seconds: 60 }
   expect corrections(minutes, true) == [(0, 0), (200, 0), (0, 0), (0, 0)]
 
   // Beyond the usual flow, its share goes by weight.
@@ -57,7 +57,7 @@ test "a busier counter's silence hides more people" {
   expect corrections(minutes, true) == [(11, 0), (378, 0), (11, 0), (0, 0)]
 }
 
-const unheard = Seen { people: 0, heard_seconds: 0, silent_seconds: 60 }
+const unheard = RawCount { people: 0, heard_seconds: 0, silent_seconds: 60 }
 
 test "silent time gets the usual flow as far as there are people, and the rest go by count" {
   var minutes = counted([(10, 0); 202])
@@ -81,7 +81,7 @@ test "silent time gets the usual flow as far as there are people, and the rest g
 test "the usual flow is of the whole stretch, and is rounded up" {
   // The door's flow is 2 a minute before the gap, and a little over 3 once the end is counted.
   var minutes = counted([(2, 2); 202])
-  minutes[200] = RawMinute { entries: unheard, exits: Seen { people: 6, heard_seconds: 60 } }
+  minutes[200] = RawMinute { entries: unheard, exits: RawCount { people: 6, heard_seconds: 60 } }
   minutes[201].entries.people = 210
   expect corrections(minutes, false)[200] == (4, 0)
 }
@@ -132,10 +132,10 @@ test "silent time gets the larger of its two shares" (door: [u8?], missed: u16) 
   expect added_to_gaps >= min(usual, Int(missed))
 }
 
-test "silence still counts on a side that saw few people or none" {
-  // Without it, the missed entries would all go in the last minute, as the exits were seen.
+test "silence still counts on a side that counted few people or none" {
+  // Without it, the missed entries would all go in the last minute, as the exits were counted.
   var minutes = counted([(0, 0); 100])
-  minutes[0].entries = Seen { people: 0, heard_seconds: 0, silent_seconds: 60 }
+  minutes[0].entries = RawCount { people: 0, heard_seconds: 0, silent_seconds: 60 }
   minutes[99].entries.people = each(0, 1)
   minutes[99].exits.people = minutes[99].entries.people + 5
   expect corrections(minutes, true)[0] == (5, 0)

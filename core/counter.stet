@@ -48,7 +48,7 @@ pub spec fn Counter.people_at(self, time: Int) -> Int {
 pub spec fn Counter.reads_as(self, ledger: Ledger, time: Int) -> Bool {
   reading = @reading_at(time)
   (reading is not :silent) == ledger.was_heard(@name, time)
-    and (reading is :quiet | :closed) == ledger.saw_nobody(@name, time)
+    and (reading is :quiet | :closed) == ledger.reported_nobody(@name, time)
     and (reading is :quiet) == ledger.stood_open(@name, time)
 }
 
@@ -171,7 +171,7 @@ pub fn Counter.closed_seconds_in(self, minute: Size) -> Size {
   @closed_seconds_by_minute.get(minute) else 0
 }
 
-// Whether it reported all through the minute, and saw nobody.
+// Whether it reported all through the minute, and counted nobody.
 pub fn Counter.is_still_in(self, minute: Size) -> Bool {
   claim result == every time in @start + 60 * minute..@start + 60 * minute + 60 {
     @reading_at(time) is :quiet | :closed

@@ -1,7 +1,7 @@
 // Learns how the two sides' counts usually differ, from the stretches that have settled, and
 // allows for that in the minutes that haven't.
 
-import ./correction { RawMinute, Seen }
+import ./correction { RawMinute, RawCount }
 
 // The raw counts of the stretches that taught something, with older ones counting for less.
 pub data Totals { entries: Int = 0, exits: Int = 0 }
@@ -14,11 +14,11 @@ pub fn Totals.is_possible(self) -> Bool { 0 <= @entries <= max_total and 0 <= @e
 // the counters.
 pub data Tally { people: Int, flow_seconds: Int, silent_seconds: Int }
 
-pub fn Tally.new(side: [Seen]) -> Tally {
+pub fn Tally.new(side: [RawCount]) -> Tally {
   Tally {
-    people: side.sum(seen => Int(seen.people)),
-    flow_seconds: side.sum(seen => seen.flow_seconds()),
-    silent_seconds: side.sum(seen => Int(seen.silent_seconds)),
+    people: side.sum(count => Int(count.people)),
+    flow_seconds: side.sum(count => count.flow_seconds()),
+    silent_seconds: side.sum(count => Int(count.silent_seconds)),
   }
 }
 
@@ -86,9 +86,15 @@ pub spec fn is_allowed_for(
     and has_rise(minute.exits, raw.exits, left, totals.exits, totals.entries)
 }
 
-pub spec fn has_rise(seen: Seen, raw: Seen, before: Int, own_total: Int, other_total: Int) -> Bool {
-  seen == Seen { ..raw, allowance: seen.allowance }
-    and seen.allowance
+pub spec fn has_rise(
+  allowed: RawCount,
+  raw: RawCount,
+  before: Int,
+  own_total: Int,
+  other_total: Int,
+) -> Bool {
+  allowed == RawCount { ..raw, allowance: allowed.allowance }
+    and allowed.allowance
       == allowance_due(before + raw.people, own_total, other_total)
         - allowance_due(before, own_total, other_total)
 }

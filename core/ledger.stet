@@ -53,7 +53,7 @@ pub spec fn Ledger.was_heard(self, name: Str, time: Int) -> Bool {
   any report in @reports { covers(report, name, time) }
 }
 
-pub spec fn Ledger.saw_nobody(self, name: Str, time: Int) -> Bool {
+pub spec fn Ledger.reported_nobody(self, name: Str, time: Int) -> Bool {
   any report in @reports { covers(report, name, time) and report.people == 0 }
 }
 
@@ -87,7 +87,7 @@ pub spec fn Ledger.lanes_were_heard(self, from: Int, until: Int) -> Bool {
 // Whether, for every second between two times, every counter sent a report of nobody.
 pub spec fn Ledger.all_reported_nobody(self, from: Int, until: Int) -> Bool {
   every name in @names() {
-    every time in from..until { @saw_nobody(name, time) }
+    every time in from..until { @reported_nobody(name, time) }
   }
 }
 
@@ -101,7 +101,7 @@ pub spec fn Ledger.had_open_lane(self, from: Int, until: Int) -> Bool {
 // Whether every lane was reported as closed for every second between two times.
 pub spec fn Ledger.all_lanes_were_closed(self, from: Int, until: Int) -> Bool {
   every lane in @lanes {
-    every time in from..until { @saw_nobody(lane, time) and not @stood_open(lane, time) }
+    every time in from..until { @reported_nobody(lane, time) and not @stood_open(lane, time) }
   }
 }
 
@@ -137,7 +137,8 @@ pub spec fn Ledger.closed_lane_seconds(self, from: Int) -> Int {
 }
 
 pub spec fn Ledger.closed_seconds_in(self, lane: Str, from: Int) -> Int {
-  range_list(from, from + 60).count(time => @saw_nobody(lane, time) and not @stood_open(lane, time))
+  range_list(from, from + 60)
+    .count(time => @reported_nobody(lane, time) and not @stood_open(lane, time))
 }
 
 pub spec fn Ledger.had_entries(self, from: Int) -> Bool {

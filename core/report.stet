@@ -8,7 +8,7 @@ pub type UnixTime = Int where 0 <= it <= 253_402_300_799
 // This keeps totals far from overflowing, and stops the junk from a counter that has wrapped.
 export const max_people = 1_000_000
 
-// What one counter saw from one Unix time up to, but not including, another.
+// What one counter counted from one Unix time up to, but not including, another.
 pub data Report {
   counter: Text,
   from: Int,

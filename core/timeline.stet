@@ -1,6 +1,6 @@
 // What the counters and the staff have reported since the queue was last known to be empty.
 
-import ./correction { RawMinute, Seen }
+import ./correction { RawMinute, RawCount }
 import ./counter { Counter }
 import ./ledger { Ledger, closed_lanes_count_nobody, covers, spoils_evidence }
 import ./report { Refusal, Report }
@@ -116,31 +116,31 @@ pub fn Timeline.raw_minutes(self, first: Size, count: Size) -> List<RawMinute> {
   }
 
   List.filled_by(count, i => RawMinute {
-    entries: @seen_in(first + i, by_lanes: false),
-    exits: @seen_in(first + i, by_lanes: true),
+    entries: @raw_count(first + i, by_lanes: false),
+    exits: @raw_count(first + i, by_lanes: true),
     is_closed: @is_closed(first + i),
   })
 }
 
-fn Timeline.seen_in(self, minute: Size, by_lanes: Bool) -> Seen {
+fn Timeline.raw_count(self, minute: Size, by_lanes: Bool) -> RawCount {
   spec side = if by_lanes { @ledger.lanes } else { @ledger.entrances }
   claim @ledger.has_totals(side, @start + 60 * minute, result.people, result.silent_seconds)
   claim result.allowance == 0 and result.heard_seconds + result.silent_seconds == 60 * side.size
   claim result.closed_seconds
     == if by_lanes { @ledger.closed_lane_seconds(@start + 60 * minute) } else { 0 }
 
-  var seen = Seen { people: 0, heard_seconds: 0 }
+  var count = RawCount { people: 0, heard_seconds: 0 }
   for i, counter in @counters {
     spec done = if by_lanes { max(i - @ledger.entrances.size, 0) } else { min(i, side.size) }
 
     invariant @ledger.has_totals(
       side[..done],
       @start + 60 * minute,
-      seen.people,
-      seen.silent_seconds,
+      count.people,
+      count.silent_seconds,
     )
-    invariant seen.heard_seconds + seen.silent_seconds == 60 * done
-    invariant seen.closed_seconds
+    invariant count.heard_seconds + count.silent_seconds == 60 * done
+    invariant count.closed_seconds
       == if by_lanes {
         side[..done].sum(lane => @ledger.closed_seconds_in(lane, @start + 60 * minute))
       } else {
@@ -149,13 +149,13 @@ fn Timeline.seen_in(self, minute: Size, by_lanes: Bool) -> Seen {
 
     if counter.is_lane != by_lanes { continue }
     silent_seconds = counter.silent_seconds_in(minute)
-    seen.people += counter.people_in(minute)
-    seen.heard_seconds += 60 - silent_seconds
-    seen.closed_seconds += counter.closed_seconds_in(minute)
-    seen.silent_seconds += silent_seconds
+    count.people += counter.people_in(minute)
+    count.heard_seconds += 60 - silent_seconds
+    count.closed_seconds += counter.closed_seconds_in(minute)
+    count.silent_seconds += silent_seconds
   }
 
-  seen
+  count
 }
 
 pub fn Timeline.is_closed(self, minute: Size) -> Bool {

@@ -26,20 +26,20 @@ fn seen_empty_at(minutes: [Int], door: Str, left_lane: Str, right_lane: Str) -> 
 test "a side's counters are added up, and so is their silence" {
   expect drawn("7 ", "12", "3 ").raw_minutes(0, 2) == [
     RawMinute {
-      entries: Seen { people: 7, heard_seconds: 60 },
-      exits: Seen { people: 4, heard_seconds: 120 },
+      entries: RawCount { people: 7, heard_seconds: 60 },
+      exits: RawCount { people: 4, heard_seconds: 120 },
     },
     RawMinute {
-      entries: Seen { people: 0, heard_seconds: 0, silent_seconds: 60 },
-      exits: Seen { people: 2, heard_seconds: 60, silent_seconds: 60 },
+      entries: RawCount { people: 0, heard_seconds: 0, silent_seconds: 60 },
+      exits: RawCount { people: 2, heard_seconds: 60, silent_seconds: 60 },
     },
   ]
 }
 
 test "only a lane's closed time is counted" {
   [minute] = drawn("x", "x", "3").raw_minutes(0, 1) else panic("one minute was asked for")
-  expect minute.entries == Seen { people: 0, heard_seconds: 60 }
-  expect minute.exits == Seen { people: 3, heard_seconds: 120, closed_seconds: 60 }
+  expect minute.entries == RawCount { people: 0, heard_seconds: 60 }
+  expect minute.exits == RawCount { people: 3, heard_seconds: 120, closed_seconds: 60 }
 }
 
 test "a minute is only closed if every lane says so" {

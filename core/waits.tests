@@ -1,9 +1,9 @@
-import ./correction { RawMinute, Seen }
+import ./correction { RawMinute, RawCount }
 
 fn corrected(pairs: [(u8, u8)], ends_empty: Bool = false) -> List<CorrectedMinute> {
   minutes = pairs.map(((entered, left)) => RawMinute {
-    entries: Seen { people: entered, heard_seconds: 60 },
-    exits: Seen { people: left, heard_seconds: 60 },
+    entries: RawCount { people: entered, heard_seconds: 60 },
+    exits: RawCount { people: left, heard_seconds: 60 },
   })
 
   correction.correct(minutes, ends_empty)

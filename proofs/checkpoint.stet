@@ -124,7 +124,7 @@ proof fn stretch_can_end_empty(raw: [RawMinute], from: Int, accepted: Ledger, se
     prove every lane in accepted.lanes {
       every time in from + 60 * i..from + 60 * raw.size {
         raw[(time - from) / 60].is_closed
-          and accepted.saw_nobody(lane, time)
+          and accepted.reported_nobody(lane, time)
           and not accepted.stood_open(lane, time)
       }
     }

@@ -1,7 +1,7 @@
 // How provisional estimates allow for the usual miscount.
 
 import checkpoint { Count, Estimate }
-import ./day { Day, Sight, is_uncorrected, knowing }
+import ./day { Day, MinuteReport, is_uncorrected, knowing }
 
 // The raw count, the correction, and how much of that is an allowance.
 fn parts(count: Count) -> (Int, Int, Int) { (count.raw, count.correction, count.allowance) }
@@ -92,7 +92,7 @@ test "a provisional minute comes again when a backlog teaches something" {
 type Total = Int where 5000 <= it <= 100_000
 
 // Somebody passes in each report, so nothing settles.
-fn sight(people: u8?, allowance: Int = 0) -> Sight {
+fn busy_or_lost(people: u8?, allowance: Int = 0) -> MinuteReport {
   if people is some(count) { :counts(Int(count) + 1 + allowance) } else { :lost }
 }
 
@@ -111,14 +111,14 @@ test "an allowance is taken as if it had been counted" (
   known_exits: Total,
 ) {
   var allowed = Day(knowing(known_entries, known_exits)), counted = Day()
-  for (entered, left) in minutes { allowed.live(1, [sight(entered), sight(left)]) }
+  for (entered, left) in minutes { allowed.live(1, [busy_or_lost(entered), busy_or_lost(left)]) }
   allowed.live(1, [:lost, :lost])
 
   for i, (entered, left) in minutes {
     estimate = allowed.latest[i]
     counted.live(1, [
-      sight(entered, estimate.entries.allowance),
-      sight(left, estimate.exits.allowance),
+      busy_or_lost(entered, estimate.entries.allowance),
+      busy_or_lost(left, estimate.exits.allowance),
     ])
   }
 

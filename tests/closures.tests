@@ -1,7 +1,7 @@
 // What a closure of every lane shows about the queue.
 
 import checkpoint { Settings }
-import ./day { Day, Sight, default_settings, is_uncorrected, time_of_day }
+import ./day { Day, MinuteReport, default_settings, is_uncorrected, time_of_day }
 
 // The lane misses two people at 06:00 and two at 06:01, and then closes.
 fn at_closing_time() -> Day {
@@ -60,7 +60,7 @@ test "a closure isn't long until an hour after the door's silence" {
 }
 
 test "an unused lane that's reported open makes a hold look idle" {
-  (crew, wait) = each((Sight.closed, 29 * 60 + 30), (Sight.counts(0), 0))
+  (crew, wait) = each((MinuteReport.closed, 29 * 60 + 30), (MinuteReport.counts(0), 0))
   var day = Day(Settings { ..default_settings(), lanes: ["lane", "crew"] })
   day.live(10, [:counts(20), :counts(10), crew])
   day.live(20, [:counts(0), :closed, crew])
@@ -71,7 +71,7 @@ test "an unused lane that's reported open makes a hold look idle" {
 }
 
 test "one count on a closed lane erases the wait of those who are queueing in the closure" {
-  (lane, wait) = each((Sight.closed, 77 * 60), (Sight.counts(1), 6 * 60))
+  (lane, wait) = each((MinuteReport.closed, 77 * 60), (MinuteReport.counts(1), 6 * 60))
   var day = Day()
   day.live(1, [:counts(0), :counts(0)])
   day.live(3, [:counts(0), :closed])

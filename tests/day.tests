@@ -5,7 +5,7 @@ import checkpoint { Estimate, Queue, Report, Settings, Sign, Totals }
 
 // What becomes of one counter's report on one minute. One that only `begins` it counts some people
 // in its first seconds.
-pub type Sight = counts(Int) | begins(Int, Int) | closed | lost
+pub type MinuteReport = counts(Int) | begins(Int, Int) | closed | lost
 
 pub type Day {
   queue: Queue,
@@ -44,12 +44,12 @@ pub fn Day.new(settings: Settings = default_settings(), minute: Int = 0) -> Day 
   }
 }
 
-// Lives through some minutes that are all alike, given a sight for each entrance and then each
+// Lives through some minutes that are all alike, given a report for each entrance and then each
 // lane.
-pub fn Day.live(edit self, minutes: Int, sights: [Sight]) {
+pub fn Day.live(edit self, minutes: Int, reports: [MinuteReport]) {
   for _ in 0..minutes {
     @now += 60
-    for i, sight in sights { @report(i, @now - 60, sight) }
+    for i, report in reports { @report(i, @now - 60, report) }
     @advance()
   }
 }
@@ -60,15 +60,15 @@ pub fn Day.backfill(edit self, counter: Int, minutes_ago: Int, people: Int) {
   @advance()
 }
 
-pub fn Day.report(edit self, counter: Int, from: Int, sight: Sight, later: Int = 0) {
-  (people, seconds) = match sight {
+pub fn Day.report(edit self, counter: Int, from: Int, report: MinuteReport, later: Int = 0) {
+  (people, seconds) = match report {
     :counts(count) => (count, 60)
     :begins(count, heard) => (count, heard)
     :closed => (0, 60)
     :lost => return
   }
 
-  is_closed = sight is :closed
+  is_closed = report is :closed
   @queue.push(
     Report { counter: @counters[counter], from, until: from + seconds, people, is_closed },
     @now + later,

@@ -1,7 +1,7 @@
 // What happens around reports that never come.
 
 import checkpoint { Estimate, Settings, StretchSilence, Wait }
-import ./day { Day, Sight, default_settings, is_uncorrected, time_of_day }
+import ./day { Day, MinuteReport, default_settings, is_uncorrected, time_of_day }
 
 test "a gap at the door gives no wait to the ten hours before it" {
   var day = Day()
@@ -39,19 +39,21 @@ test "a lane's gap gives no wait to the ten hours after it" {
 }
 
 test "at a quiet checkpoint, a gap weighs enough to get more than the usual flow" {
-  spares = List.filled(19, Sight.closed)
+  spares = List.filled(19, MinuteReport.closed)
   var day = Day(Settings { ..default_settings(), lanes: List.filled_by(20, i => "lane {i}") })
-  day.live(1, [Sight.counts(42), :counts(2)] + spares)
-  day.live(49, [Sight.counts(2), :counts(2)] + spares)
-  day.live(1, [Sight.counts(2), :lost] + spares)
-  day.live(50, [Sight.counts(2), :counts(2)] + spares)
-  day.live(10, [Sight.counts(0), :counts(2)] + spares)
-  day.live(3, [Sight.counts(0), :counts(0)] + spares)
+  day.live(1, [MinuteReport.counts(42), :counts(2)] + spares)
+  day.live(49, [MinuteReport.counts(2), :counts(2)] + spares)
+  day.live(1, [MinuteReport.counts(2), :lost] + spares)
+  day.live(50, [MinuteReport.counts(2), :counts(2)] + spares)
+  day.live(10, [MinuteReport.counts(0), :counts(2)] + spares)
+  day.live(3, [MinuteReport.counts(0), :counts(0)] + spares)
   expect day.now == time_of_day(7, 54) and day.at(6, 50).is_settled
   expect day.at(6, 50).exits.raw == 0 and day.at(6, 50).exits.correction == 5
 }
 
-fn sign(estimate: Estimate) -> (Wait, Int) { (estimate.wait, estimate.lane_silence_seconds) }
+fn wait_and_lane_silence(estimate: Estimate) -> (Wait, Int) {
+  (estimate.wait, estimate.lane_silence_seconds)
+}
 
 test "the waits that span a gap on both sides say so" {
   var day = Day()
@@ -62,9 +64,15 @@ test "the waits that span a gap on both sides say so" {
   day.live(5, [:counts(0), :counts(10)])
   day.live(3, [:counts(0), :counts(0)])
   expect day.settled_minutes() == 68 and day.latest.all(is_uncorrected)
-  for minute in [24, 50] { expect sign(day.at(6, minute)) == (:mean(300), 0) }
-  for minute in 25..=29 { expect sign(day.at(6, minute)) == (:mean(1500), 1200) }
-  expect sign(day.at(6, 30)) == (:no_arrivals, 0)
+  for minute in [24, 50] {
+    expect wait_and_lane_silence(day.at(6, minute)) == (:mean(300), 0)
+  }
+
+  for minute in 25..=29 {
+    expect wait_and_lane_silence(day.at(6, minute)) == (:mean(1500), 1200)
+  }
+
+  expect wait_and_lane_silence(day.at(6, 30)) == (:no_arrivals, 0)
 }
 
 test "a lane's backlog lifts the lane silence of provisional waits" {
@@ -72,20 +80,21 @@ test "a lane's backlog lifts the lane silence of provisional waits" {
   day.live(1, [:counts(10), :counts(5)])
   day.live(1, [:counts(10), :lost])
   day.live(1, [:lost, :lost])
-  expect day.latest.map(sign) == [(:at_least(45), 60), (:at_least(30), 60)]
+  expect day.latest.map(wait_and_lane_silence) == [(:at_least(45), 60), (:at_least(30), 60)]
 
   day.backfill(counter: 1, minutes_ago: 2, people: 15)
-  expect day.latest.map(sign) == [(:mean(20), 0), (:mean(10), 0)]
+  expect day.latest.map(wait_and_lane_silence) == [(:mean(20), 0), (:mean(10), 0)]
 }
 
 test "an unknown wait has no lane silence until it's settled" {
   var day = Day()
   day.live(1, [:lost, :lost])
   day.live(1, [:counts(0), :counts(4)])
-  expect day.at(6, 0).entries.corrected == 4 and sign(day.at(6, 0)) == (:unknown, 0)
+  expect day.at(6, 0).entries.corrected == 4
+    and wait_and_lane_silence(day.at(6, 0)) == (:unknown, 0)
 
   day.live(3, [:counts(0), :counts(0)])
-  expect sign(day.at(6, 0)) == (:mean(60), 60)
+  expect wait_and_lane_silence(day.at(6, 0)) == (:mean(60), 60)
 }
 
 fn all_show(estimates: [Estimate], entrance_seconds: Int, lane_seconds: Int) -> Bool {
@@ -106,7 +115,7 @@ test "every minute of a stretch shows its gaps once it's settled, and no other m
 
   day.live(1, [:counts(0), :counts(0)])
   expect day.settled_minutes() == 303 and all_show(day.latest, 1200, 1200)
-  expect sign(day.at(8, 0)) == (:mean(1200), 0) and day.at(8, 0).blind_seconds == 0
+  expect wait_and_lane_silence(day.at(8, 0)) == (:mean(1200), 0) and day.at(8, 0).blind_seconds == 0
 
   day.live(3, [:counts(0), :counts(0)])
   expect day.settled_minutes() == 306 and all_show(day.latest[303..], 0, 0)
@@ -141,15 +150,15 @@ type UpToTwenty = Int where 1 <= it <= 20
 test "in steady traffic, a gap gets just the people who passed in it" (outage: Outage) {
   entrances = List.filled_by(outage.pairs, i => "door {i}")
   lanes = List.filled_by(outage.pairs + outage.closed_lanes, i => "lane {i}")
-  spares = List.filled(outage.closed_lanes, Sight.closed)
-  steady = List.filled(2 * outage.pairs, Sight.counts(outage.flow)) + spares
+  spares = List.filled(outage.closed_lanes, MinuteReport.closed)
+  steady = List.filled(2 * outage.pairs, MinuteReport.counts(outage.flow)) + spares
 
   var gap = copy steady
   first = if outage.is_at_lanes { outage.pairs } else { 0 }
   for i in 0..if outage.are_all_lost { outage.pairs } else { 1 } { gap[first + i] = :lost }
 
   // A lull before the traffic, too short to be idle time, mustn't lower the usual flow.
-  still = List.filled(2 * outage.pairs, Sight.counts(0)) + spares
+  still = List.filled(2 * outage.pairs, MinuteReport.counts(0)) + spares
   var day = Day(Settings { ..default_settings(), entrances, lanes })
   day.live(2, still)
   day.live(Int(outage.before) + 1, steady)

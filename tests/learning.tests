@@ -1,7 +1,7 @@
 // What the queue learns from the stretches that settle.
 
 import checkpoint { Queue, Settings, Sign, Totals }
-import ./day { Day, Sight, default_settings, knowing, time_of_day }
+import ./day { Day, MinuteReport, default_settings, knowing, time_of_day }
 
 // Returns what's known after one busy minute and three idle ones.
 fn after_stretch(known: (Int, Int), entered: Int, left: Int) -> (Int, Int) {
@@ -33,12 +33,12 @@ test "a stretch teaches up to the limits of its miscount and its silence" {
   taught = (50_550, 49_445)
   given = (99_000, 97_001)
   (door, lane, totals) = each(
-    (Sight.counts(300), Sight.counts(270), taught),
-    (Sight.begins(300, 58), Sight.counts(270), taught),
-    (Sight.begins(300, 57), Sight.counts(270), given),
-    (Sight.counts(300), Sight.begins(270, 58), taught),
-    (Sight.counts(300), Sight.begins(270, 57), given),
-    (Sight.counts(300), Sight.counts(269), given),
+    (MinuteReport.counts(300), MinuteReport.counts(270), taught),
+    (MinuteReport.begins(300, 58), MinuteReport.counts(270), taught),
+    (MinuteReport.begins(300, 57), MinuteReport.counts(270), given),
+    (MinuteReport.counts(300), MinuteReport.begins(270, 58), taught),
+    (MinuteReport.counts(300), MinuteReport.begins(270, 57), given),
+    (MinuteReport.counts(300), MinuteReport.counts(269), given),
   )
 
   var day = Day(knowing(99_000, 97_001))
@@ -50,11 +50,11 @@ test "a stretch teaches up to the limits of its miscount and its silence" {
 
 test "a side's silence is measured against all of its own counters that aren't closed" {
   (door, lane, spare, totals) = each(
-    (58, 57, Sight.counts(0), (70, 70)),
-    (57, 57, Sight.counts(0), (0, 0)),
-    (58, 56, Sight.counts(0), (0, 0)),
-    (58, 58, Sight.closed, (70, 70)),
-    (58, 57, Sight.closed, (0, 0)),
+    (58, 57, MinuteReport.counts(0), (70, 70)),
+    (57, 57, MinuteReport.counts(0), (0, 0)),
+    (58, 56, MinuteReport.counts(0), (0, 0)),
+    (58, 58, MinuteReport.closed, (70, 70)),
+    (58, 57, MinuteReport.closed, (0, 0)),
   )
 
   var day = Day(Settings { ..default_settings(), lanes: ["lane", "spare"] })
@@ -68,7 +68,10 @@ test "silence counts even in a minute in which its side counted nobody" {
   (heard, totals) = each((58, (70, 70)), (57, (0, 0)))
   var day = Day()
   day.live(7, [:counts(10), :counts(10)])
-  day.live(1, each([Sight.begins(0, heard), :counts(0)], [Sight.counts(0), :begins(0, heard)]))
+  day.live(
+    1,
+    each([MinuteReport.begins(0, heard), :counts(0)], [MinuteReport.counts(0), :begins(0, heard)]),
+  )
   day.live(3, [:counts(0), :counts(0)])
   expect day.settled_minutes() == 11 and day.totals() == totals
 }
@@ -78,37 +81,41 @@ fn with_spares(spares: Size) -> Day {
   Day(Settings { ..default_settings(), lanes: List.filled_by(1 + spares, i => "lane {i}") })
 }
 
-fn sights(door: Sight, lane: Sight, spares: Size = 19) -> List<Sight> {
-  [door, lane] + List.filled(spares, Sight.closed)
+fn reports_with_spares(
+  door: MinuteReport,
+  lane: MinuteReport,
+  spares: Size = 19,
+) -> List<MinuteReport> {
+  [door, lane] + List.filled(spares, MinuteReport.closed)
 }
 
 test "an outage beside closed lanes isn't learned, so the sign shows the next queue" {
   var day = with_spares(19)
-  day.live(300, sights(:counts(10), :counts(10)))
-  day.live(90, sights(:counts(10), :lost))
-  day.live(570, sights(:counts(10), :counts(10)))
-  day.live(3, sights(:counts(0), :counts(0)))
+  day.live(300, reports_with_spares(:counts(10), :counts(10)))
+  day.live(90, reports_with_spares(:counts(10), :lost))
+  day.live(570, reports_with_spares(:counts(10), :counts(10)))
+  day.live(3, reports_with_spares(:counts(0), :counts(0)))
   expect day.at(22, 2).is_settled and day.totals() == (0, 0)
 
-  day.live(1, sights(:counts(210), :counts(10)))
-  day.live(200, sights(:counts(10), :counts(10)))
+  day.live(1, reports_with_spares(:counts(210), :counts(10)))
+  day.live(200, reports_with_spares(:counts(10), :counts(10)))
   expect day.at(25, 23).queue_length == 200
   expect day.sign() == Sign { minute: time_of_day(25, 23), wait: :seconds(1200) }
 }
 
 test "one lost report takes 200 busy minutes to outweigh, however many lanes are closed" {
   (minutes, door, lane, totals) = each(
-    (201, Sight.counts(10), Sight.lost, (2010, 2000)),
-    (201, Sight.lost, Sight.counts(10), (2000, 2010)),
-    (200, Sight.counts(10), Sight.lost, (0, 0)),
-    (200, Sight.lost, Sight.counts(10), (0, 0)),
+    (201, MinuteReport.counts(10), MinuteReport.lost, (2010, 2000)),
+    (201, MinuteReport.lost, MinuteReport.counts(10), (2000, 2010)),
+    (200, MinuteReport.counts(10), MinuteReport.lost, (0, 0)),
+    (200, MinuteReport.lost, MinuteReport.counts(10), (0, 0)),
   )
 
   var day = with_spares(19)
-  day.live(60, sights(:counts(10), :counts(10)))
-  day.live(1, sights(door, lane))
-  day.live(minutes - 61, sights(:counts(10), :counts(10)))
-  day.live(3, sights(:counts(0), :counts(0)))
+  day.live(60, reports_with_spares(:counts(10), :counts(10)))
+  day.live(1, reports_with_spares(door, lane))
+  day.live(minutes - 61, reports_with_spares(:counts(10), :counts(10)))
+  day.live(3, reports_with_spares(:counts(0), :counts(0)))
   expect day.settled_minutes() == minutes + 3 and day.totals() == totals
 }
 
@@ -130,16 +137,16 @@ test "in steady traffic, a gap never moves the totals apart by more than one in 
 ) {
   spares = outage.spares
   (door, lane) = if outage.is_at_lane {
-    (Sight.counts(10), Sight.lost)
+    (MinuteReport.counts(10), MinuteReport.lost)
   } else {
     (:lost, :counts(10))
   }
 
   var day = with_spares(spares)
-  day.live(outage.hold, sights(:counts(0), :closed, spares))
-  day.live(outage.busy, sights(:counts(10), :counts(10), spares))
-  day.live(outage.lost, sights(door, lane, spares))
-  day.live(3, sights(:counts(0), :counts(0), spares))
+  day.live(outage.hold, reports_with_spares(:counts(0), :closed, spares))
+  day.live(outage.busy, reports_with_spares(:counts(10), :counts(10), spares))
+  day.live(outage.lost, reports_with_spares(door, lane, spares))
+  day.live(3, reports_with_spares(:counts(0), :counts(0), spares))
 
   (entries, exits) = day.totals()
   expect 200 * (entries - exits).abs() <= min(entries, exits)

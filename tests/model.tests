@@ -9,7 +9,7 @@ const start = 600
 const grace = 30
 
 type Name = east | west | left | right
-type Sight = open | closed | busy(u8)
+type Traffic = open | closed | busy(u8)
 type Seconds = Int where 1 <= it <= 130
 type Minutes = Int where 1 <= it <= 2
 
@@ -25,10 +25,10 @@ fn Known.total(self) -> Int {
 
 type Step =
   // One counter reports on its next seconds, or its report is lost.
-  | report(Name, Seconds, Sight)
+  | report(Name, Seconds, Traffic)
   | lose(Name, Seconds)
   // It reports on earlier seconds, which may fill a gap, overlap or be too late.
-  | backfill(Name, u8, Seconds, Sight)
+  | backfill(Name, u8, Seconds, Traffic)
   // Every counter catches up, and reports nobody for a while longer.
   | rest(Seconds)
   // The same, with both lanes closed.
@@ -313,9 +313,9 @@ fn Model.check(self, latest: [Estimate], totals: Totals) {
   }
 }
 
-fn saw(name: Name, from: Int, seconds: Int, sight: Sight) -> Report {
-  people = if sight is :busy(count) { Int(count) } else { 0 }
-  Report { counter: name.name, from, until: from + seconds, people, is_closed: sight is :closed }
+fn report_of(name: Name, from: Int, seconds: Int, traffic: Traffic) -> Report {
+  people = if traffic is :busy(count) { Int(count) } else { 0 }
+  Report { counter: name.name, from, until: from + seconds, people, is_closed: traffic is :closed }
 }
 
 test "the library agrees with a model that goes second by second" (
@@ -344,25 +344,28 @@ test "the library agrees with a model that goes second by second" (
     shown = queue.sign()
     var reports = List<Report>()
     match step {
-      :report(name, seconds, sight) => {
-        reports.push(saw(name, next[Int(name)], seconds, sight))
+      :report(name, seconds, traffic) => {
+        reports.push(report_of(name, next[Int(name)], seconds, traffic))
         next[Int(name)] += seconds
         model.now = max(model.now, next[Int(name)] - grace)
       }
       :lose(name, seconds) => next[Int(name)] += seconds
-      :backfill(name, ago, seconds, sight) =>
-        reports.push(saw(name, next[Int(name)] - ago, seconds, sight))
+      :backfill(name, ago, seconds, traffic) =>
+        reports.push(report_of(name, next[Int(name)] - ago, seconds, traffic))
       :rest(seconds) | :close(seconds) => {
-        sight: Sight = if step is :close(_) { :closed } else { :open }
+        traffic: Traffic = if step is :close(_) { :closed } else { :open }
         until = (next.max() else start) + seconds
-        for i, name in Name.all { reports.push(saw(name, next[i], until - next[i], sight)) }
+        for i, name in Name.all {
+          reports.push(report_of(name, next[i], until - next[i], traffic))
+        }
+
         (next, model.now) = ([until; 4], max(model.now, until))
       }
       :flow(seconds, people, at_first_lane) => {
         until = (next.max() else start) + seconds
         for i, name in Name.all {
-          sight = Sight.busy(if name is :left { at_first_lane } else { people })
-          reports.push(saw(name, next[i], until - next[i], sight))
+          traffic = Traffic.busy(if name is :left { at_first_lane } else { people })
+          reports.push(report_of(name, next[i], until - next[i], traffic))
         }
 
         (next, model.now) = ([until; 4], max(model.now, until))

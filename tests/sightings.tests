@@ -1,7 +1,7 @@
 // What staff show by saying that the queue is empty.
 
 import checkpoint { Estimate, Settings, Sign, StretchSilence }
-import ./day { Day, Sight, default_settings, is_uncorrected, knowing, time_of_day }
+import ./day { Day, MinuteReport, default_settings, is_uncorrected, knowing, time_of_day }
 
 fn lengths(estimates: [Estimate]) -> List<Int> { estimates.map(estimate => estimate.queue_length) }
 
@@ -143,7 +143,7 @@ test "a sighting that's ahead of the clock waits for its minutes" {
 test "with a sighting during a closure, the missed exits go before the lanes closed" {
   var day = Day()
   day.live(2, [:counts(10), :counts(8)])
-  (door, grace) = each((Sight.counts(0), 0), (Sight.lost, 60))
+  (door, grace) = each((MinuteReport.counts(0), 0), (MinuteReport.lost, 60))
   day.live(5, [door, :closed])
   day.saw_empty(time_of_day(6, 6))
   _ = day.news_after(grace)
@@ -252,7 +252,7 @@ test "a true sighting as a hold ends changes nobody's wait" (hold: Hold) {
 type Side = nobody | people(u8) | closed | lost
 data Turn { door: Side, lane: Side, is_seen_empty: Bool }
 
-table sight_of(side: Side) -> Sight {
+table report_of(side: Side) -> MinuteReport {
   :nobody         => :counts(0)
   :people(people) => :counts(people)
   :closed         => :closed
@@ -262,7 +262,7 @@ table sight_of(side: Side) -> Sight {
 test "whenever staff press the button, nobody is lost or leaves by a closed lane" (turns: [Turn]) {
   var day = Day(Settings { ..knowing(5500, 5000), closed_minutes: 2 })
   for turn in turns {
-    day.live(1, [sight_of(turn.door), sight_of(turn.lane)])
+    day.live(1, [report_of(turn.door), report_of(turn.lane)])
     if turn.is_seen_empty { day.saw_empty(day.now) }
   }
 

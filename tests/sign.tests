@@ -1,7 +1,7 @@
 // The wait that a sign shows to someone who joins now.
 
 import checkpoint { Settings, Sign, SignWait }
-import ./day { Day, Sight, default_settings, knowing }
+import ./day { Day, MinuteReport, default_settings, knowing }
 
 // A sign for some minute past six, with the entrances' and then the lanes' silent time.
 fn showing(minute: Int, wait: SignWait, blind: Int = 0, lane_silence: Int = 0) -> Sign {
@@ -109,9 +109,9 @@ test "closed comes before a silent door, but waits for the next advance" {
 
 test "the minute before a sighting isn't shown as no wait if it was closed or silent" {
   (door, lane, settled, wait) = each(
-    (Sight.counts(0), Sight.closed, 0, SignWait.closed),
-    (Sight.counts(5), Sight.lost, 2, SignWait.unknown),
-    (Sight.lost, Sight.counts(5), 2, SignWait.unknown),
+    (MinuteReport.counts(0), MinuteReport.closed, 0, SignWait.closed),
+    (MinuteReport.counts(5), MinuteReport.lost, 2, SignWait.unknown),
+    (MinuteReport.lost, MinuteReport.counts(5), 2, SignWait.unknown),
   )
 
   var day = Day()

@@ -42,7 +42,7 @@ type Config struct {
 // counts of settled stretches, and both are halved whenever one passes MaxTotal.
 type Totals struct{ Entries, Exits int64 }
 
-// Report is what one counter saw. A counter that sees nobody still has to report.
+// Report is what one counter counted. One that counts nobody still has to report.
 type Report struct {
 	Counter     string
 	From, Until time.Time // Until isn't included, and fractions of a second are dropped.

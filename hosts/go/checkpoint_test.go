@@ -11,7 +11,7 @@ var opening = time.Date(2027, 1, 8, 0, 0, 0, 0, time.UTC)
 
 func at(minute int) time.Time { return opening.Add(time.Duration(minute) * time.Minute) }
 
-func saw(counter string, minute int, people int64) Report {
+func minuteReport(counter string, minute int, people int64) Report {
 	return Report{Counter: counter, From: at(minute), Until: at(minute + 1), People: people}
 }
 
@@ -45,7 +45,7 @@ func open(t *testing.T, config Config) *Queue {
 func pushMinutes(t *testing.T, queue *Queue, counter string, counts ...int64) {
 	t.Helper()
 	for minute, people := range counts {
-		must(t, queue.Push(saw(counter, minute, people), at(minute+1)))
+		must(t, queue.Push(minuteReport(counter, minute, people), at(minute+1)))
 	}
 }
 
@@ -72,19 +72,19 @@ func TestProvisionalThenSettled(t *testing.T) {
 }
 
 func TestASilentEntranceIsShown(t *testing.T) {
-	type sign struct {
+	type blindWait struct {
 		kind        WaitKind
 		wait, blind time.Duration
 		length      int64
 	}
-	var got []sign
-	queue := open(t, oneLane(func(e Estimate) { got = append(got, sign{e.WaitKind, e.Wait, e.Blind, e.QueueLength}) }))
+	var got []blindWait
+	queue := open(t, oneLane(func(e Estimate) { got = append(got, blindWait{e.WaitKind, e.Wait, e.Blind, e.QueueLength}) }))
 	pushMinutes(t, queue, "door", 30)
 	pushMinutes(t, queue, "lane", 10, 10, 10, 10, 10)
-	must(t, queue.Push(saw("door", 4, 10), at(5)))
+	must(t, queue.Push(minuteReport("door", 4, 10), at(5)))
 	must(t, queue.Advance(at(5)))
 
-	want := []sign{
+	want := []blindWait{
 		{Mean, time.Minute, 0, 20},
 		{Unknown, 0, time.Minute, 13},
 		{Unknown, 0, 2 * time.Minute, 7},

@@ -17,14 +17,14 @@ func TestRefusalsLeaveTheQueueWorking(t *testing.T) {
 	}{
 		{Report{Counter: "door"}, ErrBadTime},
 		{Report{Counter: "door", From: at(1), Until: at(1).Add(time.Millisecond)}, ErrBadInterval},
-		{saw("door", 1, -1), ErrBadCount},
-		{saw("door", 1, MaxPeople+1), ErrBadCount},
-		{saw("window", 1, 1), ErrUnknownCounter},
-		{saw("", 1, 1), ErrUnknownCounter},
-		{saw("do\xffr", 1, 1), ErrUnknownCounter},
-		{saw("door", -1, 1), ErrTooLate},
-		{saw("door", 0, 1), ErrOverlap},
-		{saw("door", 3, 1), ErrInFuture},
+		{minuteReport("door", 1, -1), ErrBadCount},
+		{minuteReport("door", 1, MaxPeople+1), ErrBadCount},
+		{minuteReport("window", 1, 1), ErrUnknownCounter},
+		{minuteReport("", 1, 1), ErrUnknownCounter},
+		{minuteReport("do\xffr", 1, 1), ErrUnknownCounter},
+		{minuteReport("door", -1, 1), ErrTooLate},
+		{minuteReport("door", 0, 1), ErrOverlap},
+		{minuteReport("door", 3, 1), ErrInFuture},
 	} {
 		expectError(t, queue.Push(refused.report, at(2)), refused.want)
 	}
@@ -65,12 +65,12 @@ func TestBadConfigs(t *testing.T) {
 func TestCallbackMayPushAndClose(t *testing.T) {
 	var queue *Queue
 	queue = open(t, oneLane(func(Estimate) {
-		must(t, queue.Push(saw("door", 1, 1), at(2)))
+		must(t, queue.Push(minuteReport("door", 1, 1), at(2)))
 		queue.Close()
 	}))
 	must(t, queue.Advance(at(2)))
 	expectError(t, queue.Advance(at(3)), ErrClosed)
-	expectError(t, queue.Push(saw("door", 2, 1), at(3)), ErrClosed)
+	expectError(t, queue.Push(minuteReport("door", 2, 1), at(3)), ErrClosed)
 	expectError(t, queue.SawEmpty(at(3), at(3)), ErrClosed)
 	_, err := queue.Learned()
 	expectError(t, err, ErrClosed)
@@ -100,7 +100,7 @@ func TestRunningOutOfMemoryIsAnError(t *testing.T) {
 	queue := open(t, oneLane(ignore))
 	queue.native.heap.limit = 100_000
 	expectError(t, queue.Advance(at(24*60)), ErrLost)
-	expectError(t, queue.Push(saw("door", 0, 1), at(1)), ErrLost)
+	expectError(t, queue.Push(minuteReport("door", 0, 1), at(1)), ErrLost)
 	expectError(t, queue.SawEmpty(at(1), at(1)), ErrLost)
 	_, err := queue.Sign()
 	expectError(t, err, ErrLost)
@@ -127,7 +127,7 @@ func TestEachCounterOnItsOwnGoroutine(t *testing.T) {
 	for _, counter := range counters {
 		running.Go(func() {
 			for minute := range minutes {
-				if err := queue.Push(saw(counter, minute, peopleIn(minute)), at(minute+1)); err != nil {
+				if err := queue.Push(minuteReport(counter, minute, peopleIn(minute)), at(minute+1)); err != nil {
 					t.Error(err)
 				}
 				if err := queue.Advance(at(minute + 1)); err != nil {

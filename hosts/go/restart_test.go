@@ -161,11 +161,11 @@ func TestARestartKeepsASightingThatHasNotSettledYet(t *testing.T) {
 func TestARestartInALongClosureKeepsWhoeverJoined(t *testing.T) {
 	// The door's first report runs into the closure, and half of its people wait all through that.
 	reports := []Report{
-		saw("lane", 0, 4),
+		minuteReport("lane", 0, 4),
 		{Counter: "door", From: at(0), Until: at(2), People: 10},
 		{Counter: "door", From: at(2), Until: at(62)},
 		{Counter: "lane", From: at(1), Until: at(62), Closed: true},
-		saw("lane", 62, 5),
+		minuteReport("lane", 62, 5),
 		{Counter: "door", From: at(62), Until: at(66)},
 		{Counter: "lane", From: at(63), Until: at(66)},
 	}
@@ -311,8 +311,8 @@ func TestTwoRestartsWithinOneReportLoseNobody(t *testing.T) {
 func TestARestartAfterTheClockHasSteppedBack(t *testing.T) {
 	s := startService(t, oneLane(nil))
 	for minute := range 3 {
-		must(t, s.push(saw("door", minute, 10), at(3)))
-		must(t, s.push(saw("lane", minute, 9), at(3)))
+		must(t, s.push(minuteReport("door", minute, 10), at(3)))
+		must(t, s.push(minuteReport("lane", minute, 9), at(3)))
 	}
 	must(t, s.sawEmpty(at(3), at(3)))
 

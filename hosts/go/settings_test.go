@@ -39,8 +39,8 @@ func TestSettingsAndTheirDefaultsTakeEffect(t *testing.T) {
 
 			idle := test.want.IdleMinutes
 			for minute := range idle {
-				must(t, queue.Push(saw("door", minute, 0), at(minute+1)))
-				must(t, queue.Push(saw("lane", minute, 0), at(minute+1)))
+				must(t, queue.Push(minuteReport("door", minute, 0), at(minute+1)))
+				must(t, queue.Push(minuteReport("lane", minute, 0), at(minute+1)))
 				expectLatest(at(minute+1), minute, minute == idle-1)
 			}
 
@@ -65,7 +65,7 @@ func TestClosedMinutesAndItsDefaultTakeEffect(t *testing.T) {
 		pushMinutes(t, queue, "lane", 8)
 		for minute := 1; minute <= want; minute++ {
 			now := at(minute + 1)
-			must(t, queue.Push(saw("door", minute, 0), now))
+			must(t, queue.Push(minuteReport("door", minute, 0), now))
 			must(t, queue.Push(Report{Counter: "lane", From: at(minute), Until: now, Closed: true}, now))
 			must(t, queue.Advance(now))
 			if settled != (minute == want) {

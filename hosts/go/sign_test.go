@@ -24,7 +24,7 @@ func TestEachKindOfSignComesThrough(t *testing.T) {
 	must(t, queue.Advance(at(3)))
 	expectSign(t, queue, Sign{Minute: at(1), Kind: SignUnknown, LaneSilence: time.Minute})
 
-	must(t, queue.Push(saw("lane", 3, 20), at(4)))
+	must(t, queue.Push(minuteReport("lane", 3, 20), at(4)))
 	must(t, queue.Advance(at(4)))
 	expectSign(t, queue, Sign{Minute: at(3), Kind: SignWait, Wait: 80 * time.Second, LaneSilence: 2 * time.Minute})
 
@@ -88,8 +88,8 @@ func TestSignsMayBeReadWhileTheQueueAdvances(t *testing.T) {
 		})
 	}
 	for minute := range minutes {
-		must(t, queue.Push(saw("door", minute, 20), at(minute+1)))
-		must(t, queue.Push(saw("lane", minute, 10), at(minute+1)))
+		must(t, queue.Push(minuteReport("door", minute, 20), at(minute+1)))
+		must(t, queue.Push(minuteReport("lane", minute, 10), at(minute+1)))
 		must(t, queue.Advance(at(minute+1)))
 	}
 	expectSign(t, queue, Sign{Minute: at(minutes - 1), Kind: SignWait, Wait: minutes * time.Minute})

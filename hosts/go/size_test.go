@@ -23,7 +23,7 @@ func TestMemoryDoesNotGrowWhileMinutesSettle(t *testing.T) {
 	queue.native.heap.limit = 2 << 20
 	for minute := range 7 * dayMinutes {
 		for _, counter := range counters {
-			must(t, queue.Push(saw(counter, minute, int64(max(0, 57-minute%60))), at(minute+1)))
+			must(t, queue.Push(minuteReport(counter, minute, int64(max(0, 57-minute%60))), at(minute+1)))
 		}
 		must(t, queue.Advance(at(minute+1)))
 	}
@@ -40,7 +40,7 @@ func TestAMonthOfTheLargestReportsWithNoIdleTime(t *testing.T) {
 	})
 	queue := open(t, config)
 	for minute := range busy + 3 {
-		report := saw("", minute, 0)
+		report := minuteReport("", minute, 0)
 		if minute < busy {
 			report.People = MaxPeople
 		}
