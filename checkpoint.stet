@@ -7,7 +7,7 @@ part estimates, sign, rules, proofs/checkpoint
 
 import ./core/correction { CorrectedMinute, RawMinute, added, adds_up }
 import ./core/learning { Tally }
-import ./core/ledger { Ledger, keeps_earlier_totals }
+import ./core/ledger { Addition, Ledger, keeps_earlier_totals }
 import ./core/report as reports { UnixTime }
 import ./core/timeline { Timeline }
 import ./core/timing
@@ -168,7 +168,7 @@ export fn Queue.push(edit self, report: Report, now: Int) fails Refusal {
   @check_time(now)
   if report.defect() is some(defect) { fail defect }
   if report.until - now > @settings.grace_seconds { fail :in_future }
-  proof leaves_settled_minutes_alone(self, report)
+  proof leaves_settled_minutes_alone(self, :report(report))
   @timeline.record(report)
 }
 
@@ -193,7 +193,7 @@ export fn Queue.saw_empty(edit self, time: Int, now: Int) fails Refusal {
 
   @check_time(now)
   if time > now { fail :in_future }
-  proof sighting_leaves_settled_minutes_alone(self, time)
+  proof leaves_settled_minutes_alone(self, :sighting(time))
   @timeline.record_sighting(time)
 }
 

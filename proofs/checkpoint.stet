@@ -1,19 +1,36 @@
 part of checkpoint
 
-// A report that's in time can't make a settled estimate wrong, or undo what settled it.
-proof fn leaves_settled_minutes_alone(queue: Queue, report: Report) {
+// A report or a sighting that's in time can't make a settled estimate wrong, or undo what settled
+// it.
+proof fn leaves_settled_minutes_alone(queue: Queue, addition: Addition) {
   before = queue.timeline.ledger
+  after = before.with_addition(addition)
   claim every estimate in queue.settled {
-    if report.from >= queue.timeline.start { estimate.agrees_with(before.with_report(report)) }
+    if before.can_add(addition, queue.timeline.start) { estimate.agrees_with(after) }
   } by {
-    keeps_earlier_totals(before, report, before.entrances, estimate.minute)
-    keeps_earlier_totals(before, report, before.lanes, estimate.minute)
+    keeps_estimate(estimate, before, addition, queue.timeline.start)
   }
 
-  claim if before.has_room_for(report, queue.timeline.start) {
-    are_stretches(queue.settled, queue.first_minute(), before.with_report(report), queue.settings)
+  claim if before.can_add(addition, queue.timeline.start) {
+    are_stretches(queue.settled, queue.first_minute(), after, queue.settings)
   } by {
-    keeps_stretches(queue.settled, queue.first_minute(), before, queue.settings, report)
+    keeps_stretches(queue.settled, queue.first_minute(), before, queue.settings, addition)
+  }
+}
+
+proof fn keeps_estimate(
+  estimate: Estimate,
+  before: Ledger,
+  addition: Addition,
+  settled_until: Int,
+) {
+  require estimate.agrees_with(before), estimate.minute + 60 <= settled_until
+  require before.can_add(addition, settled_until)
+  claim estimate.agrees_with(before.with_addition(addition))
+
+  if addition is :report(report) {
+    keeps_earlier_totals(before, report, before.entrances, estimate.minute)
+    keeps_earlier_totals(before, report, before.lanes, estimate.minute)
   }
 }
 
@@ -22,13 +39,13 @@ proof fn keeps_stretches(
   from: Int,
   before: Ledger,
   settings: Settings,
-  report: Report,
+  addition: Addition,
 ) {
   require are_stretches(estimates, from, before, settings)
-  require before.has_room_for(report, from + 60 * estimates.size)
+  require before.can_add(addition, from + 60 * estimates.size)
   decreases estimates.size
 
-  after = before.with_report(report)
+  after = before.with_addition(addition)
   claim are_stretches(estimates, from, after, settings)
 
   prove every first in 0..estimates.size {
@@ -37,52 +54,10 @@ proof fn keeps_stretches(
       are_stretches(estimates, from, after, settings)
     }
   } by {
-    keeps_stretches(estimates[..first], from, before, settings, report)
-    ledger.keeps_stretch(
+    keeps_stretches(estimates[..first], from, before, settings, addition)
+    ledger.keeps_evidence(
       before,
-      report,
-      from + 60 * first,
-      estimates.size - first,
-      settings.idle_minutes,
-      settings.closed_minutes,
-    )
-  }
-}
-
-// Nor can a sighting that's in time.
-proof fn sighting_leaves_settled_minutes_alone(queue: Queue, time: Int) {
-  before = queue.timeline.ledger
-  claim every estimate in queue.settled { estimate.agrees_with(before.with_sighting(time)) }
-  claim if time >= queue.timeline.start {
-    are_stretches(queue.settled, queue.first_minute(), before.with_sighting(time), queue.settings)
-  } by {
-    sighting_keeps_stretches(queue.settled, queue.first_minute(), before, queue.settings, time)
-  }
-}
-
-proof fn sighting_keeps_stretches(
-  estimates: [Estimate],
-  from: Int,
-  before: Ledger,
-  settings: Settings,
-  time: Int,
-) {
-  require are_stretches(estimates, from, before, settings), from + 60 * estimates.size <= time
-  decreases estimates.size
-
-  after = before.with_sighting(time)
-  claim are_stretches(estimates, from, after, settings)
-
-  prove every first in 0..estimates.size {
-    if are_stretches(estimates[..first], from, before, settings)
-        and is_stretch(estimates[first..], from + 60 * first, before, settings) {
-      are_stretches(estimates, from, after, settings)
-    }
-  } by {
-    sighting_keeps_stretches(estimates[..first], from, before, settings, time)
-    ledger.sighting_keeps_stretch(
-      before,
-      time,
+      addition,
       from + 60 * first,
       estimates.size - first,
       settings.idle_minutes,

@@ -105,8 +105,43 @@ pub proof fn stretch_holds_nobody(
 
 // ---- What comes later leaves a stretch alone ----
 
-// A report on later time can't change where a stretch ends.
-pub proof fn keeps_stretch(
+pub spec type Addition = report(Report) | sighting(Int)
+
+pub spec fn Ledger.can_add(self, addition: Addition, settled_until: Int) -> Bool {
+  match addition {
+    :report(report) => @has_room_for(report, settled_until)
+    :sighting(time) => time >= settled_until
+  }
+}
+
+pub spec fn Ledger.with_addition(self, addition: Addition) -> Ledger {
+  match addition {
+    :report(report) => @with_report(report)
+    :sighting(time) => @with_sighting(time)
+  }
+}
+
+// A report or a sighting on later time can't change where a stretch ends.
+pub proof fn keeps_evidence(
+  before: Ledger,
+  addition: Addition,
+  from: Int,
+  minutes: Int,
+  idle_minutes: Int,
+  closed_minutes: Int,
+) {
+  require before.can_add(addition, from + 60 * minutes),
+    before.ends_at_first_evidence(from, minutes, idle_minutes, closed_minutes)
+
+  after = before.with_addition(addition)
+  claim after.ends_at_first_evidence(from, minutes, idle_minutes, closed_minutes)
+
+  if addition is :report(report) {
+    report_keeps_evidence(before, report, from, minutes, idle_minutes, closed_minutes)
+  }
+}
+
+proof fn report_keeps_evidence(
   before: Ledger,
   report: Report,
   from: Int,
@@ -147,21 +182,6 @@ pub proof fn keeps_stretch(
     after.rules_out_reopening(from + 60 * until, is_due: true)
       == before.rules_out_reopening(from + 60 * until, is_due: true)
   }
-}
-
-// Nor can a later sighting.
-pub proof fn sighting_keeps_stretch(
-  before: Ledger,
-  time: Int,
-  from: Int,
-  minutes: Int,
-  idle_minutes: Int,
-  closed_minutes: Int,
-) {
-  require from + 60 * minutes <= time,
-    before.ends_at_first_evidence(from, minutes, idle_minutes, closed_minutes)
-  claim before.with_sighting(time)
-    .ends_at_first_evidence(from, minutes, idle_minutes, closed_minutes)
 }
 
 proof fn keeps_anyone_held(before: Ledger, report: Report, from: Int, minutes: Int) {
