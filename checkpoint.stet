@@ -3,7 +3,8 @@
 
 pub module
 
-part estimates, sign, rules, proofs/checkpoint
+part estimates, sign, rules
+part proofs/learning, proofs/silence, proofs/stretches, proofs/waits
 
 import ./core/correction { CorrectedMinute, RawMinute, added, adds_up }
 import ./core/learning { Tally }
