@@ -1,7 +1,7 @@
 // How provisional estimates allow for the usual miscount.
 
 import checkpoint { Count, Estimate }
-import ./day { Day, MinuteReport, is_uncorrected, knowing }
+import ./helpers { Day, MinuteReport, is_uncorrected, knowing, time_of_day }
 
 // The raw count, the correction, and how much of that is an allowance.
 fn parts(count: Count) -> (Int, Int, Int) { (count.raw, count.correction, count.allowance) }
@@ -71,7 +71,7 @@ test "a long closure teaches, and a queue that restarts in it has the same estim
   day.live(1, [:counts(110), :counts(100)])
   expect exits(day.at(7, 1)) == (100, 2, 2) and day.at(7, 1).queue_length == 8
 
-  var restarted = Day(knowing(5100, 5000), minute: 1)
+  var restarted = Day(knowing(5100, 5000), start: time_of_day(6, 1))
   restarted.live(60, [:counts(0), :closed])
   restarted.live(1, [:counts(110), :counts(100)])
   expect restarted.latest == day.latest[1..]
@@ -85,7 +85,7 @@ test "a provisional minute comes again when a backlog teaches something" {
   day.live(1, [:counts(110), :counts(100)])
   expect exits(day.at(6, 4)) == (100, 0, 0)
 
-  day.backfill(counter: 1, minutes_ago: 4, people: 0)
+  day.backfill("lane", minutes_ago: 4, people: 0)
   expect exits(day.at(6, 4)) == (100, 2, 2) and day.at(6, 4).queue_length == 8
 }
 

@@ -1,7 +1,133 @@
 // What happens around reports that never come.
 
-import checkpoint { Estimate, Settings, StretchSilence, Wait }
-import ./day { Day, MinuteReport, default_settings, is_uncorrected, time_of_day }
+import checkpoint { Estimate, Report, Settings, StretchSilence, Wait }
+import ./helpers {
+  Day, MinuteReport, brisk_settings, default_settings, is_uncorrected, minutes_past_six,
+  time_of_day,
+}
+
+test "nothing settles while a counter is silent, and its backlog settles each stretch by itself" {
+  var day = Day(brisk_settings())
+  day.send("door", 0, [5, 0, 0, 3, 0, 0, 0])
+  waiting = day.news_after(450)
+  expect waiting.all(estimate => not estimate.is_settled) and waiting[6].queue_length == 8
+
+  for minute, people in reverse [4, 0, 0, 4, 0, 0] { day.send("lane", minute, [people]) }
+  news = day.news_after(450)
+  expect news.map(estimate => estimate.exits.correction) == [1, 0, 0, 0, 0, 0, 0]
+  expect news.map(estimate => estimate.entries.correction) == [0, 0, 0, 1, 0, 0, 0]
+  expect news.count(estimate => estimate.is_settled) == 6
+}
+
+test "a silent entrance can bring the queue length to zero, but says so and never settles it" {
+  var day = Day(brisk_settings())
+  day.send("lane", 0, [4, 0, 0, 0])
+  news = day.news_after(270)
+  expect news.size == 4 and news.all(estimate => not estimate.is_settled)
+  expect news.all(estimate => estimate.queue_length == 0 and estimate.entries.silent_seconds == 60)
+  expect news.all(estimate => estimate.wait is :unknown and estimate.blind_seconds > 0)
+}
+
+// The door reports on 06:00, and then falls silent while the lane goes on.
+fn with_silent_door() -> Day {
+  var day = Day()
+  day.send("door", 0, [30])
+  day.send("lane", 0, [10, 10, 10, 10])
+  day
+}
+
+// The same, once the door is back for 06:04, and the caller has been told.
+fn after_gap() -> Day {
+  var day = with_silent_door()
+  for counter in ["door", "lane"] { day.send(counter, 4, [10]) }
+  _ = day.news_at(time_of_day(6, 5))
+  day
+}
+
+// Each estimate's minute past six, wait and blind time.
+fn blind_waits(news: [Estimate]) -> List<(Int, Wait, Int)> {
+  news.map(estimate => (minutes_past_six(estimate), estimate.wait, estimate.blind_seconds))
+}
+
+test "no wait is given for a minute in which the door was silent" {
+  var day = with_silent_door()
+  news = day.news_at(time_of_day(6, 5))
+  expect news.map(estimate => estimate.queue_length) == [20, 13, 7, 0]
+  expect blind_waits(news)
+    == [(0, :mean(60), 0), (1, :unknown, 60), (2, :unknown, 120), (3, :unknown, 180)]
+
+  // A later minute that's reported in full has its wait, but is still blind.
+  for counter in ["door", "lane"] { day.send(counter, 4, [10]) }
+  later = day.news_at(time_of_day(6, 5))
+  expect blind_waits(later) == [(4, :mean(0), 180)] and later[0].queue_length == 0
+}
+
+test "a backlog lifts unknown waits and blind time, as far as it fills the gap" {
+  var day = after_gap()
+  day.send("door", 1, [12])
+  expect blind_waits(day.news_at(time_of_day(6, 5)))
+    == [(1, :mean(126), 0), (2, :unknown, 60), (3, :unknown, 120), (4, :at_least(11), 120)]
+
+  day.send("door", 2, [12, 12])
+  expect blind_waits(day.news_at(time_of_day(6, 5)))
+    == [(2, :at_least(134), 0), (3, :at_least(90), 0), (4, :at_least(30), 0)]
+  expect day.latest.map(estimate => estimate.queue_length) == [20, 22, 24, 26, 26]
+  expect day.latest.all(estimate => estimate.blind_seconds == 0)
+}
+
+test "settling ends the blind time of a gap that's never filled" {
+  var day = after_gap()
+  for counter in ["door", "lane"] { day.send(counter, 5, [0, 0, 0, 4]) }
+  news = day.news_at(time_of_day(6, 9))
+  expect news.size == 9 and news.all(estimate => estimate.blind_seconds == 0)
+  expect news[..8].all(estimate => estimate.is_settled) and not news[8].is_settled
+  expect blind_waits(news[1..4]) == [(1, :mean(99), 0), (2, :mean(60), 0), (3, :mean(21), 0)]
+}
+
+test "a provisional minute comes again when the gap before it is settled" {
+  var day = after_gap()
+  day.send("door", 5, [0, 0, 0, 4])
+  day.send("lane", 6, [0, 0, 4])
+  expect blind_waits(day.news_at(time_of_day(6, 9))).last() == (8, :mean(0), 180)
+
+  day.send("lane", 5, [0])
+  expect blind_waits(day.news_at(time_of_day(6, 9))).last() == (8, :mean(0), 0)
+}
+
+test "a silent lane causes no unknown wait and no blind time" {
+  var day = Day()
+  day.send("door", 0, [10, 10])
+  day.send("lane", 0, [5])
+  expect blind_waits(day.news_at(time_of_day(6, 3)))
+    == [(0, :at_least(45), 0), (1, :at_least(30), 0)]
+}
+
+test "a silent door isn't taken to mean that nobody arrived" {
+  var day = Day()
+  day.send("lane", 0, [0])
+  expect blind_waits(day.news_at(time_of_day(6, 2))) == [(0, :unknown, 60)]
+}
+
+test "a few silent seconds at one of two entrances are enough" {
+  var day = Day(Settings { ..default_settings(), entrances: ["door", "side"] })
+  for counter in ["door", "lane"] { day.send(counter, 0, [6, 6]) }
+  (from, now) = (time_of_day(6, 0), time_of_day(6, 2))
+  day.queue.push(Report { counter: "side", from, until: from + 50, people: 0 }, now)
+  day.send("side", 1, [0])
+  expect blind_waits(day.news_at(now)) == [(0, :unknown, 10), (1, :mean(0), 10)]
+
+  day.queue.push(Report { counter: "side", from: from + 50, until: from + 60, people: 0 }, now)
+  expect blind_waits(day.news_at(now)) == [(0, :mean(0), 0), (1, :mean(0), 0)]
+}
+
+test "a minute before the gap has no blind time, even if it gets a share of the correction" {
+  var day = Day()
+  day.send("door", 0, [60])
+  day.send("lane", 0, [60, 120])
+  news = day.news_at(time_of_day(6, 3))
+  expect news.map(estimate => estimate.entries.correction) == [2, 118]
+  expect blind_waits(news) == [(0, :mean(1), 0), (1, :unknown, 60)]
+}
 
 test "a gap at the door gives no wait to the ten hours before it" {
   var day = Day()
@@ -82,7 +208,7 @@ test "a lane's backlog lifts the lane silence of provisional waits" {
   day.live(1, [:lost, :lost])
   expect day.latest.map(wait_and_lane_silence) == [(:at_least(45), 60), (:at_least(30), 60)]
 
-  day.backfill(counter: 1, minutes_ago: 2, people: 15)
+  day.backfill("lane", minutes_ago: 2, people: 15)
   expect day.latest.map(wait_and_lane_silence) == [(:mean(20), 0), (:mean(10), 0)]
 }
 

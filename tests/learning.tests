@@ -1,7 +1,7 @@
 // What the queue learns from the stretches that settle.
 
 import checkpoint { Queue, Settings, Sign, Totals }
-import ./day { Day, MinuteReport, default_settings, knowing, time_of_day }
+import ./helpers { Day, MinuteReport, default_settings, knowing, time_of_day }
 
 // Returns what's known after one busy minute and three idle ones.
 fn after_stretch(known: (Int, Int), entered: Int, left: Int) -> (Int, Int) {
@@ -161,7 +161,7 @@ test "stretches that settle at once are each judged, and halved, by themselves" 
   }
 
   for minute, left in [1900, 0, 0, 0, 400, 0, 0, 0, 1000, 0, 0, 0] {
-    day.report(1, day.now - 60 * (12 - minute), :counts(left))
+    day.report("lane", day.now - 60 * (12 - minute), :counts(left))
   }
 
   day.advance()

@@ -1,7 +1,7 @@
 // What staff show by saying that the queue is empty.
 
 import checkpoint { Estimate, Settings, Sign, StretchSilence }
-import ./day { Day, MinuteReport, default_settings, is_uncorrected, knowing, time_of_day }
+import ./helpers { Day, MinuteReport, default_settings, is_uncorrected, knowing, time_of_day }
 
 fn lengths(estimates: [Estimate]) -> List<Int> { estimates.map(estimate => estimate.queue_length) }
 
@@ -90,7 +90,7 @@ test "a sighting settles past a broken counter once the grace is over, and shuts
   news = day.news_after(60)
   expect exits(news) == [(8, 2), (8, 2)] and lengths(news) == [0, 0]
   expect news.all(estimate => estimate.is_settled and estimate.lane_silence_seconds == 60)
-  expect day.report(2, time_of_day(6, 1), :counts(2)) fails :too_late
+  expect day.report("spare", time_of_day(6, 1), :counts(2)) fails :too_late
 }
 
 test "sightings may come in any order, and idle minutes are counted afresh after one" {
@@ -112,7 +112,7 @@ test "sightings may come in any order, and idle minutes are counted afresh after
 
 test "stretches that settle at one advance are each corrected, and show their own silence" {
   var day = Day()
-  for (counter, minutes) in [(0, [0, 1, 2]), (1, [0, 2, 3])] {
+  for (counter, minutes) in [("door", [0, 1, 2]), ("lane", [0, 2, 3])] {
     for minute in minutes {
       day.report(counter, time_of_day(6, minute), :counts(10), later: 300)
     }
@@ -201,7 +201,7 @@ test "it waits for a late report on its own minute, but only until the grace is 
   expect day.news_after(59).is_empty()
 
   is_in_time = each(true, false)
-  if is_in_time { day.report(1, time_of_day(6, 21), :counts(8)) }
+  if is_in_time { day.report("lane", time_of_day(6, 21), :counts(8)) }
   _ = day.news_after(60)
   expect day.settled_minutes() == if is_in_time { 0 } else { 21 }
 }
@@ -237,7 +237,7 @@ fn live_through(hold: Hold, is_seen: Bool) -> List<Estimate> {
 
   day.live(1, [:counts(hold.latecomers), :lost])
   _ = day.news_after(hold.delay)
-  day.report(1, day.now - 60, :counts(Int(hold.waiting) + 1 + hold.latecomers))
+  day.report("lane", day.now - 60, :counts(Int(hold.waiting) + 1 + hold.latecomers))
   day.live(3, [:counts(0), :counts(0)])
   day.latest
 }

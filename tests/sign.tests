@@ -1,7 +1,7 @@
 // The wait that a sign shows to someone who joins now.
 
 import checkpoint { Settings, Sign, SignWait }
-import ./day { Day, MinuteReport, default_settings, knowing }
+import ./helpers { Day, MinuteReport, default_settings, knowing, time_of_day }
 
 // A sign for some minute past six, with the entrances' and then the lanes' silent time.
 fn showing(minute: Int, wait: SignWait, blind: Int = 0, lane_silence: Int = 0) -> Sign {
@@ -61,7 +61,7 @@ test "a lane's silence makes the sign unknown, and is then left out of the pace"
   day.live(1, [:counts(10), :counts(20)])
   expect day.sign() == showing(3, :seconds(80), lane_silence: 120)
 
-  day.report(1, day.now - 180, :counts(10))
+  day.report("lane", day.now - 180, :counts(10))
   expect day.sign() == showing(3, :seconds(80), lane_silence: 120)
 
   day.advance()
@@ -100,7 +100,7 @@ test "a closure is shown, and is left out of the pace" {
 test "closed comes before a silent door, but waits for the next advance" {
   var day = Day()
   day.live(2, [:lost, :lost])
-  day.report(1, day.now - 120, :closed)
+  day.report("lane", day.now - 120, :closed)
   expect day.sign() == showing(0, :unknown, blind: 60, lane_silence: 60)
 
   day.advance()
@@ -146,7 +146,7 @@ test "the pace is of the latest ten minutes" {
 }
 
 test "settled minutes are left out of the pace, so a restart gives the same sign" {
-  var day = Day(), restarted = Day(knowing(5100, 5000), minute: 1)
+  var day = Day(), restarted = Day(knowing(5100, 5000), start: time_of_day(6, 1))
   day.live(1, [:counts(5100), :counts(5000)])
   day.live(60, [:counts(0), :closed])
   restarted.live(60, [:counts(0), :closed])
