@@ -3,6 +3,7 @@ package main
 import (
 	_ "embed"
 	"fmt"
+	"maps"
 	"math/rand/v2"
 	"os"
 	"os/exec"
@@ -14,6 +15,29 @@ import (
 
 	"checkpoint"
 )
+
+// TestMain lets a test run this program as the command itself.
+func TestMain(m *testing.M) {
+	if os.Getenv("RUN_REPLAY") != "" {
+		main()
+		return
+	}
+	m.Run()
+}
+
+func command(options, log string) *exec.Cmd {
+	replay := exec.Command(os.Args[0], strings.Fields(options)...)
+	// The race detector would otherwise pause for a second at each exit.
+	replay.Env = append(os.Environ(), "RUN_REPLAY=1", "GORACE=atexit_sleep_ms=0")
+	replay.Stdin = strings.NewReader(log)
+	return replay
+}
+
+// run returns all that the command prints, with its warnings in their places, and how it exits.
+func run(options, log string) (string, error) {
+	output, err := command(options, log).CombinedOutput()
+	return string(output), err
+}
 
 //go:embed morning.csv
 var morning string
@@ -29,23 +53,6 @@ const settledMorning = `06:00 settled      in  12+0   out   2+0   queue  10  wai
 06:08 settled      in   0+0   out   0+0   queue   0  no arrivals
 `
 
-func ignoreSign(checkpoint.Sign) {}
-
-func replaySettled(log string) (settled, warnings string, err error) {
-	config := checkpoint.Config{
-		Entrances: []string{"door"},
-		Lanes:     []string{"lane1", "lane2"},
-		OnEstimate: func(estimate checkpoint.Estimate) {
-			if estimate.Settled {
-				settled += describe(estimate) + "\n"
-			}
-		},
-	}
-	var warned strings.Builder
-	err = replay(config, ignoreSign, strings.NewReader(log), &warned)
-	return settled, warned.String(), err
-}
-
 func TestReplay(t *testing.T) {
 	lines := strings.SplitAfter(morning, "\n")
 	for _, test := range []struct{ name, log, settled, warnings string }{
@@ -55,10 +62,16 @@ func TestReplay(t *testing.T) {
 		{"a lost report in the idle time", strings.Replace(morning, lines[22], "", 1), "", ""},
 		{"no open lane", strings.ReplaceAll(morning, "open", "closed"), "", ""},
 	} {
-		settled, warnings, err := replaySettled(test.log)
-		if settled != test.settled || warnings != test.warnings || err != nil {
-			t.Errorf("%s: got the error %v, the warnings %q, and\n%s", test.name, err, warnings, settled)
+		if got, err := run("-settled", test.log); got != test.warnings+test.settled || err != nil {
+			t.Errorf("%s: got the error %v and\n%s", test.name, err, got)
 		}
+	}
+}
+
+func TestWarningsAreKeptApartFromEstimates(t *testing.T) {
+	firstLine, _, _ := strings.Cut(morning, "\n")
+	if got, err := command("-settled", firstLine+"\n"+morning).Output(); string(got) != settledMorning || err != nil {
+		t.Errorf("got the error %v and\n%s", err, got)
 	}
 }
 
@@ -66,22 +79,23 @@ func TestReplay(t *testing.T) {
 var silentDoor string
 
 func TestASilentDoorIsShown(t *testing.T) {
-	latest := make([]string, 5)
-	config := checkpoint.Config{
-		Entrances:  []string{"door"},
-		Lanes:      []string{"lane"},
-		OnEstimate: func(e checkpoint.Estimate) { latest[e.Minute.Minute()] = describe(e) },
+	printed, err := run("-lanes lane", silentDoor)
+
+	// A warning would be kept too, and so would fail the test.
+	latest := map[string]string{}
+	for line := range strings.Lines(printed) {
+		minute, _, _ := strings.Cut(line, " ")
+		latest[minute] = line
 	}
-	var warnings strings.Builder
-	err := replay(config, ignoreSign, strings.NewReader(silentDoor), &warnings)
 
 	const want = `06:00 provisional  in  30+0   out  10+0   queue  20  waited 1m0s
 06:01 provisional  in   0+3   out  10+0   queue  13  wait unknown  (blind for 1m0s, so may be low)
 06:02 provisional  in   0+4   out  10+0   queue   7  wait unknown  (blind for 2m0s, so may be low)
 06:03 provisional  in   0+3   out  10+0   queue   0  wait unknown  (blind for 3m0s, so may be low)
-06:04 provisional  in  10+0   out  10+0   queue   0  waited 0s  (blind for 3m0s, so may be low)`
-	if got := strings.Join(latest, "\n"); got != want || warnings.Len() > 0 || err != nil {
-		t.Errorf("got the error %v, the warnings %q, and\n%s", err, &warnings, got)
+06:04 provisional  in  10+0   out  10+0   queue   0  waited 0s  (blind for 3m0s, so may be low)
+`
+	if got := strings.Join(slices.Sorted(maps.Values(latest)), ""); got != want || err != nil {
+		t.Errorf("got the error %v and\n%s", err, got)
 	}
 }
 
@@ -89,14 +103,14 @@ func TestASilentDoorIsShown(t *testing.T) {
 var lostReports string
 
 func TestAWaitThatSpansLostReportsIsShown(t *testing.T) {
-	got, warnings, err := replaySettled(lostReports)
+	got, err := run("-settled", lostReports)
 	const warning = "  (stretch silent for 2m0s at the entrances and 4m0s at the lanes, so may be wrong)\n"
 	const want = "06:00 settled      in  10+0   out   0+0   queue  10  waited 3m0s  (lanes silent for 4m0s, so may be too long)" + warning +
 		"06:01 settled      in   0+0   out   0+0   queue  10  no arrivals" + warning +
 		"06:02 settled      in   0+0   out   0+0   queue  10  no arrivals" + warning +
 		"06:03 settled      in  10+0   out  10+0   queue  10  waited 1m0s" + warning
-	if !strings.HasPrefix(got, want) || warnings != "" || err != nil {
-		t.Errorf("got the error %v, the warnings %q, and\n%s", err, warnings, got)
+	if !strings.HasPrefix(got, want) || strings.Contains(got, "line ") || err != nil {
+		t.Errorf("got the error %v and\n%s", err, got)
 	}
 }
 
@@ -180,24 +194,15 @@ func TestARefusedFirstLineChangesNothing(t *testing.T) {
 	}
 }
 
-// replayLines returns every estimate and sign, and the lines that got no warning.
-func replayLines(t *testing.T, lines []string) (printed, accepted []string) {
-	config := checkpoint.Config{
-		Entrances:  []string{"door"},
-		Lanes:      []string{"lane"},
-		OnEstimate: func(e checkpoint.Estimate) { printed = append(printed, describe(e)) },
-	}
-	onSign := func(sign checkpoint.Sign) { printed = append(printed, describeSign(sign)) }
-	var warnings strings.Builder
-	if err := replay(config, onSign, strings.NewReader(strings.Join(lines, "")), &warnings); err != nil {
-		t.Fatal(err)
-	}
+// withoutWarnings takes the warnings out of what a log printed, and the lines that they name out of
+// the log.
+func withoutWarnings(printed string, lines []string) (answers string, accepted []string) {
 	for i, line := range lines {
-		if !strings.Contains(warnings.String(), fmt.Sprintf("line %d:", i+1)) {
+		if !strings.Contains(printed, fmt.Sprintf("line %d:", i+1)) {
 			accepted = append(accepted, line)
 		}
 	}
-	return printed, accepted
+	return regexp.MustCompile(`(?m)^line \d+: .*\n`).ReplaceAllString(printed, ""), accepted
 }
 
 func TestALogGivesTheSameAnswersWithoutItsRefusedLines(t *testing.T) {
@@ -218,10 +223,11 @@ func TestALogGivesTheSameAnswersWithoutItsRefusedLines(t *testing.T) {
 				lines = slices.Insert(lines, random.IntN(2)*random.IntN(len(lines)+1), stray)
 			}
 
-			got, accepted := replayLines(t, lines)
-			want, acceptedAgain := replayLines(t, accepted)
-			if len(accepted) == 0 || !slices.Equal(acceptedAgain, accepted) || !slices.Equal(got, want) {
-				t.Errorf("with %q\ngot  %q\nwant %q", lines, got, want)
+			printed, err := run("-sign -lanes lane", strings.Join(lines, ""))
+			got, accepted := withoutWarnings(printed, lines)
+			want, errAgain := run("-sign -lanes lane", strings.Join(accepted, ""))
+			if len(accepted) == 0 || got != want || err != nil || errAgain != nil {
+				t.Errorf("with %q, got the errors %v and %v, and\n%swant\n%s", lines, err, errAgain, got, want)
 			}
 		})
 	}
@@ -229,9 +235,17 @@ func TestALogGivesTheSameAnswersWithoutItsRefusedLines(t *testing.T) {
 
 func TestAnUnreadableLineIsNamed(t *testing.T) {
 	for _, field := range []string{"open", ",open", "12", "06:00:00Z", "06:01:00Z"} {
-		_, _, err := replaySettled(strings.Replace(morning, field, "?", 1))
-		if err == nil || !strings.Contains(err.Error(), "line 1:") {
-			t.Errorf("without %q, got the error %v", field, err)
+		got, err := run("-settled", strings.Replace(morning, field, "?", 1))
+		if err == nil || !strings.Contains(got, "line 1:") {
+			t.Errorf("without %q, got the error %v and\n%s", field, err, got)
+		}
+	}
+}
+
+func TestALineOfTheWrongLengthStopsTheRun(t *testing.T) {
+	for _, line := range []string{"door", "door," + pastSix(0), "empty," + pastSix(0) + ",0", "a,b,c,d,e,f"} {
+		if got, err := run("", "\n"+line+"\n"+morning); got != "record on line 2: wrong number of fields\n" || err == nil {
+			t.Errorf("with %q, got the error %v and\n%s", line, err, got)
 		}
 	}
 }
@@ -269,23 +283,6 @@ func TestAnUnreadableSightingStopsTheRun(t *testing.T) {
 	}
 }
 
-// TestMain lets a test run this program as the command itself.
-func TestMain(m *testing.M) {
-	if os.Getenv("RUN_REPLAY") != "" {
-		main()
-		return
-	}
-	m.Run()
-}
-
-func run(options, log string) (string, error) {
-	command := exec.Command(os.Args[0], strings.Fields(options)...)
-	command.Env = append(os.Environ(), "RUN_REPLAY=1")
-	command.Stdin = strings.NewReader(log)
-	output, err := command.CombinedOutput()
-	return string(output), err
-}
-
 func TestLostOutputIsAFailure(t *testing.T) {
 	for mode, want := range map[int]int{os.O_WRONLY: 0, os.O_RDONLY: 1} {
 		output, err := os.OpenFile(os.DevNull, mode, 0)
@@ -295,11 +292,10 @@ func TestLostOutputIsAFailure(t *testing.T) {
 		defer output.Close()
 
 		var complaint strings.Builder
-		command := exec.Command(os.Args[0])
-		command.Env = append(os.Environ(), "RUN_REPLAY=1")
-		command.Stdin, command.Stdout, command.Stderr = strings.NewReader(morning), output, &complaint
-		err = command.Run()
-		if command.ProcessState.ExitCode() != want || (complaint.Len() == 0) != (want == 0) {
+		replay := command("", morning)
+		replay.Stdout, replay.Stderr = output, &complaint
+		err = replay.Run()
+		if replay.ProcessState.ExitCode() != want || (complaint.Len() == 0) != (want == 0) {
 			t.Errorf("got the error %v and the complaint %q, want the exit code %d", err, &complaint, want)
 		}
 	}
