@@ -4,7 +4,6 @@
 package main
 
 import (
-	"encoding/csv"
 	"errors"
 	"flag"
 	"fmt"
@@ -63,44 +62,25 @@ func exitOnError(err error) {
 	}
 }
 
-// replay takes each report to have arrived as it ended, and each sighting at its own time, where a
-// live service would pass time.Now(). It calls onSign whenever the sign changes, warns of a line
-// that's refused, and stops at one that it can't read.
-func replay(config checkpoint.Config, onSign func(checkpoint.Sign), log io.Reader, warnings io.Writer) error {
-	reader := csv.NewReader(log)
-	reader.FieldsPerRecord = 5
+// replay gives a log to a queue, and advances it after each line that's accepted. It calls onSign
+// whenever the sign changes.
+func replay(config checkpoint.Config, onSign func(checkpoint.Sign), input io.Reader, warnings io.Writer) error {
+	log := newEventLog(input, warnings)
 
 	var queue *checkpoint.Queue
+	first, ok := log.nextAccepted(func(e event) (err error) {
+		queue, err = begin(config, e)
+		return err
+	})
+	if !ok {
+		return log.err
+	}
+	defer queue.Close()
+
+	give := func(e event) error { return e.give(queue) }
 	var shown checkpoint.Sign
-	for {
-		fields, err := reader.Read()
-		parse := parseReport
-		if err == io.EOF {
-			return nil
-		} else if errors.Is(err, csv.ErrFieldCount) && len(fields) == 2 && fields[0] == "empty" {
-			parse = parseSighting
-		} else if err != nil {
-			return err
-		}
-		line, _ := reader.FieldPos(0)
-		event, err := parse(fields)
-		if err != nil {
-			return fmt.Errorf("line %d: %w", line, err)
-		}
-
-		if queue != nil {
-			err = event.give(queue)
-		} else if queue, err = begin(config, event); err == nil {
-			defer queue.Close()
-		}
-		if errors.Is(err, checkpoint.ErrLost) || errors.Is(err, checkpoint.ErrConfig) {
-			return err
-		} else if err != nil {
-			fmt.Fprintf(warnings, "line %d: %v\n", line, err)
-			continue
-		}
-
-		if err := queue.Advance(event.arrived); err != nil {
+	for e := first; ok; e, ok = log.nextAccepted(give) {
+		if err := queue.Advance(e.arrived); err != nil {
 			return err
 		}
 		sign, err := queue.Sign()
@@ -112,6 +92,7 @@ func replay(config checkpoint.Config, onSign func(checkpoint.Sign), log io.Reade
 			onSign(sign)
 		}
 	}
+	return log.err
 }
 
 // begin returns a queue that begins in the event's minute, or none if the event is refused.
@@ -135,33 +116,6 @@ func parseTotals(text string) (checkpoint.Totals, error) {
 		return checkpoint.Totals{}, errors.New("want two whole numbers, such as 5100,5000")
 	}
 	return checkpoint.Totals{Entries: entries, Exits: exits}, nil
-}
-
-// An event is one line of the log.
-type event struct {
-	began, arrived time.Time
-	give           func(*checkpoint.Queue) error
-}
-
-func parseSighting(fields []string) (event, error) {
-	seen, err := time.Parse(time.RFC3339, fields[1])
-	give := func(queue *checkpoint.Queue) error { return queue.SawEmpty(seen, seen) }
-	return event{seen, seen, give}, err
-}
-
-func parseReport(fields []string) (event, error) {
-	state := fields[4]
-	if state != "open" && state != "closed" {
-		return event{}, fmt.Errorf("%q is neither open nor closed", state)
-	}
-	from, fromErr := time.Parse(time.RFC3339, fields[1])
-	until, untilErr := time.Parse(time.RFC3339, fields[2])
-	people, peopleErr := strconv.ParseInt(fields[3], 10, 64)
-	report := checkpoint.Report{
-		Counter: fields[0], From: from, Until: until, People: people, Closed: state == "closed",
-	}
-	give := func(queue *checkpoint.Queue) error { return queue.Push(report, until) }
-	return event{from, until, give}, errors.Join(fromErr, untilErr, peopleErr)
 }
 
 func describe(e checkpoint.Estimate) string {
