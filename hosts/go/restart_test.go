@@ -68,114 +68,6 @@ func TestTheReadmeShowsTheRestartThatIsTested(t *testing.T) {
 	}
 }
 
-// moment is what a caller can see after one report, while some minute is provisional.
-type moment struct {
-	latest  Estimate
-	sign    Sign
-	learned Totals
-}
-
-// runWithRestarts starts the service again after every so many reports. Each sighting arrives
-// with the first report that ends after it.
-func runWithRestarts(t *testing.T, config Config, reports []Report, every int, sightings ...time.Time) (settled []Estimate, live []moment) {
-	var latest Estimate
-	config.OnEstimate = func(e Estimate) {
-		if e.Settled {
-			settled = append(settled, e)
-		}
-		if !e.Minute.Before(latest.Minute) {
-			latest = e
-		}
-	}
-	var learned Totals
-	var kept []Report
-	now, given := opening, 0
-	for batch := range slices.Chunk(reports, every) {
-		first := at(len(settled))
-		kept = slices.DeleteFunc(kept, func(report Report) bool { return !report.Until.After(first) })
-		queue, err := resume(config, first, learned, kept, sightings[:given], now)
-		must(t, err)
-		for _, report := range batch {
-			now = report.Until
-			must(t, queue.Push(report, now))
-			for ; given < len(sightings) && !sightings[given].After(now); given++ {
-				must(t, queue.SawEmpty(sightings[given], now))
-			}
-			must(t, queue.Advance(now))
-			kept = append(kept, report)
-			learned, err = queue.Learned()
-			must(t, err)
-
-			sign, err := queue.Sign()
-			must(t, err)
-			if !latest.Settled {
-				live = append(live, moment{latest, sign, learned})
-			}
-		}
-		queue.Close()
-	}
-	return settled, live
-}
-
-func TestRestartsDoNotChangeTheEstimatesOrTheSign(t *testing.T) {
-	random := rand.New(rand.NewPCG(1, 2))
-	reports := countDay(random, simulateDay(random), faults{0.01, 0.03, "2"})
-
-	// The lane's gap leaves too little to learn from, so a second day follows.
-	for _, report := range countDay(random, simulateDay(random), faults{0.01, 0.03, ""}) {
-		report.From, report.Until = report.From.AddDate(0, 0, 1), report.Until.AddDate(0, 0, 1)
-		reports = append(reports, report)
-	}
-
-	// A wave outlasts this MaxGap, so some restarts have to advance in steps.
-	config := Config{Entrances: dayCounters[:1], Lanes: dayCounters[1:], MaxGap: time.Hour}
-	want, wantLive := runWithRestarts(t, config, reports, len(reports))
-	got, gotLive := runWithRestarts(t, config, reports, 499)
-	if len(want) < 47*60 || !slices.Equal(got, want) {
-		t.Errorf("the %d settled minutes aren't the same as the %d with no restart", len(got), len(want))
-	}
-	if !slices.Equal(gotLive, wantLive) {
-		t.Error("the provisional estimates, the signs or the totals aren't the same as with no restart")
-	}
-	if !slices.ContainsFunc(wantLive, func(m moment) bool { return m.latest.Exits.Allowance > 0 }) {
-		t.Error("no minute had an allowance, so this day doesn't test the totals")
-	}
-}
-
-func TestARestartKeepsASightingThatHasNotSettledYet(t *testing.T) {
-	// The spare lane never reports, so each sighting waits out the grace. Some reports span its time.
-	var reports []Report
-	for from := opening; from.Before(at(12)); from = from.Add(25 * time.Second) {
-		until := from.Add(25 * time.Second)
-		reports = append(reports, Report{"door", from, until, 10, false}, Report{"lane", from, until, 7, false})
-	}
-	config := Config{Entrances: []string{"door"}, Lanes: []string{"lane", "spare"}, MaxGap: time.Minute}
-	sightings := []time.Time{at(3), at(4).Add(30 * time.Second), at(9)}
-	want, _ := runWithRestarts(t, config, reports, len(reports), sightings...)
-	got, _ := runWithRestarts(t, config, reports, 1, sightings...)
-	if len(got) != 9 || !slices.Equal(got, want) {
-		t.Errorf("got  %+v\nwant %+v", got, want)
-	}
-}
-
-func TestARestartInALongClosureKeepsWhoeverJoined(t *testing.T) {
-	// The door's first report runs into the closure, and half of its people wait all through that.
-	reports := []Report{
-		minuteReport("lane", 0, 4),
-		{Counter: "door", From: at(0), Until: at(2), People: 10},
-		{Counter: "door", From: at(2), Until: at(62)},
-		{Counter: "lane", From: at(1), Until: at(62), Closed: true},
-		minuteReport("lane", 62, 5),
-		{Counter: "door", From: at(62), Until: at(66)},
-		{Counter: "lane", From: at(63), Until: at(66)},
-	}
-	want, _ := runWithRestarts(t, oneLane(nil), reports, len(reports))
-	got, _ := runWithRestarts(t, oneLane(nil), reports, 1)
-	if len(got) != 66 || got[1].Wait != 61*time.Minute || !slices.Equal(got, want) {
-		t.Errorf("got  %+v\nwant %+v", got, want)
-	}
-}
-
 // A service saves what README.md says to, so that it can be restarted.
 type service struct {
 	t         *testing.T
@@ -263,6 +155,107 @@ func (s *service) expectRawEntries(settled int, want ...int64) {
 	}
 }
 
+// moment is what a caller can see after one report, unless its latest minute has settled.
+type moment struct {
+	latest  Estimate
+	sign    Sign
+	learned Totals
+}
+
+func (s *service) moment() (m moment) {
+	s.t.Helper()
+	if len(s.latest) > 0 {
+		m.latest = s.latest[len(s.latest)-1]
+	}
+	var err error
+	m.sign, err = s.queue.Sign()
+	must(s.t, err)
+	m.learned, err = s.queue.Learned()
+	must(s.t, err)
+	return m
+}
+
+// runWithRestarts restarts a service after every so many reports. Each sighting arrives with the
+// first report that ends after it.
+func runWithRestarts(t *testing.T, config Config, reports []Report, every int, sightings ...time.Time) (settled []Estimate, live []moment) {
+	s := startService(t, config)
+	now := opening
+	for batch := range slices.Chunk(reports, every) {
+		s.restart(now)
+		for _, report := range batch {
+			now = report.Until
+			must(t, s.push(report, now))
+			for ; len(sightings) > 0 && !sightings[0].After(now); sightings = sightings[1:] {
+				must(t, s.sawEmpty(sightings[0], now))
+			}
+			must(t, s.queue.Advance(now))
+			if len(s.latest) == 0 || len(s.latest) > s.settled {
+				live = append(live, s.moment())
+			}
+		}
+	}
+	return s.latest[:s.settled], live
+}
+
+func TestRestartsDoNotChangeTheEstimatesOrTheSign(t *testing.T) {
+	random := rand.New(rand.NewPCG(1, 2))
+	reports := countDay(random, simulateDay(random), faults{0.01, 0.03, "2"})
+
+	// The lane's gap leaves too little to learn from, so a second day follows.
+	for _, report := range countDay(random, simulateDay(random), faults{0.01, 0.03, ""}) {
+		report.From, report.Until = report.From.AddDate(0, 0, 1), report.Until.AddDate(0, 0, 1)
+		reports = append(reports, report)
+	}
+
+	// A wave outlasts this MaxGap, so some restarts have to advance in steps.
+	config := Config{Entrances: dayCounters[:1], Lanes: dayCounters[1:], MaxGap: time.Hour}
+	want, wantLive := runWithRestarts(t, config, reports, len(reports))
+	got, gotLive := runWithRestarts(t, config, reports, 499)
+	if len(want) < 47*60 || !slices.Equal(got, want) {
+		t.Errorf("the %d settled minutes aren't the same as the %d with no restart", len(got), len(want))
+	}
+	if !slices.Equal(gotLive, wantLive) {
+		t.Error("the provisional estimates, the signs or the totals aren't the same as with no restart")
+	}
+	if !slices.ContainsFunc(wantLive, func(m moment) bool { return m.latest.Exits.Allowance > 0 }) {
+		t.Error("no minute had an allowance, so this day doesn't test the totals")
+	}
+}
+
+func TestARestartKeepsASightingThatHasNotSettledYet(t *testing.T) {
+	// The spare lane never reports, so each sighting waits out the grace. Some reports span its time.
+	var reports []Report
+	for from := opening; from.Before(at(12)); from = from.Add(25 * time.Second) {
+		until := from.Add(25 * time.Second)
+		reports = append(reports, Report{"door", from, until, 10, false}, Report{"lane", from, until, 7, false})
+	}
+	config := Config{Entrances: []string{"door"}, Lanes: []string{"lane", "spare"}, MaxGap: time.Minute}
+	sightings := []time.Time{at(3), at(4).Add(30 * time.Second), at(9)}
+	want, _ := runWithRestarts(t, config, reports, len(reports), sightings...)
+	got, _ := runWithRestarts(t, config, reports, 1, sightings...)
+	if len(got) != 9 || !slices.Equal(got, want) {
+		t.Errorf("got  %+v\nwant %+v", got, want)
+	}
+}
+
+func TestARestartInALongClosureKeepsWhoeverJoined(t *testing.T) {
+	// The door's first report runs into the closure, and half of its people wait all through that.
+	reports := []Report{
+		minuteReport("lane", 0, 4),
+		{Counter: "door", From: at(0), Until: at(2), People: 10},
+		{Counter: "door", From: at(2), Until: at(62)},
+		{Counter: "lane", From: at(1), Until: at(62), Closed: true},
+		minuteReport("lane", 62, 5),
+		{Counter: "door", From: at(62), Until: at(66)},
+		{Counter: "lane", From: at(63), Until: at(66)},
+	}
+	want, _ := runWithRestarts(t, oneLane(nil), reports, len(reports))
+	got, _ := runWithRestarts(t, oneLane(nil), reports, 1)
+	if len(got) != 66 || got[1].Wait != 61*time.Minute || !slices.Equal(got, want) {
+		t.Errorf("got  %+v\nwant %+v", got, want)
+	}
+}
+
 func TestARestartAfterReportsThatEndJustPastTheMinute(t *testing.T) {
 	const fraction = 200 * time.Millisecond
 	s := startService(t, oneLane(nil))
@@ -306,6 +299,20 @@ func TestTwoRestartsWithinOneReportLoseNobody(t *testing.T) {
 		s.restart(at(4))
 	}
 	s.expectRawEntries(4, 2, 3, 2, 3)
+}
+
+func TestARestartPassesOverWhatHasSettled(t *testing.T) {
+	var got []Estimate
+	config := oneLane(func(e Estimate) { got = append(got, e) })
+	kept := []Report{minuteReport("door", 1, 9), minuteReport("door", 2, 4), minuteReport("lane", 2, 4)}
+	queue, err := resume(config, at(2), Totals{}, kept, []time.Time{at(1), at(2)}, at(3))
+	must(t, err)
+	defer queue.Close()
+
+	four := Count{Raw: 4, Corrected: 4}
+	if want := []Estimate{{Minute: at(2), WaitKind: Mean, Entries: four, Exits: four}}; !slices.Equal(got, want) {
+		t.Errorf("got  %+v\nwant %+v", got, want)
+	}
 }
 
 func TestARestartAfterTheClockHasSteppedBack(t *testing.T) {
