@@ -283,52 +283,13 @@ sightings since then again. You have to save four things:
 - **The totals,** from `queue.Learned()`. Save them with the minute, in one write and before the next
   `Advance`, or a restart may learn from a stretch twice or not at all.
 - **The accepted reports that end after that minute begins.** Drop older ones once it's saved.
-  `resume` cuts any that begins earlier, in `kept` itself. **Save the cut report in place of the whole
+  `Resume` cuts any that begins earlier, in `saved` itself. **Save the cut report in place of the whole
   one,** before you next save the minute, or a second restart may lose someone or count them twice.
 - **The accepted sightings from after it begins,** since one may still be waiting for its minutes.
 
 ```go
-func resume(config checkpoint.Config, first time.Time, learned checkpoint.Totals, kept []checkpoint.Report, sightings []time.Time, now time.Time) (*checkpoint.Queue, error) {
-	config.Learned = learned
-	queue, err := checkpoint.New(config, first)
-	if err != nil {
-		return nil, err
-	}
-	times := append([]time.Time{now}, sightings...)
-	for _, report := range kept {
-		times = append(times, report.Until.Add(-cmp.Or(config.Grace, time.Minute)))
-	}
-	arrived := slices.MaxFunc(times, time.Time.Compare) // It's now, unless the clock has stepped back.
-	maxGap := cmp.Or(config.MaxGap, 24*time.Hour)
-	for step := first.Add(maxGap); step.Before(arrived) && err == nil; step = step.Add(maxGap) {
-		err = queue.Advance(step)
-	}
-	for i, report := range kept {
-		from, cut, until := report.From.Unix(), first.Unix(), report.Until.Unix() // As the queue sees them.
-		if until <= cut {
-			continue
-		}
-		if from < cut { // It would be refused whole, so cut off the settled part.
-			report.People -= int64(math.RoundToEven(float64(report.People*(cut-from)) / float64(until-from)))
-			report.From = first
-			kept[i] = report // The rest is divided afresh, so the next restart has to cut this.
-		}
-		err = cmp.Or(err, queue.Push(report, arrived))
-	}
-	for _, seen := range sightings { // Any sooner, and they'd settle minutes without their reports.
-		if !seen.Before(first) {
-			err = cmp.Or(err, queue.SawEmpty(seen, arrived))
-		}
-	}
-	if err == nil {
-		err = queue.Advance(now)
-	}
-	if err != nil {
-		queue.Close()
-		return nil, err
-	}
-	return queue, nil
-}
+saved := checkpoint.Saved{First: first, Learned: learned, Reports: reports, Sightings: sightings}
+queue, err := checkpoint.Resume(config, &saved, time.Now())
 ```
 
 Then go on as before. The estimates from that minute on come again, and any reports that were lost

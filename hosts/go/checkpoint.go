@@ -38,6 +38,14 @@ type Config struct {
 	OnEstimate func(Estimate)
 }
 
+func (c Config) withDefaults() Config {
+	c.IdleMinutes = cmp.Or(c.IdleMinutes, 3)
+	c.ClosedMinutes = cmp.Or(c.ClosedMinutes, 60)
+	c.Grace = cmp.Or(c.Grace, time.Minute)
+	c.MaxGap = cmp.Or(c.MaxGap, 24*time.Hour)
+	return c
+}
+
 // Totals is what a queue has learned of how the two sides' counts usually differ. They're the raw
 // counts of settled stretches, and both are halved whenever one passes MaxTotal.
 type Totals struct{ Entries, Exits int64 }
@@ -166,12 +174,7 @@ func New(config Config, now time.Time) (*Queue, error) {
 	if config.OnEstimate == nil {
 		return nil, badConfig("OnEstimate is nil")
 	}
-	config.IdleMinutes = cmp.Or(config.IdleMinutes, 3)
-	config.ClosedMinutes = cmp.Or(config.ClosedMinutes, 60)
-	config.Grace = cmp.Or(config.Grace, time.Minute)
-	config.MaxGap = cmp.Or(config.MaxGap, 24*time.Hour)
-
-	native, err := newNativeQueue(config, now)
+	native, err := newNativeQueue(config.withDefaults(), now)
 	if err != nil {
 		return nil, err
 	}

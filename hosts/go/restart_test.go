@@ -1,80 +1,19 @@
 package checkpoint
 
 import (
-	"cmp"
 	"fmt"
-	"math"
 	"math/rand/v2"
-	"os"
-	"regexp"
 	"slices"
-	"strings"
 	"testing"
 	"time"
 )
 
-// resume is the function that README.md shows.
-func resume(config Config, first time.Time, learned Totals, kept []Report, sightings []time.Time, now time.Time) (*Queue, error) {
-	config.Learned = learned
-	queue, err := New(config, first)
-	if err != nil {
-		return nil, err
-	}
-	times := append([]time.Time{now}, sightings...)
-	for _, report := range kept {
-		times = append(times, report.Until.Add(-cmp.Or(config.Grace, time.Minute)))
-	}
-	arrived := slices.MaxFunc(times, time.Time.Compare) // It's now, unless the clock has stepped back.
-	maxGap := cmp.Or(config.MaxGap, 24*time.Hour)
-	for step := first.Add(maxGap); step.Before(arrived) && err == nil; step = step.Add(maxGap) {
-		err = queue.Advance(step)
-	}
-	for i, report := range kept {
-		from, cut, until := report.From.Unix(), first.Unix(), report.Until.Unix() // As the queue sees them.
-		if until <= cut {
-			continue
-		}
-		if from < cut { // It would be refused whole, so cut off the settled part.
-			report.People -= int64(math.RoundToEven(float64(report.People*(cut-from)) / float64(until-from)))
-			report.From = first
-			kept[i] = report // The rest is divided afresh, so the next restart has to cut this.
-		}
-		err = cmp.Or(err, queue.Push(report, arrived))
-	}
-	for _, seen := range sightings { // Any sooner, and they'd settle minutes without their reports.
-		if !seen.Before(first) {
-			err = cmp.Or(err, queue.SawEmpty(seen, arrived))
-		}
-	}
-	if err == nil {
-		err = queue.Advance(now)
-	}
-	if err != nil {
-		queue.Close()
-		return nil, err
-	}
-	return queue, nil
-}
-
-func TestTheReadmeShowsTheRestartThatIsTested(t *testing.T) {
-	resumeIn := func(file string) string {
-		text, err := os.ReadFile(file)
-		must(t, err)
-		function := regexp.MustCompile(`(?ms)^func resume\(.*?^}`).Find(text)
-		return strings.ReplaceAll(string(function), "checkpoint.", "")
-	}
-	if shown := resumeIn("../../README.md"); shown == "" || shown != resumeIn("restart_test.go") {
-		t.Errorf("README.md shows\n%s", shown)
-	}
-}
-
-// A service saves what README.md says to, so that it can be restarted.
+// A service saves what Saved says to, so that it can be restarted.
 type service struct {
-	t         *testing.T
-	config    Config
-	queue     *Queue
-	kept      []Report
-	sightings []time.Time
+	t      *testing.T
+	config Config
+	queue  *Queue
+	saved  Saved
 
 	latest  []Estimate // The latest estimate of each minute.
 	settled int
@@ -102,7 +41,7 @@ func startService(t *testing.T, config Config) *service {
 func (s *service) push(report Report, now time.Time) error {
 	err := s.queue.Push(report, now)
 	if err == nil {
-		s.kept = append(s.kept, report)
+		s.saved.Reports = append(s.saved.Reports, report)
 	}
 	return err
 }
@@ -110,7 +49,7 @@ func (s *service) push(report Report, now time.Time) error {
 func (s *service) sawEmpty(seen, now time.Time) error {
 	err := s.queue.SawEmpty(seen, now)
 	if err == nil {
-		s.sightings = append(s.sightings, seen)
+		s.saved.Sightings = append(s.saved.Sightings, seen)
 	}
 	return err
 }
@@ -134,12 +73,13 @@ func (s *service) restart(now time.Time) {
 	first := at(s.settled)
 	learned, err := s.queue.Learned()
 	must(s.t, err)
-	s.kept = slices.DeleteFunc(s.kept, func(report Report) bool { return !report.Until.After(first) })
-	s.sightings = slices.DeleteFunc(s.sightings, func(seen time.Time) bool { return !seen.After(first) })
+	s.saved.First, s.saved.Learned = first, learned
+	s.saved.Reports = slices.DeleteFunc(s.saved.Reports, func(report Report) bool { return !report.Until.After(first) })
+	s.saved.Sightings = slices.DeleteFunc(s.saved.Sightings, func(seen time.Time) bool { return !seen.After(first) })
 	s.queue.Close()
 
 	s.latest = s.latest[:s.settled]
-	s.queue, err = resume(s.config, first, learned, s.kept, s.sightings, now)
+	s.queue, err = Resume(s.config, &s.saved, now)
 	must(s.t, err)
 	s.t.Cleanup(s.queue.Close)
 }
@@ -305,13 +245,22 @@ func TestARestartPassesOverWhatHasSettled(t *testing.T) {
 	var got []Estimate
 	config := oneLane(func(e Estimate) { got = append(got, e) })
 	kept := []Report{minuteReport("door", 1, 9), minuteReport("door", 2, 4), minuteReport("lane", 2, 4)}
-	queue, err := resume(config, at(2), Totals{}, kept, []time.Time{at(1), at(2)}, at(3))
+	queue, err := Resume(config, &Saved{First: at(2), Reports: kept, Sightings: []time.Time{at(1), at(2)}}, at(3))
 	must(t, err)
 	defer queue.Close()
 
 	four := Count{Raw: 4, Corrected: 4}
 	if want := []Estimate{{Minute: at(2), WaitKind: Mean, Entries: four, Exits: four}}; !slices.Equal(got, want) {
 		t.Errorf("got  %+v\nwant %+v", got, want)
+	}
+}
+
+func TestARestartFailsIfACounterWasRenamed(t *testing.T) {
+	saved := Saved{First: opening, Reports: []Report{minuteReport("old door", 0, 4)}}
+	queue, err := Resume(oneLane(ignore), &saved, at(1))
+	expectError(t, err, ErrUnknownCounter)
+	if queue != nil {
+		t.Error("got a queue along with the error")
 	}
 }
 
