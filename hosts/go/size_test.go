@@ -62,50 +62,69 @@ func TestAMonthOfTheLargestReportsWithNoIdleTime(t *testing.T) {
 	}
 }
 
-func TestClosingALongDeadLaneDoesNotStallTheQueue(t *testing.T) {
-	const minutes = 14 * dayMinutes
+// A backlog is many minutes that are estimated from some early reports, and are then settled all at
+// once by late reports or by sightings.
+type backlog struct {
+	config      Config
+	minutes     int
+	early, late []Report
+	sightings   []time.Time
+	advancedTo  time.Time
+}
+
+// expectToSettle checks how many minutes settle, and that it takes at most ten times as long as
+// estimating them did.
+func (b backlog) expectToSettle(t *testing.T, want int) {
+	t.Helper()
 	settled := 0
-	config, counters := largeCheckpoint(func(e Estimate) {
+	b.config.MaxGap = time.Duration(2*b.minutes) * time.Minute
+	b.config.OnEstimate = func(e Estimate) {
 		if e.Settled {
 			settled++
 		}
-	})
-	config.MaxGap = 2 * minutes * time.Minute
-	queue := open(t, config)
-	dead, end := counters[len(counters)-1], at(minutes)
-	for _, counter := range counters[:len(counters)-1] {
-		must(t, queue.Push(Report{Counter: counter, From: opening, Until: end}, end))
 	}
-	usual := timeAdvance(t, queue, end.Add(time.Minute))
+	queue, end := open(t, b.config), at(b.minutes)
+	for _, report := range b.early {
+		must(t, queue.Push(report, end))
+	}
+	usual := timeAdvance(t, queue, b.advancedTo)
 
-	must(t, queue.Push(Report{Counter: dead, From: opening, Until: end, Closed: true}, end))
-	settling := timeAdvance(t, queue, end.Add(time.Minute))
-	if settled != minutes || settling > 10*usual {
-		t.Errorf("settled %d of %d minutes in %v, where estimating them took %v", settled, minutes, settling, usual)
+	for _, report := range b.late {
+		must(t, queue.Push(report, end))
 	}
+	settling := processorTime(t, func() {
+		for _, seen := range b.sightings {
+			must(t, queue.SawEmpty(seen, end))
+		}
+		must(t, queue.Advance(b.advancedTo))
+	})
+	t.Logf("settling took %v, and estimating %v", settling, usual)
+	if settled != want || settling > 10*usual {
+		t.Errorf("settled %d minutes, want %d in at most ten times as long", settled, want)
+	}
+}
+
+func TestClosingALongDeadLaneDoesNotStallTheQueue(t *testing.T) {
+	const minutes = 14 * dayMinutes
+	config, counters := largeCheckpoint(nil)
+	b := backlog{config: config, minutes: minutes, advancedTo: at(minutes + 1)}
+	working, dead := counters[:len(counters)-1], counters[len(counters)-1]
+	for _, counter := range working {
+		b.early = append(b.early, Report{Counter: counter, From: opening, Until: at(minutes)})
+	}
+	b.late = []Report{{Counter: dead, From: opening, Until: at(minutes), Closed: true}}
+	b.expectToSettle(t, minutes)
 }
 
 func TestABacklogOfManyClosuresDoesNotStallTheQueue(t *testing.T) {
 	const minutes = 14 * dayMinutes
-	settled := 0
-	config := oneLane(func(e Estimate) {
-		if e.Settled {
-			settled++
-		}
-	})
-	config.ClosedMinutes, config.MaxGap = 1, 2*minutes*time.Minute
-	queue := open(t, config)
-	end := at(minutes)
-	must(t, queue.Push(Report{Counter: "door", From: opening, Until: end}, end))
-	usual := timeAdvance(t, queue, end.Add(time.Minute))
-
+	b := backlog{config: oneLane(nil), minutes: minutes, advancedTo: at(minutes + 1)}
+	b.config.ClosedMinutes = 1
+	b.early = []Report{{Counter: "door", From: opening, Until: at(minutes)}}
 	for minute := range minutes {
-		must(t, queue.Push(Report{Counter: "lane", From: at(minute), Until: at(minute + 1), Closed: minute%2 == 1}, end))
+		b.late = append(b.late, Report{Counter: "lane", From: at(minute), Until: at(minute + 1), Closed: minute%2 == 1})
 	}
-	settling := timeAdvance(t, queue, end.Add(time.Minute))
-	if settled != minutes-1 || settling > 10*usual {
-		t.Errorf("settled %d of %d minutes in %v, where estimating them took %v", settled, minutes, settling, usual)
-	}
+	b.expectToSettle(t, minutes-1)
 }
 
 func TestABacklogOfManySightingsDoesNotStallTheQueue(t *testing.T) {
@@ -119,36 +138,22 @@ func TestABacklogOfManySightingsDoesNotStallTheQueue(t *testing.T) {
 		"in one closure":                     {0, true, 2, minutes - 1}, // The last waits for its own minute.
 		"in a closure that holds its people": {MaxPeople, true, 2, 0},
 	} {
-		settled := 0
-		config, counters := largeCheckpoint(func(e Estimate) {
-			if e.Settled {
-				settled++
-			}
-		})
-		config.ClosedMinutes, config.MaxGap = minutes, 2*minutes*time.Minute
-		queue := open(t, config)
-		end := at(minutes)
+		config, counters := largeCheckpoint(nil)
+		b := backlog{config: config, minutes: minutes, advancedTo: at(minutes)}
+		b.config.ClosedMinutes = minutes
 
 		// Nobody reports on the first minute, so that a closure has something before it.
 		for i, counter := range counters {
-			report := Report{Counter: counter, From: at(1), Until: end, Closed: test.closed}
+			report := Report{Counter: counter, From: at(1), Until: at(minutes), Closed: test.closed}
 			if i < len(config.Entrances) {
 				report.People = test.joined
 			}
-			must(t, queue.Push(report, end))
+			b.early = append(b.early, report)
 		}
-		usual := timeAdvance(t, queue, end)
-
-		settling := processorTime(t, func() {
-			for minute := minutes; minute >= test.firstSeen; minute-- {
-				must(t, queue.SawEmpty(at(minute), end))
-			}
-		})
-		settling += timeAdvance(t, queue, end)
-		t.Logf("%s: settling took %v, and estimating %v", name, settling, usual)
-		if settled != test.settled || settling > 10*usual {
-			t.Errorf("%s: settled %d minutes, want %d in at most ten times as long", name, settled, test.settled)
+		for minute := minutes; minute >= test.firstSeen; minute-- {
+			b.sightings = append(b.sightings, at(minute))
 		}
+		t.Run(name, func(t *testing.T) { b.expectToSettle(t, test.settled) })
 	}
 }
 
