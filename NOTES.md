@@ -31,24 +31,22 @@ There are no open questions about the spec.
     - The sign shows each side's silence.
 
 ## Other rules
-These are the ones that SPEC.md and README.md don't give.
+These are the ones that SPEC.md, README.md and its REFERENCE.md don't give.
 
 **Reports and sightings**
 - If a report that spans minutes counted anyone, none of it is idle.
-- A report that overlaps an earlier one from its counter, or begins before the first unsettled
-  minute, is refused whole. So is one of more than 1,000,000 people.
 - `Closed` means nothing on an entrance, or on a report that counted people.
 - A sighting is refused for a bad `now`, then for being later than now, with no grace, and then for
   being before the first unsettled minute.
 
 **Settling**
-- One silent counter keeps every wait provisional until it's back, its lane is reported as closed, or
-  there's a sighting. Minutes wait for evidence however long that takes.
+- Minutes wait for evidence however long that takes. One silent counter keeps them all provisional
+  until it's back, its lane is reported as closed, or there's a sighting.
 - A long closure's own minutes begin the next stretch, so they stay provisional until that settles.
 - A closure that's known to be long comes before a sighting during it, but a sighting doesn't wait
   longer for that.
 - A sighting still ends a stretch if a hold ended within the minute before it, or while a lane is
-  silent in its own minute. That can erase the hold's wait, but the counts can't tell.
+  silent in its own minute, since the counts can't tell whether anyone was still queueing.
 
 **Corrections**
 - Misses on the two sides that cancel out can't be seen. Anyone who was already queueing at the start
@@ -67,9 +65,7 @@ These are the ones that SPEC.md and README.md don't give.
 - A missed exit that would fall while every lane is closed goes in the next minute when one isn't. If
   a sighting ends a stretch during a closure, its missed exits all go before that closure.
 
-**Warnings and the sign**
-- Two counters that are silent for the same minute add two minutes of blind time, lane silence or
-  stretch silence.
+**The sign**
 - The sign is as of the last `Advance` that wasn't refused, even one that didn't move the clock. If a
   counter was silent in its minute, it's unknown and not 0 s, even once a sighting has settled that.
 - In Go, a sign's wait stops at the longest `time.Duration`, which only wild counts can reach.
