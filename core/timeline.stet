@@ -277,9 +277,6 @@ fn Timeline.begins_long_closure(self, begin: Size, due_until: Size, closed_minut
     invariant @ledger.all_reported_nobody(now - 60 * still, now)
     invariant still == minute - begin
       or not @ledger.all_reported_nobody(now - 60 * still - 60, now - 60 * still)
-    invariant every until in begin + 1..minute + 1 {
-      not @ledger.is_long_closure(from, @start + 60 * until, closed_minutes)
-    }
 
     if not @is_closed(minute) { return false }
     still = if @is_still(minute) { still + 1 } else { 0 }
